@@ -1,0 +1,3 @@
+# Roadside message sign
+
+A simulated electronic sign, which scheduling software drives over TCP.

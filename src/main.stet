@@ -1,0 +1,28 @@
+// A simulated roadside message sign, driven over TCP. README.md lists its commands.
+import cli
+import net
+import shared_state
+import tasks
+import server/listener
+import ./sign { Sign }
+import ./talk { SharedSign }
+
+data Options is cli.Cli {
+  listen: net.Address,  // where clients connect
+}
+
+// The exit code is 2 for a bad option, and 1 for any other failure.
+fn main() {
+  Options { listen: address } = cli.read<Options>("sign")
+  with SharedSign = shared_state.new(Sign.new(), Sign.visit_tables) {
+    has_listened = listener.serve(
+      address.host,
+      address.port,
+      talk.options,
+      port => Console.line("listening on {address.line_with_port(port)}"),
+      connection => talk.handle_connection(edit connection),
+      talk.send_goodbye,
+    )
+    if not has_listened { tasks.quit(1) }
+  }
+}

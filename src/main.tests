@@ -1,0 +1,86 @@
+// These tests run the real main on a simulated network and clock.
+import tasks
+import server/scenarios { checkpoint, send_sigterm, write_bytes }
+
+with scenarios
+
+fn with_sign(scenario: fn()) {
+  scenarios.run(main, settings: ["--listen", "127.0.0.1:8090"], scenario)
+}
+
+// Sends a request on the named connection, which stays open, and returns the reply.
+fn send(connection: Str, request: Str) -> Text {
+  write_bytes(connection, "{request}\n", 1s).bytes().utf8_lossy().trim_end()
+}
+
+fn ask(request: Str) -> Text { send("client", request) }
+
+// Returns the code of a refusal.
+fn refusal(request: Str) -> Text {
+  reply = ask(request)
+  ["ERR", code, ..] = reply.words().list()[..] else return reply
+  code
+}
+
+// ## Stored messages
+
+test "clients share the stored messages" {
+  with_sign(() => {
+    expect send("a", "STORE fog FOG AHEAD") == "OK"
+    expect send("b", "GET fog") == "OK FOG AHEAD"
+    expect send("b", "DELETE fog") == "OK"
+    expect refusal("GET fog") == "no_such_message"
+    expect refusal("DELETE fog") == "no_such_message"
+  })
+}
+
+test "a name can be stored again only with the same message" {
+  with_sign(() => {
+    for _ in 0..2 { expect ask("STORE fog FOG") == "OK" }
+    expect refusal("STORE fog ICE") == "name_taken"
+    expect ask("GET fog") == "OK FOG"
+  })
+}
+
+test "when clients store under one name at once, only one succeeds" {
+  with_sign(() => {
+    replies = simulate(only: [], () => tasks.map_index(3, i => send("c{i}", "STORE m LANE {i}")))
+    expect replies.count(reply => reply == "OK") == 1
+    expect ask("GET m") == "OK LANE {replies.find("OK") else -1}"
+  })
+}
+
+// ## Connections
+
+test "a bad argument leaves the connection open" {
+  with_sign(() => {
+    expect ask("STORE fog") == "ERR bad_argument expected STORE name markup"
+    expect refusal("STORE a/b FOG") == "bad_argument"
+    expect ask("STORE fog FOG") == "OK"
+  })
+}
+
+test "a line that isn't a command closes the connection, and the lines after it aren't run" {
+  with_sign(() => {
+    reply = write_bytes("stranger", "HELLO\nSTORE fog FOG\n", 1s)
+    expect reply.bytes().starts_with("ERR unknown_command") and reply.is_closed()
+    expect refusal("GET fog") == "no_such_message"
+  })
+}
+
+test "a line that's too long is refused, and not cut short" {
+  with_sign(() => {
+    expect send("long", "STORE fog {"FOG ".repeat(300)}").starts_with("ERR long_line")
+    expect refusal("GET fog") == "no_such_message"
+  })
+}
+
+test "a shutdown doesn't wait for an idle client" {
+  with_sign(() => {
+    expect ask("STORE fog FOG") == "OK"
+    since = checkpoint()
+    send_sigterm()
+    expect since.exit_codes() == [0]
+    expect checkpoint().at - since.at < 1000
+  })
+}

@@ -1,0 +1,19 @@
+// The reasons that a request is refused. A refused request changes nothing.
+
+pub type Rejection =
+  | unknown_command
+  | bad_argument(expected: Text)
+  | no_such_message
+  | name_taken
+  | memory_full
+
+// Returns the reply: a code for programs, and then a reason for people.
+pub fn Rejection.reply(self) -> Text {
+  match self {
+    :unknown_command => "ERR unknown_command that isn't a command"
+    :bad_argument(expected) => "ERR bad_argument expected {expected}"
+    :no_such_message => "ERR no_such_message nothing is stored under that name"
+    :name_taken => "ERR name_taken a different message has that name"
+    :memory_full => "ERR memory_full delete a message first"
+  }
+}

@@ -1,0 +1,34 @@
+// The whole sign. Each request edits a draft of it, which is dropped if the request is refused.
+import shared_state { Table, Visitor }
+import ./name { Name }
+import ./rejection { Rejection }
+
+const max_messages = 10_000
+
+pub type Sign { messages: Table<Name, Text> = Table() }
+
+pub fn Sign.new() -> Sign { Sign {} }
+
+pub fn Sign.visit_tables(edit self, edit visitor: Visitor) { @messages.visit(edit visitor) }
+
+// ## Stored messages
+
+// A name keeps its message until it's deleted. Storing the same one again is a harmless retry.
+pub fn Sign.store(edit self, name: Name, markup: Str) {
+  if @messages.get(name) is some(stored) {
+    if stored != markup { fail Rejection.name_taken }
+    return
+  }
+
+  if @messages.size() >= max_messages { fail Rejection.memory_full }
+  @messages.put(name, markup)
+}
+
+pub fn Sign.message(self, name: Name) -> Text {
+  @messages.get(name) else fail Rejection.no_such_message
+}
+
+pub fn Sign.delete(edit self, name: Name) {
+  if not @messages.has(name) { fail Rejection.no_such_message }
+  @messages.remove(name)
+}
