@@ -4,11 +4,11 @@ import ./sign { Sign }
 
 pub fn run(edit sign: Sign, command: Command) -> Text {
   match command {
-    :store(name, markup) => {
-      sign.store(name, markup)
+    :store(name, message) => {
+      sign.store(name, message)
       "OK"
     }
-    :get(name) => "OK {sign.message(name)}"
+    :get(name) => "OK {sign.message(name).markup}"
     :delete(name) => {
       sign.delete(name)
       "OK"

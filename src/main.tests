@@ -42,6 +42,13 @@ test "a name can be stored again only with the same message" {
   })
 }
 
+test "a message with bad markup isn't stored" {
+  with_sign(() => {
+    expect ask("STORE sale 50% OFF") == "ERR bad_markup the fonts have no %"
+    expect refusal("GET sale") == "no_such_message"
+  })
+}
+
 test "when clients store under one name at once, only one succeeds" {
   with_sign(() => {
     replies = simulate(only: [], () => tasks.map_index(3, i => send("c{i}", "STORE m LANE {i}")))

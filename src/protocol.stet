@@ -1,8 +1,9 @@
 // Parses a line into a command. README.md lists the commands.
+import ./markup { Message }
 import ./name { Name }
 import ./rejection { Rejection }
 
-pub type Command = store(name: Name, markup: Text) | get(name: Name) | delete(name: Name)
+pub type Command = store(name: Name, message: Message) | get(name: Name) | delete(name: Name)
 
 table usage(verb: Str) -> Str? {
   "STORE"  => "STORE name markup"
@@ -13,11 +14,9 @@ table usage(verb: Str) -> Str? {
 
 pub fn parse(line: [u8]) -> Command {
   text = line.utf8_lossy()
-  match text.words().list()[..] {
-    ["STORE", name, _, ..] => {
-      markup = text.words().list()[2..].join(" ")
-      :store(parse_name(name), markup)
-    }
+  words = text.words().list()
+  match words[..] {
+    ["STORE", name, _, ..] => :store(parse_name(name), markup.parse(words[2..].join(" ")))
     ["GET", name] => :get(parse_name(name))
     ["DELETE", name] => :delete(parse_name(name))
     [verb, ..] if usage(verb) is some(form) => fail Rejection.bad_argument(form)

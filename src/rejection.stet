@@ -3,6 +3,7 @@
 pub type Rejection =
   | unknown_command
   | bad_argument(expected: Text)
+  | bad_markup(reason: Text)
   | no_such_message
   | name_taken
   | memory_full
@@ -12,6 +13,7 @@ pub fn Rejection.reply(self) -> Text {
   match self {
     :unknown_command => "ERR unknown_command that isn't a command"
     :bad_argument(expected) => "ERR bad_argument expected {expected}"
+    :bad_markup(reason) => "ERR bad_markup {reason}"
     :no_such_message => "ERR no_such_message nothing is stored under that name"
     :name_taken => "ERR name_taken a different message has that name"
     :memory_full => "ERR memory_full delete a message first"

@@ -1,11 +1,12 @@
 // The whole sign. Each request edits a draft of it, which is dropped if the request is refused.
 import shared_state { Table, Visitor }
+import ./markup { Message }
 import ./name { Name }
 import ./rejection { Rejection }
 
 const max_messages = 10_000
 
-pub type Sign { messages: Table<Name, Text> = Table() }
+pub type Sign { messages: Table<Name, Message> = Table() }
 
 pub fn Sign.new() -> Sign { Sign {} }
 
@@ -14,17 +15,17 @@ pub fn Sign.visit_tables(edit self, edit visitor: Visitor) { @messages.visit(edi
 // ## Stored messages
 
 // A name keeps its message until it's deleted. Storing the same one again is a harmless retry.
-pub fn Sign.store(edit self, name: Name, markup: Str) {
+pub fn Sign.store(edit self, name: Name, message: Message) {
   if @messages.get(name) is some(stored) {
-    if stored != markup { fail Rejection.name_taken }
+    if stored.markup != message.markup { fail Rejection.name_taken }
     return
   }
 
   if @messages.size() >= max_messages { fail Rejection.memory_full }
-  @messages.put(name, markup)
+  @messages.put(name, message)
 }
 
-pub fn Sign.message(self, name: Name) -> Text {
+pub fn Sign.message(self, name: Name) -> Message {
   @messages.get(name) else fail Rejection.no_such_message
 }
 
