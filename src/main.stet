@@ -4,17 +4,20 @@ import net
 import shared_state
 import tasks
 import server/listener
+import ./board { Board, Height, Width }
 import ./sign { Sign }
 import ./talk { SharedSign }
 
 data Options is cli.Cli {
   listen: net.Address,  // where clients connect
+  width: Width = 96,    // in pixels
+  height: Height = 28,  // in pixels
 }
 
 // The exit code is 2 for a bad option, and 1 for any other failure.
 fn main() {
-  Options { listen: address } = cli.read<Options>("sign")
-  with SharedSign = shared_state.new(Sign.new(), Sign.visit_tables) {
+  Options { listen: address, width, height } = cli.read<Options>("sign")
+  with SharedSign = shared_state.new(Sign(Board(width, height)), Sign.visit_tables) {
     has_listened = listener.serve(
       address.host,
       address.port,

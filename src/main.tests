@@ -4,8 +4,13 @@ import server/scenarios { checkpoint, send_sigterm, write_bytes }
 
 with scenarios
 
+// This sign has room for one line of four medium characters, with a pixel to spare each way.
 fn with_sign(scenario: fn()) {
-  scenarios.run(main, settings: ["--listen", "127.0.0.1:8090"], scenario)
+  scenarios.run(
+    main,
+    settings: ["--listen", "127.0.0.1:8090", "--width", "24", "--height", "8"],
+    scenario,
+  )
 }
 
 // Sends a request on the named connection, which stays open, and returns the reply.
@@ -54,6 +59,23 @@ test "when clients store under one name at once, only one succeeds" {
     replies = simulate(only: [], () => tasks.map_index(3, i => send("c{i}", "STORE m LANE {i}")))
     expect replies.count(reply => reply == "OK") == 1
     expect ask("GET m") == "OK LANE {replies.find("OK") else -1}"
+  })
+}
+
+// ## Failed pixels
+
+test "failed pixels can be read back" {
+  with_sign(() => {
+    expect ask("PIXELS dead 2 0 3 2") == "OK"
+    expect ask("PIXELS stuck 23 1") == "OK"
+    expect refusal("PIXELS dead 23 0 2 1") == "bad_argument"
+    expect refusal("PIXELS dim 0 0") == "bad_argument"
+    expect ask("FAULTS").lines()[..4].join("\n") == """
+      OK dead=6 stuck=1 lines=8
+      ..xxx...................
+      ..xxx..................*
+      ........................
+      """
   })
 }
 

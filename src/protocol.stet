@@ -1,14 +1,22 @@
 // Parses a line into a command. README.md lists the commands.
+import ./board { Area, Pixel }
 import ./markup { Message }
 import ./name { Name }
 import ./rejection { Rejection }
 
-pub type Command = store(name: Name, message: Message) | get(name: Name) | delete(name: Name)
+pub type Command =
+  | store(name: Name, message: Message)
+  | get(name: Name)
+  | delete(name: Name)
+  | set_pixels(area: Area, kind: Pixel)
+  | faults
 
 table usage(verb: Str) -> Str? {
   "STORE"  => "STORE name markup"
   "GET"    => "GET name"
   "DELETE" => "DELETE name"
+  "PIXELS" => "PIXELS dead|stuck|ok x y [width height]"
+  "FAULTS" => "FAULTS"
   else     => none
 }
 
@@ -19,6 +27,10 @@ pub fn parse(line: [u8]) -> Command {
     ["STORE", name, _, ..] => :store(parse_name(name), markup.parse(words[2..].join(" ")))
     ["GET", name] => :get(parse_name(name))
     ["DELETE", name] => :delete(parse_name(name))
+    ["PIXELS", kind, x, y] => :set_pixels(parse_area(x, y, "1", "1"), parse_pixel(kind))
+    ["PIXELS", kind, x, y, width, height] =>
+      :set_pixels(parse_area(x, y, width, height), parse_pixel(kind))
+    ["FAULTS"] => :faults
     [verb, ..] if usage(verb) is some(form) => fail Rejection.bad_argument(form)
     else => fail Rejection.unknown_command
   }
@@ -26,4 +38,21 @@ pub fn parse(line: [u8]) -> Command {
 
 fn parse_name(word: Str) -> Name {
   Name.of(word) else fail Rejection.bad_argument("a name of 1 to 64 letters, digits, -, _ or .")
+}
+
+fn parse_number(word: Str) -> Int {
+  word.to_int() else fail Rejection.bad_argument("a whole number")
+}
+
+fn parse_pixel(word: Str) -> Pixel {
+  Pixel.from_name(word) else fail Rejection.bad_argument("dead, stuck or ok")
+}
+
+fn parse_area(x: Str, y: Str, width: Str, height: Str) -> Area {
+  Area {
+    x: parse_number(x),
+    y: parse_number(y),
+    width: parse_number(width),
+    height: parse_number(height),
+  }
 }

@@ -1,14 +1,15 @@
 // The whole sign. Each request edits a draft of it, which is dropped if the request is refused.
 import shared_state { Table, Visitor }
+import ./board { Area, Board, Pixel }
 import ./markup { Message }
 import ./name { Name }
 import ./rejection { Rejection }
 
 const max_messages = 10_000
 
-pub type Sign { messages: Table<Name, Message> = Table() }
+pub type Sign { pub readonly board: Board, messages: Table<Name, Message> = Table() }
 
-pub fn Sign.new() -> Sign { Sign {} }
+pub fn Sign.new(take board: Board) -> Sign { Sign { board } }
 
 pub fn Sign.visit_tables(edit self, edit visitor: Visitor) { @messages.visit(edit visitor) }
 
@@ -33,3 +34,7 @@ pub fn Sign.delete(edit self, name: Name) {
   if not @messages.has(name) { fail Rejection.no_such_message }
   @messages.remove(name)
 }
+
+// ## The hardware
+
+pub fn Sign.set_pixels(edit self, area: Area, kind: Pixel) { @board.set(area, kind) }

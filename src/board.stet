@@ -1,0 +1,50 @@
+// The sign's pixels, and which of them have failed.
+import ./rejection { Rejection }
+
+pub type Width = Int where 4 <= it <= 256
+pub type Height = Int where 5 <= it <= 64
+
+// A dead pixel never lights, and a stuck one is lit whenever the sign has power.
+pub table Pixel | symbol: Str {
+  ok            | "."
+  dead          | "x"
+  stuck         | "*"
+}
+
+// x and y are the top left pixel's column and row, counted from 0.
+pub data Area { x: Int, y: Int, width: Int = 1, height: Int = 1 }
+
+pub type Board { pub readonly width: Width, pub readonly height: Height, pixels: List<Pixel> }
+  where pixels.size == width * height
+
+pub fn Board.new(width: Width, height: Height) -> Board {
+  Board { width, height, pixels: List.filled(width * height, Pixel.ok) }
+}
+
+pub fn Board.has(self, x: Int, y: Int) -> Bool { 0 <= x < @width and 0 <= y < @height }
+
+pub fn Board.pixel(self, x: Int, y: Int) -> Pixel {
+  require @has(x, y)
+
+  @pixels[y * @width + x]
+}
+
+pub fn Board.count(self, kind: Pixel) -> Int { @pixels.count(pixel => pixel == kind) }
+
+pub fn Board.set(edit self, area: Area, kind: Pixel) {
+  is_inside = @has(area.x, area.y)
+    and 1 <= area.width <= @width - area.x
+    and 1 <= area.height <= @height - area.y
+  if not is_inside {
+    fail Rejection.bad_argument("an area within {@width} by {@height} pixels")
+  }
+
+  for y in area.y..area.y + area.height {
+    for x in area.x..area.x + area.width { @pixels[y * @width + x] = kind }
+  }
+}
+
+// Returns a line of symbols for each row.
+pub fn Board.fault_map(self) -> List<Text> {
+  @pixels.chunks(@width).map(row => row.map(pixel => pixel.symbol).join(""))
+}
