@@ -1,0 +1,52 @@
+import ./board { Area }
+
+fn line(text: Str, x: Int, y: Int) -> Line {
+  Line { words: text.words().map(word => copy word), x, y }
+}
+
+fn passes(message: Str, take lines: List<Line>, board: Board = Board(30, 16)) -> Bool {
+  Layout { font: :medium, pages: [Page { lines }] }.is_faithful(markup.parse(message), board)
+}
+
+test "a picture has the stuck pixels and lacks the dead ones" {
+  var board = Board(11, 5)
+  board.set(Area { x: 1, y: 0 }, :dead)
+  board.set(Area { x: 10, y: 2 }, :stuck)
+  expect Page { lines: [line("HI", 1, 0)] }.picture(:small, board).rows() == [
+    "....#.###..",
+    ".#..#..#...",
+    ".####..#..#",
+    ".#..#..#...",
+    ".#..#.###..",
+  ]
+}
+
+test "the check wants every word, whole and in order" {
+  expect passes("GO SLOW", [line("GO", 0, 0), line("SLOW", 7, 9)])
+  expect not passes("GO SLOW", [line("GO", 0, 0)])
+  expect not passes("GO SLOW", [line("GO", 0, 0), line("SLO", 0, 9)])
+  expect not passes("GO SLOW", [line("GO SL", 0, 0), line("OW", 0, 9)])
+  expect not passes("GO SLOW", [line("SLOW", 0, 0), line("GO", 0, 9)])
+  expect not passes("GO_SLOW", [line("GO", 0, 0), line("SLOW", 0, 9)])
+}
+
+test "the check refuses a line that's over an edge, or too near or above the one before it" {
+  (x, y) = each((-1, 9), (8, 9), (0, 10), (0, 8))
+  expect not passes("GO SLOW", [line("GO", 0, 0), line("SLOW", x, y)])
+  expect not passes("GO SLOW", [line("GO", 0, 9), line("SLOW", 0, 0)])
+}
+
+test "the check refuses an E that has become an F" {
+  var board = Board(30, 16)
+  board.set(Area { x: 13, y: 6, width: 4 }, :dead)
+  expect not passes("ICE", [line("ICE", 0, 0)], board)
+  expect passes("ICE", [line("ICE", 0, 7)], board)
+}
+
+test "the check refuses stuck pixels that make a decimal point beside a line" {
+  var board = Board(30, 16)
+  board.set(Area { x: 7, y: 5, width: 2, height: 2 }, :stuck)
+  expect not passes("5", [line("5", 12, 0)], board)
+  expect not passes("5", [line("5", 0, 0)], board)
+  expect passes("5", [line("5", 18, 0)], board)
+}
