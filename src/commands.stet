@@ -1,4 +1,6 @@
 // Carries out a command on the sign, and words the reply.
+import ./board { Board }
+import ./layout { Layout }
 import ./protocol { Command }
 import ./sign { Sign }
 
@@ -13,15 +15,27 @@ pub fn run(edit sign: Sign, command: Command) -> Text {
       sign.delete(name)
       "OK"
     }
+    :preview(name) => preview(sign.preview(name), sign.board())
     :set_pixels(area, kind) => {
       sign.set_pixels(area, kind)
       "OK"
     }
-    :faults => listing(
-      "OK dead={sign.board.count(:dead)} stuck={sign.board.count(:stuck)}",
-      sign.board.fault_map(),
-    )
+    :faults => faults(sign.board())
   }
+}
+
+fn preview(layout: Layout, board: Board) -> Text {
+  var lines = List<Text>()
+  for index, page in layout.pages {
+    lines.push("page {index + 1}: {page.lines.map(line => line.text()).join(" | ")}")
+    lines.append(page.picture(layout.font, board).rows())
+  }
+
+  listing("OK font={layout.font.name} pages={layout.pages.size}", lines)
+}
+
+fn faults(board: Board) -> Text {
+  listing("OK dead={board.count(:dead)} stuck={board.count(:stuck)}", board.fault_map())
 }
 
 // A reply of several lines says at the end of its first how many follow.

@@ -62,6 +62,42 @@ test "when clients store under one name at once, only one succeeds" {
   })
 }
 
+// ## Layouts
+
+test "a preview has each page's words and pixels" {
+  with_sign(() => {
+    expect ask("STORE slow GO SLOW") == "OK"
+    expect ask("PREVIEW slow") == """
+      OK font=medium pages=2 lines=18
+      page 1: GO
+      .###...###..............
+      #...#.#...#.............
+      #.....#...#.............
+      #.###.#...#.............
+      #...#.#...#.............
+      #...#.#...#.............
+      .####..###..............
+      ........................
+      page 2: SLOW
+      .####.#......###..#...#.
+      #.....#.....#...#.#...#.
+      #.....#.....#...#.#...#.
+      .###..#.....#...#.#.#.#.
+      ....#.#.....#...#.#.#.#.
+      ....#.#.....#...#.##.##.
+      ####..#####..###..#...#.
+      ........................
+      """
+  })
+}
+
+test "a word that's too wide is named, and not cut off" {
+  with_sign(() => {
+    expect ask("STORE closed ROAD CLOSED") == "OK"
+    expect ask("PREVIEW closed") == "ERR too_wide CLOSED is wider than the sign"
+  })
+}
+
 // ## Failed pixels
 
 test "failed pixels can be read back" {

@@ -8,16 +8,18 @@ pub type Command =
   | store(name: Name, message: Message)
   | get(name: Name)
   | delete(name: Name)
+  | preview(name: Name)
   | set_pixels(area: Area, kind: Pixel)
   | faults
 
 table usage(verb: Str) -> Str? {
-  "STORE"  => "STORE name markup"
-  "GET"    => "GET name"
-  "DELETE" => "DELETE name"
-  "PIXELS" => "PIXELS dead|stuck|ok x y [width height]"
-  "FAULTS" => "FAULTS"
-  else     => none
+  "STORE"   => "STORE name markup"
+  "GET"     => "GET name"
+  "DELETE"  => "DELETE name"
+  "PREVIEW" => "PREVIEW name"
+  "PIXELS"  => "PIXELS dead|stuck|ok x y [width height]"
+  "FAULTS"  => "FAULTS"
+  else      => none
 }
 
 pub fn parse(line: [u8]) -> Command {
@@ -27,6 +29,7 @@ pub fn parse(line: [u8]) -> Command {
     ["STORE", name, _, ..] => :store(parse_name(name), markup.parse(words[2..].join(" ")))
     ["GET", name] => :get(parse_name(name))
     ["DELETE", name] => :delete(parse_name(name))
+    ["PREVIEW", name] => :preview(parse_name(name))
     ["PIXELS", kind, x, y] => :set_pixels(parse_area(x, y, "1", "1"), parse_pixel(kind))
     ["PIXELS", kind, x, y, width, height] =>
       :set_pixels(parse_area(x, y, width, height), parse_pixel(kind))

@@ -1,15 +1,18 @@
 // The whole sign. Each request edits a draft of it, which is dropped if the request is refused.
 import shared_state { Table, Visitor }
 import ./board { Area, Board, Pixel }
+import ./layout { Layout }
 import ./markup { Message }
 import ./name { Name }
 import ./rejection { Rejection }
+import ./survey { Survey }
+import ./typesetting
 
 const max_messages = 10_000
 
-pub type Sign { pub readonly board: Board, messages: Table<Name, Message> = Table() }
+pub type Sign { survey: Frozen<Survey>, messages: Table<Name, Message> = Table() }
 
-pub fn Sign.new(take board: Board) -> Sign { Sign { board } }
+pub fn Sign.new(take board: Board) -> Sign { Sign { survey: Frozen.of(Survey(board)) } }
 
 pub fn Sign.visit_tables(edit self, edit visitor: Visitor) { @messages.visit(edit visitor) }
 
@@ -35,6 +38,16 @@ pub fn Sign.delete(edit self, name: Name) {
   @messages.remove(name)
 }
 
+// Returns the layout that the message would have on the board as it is now.
+pub fn Sign.preview(self, name: Name) -> Layout {
+  message = @message(name)
+  typesetting.lay_out(message, @survey.value) else fail typesetting.refusal(message, @board())
+}
+
 // ## The hardware
 
-pub fn Sign.set_pixels(edit self, area: Area, kind: Pixel) { @board.set(area, kind) }
+pub fn Sign.board(self) -> read Board { @survey.board }
+
+pub fn Sign.set_pixels(edit self, area: Area, kind: Pixel) {
+  @survey.edit_value(survey => survey.set(area, kind))
+}
