@@ -70,13 +70,13 @@ test "a preview has each page's words and pixels" {
     expect ask("PREVIEW slow") == """
       OK font=medium pages=2 lines=18
       page 1: GO
-      .###...###..............
-      #...#.#...#.............
-      #.....#...#.............
-      #.###.#...#.............
-      #...#.#...#.............
-      #...#.#...#.............
-      .####..###..............
+      .......###...###........
+      ......#...#.#...#.......
+      ......#.....#...#.......
+      ......#.###.#...#.......
+      ......#...#.#...#.......
+      ......#...#.#...#.......
+      .......####..###........
       ........................
       page 2: SLOW
       .####.#......###..#...#.

@@ -1,7 +1,7 @@
 // Knows which characters are legible at each place on the board. The search for a layout asks
 // that millions of times, so the answers are worked out when pixels change.
 import ./board { Area, Board, Pixel }
-import ./font { Font, Shape, alphabet }
+import ./font { Font, Shape, alphabet, distance }
 
 // One place where a character could go. `legible` has a bit for each character.
 type Cell { dead: Shape = 0, stuck: Shape = 0, legible: u64 }
@@ -33,6 +33,19 @@ pub fn Survey.set(edit self, area: Area, kind: Pixel) {
 // Only a space is legible in a cell that's over the left or right edge.
 pub fn Survey.is_legible(self, font: Font, char: u8, x: Int, y: Int) -> Bool {
   (@cell(font, x, y).legible & bit(char)) != 0
+}
+
+// Counts the pixels that would be wrong if the text started here. Returns none if it's illegible.
+pub fn Survey.wrong_pixels(self, font: Font, text: Str, x: Int, y: Int) -> Int? {
+  var total = 0
+  for index, char in text.bytes {
+    cell = @cell(font, x + index * font.pitch(), y)
+    if (cell.legible & bit(char)) == 0 { return none }
+    shape = font.shape(char)
+    total += distance(cell.shows(shape), shape)
+  }
+
+  total
 }
 
 fn Survey.cell(self, font: Font, x: Int, y: Int) -> Cell {

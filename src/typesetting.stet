@@ -3,6 +3,7 @@ import ./board { Board }
 import ./font { Font }
 import ./layout { Layout }
 import ./markup { Message }
+import ./placing
 import ./rejection { Rejection }
 import ./survey { Survey }
 import ./wrapping
@@ -11,7 +12,11 @@ import ./wrapping
 const comfortable_pages = 2
 
 pub fn lay_out(message: Message, survey: Survey) -> Layout? {
-  layout = try choose_font(message, survey)
+  var layout = try choose_font(message, survey)
+  for edit page in layout.pages {
+    placing.place(edit page, layout.font, message.alignment, survey)
+  }
+
   if not layout.is_faithful(message, survey.board) { panic("the search found a bad layout") }
   layout
 }
