@@ -117,7 +117,7 @@ test "a damaged board refuses only what can't be read, and uses the fewest pages
   var rng = random.new(seed)
   chosen_font = Font.all[rng.below(3)]
   var board = Board(4 * chosen_font.pitch(), 2 * chosen_font.line_pitch())
-  for _ in 0..rng.below(board.width * board.height) {
+  for _ in 0..rng.below(3 * board.width * board.height) {
     area = Area { x: rng.below(board.width), y: rng.below(board.height) }
     board.set(area, if rng.below(4) == 0 { :stuck } else { :dead })
   }
