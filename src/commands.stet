@@ -2,7 +2,7 @@
 import ./board { Board }
 import ./layout { Layout }
 import ./protocol { Command }
-import ./sign { Sign }
+import ./sign { Sign, Status, View }
 
 pub fn run(edit sign: Sign, command: Command) -> Text {
   match command {
@@ -16,12 +16,37 @@ pub fn run(edit sign: Sign, command: Command) -> Text {
       "OK"
     }
     :preview(name) => preview(sign.preview(name), sign.board())
+    :activate(name, priority, lifetime) => {
+      sign.activate(name, priority, lifetime)
+      "OK {describe(sign.status(name))}"
+    }
+    :cancel(name) => {
+      sign.cancel(name)
+      "OK {describe(sign.status(name))}"
+    }
+    :status(name) => "OK {describe(sign.status(name))}"
+    :view => view(sign.view())
     :set_pixels(area, kind) => {
       sign.set_pixels(area, kind)
       "OK"
     }
     :faults => faults(sign.board())
   }
+}
+
+fn describe(status: Status) -> Text {
+  text = "{status.state.name} shown_ms={status.tally.shown_ms} passes={status.tally.passes}"
+  lease = status.lease else return text
+  "{text} priority={lease.priority} remaining_ms={lease.remaining_ms}"
+}
+
+fn view(seen: View) -> Text {
+  heading = match seen.caption {
+    some(caption) => "showing name={caption.name} page={caption.page_number}/{caption.page_count}"
+    none => "blank"
+  }
+
+  listing("OK {heading}", seen.picture.rows())
 }
 
 fn preview(layout: Layout, board: Board) -> Text {

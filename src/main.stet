@@ -17,13 +17,14 @@ data Options is cli.Cli {
 // The exit code is 2 for a bad option, and 1 for any other failure.
 fn main() {
   Options { listen: address, width, height } = cli.read<Options>("sign")
+  started = Clock.monotonic()
   with SharedSign = shared_state.new(Sign(Board(width, height)), Sign.visit_tables) {
     has_listened = listener.serve(
       address.host,
       address.port,
       talk.options,
       port => Console.line("listening on {address.line_with_port(port)}"),
-      connection => talk.handle_connection(edit connection),
+      connection => talk.handle_connection(edit connection, started),
       talk.send_goodbye,
     )
     if not has_listened { tasks.quit(1) }

@@ -1,6 +1,6 @@
 // These tests run the real main on a simulated network and clock.
 import tasks
-import server/scenarios { checkpoint, send_sigterm, write_bytes }
+import server/scenarios { checkpoint, move_clock, send_sigterm, wait, write_bytes }
 
 with scenarios
 
@@ -25,6 +25,13 @@ fn refusal(request: Str) -> Text {
   reply = ask(request)
   ["ERR", code, ..] = reply.words().list()[..] else return reply
   code
+}
+
+// Returns the first word of a message's status.
+fn state(name: Str) -> Text { ask("STATUS {name}").words().list()[1] }
+
+fn set_up(requests: [Str]) {
+  for request in requests { expect ask(request).starts_with("OK") }
 }
 
 // ## Stored messages
@@ -98,7 +105,69 @@ test "a word that's too wide is named, and not cut off" {
   })
 }
 
+// ## Active messages
+
+test "an urgent message hides another for its lifetime, whatever the date does" {
+  with_sign(() => {
+    set_up(["STORE slow SLOW", "STORE stop STOP", "ACTIVATE slow 10 60"])
+    expect ask("ACTIVATE stop 200 9")
+      == "OK showing shown_ms=0 passes=0 priority=200 remaining_ms=9000"
+    move_clock(1h)
+    expect state("slow") == "hidden"
+    expect ask("VIEW").starts_with("OK showing name=stop page=1/1")
+
+    wait(10s)
+    expect ask("VIEW").starts_with("OK showing name=slow page=1/1")
+    expect ask("STATUS stop") == "OK expired shown_ms=9000 passes=4"
+
+    wait(60s)
+    expect ask("VIEW").starts_with("OK blank")
+    expect ask("STATUS slow").starts_with("OK expired shown_ms=51000 ")
+  })
+}
+
+test "an active message has to be canceled before it's deleted" {
+  with_sign(() => {
+    set_up(["STORE slow SLOW", "ACTIVATE slow 10 60"])
+    expect refusal("DELETE slow") == "active"
+    for _ in 0..2 { expect ask("CANCEL slow").starts_with("OK canceled") }
+    expect ask("DELETE slow") == "OK"
+    expect refusal("ACTIVATE slow 10 60") == "no_such_message"
+  })
+}
+
+test "when clients activate at once, the most urgent message gets the sign" {
+  with_sign(() => {
+    set_up(["STORE m0 A", "STORE m1 B", "STORE m2 C"])
+    _ = simulate(only: [], () => tasks.map_index(3, i => send("c{i}", "ACTIVATE m{i} {3 - i} 60")))
+    expect ["m0", "m1", "m2"].map(name => state(name)) == ["showing", "hidden", "hidden"]
+  })
+}
+
 // ## Failed pixels
+
+test "a message that becomes illegible gives way, and returns after a repair" {
+  with_sign(() => {
+    set_up(["STORE go GO", "STORE stop STOP", "ACTIVATE go 1 60", "ACTIVATE stop 200 60"])
+    set_up(["PIXELS dead 0 0 12 8"])
+    expect state("stop") == "illegible"
+    expect refusal("ACTIVATE stop 255 60") == "illegible"
+    expect ask("VIEW") == """
+      OK showing name=go page=1/1 lines=8
+      .............###...###..
+      ............#...#.#...#.
+      ............#.....#...#.
+      ............#.###.#...#.
+      ............#...#.#...#.
+      ............#...#.#...#.
+      .............####..###..
+      ........................
+      """
+
+    set_up(["PIXELS ok 0 0 24 8"])
+    expect state("stop") == "showing"
+  })
+}
 
 test "failed pixels can be read back" {
   with_sign(() => {

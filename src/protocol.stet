@@ -3,23 +3,33 @@ import ./board { Area, Pixel }
 import ./markup { Message }
 import ./name { Name }
 import ./rejection { Rejection }
+import ./schedule { Priority }
+import ./sign { LifetimeSeconds }
 
 pub type Command =
   | store(name: Name, message: Message)
   | get(name: Name)
   | delete(name: Name)
   | preview(name: Name)
+  | activate(name: Name, priority: Priority, lifetime: LifetimeSeconds)
+  | cancel(name: Name)
+  | status(name: Name)
+  | view
   | set_pixels(area: Area, kind: Pixel)
   | faults
 
 table usage(verb: Str) -> Str? {
-  "STORE"   => "STORE name markup"
-  "GET"     => "GET name"
-  "DELETE"  => "DELETE name"
-  "PREVIEW" => "PREVIEW name"
-  "PIXELS"  => "PIXELS dead|stuck|ok x y [width height]"
-  "FAULTS"  => "FAULTS"
-  else      => none
+  "STORE"    => "STORE name markup"
+  "GET"      => "GET name"
+  "DELETE"   => "DELETE name"
+  "PREVIEW"  => "PREVIEW name"
+  "ACTIVATE" => "ACTIVATE name priority seconds"
+  "CANCEL"   => "CANCEL name"
+  "STATUS"   => "STATUS name"
+  "VIEW"     => "VIEW"
+  "PIXELS"   => "PIXELS dead|stuck|ok x y [width height]"
+  "FAULTS"   => "FAULTS"
+  else       => none
 }
 
 pub fn parse(line: [u8]) -> Command {
@@ -30,6 +40,11 @@ pub fn parse(line: [u8]) -> Command {
     ["GET", name] => :get(parse_name(name))
     ["DELETE", name] => :delete(parse_name(name))
     ["PREVIEW", name] => :preview(parse_name(name))
+    ["ACTIVATE", name, priority, seconds] =>
+      :activate(parse_name(name), parse_priority(priority), parse_lifetime(seconds))
+    ["CANCEL", name] => :cancel(parse_name(name))
+    ["STATUS", name] => :status(parse_name(name))
+    ["VIEW"] => :view
     ["PIXELS", kind, x, y] => :set_pixels(parse_area(x, y, "1", "1"), parse_pixel(kind))
     ["PIXELS", kind, x, y, width, height] =>
       :set_pixels(parse_area(x, y, width, height), parse_pixel(kind))
@@ -45,6 +60,14 @@ fn parse_name(word: Str) -> Name {
 
 fn parse_number(word: Str) -> Int {
   word.to_int() else fail Rejection.bad_argument("a whole number")
+}
+
+fn parse_priority(word: Str) -> Priority {
+  Priority.of(parse_number(word)) else fail Rejection.bad_argument("a priority from 1 to 255")
+}
+
+fn parse_lifetime(word: Str) -> LifetimeSeconds {
+  LifetimeSeconds.of(parse_number(word)) else fail Rejection.bad_argument("1 to 1000000000 seconds")
 }
 
 fn parse_pixel(word: Str) -> Pixel {

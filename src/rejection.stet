@@ -7,6 +7,8 @@ pub type Rejection =
   | no_such_message
   | name_taken
   | memory_full
+  | schedule_full
+  | active
   | too_wide(word: Text)
   | too_long
   | illegible
@@ -20,6 +22,8 @@ pub fn Rejection.reply(self) -> Text {
     :no_such_message => "ERR no_such_message nothing is stored under that name"
     :name_taken => "ERR name_taken a different message has that name"
     :memory_full => "ERR memory_full delete a message first"
+    :schedule_full => "ERR schedule_full cancel a message first"
+    :active => "ERR active cancel the message first"
     :too_wide(word) => "ERR too_wide {word} is wider than the sign"
     :too_long => "ERR too_long the words don't fit on the sign's pages"
     :illegible => "ERR illegible failed pixels would change a character wherever it went"

@@ -5,6 +5,8 @@
 import ./layout { Layout }
 import ./markup { Message }
 import ./name { Name }
+import ./survey { Survey }
+import ./typesetting
 
 // A higher priority is more urgent.
 pub type Priority = Int where 1 <= it <= 255
@@ -60,6 +62,19 @@ pub fn Schedule.find(self, name: Name) -> Size? {
 pub fn Schedule.add(edit self, take activation: Activation) { @activations.push(activation) }
 
 pub fn Schedule.remove(edit self, index: Size) -> Activation { @activations.remove(index) }
+
+// Call this when pixels have changed. A message starts again only if its words change pages.
+pub fn Schedule.lay_out_again(edit self, survey: Survey) {
+  for edit activation in @activations {
+    layout = typesetting.lay_out(activation.message, survey)
+    if words_by_page(layout) != words_by_page(activation.layout) { activation.streak_ms = 0 }
+    activation.layout = layout
+  }
+}
+
+fn words_by_page(layout: Layout?) -> List<List<Text>>? {
+  (try layout).pages.map(page => page.words())
+}
 
 // Moves time forward. `is_lit` says whether the sign had power in the meantime.
 pub fn Schedule.advance(edit self, to: Int, is_lit: Bool) {

@@ -4,13 +4,28 @@ import ./board { Area, Board, Pixel }
 import ./layout { Layout }
 import ./markup { Message }
 import ./name { Name }
+import ./picture { Picture }
 import ./rejection { Rejection }
+import ./schedule { Activation, Priority, Schedule, Tally }
 import ./survey { Survey }
 import ./typesetting
 
 const max_messages = 10_000
+const max_active = 64
 
-pub type Sign { survey: Frozen<Survey>, messages: Table<Name, Message> = Table() }
+pub type LifetimeSeconds = Int where 1 <= it <= 1_000_000_000
+
+// The first three are for a message that isn't active.
+pub type State = stored | expired | canceled | showing | hidden | illegible
+
+// While a message is active, its state and its tally come from the schedule instead.
+data Stored { message: Message, state: State = :stored, tally: Tally = Tally {} }
+
+pub type Sign {
+  survey: Frozen<Survey>,
+  messages: Table<Name, Stored> = Table(),
+  schedule: Schedule = Schedule(),
+}
 
 pub fn Sign.new(take board: Board) -> Sign { Sign { survey: Frozen.of(Survey(board)) } }
 
@@ -18,23 +33,27 @@ pub fn Sign.visit_tables(edit self, edit visitor: Visitor) { @messages.visit(edi
 
 // ## Stored messages
 
-// A name keeps its message until it's deleted. Storing the same one again is a harmless retry.
+// A name keeps its message until it's deleted, so that its time on the sign is that message's.
+// Storing the same one again is a harmless retry.
 pub fn Sign.store(edit self, name: Name, message: Message) {
   if @messages.get(name) is some(stored) {
-    if stored.markup != message.markup { fail Rejection.name_taken }
+    if stored.message.markup != message.markup { fail Rejection.name_taken }
     return
   }
 
   if @messages.size() >= max_messages { fail Rejection.memory_full }
-  @messages.put(name, message)
+  @messages.put(name, Stored { message })
 }
 
-pub fn Sign.message(self, name: Name) -> Message {
+fn Sign.stored(self, name: Name) -> read Stored {
   @messages.get(name) else fail Rejection.no_such_message
 }
 
+pub fn Sign.message(self, name: Name) -> Message { @stored(name).message }
+
 pub fn Sign.delete(edit self, name: Name) {
   if not @messages.has(name) { fail Rejection.no_such_message }
+  if @schedule.find(name) is not none { fail Rejection.active }
   @messages.remove(name)
 }
 
@@ -44,10 +63,88 @@ pub fn Sign.preview(self, name: Name) -> Layout {
   typesetting.lay_out(message, @survey.value) else fail typesetting.refusal(message, @board())
 }
 
+// ## Active messages
+
+// Catches up with the clock. Call this before anything else in each request.
+pub fn Sign.advance(edit self, to: Int) {
+  @schedule.advance(to, true)
+  while @schedule.activations.find_where(each => each.expires_at <= to) is some(index) {
+    @retire(index, :expired)
+  }
+}
+
+// Activating an active message replaces its priority and lifetime. Its pages keep turning, or a
+// client that renewed it often would hold it on the first.
+pub fn Sign.activate(edit self, name: Name, priority: Priority, lifetime: LifetimeSeconds) {
+  layout = @preview(name)
+  Stored { message, tally, .. } = @stored(name)
+  expires_at = @schedule.now + lifetime * 1000
+  var activation = Activation { name, message, layout, priority, expires_at, tally }
+  if @schedule.find(name) is some(index) {
+    earlier = @schedule.remove(index)
+    activation.tally = earlier.tally
+    activation.streak_ms = earlier.streak_ms
+  }
+
+  if @schedule.activations.size >= max_active { fail Rejection.schedule_full }
+  @schedule.add(activation)
+}
+
+// Does nothing to a message that isn't active, since it may just have expired.
+pub fn Sign.cancel(edit self, name: Name) {
+  if not @messages.has(name) { fail Rejection.no_such_message }
+  if @schedule.find(name) is some(index) { @retire(index, :canceled) }
+}
+
+fn Sign.retire(edit self, index: Size, state: State) {
+  activation = @schedule.remove(index)
+  edit stored = @messages.at_to_edit(activation.name)
+  stored.state = state
+  stored.tally = activation.tally
+}
+
+// ## Reading back
+
+pub data Status { state: State, tally: Tally, lease: Lease? = none }
+pub data Lease { priority: Priority, remaining_ms: Int }
+
+pub fn Sign.status(self, name: Name) -> Status {
+  index = @schedule.find(name) else {
+    stored = @stored(name)
+    return Status { state: stored.state, tally: stored.tally }
+  }
+
+  Activation { layout, priority, expires_at, tally, .. } = @schedule.activations[index]
+  state: State = if layout is none {
+    :illegible
+  } else if @schedule.top() == index {
+    :showing
+  } else {
+    :hidden
+  }
+
+  Status { state, tally, lease: Lease { priority, remaining_ms: expires_at - @schedule.now } }
+}
+
+pub data View { picture: Picture, caption: Caption? = none }
+pub data Caption { name: Name, page_number: Int, page_count: Int }
+
+// Returns what a passerby sees now.
+pub fn Sign.view(self) -> View {
+  top = @schedule.activations[@schedule.top() else return View { picture: Picture.blank(@board()) }]
+  layout = top.layout else panic("a message without a layout is never on top")
+  index = top.page_index(layout)
+  View {
+    picture: layout.pages[index].picture(layout.font, @board()),
+    caption: Caption { name: top.name, page_number: index + 1, page_count: layout.pages.size },
+  }
+}
+
 // ## The hardware
 
 pub fn Sign.board(self) -> read Board { @survey.board }
 
 pub fn Sign.set_pixels(edit self, area: Area, kind: Pixel) {
   @survey.edit_value(survey => survey.set(area, kind))
+  @schedule.lay_out_again(@survey.value)
 }

@@ -18,11 +18,11 @@ pub const options: listener.Options = listener.Options {
   limits: tasks.Limits { cpu: :per_slice(10s), memory: 32 << 20 },
 }
 
-pub fn handle_connection(edit connection: listener.Connection) {
+pub fn handle_connection(edit connection: listener.Connection, started: MonotonicTime) {
   loop {
     connection.mark_idle()  // A shutdown doesn't wait for a connection that is between requests.
     line = connection.read_line(max_line_size)
-    reply = respond(line) catch rejection {
+    reply = respond(line, started) catch rejection {
       // The client may be speaking another protocol, so its later lines mustn't run as commands.
       if rejection is :unknown_command { return connection.send("{rejection.reply()}\n") }
       rejection.reply()
@@ -32,9 +32,13 @@ pub fn handle_connection(edit connection: listener.Connection) {
   }
 }
 
-fn respond(line: [u8]) -> Text {
+fn respond(line: [u8], started: MonotonicTime) -> Text {
   command = protocol.parse(line)
-  shared_state.change(SharedSign, (sign, _) => commands.run(edit sign, command))
+  shared_state.change(SharedSign, (sign, _) => {
+    // The clock is read inside the change, so that changes see it in order.
+    sign.advance((Clock.monotonic() - started).ms())
+    commands.run(edit sign, command)
+  })
 }
 
 pub fn send_goodbye(socket: net.Conn, reason: listener.EndReason) {
