@@ -2,6 +2,7 @@
 import ./board { Board }
 import ./layout { Layout }
 import ./protocol { Command }
+import ./sensors { Sensors }
 import ./sign { Sign, Status, View }
 
 pub fn run(edit sign: Sign, command: Command) -> Text {
@@ -25,12 +26,21 @@ pub fn run(edit sign: Sign, command: Command) -> Text {
       "OK {describe(sign.status(name))}"
     }
     :status(name) => "OK {describe(sign.status(name))}"
-    :view => view(sign.view())
+    :view => view(sign.view(), sign.sensors)
     :set_pixels(area, kind) => {
       sign.set_pixels(area, kind)
       "OK"
     }
     :faults => faults(sign.board())
+    :set_light(lux) => {
+      sign.set_light(lux)
+      "OK brightness={sign.sensors.brightness()}"
+    }
+    :set_temperature(celsius) => {
+      sign.set_temperature(celsius)
+      "OK brightness={sign.sensors.brightness()}"
+    }
+    :info => info(sign.board(), sign.sensors)
   }
 }
 
@@ -40,13 +50,13 @@ fn describe(status: Status) -> Text {
   "{text} priority={lease.priority} remaining_ms={lease.remaining_ms}"
 }
 
-fn view(seen: View) -> Text {
+fn view(seen: View, sensors: Sensors) -> Text {
   heading = match seen.caption {
     some(caption) => "showing name={caption.name} page={caption.page_number}/{caption.page_count}"
-    none => "blank"
+    none => if sensors.is_overheated { "overheated" } else { "blank" }
   }
 
-  listing("OK {heading}", seen.picture.rows())
+  listing("OK {heading} brightness={sensors.brightness()}", seen.picture.rows())
 }
 
 fn preview(layout: Layout, board: Board) -> Text {
@@ -61,6 +71,11 @@ fn preview(layout: Layout, board: Board) -> Text {
 
 fn faults(board: Board) -> Text {
   listing("OK dead={board.count(:dead)} stuck={board.count(:stuck)}", board.fault_map())
+}
+
+fn info(board: Board, sensors: Sensors) -> Text {
+  size = "width={board.width} height={board.height}"
+  "OK {size} lux={sensors.lux} celsius={sensors.celsius} brightness={sensors.brightness()}"
 }
 
 // A reply of several lines says at the end of its first how many follow.

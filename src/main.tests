@@ -153,7 +153,7 @@ test "a message that becomes illegible gives way, and returns after a repair" {
     expect state("stop") == "illegible"
     expect refusal("ACTIVATE stop 255 60") == "illegible"
     expect ask("VIEW") == """
-      OK showing name=go page=1/1 lines=8
+      OK showing name=go page=1/1 brightness=100 lines=8
       .............###...###..
       ............#...#.#...#.
       ............#.....#...#.
@@ -181,6 +181,34 @@ test "failed pixels can be read back" {
       ..xxx..................*
       ........................
       """
+  })
+}
+
+// ## Daylight and heat
+
+test "the brightness follows the sensors" {
+  with_sign(() => {
+    expect ask("LIGHT 5000") == "OK brightness=70"
+    expect ask("TEMPERATURE 70") == "OK brightness=60"
+    for request in ["LIGHT -1", "LIGHT 200001", "TEMPERATURE 151", "TEMPERATURE hot"] {
+      expect refusal(request) == "bad_argument"
+    }
+
+    expect ask("INFO") == "OK width=24 height=8 lux=5000 celsius=70 brightness=60"
+  })
+}
+
+test "an overheated sign is dark, even its stuck pixels, and nothing earns time" {
+  with_sign(() => {
+    set_up(["PIXELS stuck 0 0", "TEMPERATURE 90", "STORE go GO", "ACTIVATE go 1 5"])
+    expect state("go") == "overheated"
+    view = ask("VIEW")
+    expect view.starts_with("OK overheated brightness=0 lines=8") and not view.has('#')
+
+    wait(10s)
+    set_up(["TEMPERATURE 20"])
+    expect ask("STATUS go") == "OK expired shown_ms=0 passes=0"
+    expect ask("VIEW").starts_with("OK blank brightness=100 lines=8\n#.....")
   })
 }
 

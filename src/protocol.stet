@@ -4,6 +4,7 @@ import ./markup { Message }
 import ./name { Name }
 import ./rejection { Rejection }
 import ./schedule { Priority }
+import ./sensors { Celsius, Lux }
 import ./sign { LifetimeSeconds }
 
 pub type Command =
@@ -17,19 +18,25 @@ pub type Command =
   | view
   | set_pixels(area: Area, kind: Pixel)
   | faults
+  | set_light(lux: Lux)
+  | set_temperature(celsius: Celsius)
+  | info
 
 table usage(verb: Str) -> Str? {
-  "STORE"    => "STORE name markup"
-  "GET"      => "GET name"
-  "DELETE"   => "DELETE name"
-  "PREVIEW"  => "PREVIEW name"
-  "ACTIVATE" => "ACTIVATE name priority seconds"
-  "CANCEL"   => "CANCEL name"
-  "STATUS"   => "STATUS name"
-  "VIEW"     => "VIEW"
-  "PIXELS"   => "PIXELS dead|stuck|ok x y [width height]"
-  "FAULTS"   => "FAULTS"
-  else       => none
+  "STORE"       => "STORE name markup"
+  "GET"         => "GET name"
+  "DELETE"      => "DELETE name"
+  "PREVIEW"     => "PREVIEW name"
+  "ACTIVATE"    => "ACTIVATE name priority seconds"
+  "CANCEL"      => "CANCEL name"
+  "STATUS"      => "STATUS name"
+  "VIEW"        => "VIEW"
+  "PIXELS"      => "PIXELS dead|stuck|ok x y [width height]"
+  "FAULTS"      => "FAULTS"
+  "LIGHT"       => "LIGHT lux"
+  "TEMPERATURE" => "TEMPERATURE celsius"
+  "INFO"        => "INFO"
+  else          => none
 }
 
 pub fn parse(line: [u8]) -> Command {
@@ -49,6 +56,9 @@ pub fn parse(line: [u8]) -> Command {
     ["PIXELS", kind, x, y, width, height] =>
       :set_pixels(parse_area(x, y, width, height), parse_pixel(kind))
     ["FAULTS"] => :faults
+    ["LIGHT", lux] => :set_light(parse_lux(lux))
+    ["TEMPERATURE", celsius] => :set_temperature(parse_celsius(celsius))
+    ["INFO"] => :info
     [verb, ..] if usage(verb) is some(form) => fail Rejection.bad_argument(form)
     else => fail Rejection.unknown_command
   }
@@ -68,6 +78,14 @@ fn parse_priority(word: Str) -> Priority {
 
 fn parse_lifetime(word: Str) -> LifetimeSeconds {
   LifetimeSeconds.of(parse_number(word)) else fail Rejection.bad_argument("1 to 1000000000 seconds")
+}
+
+fn parse_lux(word: Str) -> Lux {
+  Lux.of(parse_number(word)) else fail Rejection.bad_argument("0 to 200000 lux")
+}
+
+fn parse_celsius(word: Str) -> Celsius {
+  Celsius.of(parse_number(word)) else fail Rejection.bad_argument("-90 to 150 degrees Celsius")
 }
 
 fn parse_pixel(word: Str) -> Pixel {

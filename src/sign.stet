@@ -7,6 +7,7 @@ import ./name { Name }
 import ./picture { Picture }
 import ./rejection { Rejection }
 import ./schedule { Activation, Priority, Schedule, Tally }
+import ./sensors { Celsius, Lux, Sensors }
 import ./survey { Survey }
 import ./typesetting
 
@@ -16,7 +17,7 @@ const max_active = 64
 pub type LifetimeSeconds = Int where 1 <= it <= 1_000_000_000
 
 // The first three are for a message that isn't active.
-pub type State = stored | expired | canceled | showing | hidden | illegible
+pub type State = stored | expired | canceled | showing | hidden | illegible | overheated
 
 // While a message is active, its state and its tally come from the schedule instead.
 data Stored { message: Message, state: State = :stored, tally: Tally = Tally {} }
@@ -25,6 +26,7 @@ pub type Sign {
   survey: Frozen<Survey>,
   messages: Table<Name, Stored> = Table(),
   schedule: Schedule = Schedule(),
+  pub readonly sensors: Sensors = Sensors(),
 }
 
 pub fn Sign.new(take board: Board) -> Sign { Sign { survey: Frozen.of(Survey(board)) } }
@@ -67,7 +69,7 @@ pub fn Sign.preview(self, name: Name) -> Layout {
 
 // Catches up with the clock. Call this before anything else in each request.
 pub fn Sign.advance(edit self, to: Int) {
-  @schedule.advance(to, true)
+  @schedule.advance(to, is_lit: not @sensors.is_overheated)
   while @schedule.activations.find_where(each => each.expires_at <= to) is some(index) {
     @retire(index, :expired)
   }
@@ -114,16 +116,15 @@ pub fn Sign.status(self, name: Name) -> Status {
     return Status { state: stored.state, tally: stored.tally }
   }
 
-  Activation { layout, priority, expires_at, tally, .. } = @schedule.activations[index]
-  state: State = if layout is none {
-    :illegible
-  } else if @schedule.top() == index {
-    :showing
-  } else {
-    :hidden
-  }
+  Activation { priority, expires_at, tally, .. } = @schedule.activations[index]
+  lease = Lease { priority, remaining_ms: expires_at - @schedule.now }
+  Status { state: @active_state(index), tally, lease }
+}
 
-  Status { state, tally, lease: Lease { priority, remaining_ms: expires_at - @schedule.now } }
+fn Sign.active_state(self, index: Size) -> State {
+  if @schedule.activations[index].layout is none { return :illegible }
+  if @schedule.top() != index { return :hidden }
+  if @sensors.is_overheated { :overheated } else { :showing }
 }
 
 pub data View { picture: Picture, caption: Caption? = none }
@@ -131,6 +132,7 @@ pub data Caption { name: Name, page_number: Int, page_count: Int }
 
 // Returns what a passerby sees now.
 pub fn Sign.view(self) -> View {
+  if @sensors.is_overheated { return View { picture: Picture.dark(@board()) } }
   top = @schedule.activations[@schedule.top() else return View { picture: Picture.blank(@board()) }]
   layout = top.layout else panic("a message without a layout is never on top")
   index = top.page_index(layout)
@@ -148,3 +150,7 @@ pub fn Sign.set_pixels(edit self, area: Area, kind: Pixel) {
   @survey.edit_value(survey => survey.set(area, kind))
   @schedule.lay_out_again(@survey.value)
 }
+
+pub fn Sign.set_light(edit self, lux: Lux) { @sensors.set_light(lux) }
+
+pub fn Sign.set_temperature(edit self, celsius: Celsius) { @sensors.set_temperature(celsius) }
