@@ -41,6 +41,10 @@ pub fn run(edit sign: Sign, command: Command) -> Text {
       "OK brightness={sign.sensors.brightness()}"
     }
     :info => info(sign.board(), sign.sensors)
+    :skip(ms) => {
+      sign.skip(ms)
+      "OK"
+    }
   }
 }
 

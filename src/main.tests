@@ -5,12 +5,12 @@ import server/scenarios { checkpoint, move_clock, send_sigterm, wait, write_byte
 with scenarios
 
 // This sign has room for one line of four medium characters, with a pixel to spare each way.
-fn with_sign(scenario: fn()) {
-  scenarios.run(
-    main,
-    settings: ["--listen", "127.0.0.1:8090", "--width", "24", "--height", "8"],
-    scenario,
-  )
+const small_sign: List<Text> = ["--listen", "127.0.0.1:8090", "--width", "24", "--height", "8"]
+
+fn with_sign(scenario: fn()) { scenarios.run(main, settings: small_sign, scenario) }
+
+fn with_manual_clock(scenario: fn()) {
+  scenarios.run(main, settings: small_sign + ["--manual-clock"], scenario)
 }
 
 // Sends a request on the named connection, which stays open, and returns the reply.
@@ -141,6 +141,36 @@ test "when clients activate at once, the most urgent message gets the sign" {
     set_up(["STORE m0 A", "STORE m1 B", "STORE m2 C"])
     _ = simulate(only: [], () => tasks.map_index(3, i => send("c{i}", "ACTIVATE m{i} {3 - i} 60")))
     expect ["m0", "m1", "m2"].map(name => state(name)) == ["showing", "hidden", "hidden"]
+  })
+}
+
+// ## The manual clock
+
+test "a manual clock moves only when it's told to, and only forward" {
+  with_manual_clock(() => {
+    set_up(["STORE slow GO SLOW", "ACTIVATE slow 1 60", "ADVANCE 2500"])
+    wait(5s)
+    expect ask("STATUS slow") == "OK showing shown_ms=2500 passes=0 priority=1 remaining_ms=57500"
+    for ms in [-1, Int.max_value()] { expect refusal("ADVANCE {ms}") == "bad_argument" }
+  })
+}
+
+test "a real clock can't be moved" {
+  with_sign(() => { expect refusal("ADVANCE 1") == "real_clock" })
+}
+
+test "neither a renewal nor a small shift sends a message back to its first page" {
+  with_manual_clock(() => {
+    set_up(["STORE slow GO SLOW", "ACTIVATE slow 1 2", "ADVANCE 1500", "ACTIVATE slow 1 2"])
+    set_up(["PIXELS dead 0 0 24 1", "ADVANCE 500"])
+    expect ask("VIEW").starts_with("OK showing name=slow page=2/2")
+  })
+}
+
+test "a message starts again when failed pixels move its words to other pages" {
+  with_manual_clock(() => {
+    set_up(["STORE lanes A B", "ACTIVATE lanes 1 60", "ADVANCE 3000", "PIXELS dead 0 0 16 8"])
+    expect ask("VIEW").starts_with("OK showing name=lanes page=1/2")
   })
 }
 

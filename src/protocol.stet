@@ -21,6 +21,7 @@ pub type Command =
   | set_light(lux: Lux)
   | set_temperature(celsius: Celsius)
   | info
+  | skip(ms: Int)
 
 table usage(verb: Str) -> Str? {
   "STORE"       => "STORE name markup"
@@ -36,6 +37,7 @@ table usage(verb: Str) -> Str? {
   "LIGHT"       => "LIGHT lux"
   "TEMPERATURE" => "TEMPERATURE celsius"
   "INFO"        => "INFO"
+  "ADVANCE"     => "ADVANCE milliseconds"
   else          => none
 }
 
@@ -59,6 +61,7 @@ pub fn parse(line: [u8]) -> Command {
     ["LIGHT", lux] => :set_light(parse_lux(lux))
     ["TEMPERATURE", celsius] => :set_temperature(parse_celsius(celsius))
     ["INFO"] => :info
+    ["ADVANCE", ms] => :skip(parse_number(ms))
     [verb, ..] if usage(verb) is some(form) => fail Rejection.bad_argument(form)
     else => fail Rejection.unknown_command
   }

@@ -13,6 +13,7 @@ import ./typesetting
 
 const max_messages = 10_000
 const max_active = 64
+const max_uptime_ms = 1 << 53  // Only a manual clock could get this far.
 
 pub type LifetimeSeconds = Int where 1 <= it <= 1_000_000_000
 
@@ -73,6 +74,12 @@ pub fn Sign.advance(edit self, to: Int) {
   while @schedule.activations.find_where(each => each.expires_at <= to) is some(index) {
     @retire(index, :expired)
   }
+}
+
+pub fn Sign.skip(edit self, ms: Int) {
+  time_left = max_uptime_ms - @schedule.now
+  if not (0 <= ms <= time_left) { fail Rejection.bad_argument("0 to {time_left} milliseconds") }
+  @advance(@schedule.now + ms)
 }
 
 // Activating an active message replaces its priority and lifetime. Its pages keep turning, or a

@@ -5,9 +5,12 @@ import tasks
 import server/listener
 import ./commands
 import ./protocol
+import ./rejection { Rejection }
 import ./sign { Sign }
 
 pub shared port SharedSign = SharedState<Sign>
+
+pub type Timing = real(started: MonotonicTime) | manual
 
 const max_line_size = 1_024
 
@@ -18,11 +21,11 @@ pub const options: listener.Options = listener.Options {
   limits: tasks.Limits { cpu: :per_slice(10s), memory: 32 << 20 },
 }
 
-pub fn handle_connection(edit connection: listener.Connection, started: MonotonicTime) {
+pub fn handle_connection(edit connection: listener.Connection, timing: Timing) {
   loop {
     connection.mark_idle()  // A shutdown doesn't wait for a connection that is between requests.
     line = connection.read_line(max_line_size)
-    reply = respond(line, started) catch rejection {
+    reply = respond(line, timing) catch rejection {
       // The client may be speaking another protocol, so its later lines mustn't run as commands.
       if rejection is :unknown_command { return connection.send("{rejection.reply()}\n") }
       rejection.reply()
@@ -32,11 +35,16 @@ pub fn handle_connection(edit connection: listener.Connection, started: Monotoni
   }
 }
 
-fn respond(line: [u8], started: MonotonicTime) -> Text {
+fn respond(line: [u8], timing: Timing) -> Text {
   command = protocol.parse(line)
   shared_state.change(SharedSign, (sign, _) => {
-    // The clock is read inside the change, so that changes see it in order.
-    sign.advance((Clock.monotonic() - started).ms())
+    if timing is :real(started) {
+      if command is :skip(_) { fail Rejection.real_clock }
+
+      // The clock is read inside the change, so that changes see it in order.
+      sign.advance((Clock.monotonic() - started).ms())
+    }
+
     commands.run(edit sign, command)
   })
 }
