@@ -76,6 +76,11 @@ pub fn Sign.advance(edit self, to: Int) {
   }
 }
 
+// Ends the streak of a message that has just left the sign, in case it's back before time moves.
+fn Sign.settle(edit self) {
+  @schedule.advance(@schedule.now, is_lit: not @sensors.is_overheated)
+}
+
 pub fn Sign.skip(edit self, ms: Int) {
   time_left = max_uptime_ms - @schedule.now
   if not (0 <= ms <= time_left) { fail Rejection.bad_argument("0 to {time_left} milliseconds") }
@@ -97,6 +102,7 @@ pub fn Sign.activate(edit self, name: Name, priority: Priority, lifetime: Lifeti
 
   if @schedule.activations.size >= max_active { fail Rejection.schedule_full }
   @schedule.add(activation)
+  @settle()
 }
 
 // Does nothing to a message that isn't active, since it may just have expired.
@@ -156,8 +162,12 @@ pub fn Sign.board(self) -> read Board { @survey.board }
 pub fn Sign.set_pixels(edit self, area: Area, kind: Pixel) {
   @survey.edit_value(survey => survey.set(area, kind))
   @schedule.lay_out_again(@survey.value)
+  @settle()
 }
 
 pub fn Sign.set_light(edit self, lux: Lux) { @sensors.set_light(lux) }
 
-pub fn Sign.set_temperature(edit self, celsius: Celsius) { @sensors.set_temperature(celsius) }
+pub fn Sign.set_temperature(edit self, celsius: Celsius) {
+  @sensors.set_temperature(celsius)
+  @settle()
+}
