@@ -2,10 +2,17 @@
 """Drives the built sign over real sockets. PROGRAM is its path, and PORT is a free port."""
 import contextlib
 import os
+import random
 import socket
 import subprocess
+import time
 
 PORT = int(os.environ["PORT"])
+
+
+def field(reply, name):
+    values = [word.split("=")[1] for word in reply.split() if word.startswith(name + "=")]
+    return int(values[0]) if values else None
 
 
 class Client:
@@ -19,6 +26,7 @@ class Client:
 
     def ok(self, request):
         reply = self.ask(request)
+        self.lines = [self.stream.readline() for _ in range(field(reply, "lines") or 0)]
         assert reply.split()[:1] == ["OK"], (request, reply)
         return reply
 
@@ -45,4 +53,46 @@ def many_clients_fill_the_memory():
         clients[1].ok("STORE extra A")
 
 
+def hidden_time_is_not_counted_on_the_real_clock():
+    with running_sign():
+        client = Client()
+        client.ok("STORE works ROAD WORKS")
+        client.ok("STORE crash CRASH AHEAD")
+        client.ok("ACTIVATE works 10 60")
+        client.ok("ACTIVATE crash 200 1")
+        time.sleep(1.2)
+        assert client.ok("VIEW").startswith("OK showing name=works")
+        assert client.ok("STATUS crash") == "OK expired shown_ms=1000 passes=0"
+        status = client.ok("STATUS works")
+        assert field(status, "shown_ms") + field(status, "remaining_ms") == 59_000, status
+
+
+def timed(client, request):
+    start = time.monotonic()
+    client.ok(request)
+    print(f"{time.monotonic() - start:6.3f} s  {request}")
+
+
+def the_largest_sign_lays_out_a_full_schedule(markup):
+    with running_sign("--width", "256", "--height", "64"):
+        client = Client()
+        rng = random.Random(1)
+        for _ in range(300):
+            client.ok(f"PIXELS dead {rng.randrange(256)} {rng.randrange(64)}")
+        for number in range(64):
+            client.ok(f"STORE m{number} {markup}")
+            client.ok(f"ACTIVATE m{number} {number + 1} 1000000000")
+        timed(client, "PREVIEW m0")
+        timed(client, "PIXELS dead 100 30")
+        assert client.ok("VIEW").startswith("OK showing name=m63") and len(client.lines) == 64
+        timed(client, "PIXELS stuck 0 0 256 64")
+        assert client.ok("STATUS m63").startswith("OK illegible")
+        timed(client, "PIXELS ok 0 0 256 64")
+        assert client.ok("STATUS m63").startswith("OK showing")
+
+
 many_clients_fill_the_memory()
+hidden_time_is_not_counted_on_the_real_clock()
+the_largest_sign_lays_out_a_full_schedule("M " * 505)
+# Lines that fill half the width have the most pixels to try in the most places.
+the_largest_sign_lays_out_a_full_schedule(("M" * 13 + "[line]") * 53)
