@@ -65,14 +65,20 @@ fn aligned_x(alignment: Alignment, spare_columns: Int) -> Int {
   }
 }
 
+// Searches outward from the ideal column, so a spot has to have fewer wrong pixels to be better.
 fn best_in_row(text: Str, y: Int, ideal: Spot, font: Font, survey: Survey) -> Spot? {
   padded = " {text} "
-  var best: Spot? = none
-  for x in 0..=survey.board.width - font.text_width(text) {
-    wrong_pixels = survey.wrong_pixels(font, padded, x - font.pitch(), y) else continue
-    cost = Cost { wrong_pixels, shift: (x - ideal.x).abs() + (y - ideal.y).abs() }
-    if best is some(rival) and rival.cost <= cost { continue }
-    best = Spot { x, y, cost }
+  last_x = survey.board.width - font.text_width(text)
+  var best: Spot? = none, to_beat = Int.max_value()
+  for offset in 0..=max(ideal.x, last_x - ideal.x) {
+    for x in [ideal.x - offset, ideal.x + offset] {
+      if not (0 <= x <= last_x) { continue }
+      wrong_pixels =
+        survey.wrong_pixels(font, padded, x - font.pitch(), y, below: to_beat) else continue
+      best = Spot { x, y, cost: Cost { wrong_pixels, shift: offset + (y - ideal.y).abs() } }
+      if wrong_pixels == 0 { return best }
+      to_beat = wrong_pixels
+    }
   }
 
   best

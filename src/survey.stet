@@ -35,14 +35,16 @@ pub fn Survey.is_legible(self, font: Font, char: u8, x: Int, y: Int) -> Bool {
   (@cell(font, x, y).legible & bit(char)) != 0
 }
 
-// Counts the pixels that would be wrong if the text started here. Returns none if it's illegible.
-pub fn Survey.wrong_pixels(self, font: Font, text: Str, x: Int, y: Int) -> Int? {
+// Counts the pixels that would be wrong if the text started here. Returns none if it's illegible,
+// or as soon as the count reaches `below`.
+pub fn Survey.wrong_pixels(self, font: Font, text: Str, x: Int, y: Int, below: Int) -> Int? {
   var total = 0
   for index, char in text.bytes {
     cell = @cell(font, x + index * font.pitch(), y)
     if (cell.legible & bit(char)) == 0 { return none }
     shape = font.shape(char)
     total += distance(cell.shows(shape), shape)
+    if total >= below { return none }
   }
 
   total

@@ -59,10 +59,17 @@ fn fill_page(words: [Word], font: Font, survey: Survey) -> List<Span> {
 fn word_count(spans: [Span]) -> Int { spans.last()?.end else 0 }
 
 fn longest_line(words: [Word], start: Int, y: Int, font: Font, survey: Survey) -> Span? {
+  if start == words.size { return none }
   var best = Span { start, end: start, x: 0, y }
   for x in 0..survey.board.width {
     end = start + legible_words(words[start..], x, y, font, survey)
-    if end > best.end { best = Span { start, end, x, y } }
+    if end <= best.end { continue }
+    best = Span { start, end, x, y }
+
+    // Stop if no place further right could take another word.
+    if end == words.size or words[end].break_before is not :space { break }
+    characters = words[start..=end].sum(word => word.text.size) + (end - start)
+    if x + characters * font.pitch() > survey.board.width { break }
   }
 
   if best.end > start { best } else { none }

@@ -73,11 +73,11 @@ def timed(client, request):
     print(f"{time.monotonic() - start:6.3f} s  {request}")
 
 
-def the_largest_sign_lays_out_a_full_schedule(markup):
+def the_largest_sign_lays_out_a_full_schedule(markup, dead_pixels):
     with running_sign("--width", "256", "--height", "64"):
         client = Client()
         rng = random.Random(1)
-        for _ in range(300):
+        for _ in range(dead_pixels):
             client.ok(f"PIXELS dead {rng.randrange(256)} {rng.randrange(64)}")
         for number in range(64):
             client.ok(f"STORE m{number} {markup}")
@@ -93,6 +93,6 @@ def the_largest_sign_lays_out_a_full_schedule(markup):
 
 many_clients_fill_the_memory()
 hidden_time_is_not_counted_on_the_real_clock()
-the_largest_sign_lays_out_a_full_schedule("M " * 505)
+the_largest_sign_lays_out_a_full_schedule("M " * 505, dead_pixels=300)
 # Lines that fill half the width have the most pixels to try in the most places.
-the_largest_sign_lays_out_a_full_schedule(("M" * 13 + "[line]") * 53)
+the_largest_sign_lays_out_a_full_schedule(("M" * 13 + "[line]") * 53, dead_pixels=1_000)
