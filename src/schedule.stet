@@ -43,8 +43,38 @@ fn outranks(activations: [Activation], a: Int, b: Int) -> Bool {
     or (activations[a].priority == activations[b].priority and a > b)
 }
 
+spec fn is_valid(activation: Activation, time: Int) -> Bool {
+  activation.layout is not none and time < activation.expires_at
+}
+
+// It's valid, and so is nothing with a higher priority, or with the same one and made later.
+spec fn is_on_top(activations: [Activation], index: Int, time: Int) -> Bool {
+  0 <= index < activations.size
+    and is_valid(activations[index], time)
+    and every rival in 0..activations.size {
+      if is_valid(activations[rival], time) {
+        activations[rival].priority <= activations[index].priority
+          and (rival <= index or activations[rival].priority < activations[index].priority)
+      }
+    }
+}
+
+// Counts the milliseconds in from..to, one by one, in which an activation is on top.
+spec fn time_on_top(activations: [Activation], index: Int, from: Int, to: Int) -> Int {
+  decreases max(to - from, 0)
+
+  if to <= from { return 0 }
+  time_on_top(activations, index, from, to - 1)
+    + if is_on_top(activations, index, to - 1) { 1 } else { 0 }
+}
+
 // Returns the position of the activation that's shown if the sign is lit.
 pub fn Schedule.top(self) -> Size? {
+  claim if result is some(index) { is_on_top(@activations, index, @now) }
+
+  // The sign is never blank while there's something to show.
+  claim (result is none) == every activation in @activations { not is_valid(activation, @now) }
+
   var best: Size? = none
   for index, activation in @activations {
     if not activation.can_show(@now) { continue }
@@ -79,9 +109,32 @@ fn words_by_page(layout: Layout?) -> List<List<Text>>? {
 // Moves time forward. `is_lit` says whether the sign had power in the meantime.
 pub fn Schedule.advance(edit self, to: Int, is_lit: Bool) {
   require to >= @now
+  claim @now == to and @activations.size == old @activations.size
 
+  // Each message gains exactly the time for which it was on top of a lit sign.
+  claim every index in 0..@activations.size {
+    @activations[index].tally.shown_ms - (old @activations)[index].tally.shown_ms
+      == if is_lit { time_on_top(old @activations, index, old @now, to) } else { 0 }
+  }
+
+  // Time changes nothing but the counts.
+  claim every index in 0..@activations.size {
+    has_same_terms(@activations[index], (old @activations)[index])
+  }
+
+  spec before = @activations
   turns = List.filled_by(@activations.size, index => turn_start(@activations, index, @now))
-  for index, edit activation in @activations {
+  for index in 0..@activations.size {
+    invariant @activations.size == before.size and @now == old @now
+    invariant every later in index..before.size { @activations[later] == before[later] }
+    invariant every done in 0..index { has_same_terms(@activations[done], before[done]) }
+    invariant every done in 0..index {
+      @activations[done].tally.shown_ms - before[done].tally.shown_ms
+        == if is_lit { time_on_top(before, done, @now, to) } else { 0 }
+    }
+
+    proof turn_is_one_stretch(before, index, @now, turns[index], to)
+    edit activation = @activations[index]
     if is_lit { activation.take_turn(@now, turns[index], to) } else { activation.streak_ms = 0 }
   }
 
@@ -90,6 +143,8 @@ pub fn Schedule.advance(edit self, to: Int, is_lit: Bool) {
 
 // Returns the time at which the last of the messages that hide this one expires.
 fn turn_start(activations: [Activation], index: Size, now: Int) -> Int {
+  claim is_turn_start(activations, index, now, result)
+
   var start = now
   for rival, activation in activations {
     if activation.layout is not none and outranks(activations, rival, index) {
@@ -102,6 +157,9 @@ fn turn_start(activations: [Activation], index: Size, now: Int) -> Int {
 
 // Counts the part of now..to that's after the turn's start and before the expiry.
 fn Activation.take_turn(edit self, now: Int, start: Int, to: Int) {
+  claim @tally.shown_ms == old @tally.shown_ms + turn_length(old self, start, to)
+  claim has_same_terms(self, old self)
+
   if start > now or @layout is none { @streak_ms = 0 }
   layout = @layout else return
   end = min(to, @expires_at)
@@ -112,4 +170,48 @@ fn Activation.take_turn(edit self, now: Int, start: Int, to: Int) {
   @streak_ms += end - start
   @tally.shown_ms += end - start
   @tally.passes += @streak_ms / pass_ms - passes_before
+}
+
+// ## Why a turn's length is the time on top
+
+spec fn has_same_terms(a: Activation, b: Activation) -> Bool {
+  a.name == b.name
+    and a.message == b.message
+    and a.layout == b.layout
+    and a.priority == b.priority
+    and a.expires_at == b.expires_at
+}
+
+spec fn hides(activations: [Activation], rival: Int, index: Int) -> Bool {
+  0 <= rival < activations.size
+    and 0 <= index < activations.size
+    and activations[rival].layout is not none
+    and (activations[rival].priority > activations[index].priority
+      or (activations[rival].priority == activations[index].priority and rival > index))
+}
+
+spec fn is_turn_start(activations: [Activation], index: Int, now: Int, start: Int) -> Bool {
+  start >= now
+    and (every rival in 0..activations.size {
+      if hides(activations, rival, index) { activations[rival].expires_at <= start }
+    })
+    and (start == now or any rival in 0..activations.size {
+      hides(activations, rival, index) and activations[rival].expires_at == start
+    })
+}
+
+spec fn turn_length(activation: Activation, start: Int, to: Int) -> Int {
+  if activation.layout is none { 0 } else { max(min(to, activation.expires_at) - start, 0) }
+}
+
+proof fn turn_is_one_stretch(activations: [Activation], index: Int, now: Int, start: Int, to: Int) {
+  require 0 <= index < activations.size, is_turn_start(activations, index, now, start)
+  claim time_on_top(activations, index, now, to) == turn_length(activations[index], start, to)
+  decreases max(to - now, 0)
+
+  if to > now {
+    turn_is_one_stretch(activations, index, now, start, to - 1)
+    prove is_on_top(activations, index, to - 1)
+      == (start < to and is_valid(activations[index], to - 1))
+  }
 }
