@@ -38,8 +38,18 @@ pub fn distance(a: Shape, b: Shape) -> Int { (a ^ b).count_ones() }
 // Whether a passerby would take `seen` for this character. A tie could be read either way, so it
 // doesn't count. A space is a character too, so a mark that has faded to nothing isn't legible.
 pub fn Font.reads_as(self, seen: Shape, char: u8) -> Bool {
+  claim result == every other in alphabet.bytes {
+    other == char or distance(seen, @shape(char)) < distance(seen, @shape(other))
+  }
+
   own_distance = distance(seen, @shape(char))
   alphabet.bytes.all(other => other == char or own_distance < distance(seen, @shape(other)))
+}
+
+// Whatever has failed, no cell passes for two different characters.
+pub proof fn has_one_reading(font: Font, seen: Shape, a: u8, b: u8) {
+  require alphabet.bytes.has(a), alphabet.bytes.has(b)
+  claim if font.reads_as(seen, a) and font.reads_as(seen, b) { a == b }
 }
 
 // ## The drawings

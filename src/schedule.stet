@@ -2,6 +2,7 @@
 //
 // Times are in milliseconds since the sign started. Nothing runs on a timer. Only expiries change
 // what's shown between two requests, so `advance` works out afterward what happened meanwhile.
+import ./board { Board }
 import ./layout { Layout }
 import ./markup { Message }
 import ./name { Name }
@@ -25,6 +26,11 @@ pub data Activation {
 }
 
 fn Activation.can_show(self, time: Int) -> Bool { @layout is not none and time < @expires_at }
+
+// It has no layout, or one that has passed the check on this board.
+pub spec fn Activation.suits(self, board: Board) -> Bool {
+  if @layout is some(layout) { layout.is_faithful(@message, board) }
+}
 
 fn Activation.page_ms(self) -> Int { @message.page_seconds * 1000 }
 
@@ -95,6 +101,8 @@ pub fn Schedule.remove(edit self, index: Size) -> Activation { @activations.remo
 
 // Call this when pixels have changed. A message starts again only if its words change pages.
 pub fn Schedule.lay_out_again(edit self, survey: Survey) {
+  claim every activation in @activations { activation.suits(survey.board) }
+
   for edit activation in @activations {
     layout = typesetting.lay_out(activation.message, survey)
     if words_by_page(layout) != words_by_page(activation.layout) { activation.streak_ms = 0 }

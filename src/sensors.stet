@@ -14,6 +14,8 @@ pub type Sensors {
   pub readonly celsius: Celsius = 20,
   pub readonly is_overheated: Bool = false,
 }
+  claim if @celsius >= 85 { @is_overheated }
+  claim if @celsius <= 75 { not @is_overheated }
 
 pub fn Sensors.new() -> Sensors { Sensors {} }
 
@@ -26,7 +28,18 @@ pub fn Sensors.set_temperature(edit self, celsius: Celsius) {
 
 // Returns a percentage of full power.
 pub fn Sensors.brightness(self) -> Int {
+  claim result <= 100 and (result == 0 or result <= 100 - 2 * (@celsius - 50))
+
+  // A message that counts as shown is never too dim to be there at all.
+  claim if @is_overheated { result == 0 } else { result >= 10 }
+
   if @is_overheated { 0 } else { min(daylight_brightness(@lux), heat_limit(@celsius)) }
+}
+
+// While the sign is lit, neither more daylight nor less heat ever dims it.
+pub proof fn never_dims_the_wrong_way(before: Sensors, after: Sensors) {
+  require not after.is_overheated, after.lux >= before.lux, after.celsius <= before.celsius
+  claim after.brightness() >= before.brightness()
 }
 
 // The eye follows the logarithm of the light, so there's a step for each power of ten.

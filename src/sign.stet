@@ -29,6 +29,8 @@ pub type Sign {
   schedule: Schedule = Schedule(),
   pub readonly sensors: Sensors = Sensors(),
 }
+  // No layout outlives the pixels that it was checked against.
+  claim every activation in @schedule.activations { activation.suits(@survey.board) }
 
 pub fn Sign.new(take board: Board) -> Sign { Sign { survey: Frozen.of(Survey(board)) } }
 

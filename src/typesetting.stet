@@ -12,6 +12,8 @@ import ./wrapping
 const comfortable_pages = 2
 
 pub fn lay_out(message: Message, survey: Survey) -> Layout? {
+  claim if result is some(layout) { layout.is_faithful(message, survey.board) }
+
   var layout = try choose_font(message, survey)
   for edit page in layout.pages {
     placing.place(edit page, layout.font, message.alignment, survey)
