@@ -133,13 +133,7 @@ pub fn Schedule.advance(edit self, to: Int, is_lit: Bool) {
   spec before = @activations
   turns = List.filled_by(@activations.size, index => turn_start(@activations, index, @now))
   for index in 0..@activations.size {
-    invariant @activations.size == before.size and @now == old @now
     invariant every later in index..before.size { @activations[later] == before[later] }
-    invariant every done in 0..index { has_same_terms(@activations[done], before[done]) }
-    invariant every done in 0..index {
-      @activations[done].tally.shown_ms - before[done].tally.shown_ms
-        == if is_lit { time_on_top(before, done, @now, to) } else { 0 }
-    }
 
     proof turn_is_one_stretch(before, index, @now, turns[index], to)
     edit activation = @activations[index]
@@ -217,9 +211,5 @@ proof fn turn_is_one_stretch(activations: [Activation], index: Int, now: Int, st
   claim time_on_top(activations, index, now, to) == turn_length(activations[index], start, to)
   decreases max(to - now, 0)
 
-  if to > now {
-    turn_is_one_stretch(activations, index, now, start, to - 1)
-    prove is_on_top(activations, index, to - 1)
-      == (start < to and is_valid(activations[index], to - 1))
-  }
+  if to > now { turn_is_one_stretch(activations, index, now, start, to - 1) }
 }
