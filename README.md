@@ -1,3 +1,88 @@
 # Roadside message sign
 
-A simulated electronic sign, which scheduling software drives over TCP.
+A simulated electronic sign for testing scheduling software. Clients connect over TCP, store messages and activate them with priorities and lifetimes. The sign chooses fonts and page breaks, shifts text away from failed pixels, and refuses a message if they would turn one character into another. Clients can also break its pixels, heat it, and read back what a passerby sees.
+
+## Running it
+
+    stet build
+    tmp/main --listen 127.0.0.1:9000 --width 36 --height 9 --manual-clock
+
+The size is 96 by 28 pixels by default, and at most 256 by 64. Without `--manual-clock`, the sign runs in real time. Connect with any line-based client, and send the lines that are marked `>`:
+
+    > STORE works ROAD WORK
+    OK
+    > STORE ice ICE
+    OK
+    > ACTIVATE works 10 60
+    OK showing shown_ms=0 passes=0 priority=10 remaining_ms=60000
+    > ACTIVATE ice 200 5
+    OK showing shown_ms=0 passes=0 priority=200 remaining_ms=5000
+    > PIXELS dead 24 0 12 9
+    OK
+    > VIEW
+    OK showing name=ice page=1/1 brightness=100 lines=9
+    ..#####...#####..#######............
+    ...###...##...##.##.................
+    ...###...##......##.................
+    ...###...##......##.................
+    ...###...##......######.............
+    ...###...##......##.................
+    ...###...##......##.................
+    ...###...##...##.##.................
+    ..#####...#####..#######............
+    > ADVANCE 12000
+    OK
+    > STATUS works
+    OK showing shown_ms=7000 passes=1 priority=10 remaining_ms=48000
+    > PIXELS dead 0 1 24 8
+    OK
+    > ACTIVATE ice 200 5
+    ERR illegible failed pixels would change a character wherever it went
+
+## The protocol
+A request is one line of up to 1,024 bytes. The reply is `OK …` or `ERR code reason`, and a refused request changes nothing. A reply whose first line ends in `lines=N` has N more lines.
+
+| Request | What it does |
+|-|-|
+| `STORE name markup` | Stores a message. A name has up to 64 letters, digits, `-`, `_` or `.` |
+| `GET name`, `DELETE name` | Returns its markup, or forgets it and its times |
+| `PREVIEW name` | Returns its font, and each page's words and pixels on the board as it is now |
+| `ACTIVATE name priority seconds` | Schedules it, and returns its status. Priorities go from 1 to 255, and the highest shows |
+| `CANCEL name` | Ends its activation, and returns its status |
+| `STATUS name` | Returns its state, `shown_ms`, and `passes`, which counts unbroken showings of all its pages. If it's active, `priority` and `remaining_ms` follow |
+| `VIEW` | Returns `showing`, `blank` or `overheated`, the brightness, and the pixels, with `#` for a lit one |
+| `PIXELS dead\|stuck\|ok x y [width height]` | Fails or repairs a pixel or an area. `0 0` is the top left, and a stuck pixel stays lit |
+| `FAULTS` | Returns a map, with `x` for a dead pixel and `*` for a stuck one |
+| `LIGHT lux`, `TEMPERATURE celsius` | Sets a sensor, and returns the brightness in percent |
+| `INFO` | Returns the sign's size, sensors and brightness |
+| `ADVANCE milliseconds` | Moves a manual clock |
+
+**States.** An active message is `showing`, `hidden` by another, `illegible` because of failed pixels, or `overheated` if only heat keeps it off the sign. Any other is `stored`, `expired` or `canceled`.
+
+**Errors.** A layout is refused as `too_wide` (one word), `too_long` or `illegible`. The others are `bad_argument`, `bad_markup`, `no_such_message`, `name_taken`, `active`, `memory_full`, `schedule_full` and `real_clock`. The connection is closed after `unknown_command`, `long_line` or `busy`.
+
+**Markup.** Text has letters, which are shown as capitals, digits and `. , ! ? - / : ' & +`. `<` and `>` are arrows, and `_` is a space that's never broken, as in `EXIT_12`. `[line]` and `[page]` force a break. These apply to the whole message:
+
+- `[font=large]`, `medium` or `small`, which are 7×9, 5×7 and 4×5 pixels. By default, the sign chooses.
+- `[align=left]`, `center` (the default) or `right`.
+- `[seconds=3]`, from 1 to 60, for each page. The default is 2.
+
+NOTES.md has the finer rules.
+
+## How sure it is
+**Proved**
+- The message that's picked is unexpired, has a layout, and has the highest priority of those that do. One is picked whenever there is one.
+- When the schedule moves forward, each active message gains exactly the milliseconds in which it was the one to pick, and none if the schedule is told that the sign was dark.
+- Every active message's layout has passed the check below against the pixels as they are now.
+- A cell counts as legible exactly when it's nearer to its own character than to every other in the font.
+- The brightness is 0 from 85 °C, and otherwise within the heat limit. It's at least 10% unless the sign is overheated, and more daylight or less heat never dims a lit sign.
+
+**Checked on every layout.** The sign draws each page and reads it back. Every word has to be there, whole and in order, with every line on the board and every character legible. A layout that failed would be a bug, and would end that client's connection with nothing changed.
+
+**Only tested**
+- That check itself, the drawing of pixels, the markup and the protocol.
+- That a message is refused only if no layout exists, and takes the fewest pages in its font. This is compared with an exhaustive search on small boards.
+- Which place a line shifts to.
+- That the times reported stay right through renewals, cancellations, expiry and overheating, and that `VIEW` has the right message and page. These are compared with a model of a passerby.
+
+Requests run one at a time, and `PIXELS` lays out every active message again. The slowest case that we tried took about a second, with 64 long messages on the largest board and 1,000 dead pixels.
