@@ -80,7 +80,7 @@ NOTES.md has the finer rules.
 **Checked on every layout.** The sign draws each page and reads it back. Every word has to be there, whole and in order, with every line on the board and every character legible. A layout that failed would be a bug, and would end that client's connection with nothing changed.
 
 **Only tested**
-- That check itself, the drawing of pixels, the markup and the protocol.
+- That check itself, the drawing and counting of pixels, the markup and the protocol.
 - That a message is refused only if no layout exists, and takes the fewest pages in its font. This is compared with an exhaustive search on small boards.
 - Which place a line shifts to.
 - That the times reported stay right through renewals, cancellations, expiry and overheating, and that `VIEW` has the right message and page. These are compared with a model of a passerby.
