@@ -199,6 +199,21 @@ test "a message that becomes illegible gives way, and returns after a repair" {
   })
 }
 
+test "an active L that a stuck column turns into a U leaves the sign, and earns no time" {
+  settings: List<Text> = [
+    "--listen", "127.0.0.1:8090", "--width", "5", "--height", "5", "--manual-clock",
+  ]
+  scenarios.run(main, settings: settings, () => {
+    set_up(["STORE u [font=small] L", "ACTIVATE u 1 60", "ADVANCE 1000"])
+    set_up(["PIXELS stuck 4 0 1 5", "ADVANCE 5000"])
+    expect ask("STATUS u") == "OK illegible shown_ms=1000 passes=0 priority=1 remaining_ms=54000"
+    expect ask("VIEW") == "OK blank brightness=100 lines=5{"\n....#".repeat(5)}"
+
+    set_up(["PIXELS ok 4 0 1 5"])
+    expect state("u") == "showing"
+  })
+}
+
 test "failed pixels can be read back" {
   with_sign(() => {
     expect ask("PIXELS dead 2 0 3 2") == "OK"
