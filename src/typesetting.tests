@@ -53,20 +53,68 @@ test "a word with nowhere to move is shown while it's nearest to itself, and ref
 
 type Case { board: Board, font: Font, words: List<Text> }
 
-// Counts the pixels that differ from `guess` in a cell that was told to show `char`.
-fn Case.differences(self, char: u8, guess: u8, left: Int, top: Int) -> Int {
-  var count = 0
-  for row in 0..@font.height {
-    for column in 0..@font.width {
-      dot = @font.dot(column, row)
-      (x, y) = (left + column, top + row)
-      is_lit = match if @board.has(x, y) { @board.pixel(x, y) } else { Pixel.dead } {
-        :ok => (@font.shape(char) & dot) != 0
-        :dead => false
-        :stuck => true
-      }
+// Whether each of a cell's pixels is lit, row by row.
+type Reading = List<Bool>
 
-      if is_lit != ((@font.shape(guess) & dot) != 0) { count += 1 }
+fn Case.pixel(self, x: Int, y: Int) -> Pixel {
+  if @board.has(x, y) { @board.pixel(x, y) } else { :dead }
+}
+
+// The column and row of each of a cell's pixels.
+fn Case.dots(self) -> List<(Int, Int)> {
+  List.filled_by(@font.width * @font.height, at => (at % @font.width, at / @font.width))
+}
+
+fn Case.is_in(self, char: u8, at: Int) -> Bool {
+  (@font.shape(char) & @font.dot(at % @font.width, at / @font.width)) != 0
+}
+
+// Returns both readings of a cell that was told to show `char`.
+fn Case.readings(self, char: u8, left: Int, top: Int) -> List<Reading> {
+  dots = @dots()
+  first = List.filled_by(dots.size, at => match @pixel(left + dots[at].0, top + dots[at].1) {
+    :ok => @is_in(char, at)
+    :dead => false
+    :stuck => true
+  })
+
+  var second = copy first
+  for y in -1..=@font.height {
+    for x in -1..=@font.width {
+      is_border = x == -1 or x == @font.width or y == -1 or y == @font.height
+      if not is_border or @pixel(left + x, top + y) is not :stuck { continue }
+      nearest = dots.find_min_by(((column, row)) => (column - x).pow(2) + (row - y).pow(2))
+      second[nearest else panic("a cell has pixels")] = true
+    }
+  }
+
+  [first, second]
+}
+
+fn Case.differences(self, reading: Reading, guess: u8) -> Int {
+  var count = 0
+  for at, is_lit in reading {
+    if is_lit != @is_in(guess, at) { count += 1 }
+  }
+
+  count
+}
+
+// Counts a line's wrong pixels, or returns none if it can't be read.
+fn Case.wrong_pixels(self, text: Str, x: Int, y: Int) -> Int? {
+  var count = 0
+  for index, char in " {text} ".bytes {
+    readings = @readings(char, x + (index - 1) * (@font.width + 1), y)
+    for reading in readings {
+      own = @differences(reading, char)
+      if own == 0 { continue }
+      if font.alphabet.bytes.any(other => other != char and @differences(reading, other) <= own) {
+        return none
+      }
+    }
+
+    for at in 0..@font.width * @font.height {
+      if readings.any(reading => reading[at] != @is_in(char, at)) { count += 1 }
     }
   }
 
@@ -74,18 +122,23 @@ fn Case.differences(self, char: u8, guess: u8, left: Int, top: Int) -> Int {
 }
 
 fn Case.is_readable(self, text: Str, x: Int, y: Int) -> Bool {
-  for index, char in " {text} ".bytes {
-    left = x + (index - 1) * (@font.width + 1)
-    own = @differences(char, char, left, y)
-    if own == 0 { continue }
-    if font.alphabet.bytes.any(
-      other => other != char and @differences(char, other, left, y) <= own
-    ) {
-      return false
+  @wrong_pixels(text, x, y) is not none
+}
+
+fn Case.last_x(self, text: Str) -> Int { @board.width - (text.size * (@font.width + 1) - 1) }
+
+// The fewest wrong pixels that these lines can have, if their page is free from row `top` down.
+fn Case.fewest_wrong(self, lines: [Text], top: Int) -> Int? {
+  text = lines.first() else return 0
+  var options = List<Int>()
+  for y in top..=@board.height - @font.height {
+    below = @fewest_wrong(lines[1..], y + @font.height + @font.line_gap) else continue
+    for x in 0..=@last_x(text) {
+      if @wrong_pixels(text, x, y) is some(count) { options.push(count + below) }
     }
   }
 
-  true
+  options.min()
 }
 
 // The fewest page turns that show words[start..], if this page is free from row `top` down.
@@ -95,10 +148,9 @@ fn Case.fewest_turns(self, start: Int, top: Int) -> Int? {
   if top > 0 and @fewest_turns(start, 0) is some(turns) { options.push(turns + 1) }
   for end in start + 1..=@words.size {
     text = @words[start..end].join(" ")
-    last_x = @board.width - (text.size * (@font.width + 1) - 1)
     for y in top..=@board.height - @font.height {
       var has_place = false
-      for x in 0..=last_x { has_place = has_place or @is_readable(text, x, y) }
+      for x in 0..=@last_x(text) { has_place = has_place or @is_readable(text, x, y) }
       if not has_place { continue }
       if @fewest_turns(end, y + @font.height + @font.line_gap) is some(turns) {
         options.push(turns)
@@ -109,6 +161,21 @@ fn Case.fewest_turns(self, start: Int, top: Int) -> Int? {
   }
 
   options.min()
+}
+
+fn expect_best_layout(survey: Survey, chosen_font: Font, words: List<Text>) {
+  model = Case { board: survey.board, font: chosen_font, words }
+  message = markup.parse("[font={chosen_font.name}] {words.join(" ")}")
+  found = lay_out(message, survey)
+  expect found.map(layout => layout.pages.size - 1) == model.fewest_turns(0, 0)
+
+  layout = found else return
+  expect layout.pages.flat_map(page => page.words()) == words
+  for page in layout.pages {
+    for line in page.lines { expect model.is_readable(line.text(), line.x, line.y) }
+    wrong = page.lines.filter_map(line => model.wrong_pixels(line.text(), line.x, line.y)).sum()
+    expect model.fewest_wrong(page.lines.map(line => line.text()), 0) == wrong
+  }
 }
 
 const sample_words: List<Text> = ["E", "B8", "ICE", "1.5", "FOG", "0"]
@@ -123,12 +190,40 @@ test "a damaged board refuses only what can't be read, and uses the fewest pages
   }
 
   words = List.filled_by(1 + rng.below(3), _ => sample_words[rng.below(sample_words.size)])
-  model = Case { board, font: chosen_font, words }
-  found = lay_out(markup.parse("[font={chosen_font.name}] {words.join(" ")}"), Survey(board))
-  expect found.map(layout => layout.pages.size - 1) == model.fewest_turns(0, 0)
+  expect_best_layout(Survey(board), chosen_font, words)
+}
 
-  layout = found else return
-  lines = layout.pages.flat_map(page => page.lines)
-  expect lines.flat_map(line => line.words) == words
-  for line in lines { expect model.is_readable(line.text(), line.x, line.y) }
+test "so does a cramped board, as whole rows and columns fail and are repaired" (seed: u64) {
+  var rng = random.new(seed)
+  chosen_font = Font.all[rng.below(3)]
+  width = 2 * chosen_font.pitch() - 1 + rng.below(5)
+  height = chosen_font.height + rng.below(chosen_font.line_pitch() + 3)
+  letters = font.alphabet.trim().char_list()
+  words = List.filled_by(1 + rng.below(2), _ => {
+    List.filled_by(1 + rng.below(2), _ => "{letters[rng.below(letters.size)]}").join("")
+  })
+
+  var survey = Survey(Board(width, height))
+  for _ in 0..6 {
+    (x, y) = (rng.below(width), rng.below(height))
+    areas = [Area { x, y: 0, height }, Area { x: 0, y, width }, Area { x, y }]
+    survey.set(areas[rng.below(3)], [Pixel.stuck, :stuck, :dead, :ok][rng.below(4)])
+    expect_best_layout(survey, chosen_font, words)
+  }
+}
+
+// ## The limit of the rule
+
+test "stuck pixels beyond the borders never move or refuse a line" {
+  chosen_font = each(Font.all)
+  message = markup.parse("[font={chosen_font.name}] LOT 3")
+  var survey = Survey(Board(70, 15))
+  healthy = lay_out(message, survey) else panic("it fits")
+  line = healthy.pages[0].lines[0]
+  survey.set(Area { x: 0, y: 0, width: 70, height: 15 }, :stuck)
+
+  // These are the seven cells, with the blank one at each end, and their borders.
+  (width, height) = (7 * chosen_font.pitch() + 1, chosen_font.height + 2)
+  survey.set(Area { x: line.x - chosen_font.pitch() - 1, y: line.y - 1, width, height }, :ok)
+  expect lay_out(message, survey) == healthy
 }
