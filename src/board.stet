@@ -29,6 +29,8 @@ pub fn Board.pixel(self, x: Int, y: Int) -> Pixel {
   @pixels[y * @width + x]
 }
 
+pub fn Board.is_stuck(self, x: Int, y: Int) -> Bool { @has(x, y) and @pixel(x, y) is :stuck }
+
 pub fn Board.count(self, kind: Pixel) -> Int { @pixels.count(pixel => pixel == kind) }
 
 pub fn Board.set(edit self, area: Area, kind: Pixel) {

@@ -52,6 +52,38 @@ pub proof fn has_one_reading(font: Font, seen: Shape, a: u8, b: u8) {
   claim if font.reads_as(seen, a) and font.reads_as(seen, b) { a == b }
 }
 
+// ## Borders
+
+// A cell's border is the ring of pixels just outside it, and a passerby may take a lit one for the
+// cell's nearest pixel. Returns those nearest pixels. `is_lit` gets a column and a row, counted
+// from the cell's top left.
+pub fn Font.spill(self, is_lit: fn(Int, Int) -> Bool) -> Shape {
+  var spill: Shape = 0
+  for column in -1..=@width {
+    nearest = column.clamp(0, @width - 1)
+    if is_lit(column, -1) { spill |= @dot(nearest, 0) }
+    if is_lit(column, @height) { spill |= @dot(nearest, @height - 1) }
+  }
+
+  for row in 0..@height {
+    if is_lit(-1, row) { spill |= @dot(0, row) }
+    if is_lit(@width, row) { spill |= @dot(@width - 1, row) }
+  }
+
+  spill
+}
+
+// Whether a cell reads as this character both without its border's spill and with it.
+pub fn Font.is_legible(self, seen: Shape, spill: Shape, char: u8) -> Bool {
+  claim result == every other in alphabet.bytes {
+    other == char
+      or (distance(seen, @shape(char)) < distance(seen, @shape(other))
+        and distance(seen | spill, @shape(char)) < distance(seen | spill, @shape(other)))
+  }
+
+  @reads_as(seen, char) and (spill == 0 or @reads_as(seen | spill, char))
+}
+
 // ## The drawings
 
 const large_drawing: [u8] = embed "fonts/large.txt"

@@ -45,12 +45,13 @@ fn Page.fits(self, font: Font, board: Board) -> Bool {
 }
 
 // The cell at each end of a line has to read as a space, or stuck pixels could turn 5 into .5.
+// No character reaches another's border on a page that fits, so whatever is lit there is stuck.
 fn Page.is_legible(self, font: Font, board: Board) -> Bool {
   picture = @picture(font, board)
   for line in @lines {
     for index, char in " {line.text()} ".bytes {
-      seen = picture.cell(font, line.x + (index - 1) * font.pitch(), line.y)
-      if not font.reads_as(seen, char) { return false }
+      left = line.x + (index - 1) * font.pitch()
+      if not picture.is_legible(font, char, left, line.y) { return false }
     }
   }
 

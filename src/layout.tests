@@ -50,3 +50,17 @@ test "the check refuses stuck pixels that make a decimal point beside a line" {
   expect not passes("5", [line("5", 0, 0)], board)
   expect passes("5", [line("5", 18, 0)], board)
 }
+
+test "the check refuses an F that a stuck row under it makes an E, until a dark row parts them" {
+  var board = Board(30, 16)
+  board.set(Area { x: 0, y: 8, width: 30 }, :stuck)
+  expect not passes("F", [line("F", 12, 1)], board)
+  expect passes("F", [line("F", 12, 0)], board)
+}
+
+test "the check refuses an E that has become an F, even if its border would make up for it" {
+  var board = Board(30, 16)
+  board.set(Area { x: 13, y: 6, width: 4 }, :dead)
+  board.set(Area { x: 13, y: 7, width: 4 }, :stuck)
+  expect not passes("ICE", [line("ICE", 0, 0)], board)
+}

@@ -44,7 +44,7 @@ fn Picture.is_lit(self, x: Int, y: Int) -> Bool {
 }
 
 // Returns what's seen in the cell that has this top left pixel.
-pub fn Picture.cell(self, font: Font, left: Int, top: Int) -> Shape {
+fn Picture.cell(self, font: Font, left: Int, top: Int) -> Shape {
   var seen: Shape = 0
   for row in 0..font.height {
     for column in 0..font.width {
@@ -53,6 +53,13 @@ pub fn Picture.cell(self, font: Font, left: Int, top: Int) -> Shape {
   }
 
   seen
+}
+
+// Whether the cell that has this top left pixel reads as this character, with its border or
+// without.
+pub fn Picture.is_legible(self, font: Font, char: u8, left: Int, top: Int) -> Bool {
+  spill = font.spill((column, row) => @is_lit(left + column, top + row))
+  font.is_legible(@cell(font, left, top), spill, char)
 }
 
 pub fn Picture.rows(self) -> List<Text> {

@@ -73,17 +73,17 @@ def timed(client, request):
     print(f"{time.monotonic() - start:6.3f} s  {request}")
 
 
-def the_largest_sign_lays_out_a_full_schedule(markup, dead_pixels):
+def the_largest_sign_lays_out_a_full_schedule(markup, kind, failed_pixels):
     with running_sign("--width", "256", "--height", "64"):
         client = Client()
         rng = random.Random(1)
-        for _ in range(dead_pixels):
-            client.ok(f"PIXELS dead {rng.randrange(256)} {rng.randrange(64)}")
+        for _ in range(failed_pixels):
+            client.ok(f"PIXELS {kind} {rng.randrange(256)} {rng.randrange(64)}")
         for number in range(64):
             client.ok(f"STORE m{number} {markup}")
             client.ok(f"ACTIVATE m{number} {number + 1} 1000000000")
         timed(client, "PREVIEW m0")
-        timed(client, "PIXELS dead 100 30")
+        timed(client, f"PIXELS {kind} 100 30")
         assert client.ok("VIEW").startswith("OK showing name=m63") and len(client.lines) == 64
         timed(client, "PIXELS stuck 0 0 256 64")
         assert client.ok("STATUS m63").startswith("OK illegible")
@@ -93,6 +93,7 @@ def the_largest_sign_lays_out_a_full_schedule(markup, dead_pixels):
 
 many_clients_fill_the_memory()
 hidden_time_is_not_counted_on_the_real_clock()
-the_largest_sign_lays_out_a_full_schedule("M " * 505, dead_pixels=300)
+the_largest_sign_lays_out_a_full_schedule("M " * 505, "dead", 300)
 # Lines that fill half the width have the most pixels to try in the most places.
-the_largest_sign_lays_out_a_full_schedule(("M" * 13 + "[line]") * 53, dead_pixels=1_000)
+the_largest_sign_lays_out_a_full_schedule(("M" * 13 + "[line]") * 53, "dead", 1_000)
+the_largest_sign_lays_out_a_full_schedule(("M" * 13 + "[line]") * 53, "stuck", 300)
