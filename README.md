@@ -67,6 +67,10 @@ A request is one line of up to 1,024 bytes. The reply is `OK …` or `ERR code r
 - `[align=left]`, `center` (the default) or `right`.
 - `[seconds=3]`, from 1 to 60, for each page. The default is 2.
 
+**Legibility.** Each character has a cell, as does each space and the blank at each end of a line. A cell's border is the ring, one pixel wide, just outside it, corners included. Everything off the board is dark. A cell is read twice: as it is, and again with each stuck pixel in its border also lighting the cell's nearest pixel, even a dead one. Both times it has to be nearer to its own character than to any other, so a tie is illegible. `VIEW` and `PREVIEW` draw the real pixels.
+
+That's the limit of the rule: stuck pixels beyond the borders never move or refuse text, whatever a driver might make of them. They can still change where a page's lines break, which is an open question in NOTES.md.
+
 NOTES.md has the finer rules.
 
 ## How sure it is
@@ -74,7 +78,7 @@ NOTES.md has the finer rules.
 - The message that's picked is unexpired, has a layout, and has the highest priority of those that do. One is picked whenever there is one.
 - When the schedule moves forward, each active message gains exactly the milliseconds in which it was the one to pick, and none if the schedule is told that the sign was dark.
 - Every active message's layout has passed the check below against the pixels as they are now.
-- A cell counts as legible exactly when it's nearer to its own character than to every other in the font.
+- A cell counts as legible exactly when it's nearer to its own character than to every other in the font, in both readings. Finding which pixels its border lights is only tested.
 - The brightness is 0 from 85 °C, and otherwise within the heat limit. It's at least 10% unless the sign is overheated, and more daylight or less heat never dims a lit sign.
 
 **Checked on every layout.** The sign draws each page and reads it back. Every word has to be there, whole and in order, with every line on the board and every character legible. A layout that failed would be a bug, and would end that client's connection with nothing changed.
@@ -82,7 +86,8 @@ NOTES.md has the finer rules.
 **Only tested**
 - That check itself, the drawing and counting of pixels, the markup and the protocol.
 - That a message is refused only if no layout exists, and takes the fewest pages in its font. This is compared with an exhaustive search on small boards.
-- Which place a line shifts to.
+- Which place a line shifts to. The same search confirms that no other has fewer wrong pixels, on boards where whole rows and columns fail too.
+- That stuck pixels beyond the borders neither move nor refuse a line.
 - That the times reported stay right through renewals, cancellations, expiry and overheating, and that `VIEW` has the right message and page. These are compared with a model of a passerby.
 
 Requests run one at a time, and `PIXELS` lays out every active message again. The slowest case that we tried took about a second, with 64 long messages on the largest board and 1,000 dead pixels.
