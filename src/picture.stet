@@ -55,8 +55,7 @@ fn Picture.cell(self, font: Font, left: Int, top: Int) -> Shape {
   seen
 }
 
-// Whether the cell that has this top left pixel reads as this character, with its border or
-// without.
+// Whether the cell that has this top left pixel is this character in both readings.
 pub fn Picture.is_legible(self, font: Font, char: u8, left: Int, top: Int) -> Bool {
   spill = font.spill((column, row) => @is_lit(left + column, top + row))
   font.is_legible(@cell(font, left, top), spill, char)

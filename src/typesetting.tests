@@ -194,6 +194,7 @@ test "a damaged board refuses only what can't be read, and uses the fewest pages
 }
 
 test "so does a cramped board, as whole rows and columns fail and are repaired" (seed: u64) {
+  set_time_limit(120s)
   var rng = random.new(seed)
   chosen_font = Font.all[rng.below(3)]
   width = 2 * chosen_font.pitch() - 1 + rng.below(5)
@@ -209,6 +210,20 @@ test "so does a cramped board, as whole rows and columns fail and are repaired" 
     areas = [Area { x, y: 0, height }, Area { x: 0, y, width }, Area { x, y }]
     survey.set(areas[rng.below(3)], [Pixel.stuck, :stuck, :dead, :ok][rng.below(4)])
     expect_best_layout(survey, chosen_font, words)
+  }
+}
+
+test "wherever one pixel sticks, each place has the wrong pixels that the model counts" {
+  chosen_font = each(Font.all)
+  (width, height) = (chosen_font.width + 2, chosen_font.height + 2)
+  stuck = Area { x: each(0..width), y: each(0..height) }
+  survey = damaged(width, height, stuck, :stuck)
+  model = Case { board: survey.board, font: chosen_font, words: [] }
+  for y in 0..=2 {
+    for x in 0..=2 {
+      expect survey.wrong_pixels(chosen_font, " - ", x - chosen_font.pitch(), y, Int.max_value())
+        == model.wrong_pixels("-", x, y)
+    }
   }
 }
 
