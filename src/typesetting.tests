@@ -1,5 +1,7 @@
 import random
 import ./board { Area, Height, Pixel, Width }
+import ./layout { Page }
+import ./markup { Alignment, Break, Word }
 
 fn damaged(width: Width, height: Height, area: Area, kind: Pixel = :dead) -> Survey {
   var survey = Survey(Board(width, height))
@@ -51,7 +53,7 @@ test "a word with nowhere to move is shown while it's nearest to itself, and ref
 
 // ## A plain model, which counts pixels one at a time and tries every break and every place
 
-type Case { board: Board, font: Font, words: List<Text> }
+type Case { board: Board, font: Font }
 
 // Whether each of a cell's pixels is lit, row by row.
 type Reading = List<Bool>
@@ -127,54 +129,162 @@ fn Case.is_readable(self, text: Str, x: Int, y: Int) -> Bool {
 
 fn Case.last_x(self, text: Str) -> Int { @board.width - (text.size * (@font.width + 1) - 1) }
 
-// The fewest wrong pixels that these lines can have, if their page is free from row `top` down.
-fn Case.fewest_wrong(self, lines: [Text], top: Int) -> Int? {
-  text = lines.first() else return 0
-  var options = List<Int>()
+// A page's wrong pixels, and then how far its lines are from their aligned places.
+type Cost = (Int, Int)
+
+// How far a page's line is from its place, when the page is centered between top and bottom.
+fn Case.shift(self, lines: [Text], alignment: Alignment, index: Int, x: Int, y: Int) -> Int {
+  spare_rows = @board.height - lines.size * @font.height - (lines.size - 1) * @font.line_gap
+  aligned_y = spare_rows / 2 + index * (@font.height + @font.line_gap)
+  aligned_x = match alignment {
+    :left => 0
+    :center => @last_x(lines[index]) / 2
+    :right => @last_x(lines[index])
+  }
+
+  (x - aligned_x).abs() + (y - aligned_y).abs()
+}
+
+// The least that lines[index..] can cost, if their page is free from row `top` down.
+fn Case.least_cost(self, lines: [Text], alignment: Alignment, index: Int, top: Int) -> Cost? {
+  text = lines.get(index) else return (0, 0)
+  var options = List<Cost>()
   for y in top..=@board.height - @font.height {
-    below = @fewest_wrong(lines[1..], y + @font.height + @font.line_gap) else continue
+    below =
+      @least_cost(lines, alignment, index + 1, y + @font.height + @font.line_gap) else continue
     for x in 0..=@last_x(text) {
-      if @wrong_pixels(text, x, y) is some(count) { options.push(count + below) }
+      wrong = @wrong_pixels(text, x, y) else continue
+      options.push((below.0 + wrong, below.1 + @shift(lines, alignment, index, x, y)))
     }
   }
 
   options.min()
 }
 
-// The fewest page turns that show words[start..], if this page is free from row `top` down.
-fn Case.fewest_turns(self, start: Int, top: Int) -> Int? {
-  if start == @words.size { return 0 }
+fn Case.cost(self, page: Page, alignment: Alignment) -> Cost? {
+  lines = page.lines.map(line => line.text())
+  var wrong = 0, shift = 0
+  for index, line in page.lines {
+    wrong += try @wrong_pixels(line.text(), line.x, line.y)
+    shift += @shift(lines, alignment, index, line.x, line.y)
+  }
+
+  (wrong, shift)
+}
+
+// The first row, from `top` down, that has a readable place for the text.
+fn Case.first_row(self, text: Str, top: Int) -> Int? {
+  for y in top..=@board.height - @font.height {
+    for x in 0..=@last_x(text) {
+      if @is_readable(text, x, y) { return y }
+    }
+  }
+
+  none
+}
+
+// The fewest page turns that show the words, if this page is free from row `top` down. `known` has
+// the answers so far, by the number of words and the row.
+fn Case.fewest_turns(self, words: [Word], top: Int, edit known: Map<(Int, Int), Int?>) -> Int? {
+  if words.is_empty() { return 0 }
+  if known.get((words.size, top)) is some(answer) { return answer }
   var options = List<Int>()
-  if top > 0 and @fewest_turns(start, 0) is some(turns) { options.push(turns + 1) }
-  for end in start + 1..=@words.size {
-    text = @words[start..end].join(" ")
-    for y in top..=@board.height - @font.height {
-      var has_place = false
-      for x in 0..=@last_x(text) { has_place = has_place or @is_readable(text, x, y) }
-      if not has_place { continue }
-      if @fewest_turns(end, y + @font.height + @font.line_gap) is some(turns) {
-        options.push(turns)
-      }
+  if top > 0 and @fewest_turns(words, 0, edit known) is some(turns) { options.push(turns + 1) }
+  for end in 1..=words.size {
+    if top > 0 and words[0].break_before is :page { break }
+    if words[1..end].any(word => word.break_before is not :space) { break }
 
-      break  // A lower row would only leave less room.
+    // A lower row would only leave less room.
+    y = @first_row(words[..end].map(word => word.text).join(" "), top) else continue
+    if @fewest_turns(words[end..], y + @font.height + @font.line_gap, edit known) is some(turns) {
+      options.push(turns)
     }
   }
 
+  known[(words.size, top)] = options.min()
   options.min()
 }
 
-fn expect_best_layout(survey: Survey, chosen_font: Font, words: List<Text>) {
-  model = Case { board: survey.board, font: chosen_font, words }
-  message = markup.parse("[font={chosen_font.name}] {words.join(" ")}")
-  found = lay_out(message, survey)
-  expect found.map(layout => layout.pages.size - 1) == model.fewest_turns(0, 0)
+// What a client asks for. The model reads this, and the sign reads its markup.
+data Order { words: List<Word>, font: Font?, alignment: Alignment = :center }
 
-  layout = found else return
-  expect layout.pages.flat_map(page => page.words()) == words
+fn Order.in_font(chosen_font: Font, texts: [Text]) -> Order {
+  Order { words: texts.map(text => Word { text, break_before: :space }), font: chosen_font }
+}
+
+fn Order.markup(self) -> Text {
+  var text = "[align={@alignment.name}]"
+  if @font is some(forced) { text.add("[font={forced.name}]") }
+  for word in @words {
+    if word.break_before is not :space { text.add("[{word.break_before.name}]") }
+    text.add(" {word.text.replace(" ", "_")}")
+  }
+
+  text
+}
+
+fn Order.fonts(self) -> List<Font> {
+  if @font is some(forced) { [forced] } else { [:large, :medium, :small] }
+}
+
+// The font that the message should get, and its number of pages.
+fn Order.best_font(self, board: Board) -> (Font, Int)? {
+  var options = List<(Font, Int)>()
+  for each_font in @fonts() {
+    var known = Map<(Int, Int), Int?>()
+    turns = Case { board, font: each_font }.fewest_turns(@words, 0, edit known) else continue
+    if turns + 1 <= 2 { return (each_font, turns + 1) }
+    if turns + 1 <= 6 { options.push((each_font, turns + 1)) }
+  }
+
+  options.min_by(((each_font, pages)) => (pages, -each_font.height))
+}
+
+// A message is only called illegible if repairing the board would let it show.
+fn Order.refusal(self, board: Board) -> Rejection {
+  if @best_font(Board(board.width, board.height)) is not none { return :illegible }
+  for word in @words {
+    if @fonts().all(each_font => Case { board, font: each_font }.last_x(word.text) < 0) {
+      return :too_wide(word.text)
+    }
+  }
+
+  :too_long
+}
+
+// Returns each word with what separates it from the one before.
+fn words_shown(layout: Layout) -> List<Word> {
+  var words = List<Word>()
+  for page in layout.pages {
+    for row, line in page.lines {
+      for at, text in line.words {
+        break_before: Break = if at > 0 { :space } else if row > 0 { :line } else { :page }
+        words.push(Word { text, break_before })
+      }
+    }
+  }
+
+  words
+}
+
+fn expect_best_layout(survey: Survey, order: Order) {
+  message = markup.parse(order.markup())
+  found = lay_out(message, survey)
+  expect found.map(layout => (layout.font, layout.pages.size)) == order.best_font(survey.board)
+  layout = found else {
+    expect refusal(message, survey.board) == order.refusal(survey.board)
+    return
+  }
+
+  shown = words_shown(layout)
+  expect shown.map(word => word.text) == order.words.map(word => word.text)
+  for at, word in order.words { expect Int(shown[at].break_before) >= Int(word.break_before) }
+
+  model = Case { board: survey.board, font: layout.font }
   for page in layout.pages {
     for line in page.lines { expect model.is_readable(line.text(), line.x, line.y) }
-    wrong = page.lines.filter_map(line => model.wrong_pixels(line.text(), line.x, line.y)).sum()
-    expect model.fewest_wrong(page.lines.map(line => line.text()), 0) == wrong
+    lines = page.lines.map(line => line.text())
+    expect model.cost(page, order.alignment) == model.least_cost(lines, order.alignment, 0, 0)
   }
 }
 
@@ -190,7 +300,7 @@ test "a damaged board refuses only what can't be read, and uses the fewest pages
   }
 
   words = List.filled_by(1 + rng.below(3), _ => sample_words[rng.below(sample_words.size)])
-  expect_best_layout(Survey(board), chosen_font, words)
+  expect_best_layout(Survey(board), Order.in_font(chosen_font, words))
 }
 
 test "so does a cramped board, as whole rows and columns fail and are repaired" (seed: u64) {
@@ -209,8 +319,53 @@ test "so does a cramped board, as whole rows and columns fail and are repaired" 
     (x, y) = (rng.below(width), rng.below(height))
     areas = [Area { x, y: 0, height }, Area { x: 0, y, width }, Area { x, y }]
     survey.set(areas[rng.below(3)], [Pixel.stuck, :stuck, :dead, :ok][rng.below(4)])
-    expect_best_layout(survey, chosen_font, words)
+    expect_best_layout(survey, Order.in_font(chosen_font, words))
   }
+}
+
+// Up to eight words, so that some orders need more than six pages.
+fn random_order(edit rng: random.Rng) -> Order {
+  texts: List<Text> = ["E", "C", "0", ".", "L", "B8", "1F", "I 5"]
+  breaks: List<Break> = [:space, :space, :space, :space, :line, :line, :page]
+  var words = List<Word>()
+  for _ in 0..1 + rng.below(8) {
+    words.push(Word { text: texts[rng.below(texts.size)], break_before: breaks[rng.below(7)] })
+  }
+
+  Order { words, font: Font.all.get(rng.below(9)), alignment: Alignment.all[rng.below(3)] }
+}
+
+test "any markup gets the model's font, pages, places or refusal, before and after damage" (
+  seed: u64,
+) {
+  set_time_limit(120s)
+  var rng = random.new(seed)
+  order = random_order(edit rng)
+  (width, height) = (9 + rng.below(16), 5 + rng.below(17))
+  var survey = Survey(Board(width, height))
+  expect_best_layout(survey, order)
+  for _ in 0..1 + rng.below(4) {
+    (x, y) = (rng.below(width), rng.below(height))
+    block = Area { x, y, width: 1 + rng.below(width - x), height: 1 + rng.below(height - y) }
+    areas = [block, Area { x, y: 0, height }, Area { x: 0, y, width }, Area { x, y }]
+    survey.set(areas[rng.below(4)], if rng.below(2) == 0 { :stuck } else { :dead })
+  }
+
+  expect_best_layout(survey, order)
+}
+
+test "lines that crowd each other among scattered faults shift as little as they can" (seed: u64) {
+  set_time_limit(120s)
+  var rng = random.new(seed)
+  words = List.filled_by(2 + rng.below(2), _ => Word { text: "B", break_before: :line })
+  (width, height) = (6 + rng.below(8), 6 * words.size + rng.below(6))
+  var survey = Survey(Board(width, height))
+  for _ in 0..1 + rng.below(5) {
+    area = Area { x: rng.below(width), y: rng.below(height) }
+    survey.set(area, if rng.below(4) == 0 { :stuck } else { :dead })
+  }
+
+  expect_best_layout(survey, Order { words, font: :small, alignment: Alignment.all[rng.below(3)] })
 }
 
 test "wherever one pixel sticks, each place has the wrong pixels that the model counts" {
@@ -218,7 +373,7 @@ test "wherever one pixel sticks, each place has the wrong pixels that the model 
   (width, height) = (chosen_font.width + 2, chosen_font.height + 2)
   stuck = Area { x: each(0..width), y: each(0..height) }
   survey = damaged(width, height, stuck, :stuck)
-  model = Case { board: survey.board, font: chosen_font, words: [] }
+  model = Case { board: survey.board, font: chosen_font }
   for y in 0..=2 {
     for x in 0..=2 {
       expect survey.wrong_pixels(chosen_font, " - ", x - chosen_font.pitch(), y, Int.max_value())
