@@ -2,7 +2,7 @@
 
 ## Open questions
 - **Can the second reading light a pixel that's off the board?** It does, as it would a dead one. This matters only for the blank cell at a line's end, when one column lies between the line and the board's edge. A stuck pixel there counts as it would in the middle of the board, since a driver sees the same thing.
-- **May stuck pixels beyond the borders change where a page's lines break?** They can, because the breaks are chosen before the lines are centered. On the default board, a stuck top row turns `ROAD USE | EXIT 3` into `ROAD | USE EXIT 3`. Choosing breaks another way would also change them on boards with no stuck pixels.
+- **May failed pixels that a page never touches change where its lines break?** They can, because the breaks are chosen before the lines are centered. On the default board, a stuck top row turns `ROAD USE | EXIT 3` into `ROAD | USE EXIT 3`, and a dead one turns `12 3 LEFT | EXIT` into `12 3 | LEFT EXIT`. So the rule below about damage that's still legible holds for the font and the page breaks, but not always for the line breaks. Mending that would change answers on boards with no stuck pixels, which you asked to keep as they were.
 
 ## Rules that must always hold
 1. Failed pixels in a character, or touching its cell, never leave it looking as much like a different one.

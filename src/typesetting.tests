@@ -397,3 +397,24 @@ test "stuck pixels beyond the borders never move or refuse a line" {
   survey.set(Area { x: line.x - chosen_font.pitch() - 1, y: line.y - 1, width, height }, :ok)
   expect lay_out(message, survey) == healthy
 }
+
+// Where a page's lines break can still change, which is an open question in NOTES.md.
+test "damage that leaves a layout legible changes neither its font nor any word's page" (
+  seed: u64,
+) {
+  var rng = random.new(seed)
+  message = markup.parse(random_order(edit rng).markup())
+  (width, height) = (16 + rng.below(24), 9 + rng.below(20))
+  var survey = Survey(Board(width, height))
+  healthy = lay_out(message, survey) else return
+  for _ in 0..6 {
+    (x, y) = (rng.below(width), rng.below(height))
+    areas = [Area { x, y: 0, height }, Area { x: 0, y, width }, Area { x, y }]
+    survey.set(areas[rng.below(3)], if rng.below(3) == 0 { :stuck } else { :dead })
+    if not healthy.is_faithful(message, survey.board) { return }
+
+    layout = lay_out(message, survey) else panic("a legible message was refused")
+    expect layout.font == healthy.font
+    expect layout.pages.map(page => page.words()) == healthy.pages.map(page => page.words())
+  }
+}
