@@ -1,39 +1,87 @@
 // Compares the sign with a passerby who has a stopwatch, and who looks up every quarter second.
+// The requests and the replies are the ones that a client would see.
+import ./commands
+import ./font { Font }
+import ./protocol
 
-// The board has room for one small character, and each message is its name on two pages.
-type Letter = a | b | c
+// The board has room for three small characters.
+const board_width = 14
+const board_height = 5
+
+table Letter | markup: Str                  | ticks_per_page: Int {
+  a          | "[seconds=1] A N"            | 4
+  b          | "[seconds=2] M [page] U"     | 8
+  c          | "[seconds=1] D C H [page] C" | 4
+}
+
+// The left of the board can die, which leaves room for one character. Stuck pixels at the right can
+// close the mouth of a C there. The other letters have those pixels lit anyway.
+table pages(letter: Letter, is_narrow: Bool, has_stuck: Bool) -> Str? {
+  :a | false | _     => "A N"
+  :a | true  | _     => "A/N"
+  :b | _     | _     => "M/U"
+  :c | false | false => "D C/H/C"
+  :c | false | true  => "D/C H/C"
+  :c | true  | false => "D/C/H/C"
+  :c | true  | true  => none
+}
+
+const left_side: Area = Area { x: 0, y: 0, width: 10, height: 5 }
+const mouth: Area = Area { x: 13, y: 1, height: 3 }
+
 type Level = Int where 1 <= it <= 3
-type Seconds = Int where 1 <= it <= 5
+type Seconds = Int where 1 <= it <= 9
 type Ticks = Int where 0 <= it <= 16
+
+// A warm sign stays as it was, whether that's lit or dark.
+table Weather | celsius: Int {
+  cool        | 20
+  warm        | 80
+  hot         | 100
+}
 
 type Step =
   | activate(Letter, Level, Seconds)
   | cancel(Letter)
+  | store_afresh(Letter)
   | wait(Ticks)
-  | toggle_heat
-  | toggle_pixel
+  | weather(Weather)
+  | toggle_left_side
+  | toggle_mouth
 
 const tick_ms = 250
 
 data Request { letter: Letter, priority: Int, ticks_left: Int }
 
+// A message that's on the sign, with the words of each of its pages.
+data Sight { letter: Letter, pages: List<Text> }
+
 type Model {
   requests: List<Request> = [],  // The newest comes first.
+  weather: Weather = :cool,
   is_hot: Bool = false,
-  is_broken: Bool = false,
-  watched: Letter? = none,
+  is_narrow: Bool = false,
+  has_stuck: Bool = false,
+  watched: Sight? = none,
   watched_ticks: Int = 0,
   tallies: [Tally; 3] = [Tally {}; 3],
+  endings: [State; 3] = [State.stored; 3],
 }
 
-fn Model.is_legible(self, letter: Letter) -> Bool { not (@is_broken and letter is :c) }
+fn Model.sight(self, letter: Letter) -> Sight? {
+  texts = try pages(letter, @is_narrow, @has_stuck)
+  Sight { letter, pages: texts.split('/').map(text => copy text) }
+}
 
-fn Model.showing(self) -> Letter? {
-  if @is_hot { return none }
+fn Model.request(self, letter: Letter) -> Request? {
+  @requests.first_where(request => request.letter == letter and request.ticks_left > 0)
+}
+
+fn Model.most_urgent(self) -> Sight? {
   for priority in [3, 2, 1] {
     for request in @requests {
-      is_valid = request.ticks_left > 0 and @is_legible(request.letter)
-      if is_valid and request.priority == priority { return request.letter }
+      if request.ticks_left <= 0 or request.priority != priority { continue }
+      if @sight(request.letter) is some(sight) { return sight }
     }
   }
 
@@ -41,16 +89,18 @@ fn Model.showing(self) -> Letter? {
 }
 
 fn Model.look(edit self) {
-  if @showing() != @watched { @watched_ticks = 0 }
-  @watched = @showing()
+  sight = if @is_hot { none } else { @most_urgent() }
+  if sight != @watched { @watched_ticks = 0 }
+  @watched = sight
 }
 
-// Each page stays up for 4 ticks.
 fn Model.tick(edit self) {
-  if @watched is some(letter) {
+  if @watched is some(Sight { letter, pages: texts }) {
     @watched_ticks += 1
     @tallies[Int(letter)].shown_ms += tick_ms
-    if @watched_ticks % 8 == 0 { @tallies[Int(letter)].passes += 1 }
+    if @watched_ticks % (texts.size * letter.ticks_per_page) == 0 {
+      @tallies[Int(letter)].passes += 1
+    }
   }
 
   for edit request in @requests { request.ticks_left -= 1 }
@@ -58,58 +108,162 @@ fn Model.tick(edit self) {
   @look()
 }
 
+fn Model.status(self, letter: Letter) -> Text {
+  tally = @tallies[Int(letter)]
+  times = "shown_ms={tally.shown_ms} passes={tally.passes}"
+  request = @request(letter) else return "OK {@endings[Int(letter)].name} {times}"
+  var state = State.hidden
+  if @sight(letter) is none { state = :illegible }
+  if @most_urgent()?.letter == letter {
+    state = if @is_hot { :overheated } else { :showing }
+  }
+
+  "OK {state.name} {times} priority={request.priority} remaining_ms={request.ticks_left * tick_ms}"
+}
+
+// Returns the rows of a lit board that was told to show this text from column `left` on.
+fn Model.drawing(self, text: Str, left: Int) -> List<Text> {
+  List.filled_by(board_height, y => {
+    List
+      .filled_by(board_width, x => {
+        (index, column) = ((x - left).floor_div(5), (x - left).floor_mod(5))
+        is_driven = column < 4
+          and text.get(index) is some(char)
+          and ((Font.small.shape(char) >> (4 * y + column)) & 1) == 1
+        is_stuck = @has_stuck and x == 13 and 1 <= y <= 3
+        is_dead = @is_narrow and x < 10
+        if is_stuck or (is_driven and not is_dead) { "#" } else { "." }
+      })
+      .join("")
+  })
+}
+
+fn ask(edit sign: Sign, request: Str) -> Text {
+  commands.run(edit sign, protocol.parse(request)) catch rejection { rejection.reply() }
+}
+
+fn tell(edit sign: Sign, request: Str) { expect ask(edit sign, request).starts_with("OK") }
+
+fn expect_view(edit sign: Sign, model: Model) {
+  reply = ask(edit sign, "VIEW").lines()
+  (heading, rows) = (reply[0], reply[1..].map(row => copy row))
+  ending = "brightness={if model.weather is :warm { 40 } else { 100 }} lines=5"
+  if model.watched is some(Sight { letter, pages: texts }) {
+    page = model.watched_ticks / letter.ticks_per_page % texts.size
+    expect heading == "OK showing name={letter.name} page={page + 1}/{texts.size} {ending}"
+
+    // The words may be anywhere that has them whole, and on pixels that aren't dead.
+    (first, last) = (if model.is_narrow { 10 } else { 0 }, board_width + 1 - 5 * texts[page].size)
+    expect List.filled_by(last - first + 1, at => model.drawing(texts[page], first + at)).has(rows)
+  } else if model.is_hot {
+    expect heading == "OK overheated brightness=0 lines=5"
+    expect rows == List.filled(board_height, ".".repeat(board_width))
+  } else {
+    expect heading == "OK blank {ending}"
+    expect rows == model.drawing("", 0)
+  }
+}
+
+fn expect_agreement(edit sign: Sign, model: Model) {
+  expect_view(edit sign, model)
+  for letter in Letter.all {
+    expect ask(edit sign, "STATUS {letter.name}") == model.status(letter)
+  }
+}
+
+fn set_area(edit sign: Sign, area: Area, kind: Pixel) {
+  tell(edit sign, "PIXELS {kind.name} {area.x} {area.y} {area.width} {area.height}")
+}
+
 fn take_step(edit sign: Sign, edit model: Model, step: Step) {
   match step {
     :activate(letter, priority, seconds) => {
-      if not model.is_legible(letter) {
-        expect sign.activate(letter.name, priority, seconds) fails :illegible
+      reply = ask(edit sign, "ACTIVATE {letter.name} {priority} {seconds}")
+      if model.sight(letter) is none {
+        expect reply.starts_with("ERR illegible ")
         return
       }
 
-      sign.activate(letter.name, priority, seconds)
       model.requests.retain(request => request.letter != letter)
       model.requests.insert(0, Request { letter, priority, ticks_left: seconds * 4 })
+      model.endings[Int(letter)] = :expired
+      expect reply == model.status(letter)
     }
     :cancel(letter) => {
-      sign.cancel(letter.name)
+      if model.request(letter) is not none { model.endings[Int(letter)] = :canceled }
       model.requests.retain(request => request.letter != letter)
+      expect ask(edit sign, "CANCEL {letter.name}") == model.status(letter)
+    }
+    :store_afresh(letter) => {
+      reply = ask(edit sign, "DELETE {letter.name}")
+      if model.request(letter) is none {
+        expect reply == "OK"
+        model.tallies[Int(letter)] = Tally {}
+        model.endings[Int(letter)] = :stored
+      } else {
+        expect reply.starts_with("ERR active ")
+      }
+
+      tell(edit sign, "STORE {letter.name} {letter.markup}")
     }
     :wait(ticks) => {
-      sign.skip(ticks * tick_ms)
-      for _ in 0..ticks { model.tick() }
+      // A copy of the sign is looked at all along, while the sign itself takes one long step.
+      var twin = copy sign
+      for _ in 0..ticks {
+        tell(edit twin, "ADVANCE {tick_ms}")
+        model.tick()
+        expect_agreement(edit twin, model)
+      }
+
+      tell(edit sign, "ADVANCE {ticks * tick_ms}")
     }
-    :toggle_heat => {
-      model.is_hot = not model.is_hot
-      sign.set_temperature(if model.is_hot { 100 } else { 20 })
+    :weather(weather) => {
+      model.weather = weather
+      if weather is not :warm { model.is_hot = weather is :hot }
+      tell(edit sign, "TEMPERATURE {weather.celsius}")
     }
-    :toggle_pixel => {
-      // These close the C's mouth, and leave the A and the B legible.
-      model.is_broken = not model.is_broken
-      kind: Pixel = if model.is_broken { :stuck } else { :ok }
-      sign.set_pixels(Area { x: 3, y: 1, height: 3 }, kind)
+    :toggle_left_side => {
+      model.is_narrow = not model.is_narrow
+      set_area(edit sign, left_side, if model.is_narrow { :dead } else { :ok })
+    }
+    :toggle_mouth => {
+      model.has_stuck = not model.has_stuck
+      set_area(edit sign, mouth, if model.has_stuck { :stuck } else { :ok })
     }
   }
 
   model.look()
 }
 
-test "the sign agrees with a passerby who has a stopwatch" (steps: List<Step>) {
-  var sign = Sign(Board(4, 5)), model = Model {}
-  for letter in Letter.all {
-    sign.store(letter.name, markup.parse("[seconds=1] {letter.name} [page] {letter.name}"))
-  }
+fn watch(steps: [Step]) {
+  var sign = Sign(Board(board_width, board_height)), model = Model {}
+  for letter in Letter.all { tell(edit sign, "STORE {letter.name} {letter.markup}") }
 
   for step in steps {
     take_step(edit sign, edit model, step)
-    caption = sign.view().caption
-    expect caption?.name == model.watched?.name
-    if caption is some(shown) { expect shown.page_number == model.watched_ticks / 4 % 2 + 1 }
-    for letter in Letter.all {
-      status = sign.status(letter.name)
-      expect status.tally == model.tallies[Int(letter)]
-      expect (status.state is :showing) == (model.watched == letter)
-    }
+    expect_agreement(edit sign, model)
   }
+}
+
+test "the sign agrees with a passerby who has a stopwatch" (steps: List<Step>) { watch(steps) }
+
+// Drawn steps seldom catch a message partway through its pages, so this tries every three there.
+test "whatever happens to a message on its second page, the passerby agrees" {
+  letter = each(Letter.all)
+  rival = Letter.all[(Int(letter) + 1) % 3]
+  events: List<Step> = [
+    :toggle_left_side,
+    :toggle_mouth,
+    :weather(:hot),
+    :weather(:cool),
+    :activate(letter, 2, 9),
+    :activate(rival, 2, 1),
+    :cancel(letter),
+    :cancel(rival),
+  ]
+
+  start: List<Step> = [:activate(letter, 2, 9), :wait(letter.ticks_per_page + 1)]
+  watch(start + [each(events), each(events), each(events), :wait(12)])
 }
 
 test "a message that's hidden for less than a millisecond still starts again" {
