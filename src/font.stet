@@ -1,4 +1,5 @@
 // The sign's fonts, and the rule for whether a damaged character can still be read.
+import lemmas
 
 // Each font has a cell of one size for all of its characters. The largest font comes first.
 pub table Font | width: Int | height: Int | line_gap: Int {
@@ -21,8 +22,54 @@ pub fn Font.line_pitch(self) -> Int { @height + @line_gap }
 
 pub fn Font.text_width(self, text: Str) -> Int { text.size * @pitch() - 1 }
 
+// A shape's bits are its cell's pixels, row by row from the top left.
+pub spec fn Font.has_dot(self, shape: Shape, column: Int, row: Int) -> Bool {
+  opaque
+  0 <= column < @width and 0 <= row < @height and has_bit(shape, row * @width + column)
+}
+
+// It has no spare bits, which would count as pixels that differ.
+pub spec fn Font.is_within_cell(self, shape: Shape) -> Bool {
+  opaque
+  every bit in @width * @height..64 { not has_bit(shape, bit) }
+}
+
+// The shape has just these pixels lit.
+pub spec fn Font.depicts(self, shape: Shape, is_lit: fn(Int, Int) -> Bool) -> Bool {
+  @is_within_cell(shape) and every column in 0..@width {
+    every row in 0..@height { @has_dot(shape, column, row) == is_lit(column, row) }
+  }
+}
+
+pub proof fn Font.starts_dark(self) {
+  claim @depicts(0, (_, _) => false)
+
+  zero_has_no_bits()
+}
+
 // The shape that has just this pixel lit.
 pub fn Font.dot(self, column: Int, row: Int) -> Shape { u64(1) << (row * @width + column) }
+
+pub fn Font.lights(self, shape: Shape, column: Int, row: Int) -> Bool {
+  proved require 0 <= column < @width and 0 <= row < @height
+  claim result == @has_dot(shape, column, row)
+
+  (shape & @dot(column, row)) != 0
+}
+
+pub fn Font.with_dot(self, shape: Shape, column: Int, row: Int) -> Shape {
+  proved require 0 <= column < @width and 0 <= row < @height
+  claim every x in 0..@width {
+    every y in 0..@height {
+      @has_dot(result, x, y) == (@has_dot(shape, x, y) or (x == column and y == row))
+    }
+  }
+
+  claim if @is_within_cell(shape) { @is_within_cell(result) }
+
+  proof set_bit_if(shape, row * @width + column, true)
+  shape | @dot(column, row)
+}
 
 pub fn Font.shape(self, char: u8) -> Shape {
   match self {
@@ -54,20 +101,79 @@ pub proof fn has_one_reading(font: Font, seen: Shape, a: u8, b: u8) {
 
 // ## Borders
 
-// A cell's border is the ring of pixels just outside it, and a passerby may take a lit one for the
-// cell's nearest pixel. Returns those nearest pixels. `is_lit` gets a column and a row, counted
-// from the cell's top left.
+// A cell's border is the ring of pixels just outside it. x and y count from the cell's top left.
+pub spec fn Font.is_in_border(self, x: Int, y: Int) -> Bool {
+  -1 <= x <= @width and -1 <= y <= @height and not (0 <= x < @width and 0 <= y < @height)
+}
+
+// Whether this pixel of the cell is the nearest one to a lit pixel of its border.
+pub spec fn Font.is_spilled(self, is_lit: fn(Int, Int) -> Bool, column: Int, row: Int) -> Bool {
+  any x in -1..=@width {
+    any y in -1..=@height {
+      @is_in_border(x, y)
+        and is_lit(x, y)
+        and column == x.clamp(0, @width - 1)
+        and row == y.clamp(0, @height - 1)
+    }
+  }
+}
+
+proof fn Font.spills_from(self, is_lit: fn(Int, Int) -> Bool, x: Int, y: Int) {
+  require @is_in_border(x, y)
+  claim if is_lit(x, y) {
+    @is_spilled(is_lit, x.clamp(0, @width - 1), y.clamp(0, @height - 1))
+  }
+}
+
+// A passerby may take a lit pixel in the border for the cell's nearest one. Returns those nearest
+// pixels. `is_lit` gets a column and a row, counted from the cell's top left.
 pub fn Font.spill(self, is_lit: fn(Int, Int) -> Bool) -> Shape {
+  claim @depicts(result, (column, row) => @is_spilled(is_lit, column, row))
+
   var spill: Shape = 0
-  for column in -1..=@width {
+  proof @starts_dark()
+  for column in -1..@width + 1 {
+    invariant @is_within_cell(spill)
+    invariant every c in 0..@width {
+      every r in 0..@height {
+        if @has_dot(spill, c, r) { @is_spilled(is_lit, c, r) }
+      }
+    }
+
+    invariant every x in -1..column {
+      (if is_lit(x, -1) { @has_dot(spill, x.clamp(0, @width - 1), 0) })
+        and (if is_lit(x, @height) { @has_dot(spill, x.clamp(0, @width - 1), @height - 1) })
+    }
+
+    proof @spills_from(is_lit, column, -1)
+    proof @spills_from(is_lit, column, @height)
     nearest = column.clamp(0, @width - 1)
-    if is_lit(column, -1) { spill |= @dot(nearest, 0) }
-    if is_lit(column, @height) { spill |= @dot(nearest, @height - 1) }
+    if is_lit(column, -1) { spill = @with_dot(spill, nearest, 0) }
+    if is_lit(column, @height) { spill = @with_dot(spill, nearest, @height - 1) }
   }
 
+  spec from_rows = spill
   for row in 0..@height {
-    if is_lit(-1, row) { spill |= @dot(0, row) }
-    if is_lit(@width, row) { spill |= @dot(@width - 1, row) }
+    invariant @is_within_cell(spill)
+    invariant every c in 0..@width {
+      every r in 0..@height {
+        @has_dot(spill, c, r)
+          == (@has_dot(from_rows, c, r)
+            or (r < row
+              and ((c == 0 and is_lit(-1, r)) or (c == @width - 1 and is_lit(@width, r)))))
+      }
+    }
+
+    if is_lit(-1, row) { spill = @with_dot(spill, 0, row) }
+    if is_lit(@width, row) { spill = @with_dot(spill, @width - 1, row) }
+  }
+
+  prove every r in 0..@height {
+    (if is_lit(-1, r) { @is_spilled(is_lit, 0, r) })
+      and (if is_lit(@width, r) { @is_spilled(is_lit, @width - 1, r) })
+  } by {
+    @spills_from(is_lit, -1, r)
+    @spills_from(is_lit, @width, r)
   }
 
   spill
@@ -82,6 +188,53 @@ pub fn Font.is_legible(self, seen: Shape, spill: Shape, char: u8) -> Bool {
   }
 
   @reads_as(seen, char) and (spill == 0 or @reads_as(seen | spill, char))
+}
+
+// README.md's rule for legibility, given which pixels are lit in a cell and its border.
+pub spec fn Font.passes_for(self, char: u8, is_lit: fn(Int, Int) -> Bool) -> Bool {
+  opaque
+  any seen: Shape {
+    any spill: Shape {
+      @depicts(seen, is_lit)
+        and @depicts(spill, (column, row) => @is_spilled(is_lit, column, row))
+        and @is_legible(seen, spill, char)
+    }
+  }
+}
+
+pub proof fn Font.has_two_readings(
+  self,
+  char: u8,
+  is_lit: fn(Int, Int) -> Bool,
+  seen: Shape,
+  spill: Shape,
+) {
+  require @depicts(seen, is_lit)
+  require @depicts(spill, (column, row) => @is_spilled(is_lit, column, row))
+  claim @passes_for(char, is_lit) == @is_legible(seen, spill, char)
+
+  prove every other: Shape {
+    if @depicts(other, is_lit) { other == seen }
+  } by {
+    @same_dots_are_equal(other, seen)
+  }
+
+  prove every other: Shape {
+    if @depicts(other, (column, row) => @is_spilled(is_lit, column, row)) { other == spill }
+  } by {
+    @same_dots_are_equal(other, spill)
+  }
+}
+
+proof fn Font.same_dots_are_equal(self, a: Shape, b: Shape) {
+  require @is_within_cell(a), @depicts(b, (column, row) => @has_dot(a, column, row))
+  claim a == b
+
+  prove every bit in 0..@width * @height { has_bit(a, bit) == has_bit(b, bit) } by {
+    prove @has_dot(a, bit % @width, bit / @width) == @has_dot(b, bit % @width, bit / @width)
+  }
+
+  lemmas.same_bits_are_equal(a, b)
 }
 
 // ## The drawings

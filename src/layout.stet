@@ -13,11 +13,46 @@ pub fn Line.text(self) -> Text { @words.join(" ") }
 
 pub fn Page.words(self) -> List<Text> { @lines.flat_map(line => line.words) }
 
+// Whether one of the first `count` characters of a text that starts at `left` and `top` has this
+// pixel.
+spec fn is_in_text(font: Font, text: [u8], count: Int, x: Int, y: Int) -> Bool {
+  any index, char in text {
+    index < count and font.has_dot(font.shape(char), x - index * font.pitch(), y)
+  }
+}
+
+spec fn Line.has_dot(self, font: Font, x: Int, y: Int) -> Bool {
+  text = @words.join(" ")
+  is_in_text(font, text, text.size, x - @x, y - @y)
+}
+
+// A working pixel is lit if it's part of a character.
+pub spec fn is_lit(lines: [Line], font: Font, board: Board, x: Int, y: Int) -> Bool {
+  board.has(x, y) and match board.pixel(x, y) {
+    :ok => any line in lines { line.has_dot(font, x, y) }
+    :dead => false
+    :stuck => true
+  }
+}
+
 // Returns what a passerby sees while this page is up.
 pub fn Page.picture(self, font: Font, board: Board) -> Picture {
+  claim result.shows(board, (x, y) => is_lit(@lines, font, board, x, y))
+
   var picture = Picture.blank(board)
-  for line in @lines {
-    for index, char in line.text().bytes {
+  for done, line in @lines {
+    invariant picture.shows(board, (x, y) => is_lit(@lines[..done], font, board, x, y))
+
+    spec before = picture
+    text = line.text()
+    for index, char in text.bytes {
+      invariant picture.shows(
+        board,
+        (x, y) => before.has_light(x, y)
+          or (board.pixel(x, y) is not :dead
+            and is_in_text(font, text, index, x - line.x, y - line.y)),
+      )
+
       picture.draw(board, font, font.shape(char), line.x + index * font.pitch(), line.y)
     }
   }
