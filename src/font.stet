@@ -226,6 +226,19 @@ pub proof fn Font.has_two_readings(
   }
 }
 
+// Only the cell and its border matter.
+pub proof fn Font.reads_alike(self, char: u8, a: fn(Int, Int) -> Bool, b: fn(Int, Int) -> Bool) {
+  require every x in -1..=@width {
+    every y in -1..=@height { a(x, y) == b(x, y) }
+  }
+
+  claim @passes_for(char, a) == @passes_for(char, b)
+
+  prove every x in 0..@width {
+    every y in 0..@height { @is_spilled(a, x, y) == @is_spilled(b, x, y) }
+  }
+}
+
 proof fn Font.same_dots_are_equal(self, a: Shape, b: Shape) {
   require @is_within_cell(a), @depicts(b, (column, row) => @has_dot(a, column, row))
   claim a == b

@@ -1,8 +1,11 @@
 // Where a message's words go on the sign, and the check that every layout has to pass.
 import ./board { Board }
 import ./font { Font }
-import ./markup { Message }
+import ./markup { Message, Word }
 import ./picture { Picture }
+
+// Nobody who is driving past would see the end of a longer message.
+pub const max_pages = 6
 
 // x and y are the top left pixel of the first character.
 pub data Line { words: List<Text>, x: Int, y: Int }
@@ -13,8 +16,7 @@ pub fn Line.text(self) -> Text { @words.join(" ") }
 
 pub fn Page.words(self) -> List<Text> { @lines.flat_map(line => line.words) }
 
-// Whether one of the first `count` characters of a text that starts at `left` and `top` has this
-// pixel.
+// Whether one of a text's first `count` characters has this pixel, counted from its top left.
 spec fn is_in_text(font: Font, text: [u8], count: Int, x: Int, y: Int) -> Bool {
   any index, char in text {
     index < count and font.has_dot(font.shape(char), x - index * font.pitch(), y)
@@ -26,9 +28,9 @@ spec fn Line.has_dot(self, font: Font, x: Int, y: Int) -> Bool {
   is_in_text(font, text, text.size, x - @x, y - @y)
 }
 
-// A working pixel is lit if it's part of a character.
+// What a passerby sees at one pixel. A working one is lit if it's part of a character.
 pub spec fn is_lit(lines: [Line], font: Font, board: Board, x: Int, y: Int) -> Bool {
-  board.has(x, y) and match board.pixel(x, y) {
+  0 <= x < board.width and 0 <= y < board.height and match board.pixel(x, y) {
     :ok => any line in lines { line.has_dot(font, x, y) }
     :dead => false
     :stuck => true
@@ -60,32 +62,146 @@ pub fn Page.picture(self, font: Font, board: Board) -> Picture {
   picture
 }
 
-// Whether a passerby would read exactly this message. It looks at the finished pictures, so it
-// doesn't depend on how the layout was found.
+// ## The rule
+
+// A passerby would read exactly this message, as its markup asks, on at most six pages.
+pub spec fn Layout.conveys(self, message: Message, board: Board) -> Bool {
+  opaque
+  1 <= @pages.size <= 6
+    and (message.font is none or message.font == @font)
+    and @spells_out(message.words)
+    and every page in @pages {
+      page.is_on_board(@font, board) and page.can_be_read(@font, board)
+    }
+}
+
+// It has just these words, in order, and breaks wherever they force it to.
+spec fn Layout.spells_out(self, words: [Word]) -> Bool {
+  lines = @pages.flat_map(page => page.lines)
+  line_sizes = lines.map(line => line.words.size)
+  page_sizes = @pages.map(page => page.lines.sum(line => line.words.size))
+  lines.flat_map(line => line.words) == words.map(word => word.text)
+    and every index, word in words {
+      match word.break_before {
+        :space => true
+        :line => has_break_at(line_sizes, index)
+        :page => has_break_at(page_sizes, index)
+      }
+    }
+}
+
+// Given how many words each line or page has, one of them starts with the word at `index`.
+spec fn has_break_at(sizes: [Int], index: Int) -> Bool {
+  any at in 0..sizes.size { sizes[..at].sum() == index }
+}
+
+// Neither the page nor a line is empty. Each line is wholly on the board, and clear of the last.
+spec fn Page.is_on_board(self, font: Font, board: Board) -> Bool {
+  @lines.size > 0 and every index, line in @lines {
+    line.words.size > 0
+      and 0 <= line.x
+      and line.x + line.words.join(" ").size * (font.width + 1) - 1 <= board.width
+      and 0 <= line.y
+      and line.y + font.height <= board.height
+      and (index == 0 or @lines[index - 1].y + font.height + font.line_gap <= line.y)
+  }
+}
+
+// Each character passes for itself among the lit pixels, as does the blank at each end of a line.
+spec fn Page.can_be_read(self, font: Font, board: Board) -> Bool {
+  every line in @lines {
+    every index, char in [' '] + line.words.join(" ") + [' '] {
+      @passes_for(char, font, board, line.x + (index - 1) * (font.width + 1), line.y)
+    }
+  }
+}
+
+spec fn Page.passes_for(self, char: u8, font: Font, board: Board, left: Int, top: Int) -> Bool {
+  opaque
+  font.passes_for(char, (column, row) => is_lit(@lines, font, board, left + column, top + row))
+}
+
+// ## The check
+
+// Tests the rule on the finished pictures, so it doesn't depend on how the layout was found.
 pub fn Layout.is_faithful(self, message: Message, board: Board) -> Bool {
-  @pages.flat_map(page => page.words()) == message.words.map(word => word.text)
+  claim result == @conveys(message, board)
+
+  1 <= @pages.size <= max_pages
+    and (message.font else @font) == @font
+    and @has_words(message.words)
     and @pages.all(page => page.fits(@font, board) and page.is_legible(@font, board))
 }
 
-// Whether every line is wholly on the board, and clear of the one above it.
-fn Page.fits(self, font: Font, board: Board) -> Bool {
-  var first_free_row = 0
-  for line in @lines {
-    if not (0 <= line.x <= board.width - font.text_width(line.text())) { return false }
-    if not (first_free_row <= line.y <= board.height - font.height) { return false }
-    first_free_row = line.y + font.line_pitch()
+fn Layout.has_words(self, words: [Word]) -> Bool {
+  claim result == @spells_out(words)
+
+  lines = @pages.flat_map(page => page.lines)
+  line_sizes = lines.map(line => line.words.size)
+  page_sizes = @pages.map(page => page.lines.sum(line => line.words.size))
+  if lines.flat_map(line => line.words) != words.map(word => word.text) { return false }
+  for index, word in words {
+    if word.break_before is :line and not breaks_at(line_sizes, index) { return false }
+    if word.break_before is :page and not breaks_at(page_sizes, index) { return false }
   }
 
   true
 }
 
+fn breaks_at(sizes: [Int], index: Int) -> Bool {
+  claim result == has_break_at(sizes, index)
+
+  var start = 0
+  for at, size in sizes {
+    invariant start == sizes[..at].sum()
+
+    if start == index { return true }
+    start += size
+  }
+
+  false
+}
+
+fn Page.fits(self, font: Font, board: Board) -> Bool {
+  claim result == @is_on_board(font, board)
+
+  var first_free_row = 0
+  for line in @lines {
+    if line.words.is_empty() { return false }
+    if not (0 <= line.x <= board.width - font.text_width(line.text())) { return false }
+    if not (first_free_row <= line.y <= board.height - font.height) { return false }
+    first_free_row = line.y + font.line_pitch()
+  }
+
+  not @lines.is_empty()
+}
+
 // The cell at each end of a line has to read as a space, or stuck pixels could turn 5 into .5.
 // No character reaches another's border on a page that fits, so whatever is lit there is stuck.
 fn Page.is_legible(self, font: Font, board: Board) -> Bool {
+  claim result == @can_be_read(font, board)
+
   picture = @picture(font, board)
-  for line in @lines {
-    for index, char in " {line.text()} ".bytes {
+  for done, line in @lines {
+    invariant every earlier in @lines[..done] {
+      every at, char in [' '] + earlier.words.join(" ") + [' '] {
+        @passes_for(char, font, board, earlier.x + (at - 1) * (font.width + 1), earlier.y)
+      }
+    }
+
+    padded = " {line.text()} "
+    prove padded.bytes == [' '] + line.words.join(" ") + [' ']
+    for index, char in padded.bytes {
+      invariant every at in 0..index {
+        @passes_for(padded.bytes[at], font, board, line.x + (at - 1) * (font.width + 1), line.y)
+      }
+
       left = line.x + (index - 1) * font.pitch()
+      proof font.reads_alike(
+        char,
+        (c, r) => picture.has_light(left + c, line.y + r),
+        (c, r) => is_lit(@lines, font, board, left + c, line.y + r),
+      )
       if not picture.is_legible(font, char, left, line.y) { return false }
     }
   }

@@ -30,6 +30,37 @@ test "the check wants every word, whole and in order" {
   expect not passes("GO_SLOW", [line("GO", 0, 0), line("SLOW", 0, 9)])
 }
 
+// In an outline, each / starts a page and each | starts a line.
+fn outline_passes(message: Str, outline: Str) -> Bool {
+  pages = outline.split('/').map(page => {
+    texts = page.split('|').list()
+    Page { lines: List.filled_by(texts.size, row => line(texts[row], 0, 9 * row)) }
+  })
+
+  Layout { font: :medium, pages }.is_faithful(markup.parse(message), Board(30, 16))
+}
+
+test outline_passes {
+  "A B C", "A|B/C"                 => true
+  "A [line] B C", "A|B C"          => true
+  "A [line] B C", "A/B C"          => true
+  "A [line] B C", "A B|C"          => false
+  "A B [page] C", "A|B/C"          => true
+  "A B [page] C", "A B|C"          => false
+  "A B [page] C", "A/B|C"          => false
+  "[page] A [line]", "A"           => true
+  "[font=medium] A", "A"           => true
+  "[font=small] A", "A"            => false
+  "A B C D E F", "A/B/C/D/E/F"     => true
+  "A B C D E F G", "A/B/C/D/E/F/G" => false
+  "A B", "A|/B"                    => false
+}
+
+test "the check refuses an empty page" {
+  pages: List<Page> = [Page { lines: [line("A", 0, 0)] }, Page { lines: [] }]
+  expect not Layout { font: :medium, pages }.is_faithful(markup.parse("A"), Board(30, 16))
+}
+
 test "the check refuses a line that's over an edge, or too near or above the one before it" {
   (x, y) = each((-1, 9), (8, 9), (0, 10), (0, 8))
   expect not passes("GO SLOW", [line("GO", 0, 0), line("SLOW", x, y)])

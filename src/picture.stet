@@ -4,7 +4,7 @@ import ./font { Font, Shape }
 
 pub type Picture { width: Width, height: Height, lit: List<Bool> } where lit.size == width * height
 
-// All is dark beyond the sign's edges.
+// All is dark beyond the sign's edges. Proofs use this, and code uses `is_lit`.
 pub spec fn Picture.has_light(self, x: Int, y: Int) -> Bool {
   opaque
   0 <= x < @width and 0 <= y < @height and @lit[y * @width + x]

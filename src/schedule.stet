@@ -27,9 +27,9 @@ pub data Activation {
 
 fn Activation.can_show(self, time: Int) -> Bool { @layout is not none and time < @expires_at }
 
-// It has no layout, or one that has passed the check on this board.
+// It has no layout, or one that conveys its message on this board.
 pub spec fn Activation.suits(self, board: Board) -> Bool {
-  if @layout is some(layout) { layout.is_faithful(@message, board) }
+  if @layout is some(layout) { layout.conveys(@message, board) }
 }
 
 fn Activation.page_ms(self) -> Int { @message.page_seconds * 1000 }

@@ -12,7 +12,7 @@ import ./wrapping
 const comfortable_pages = 2
 
 pub fn lay_out(message: Message, survey: Survey) -> Layout? {
-  claim if result is some(layout) { layout.is_faithful(message, survey.board) }
+  claim if result is some(layout) { layout.conveys(message, survey.board) }
 
   var layout = try choose_font(message, survey)
   for edit page in layout.pages {

@@ -3,12 +3,9 @@
 // Taking as many words as possible at each step never does harm, since the tail of a legible line
 // is legible where it stands. So this finds the fewest pages that any layout could have.
 import ./font { Font }
-import ./layout { Line, Page }
+import ./layout { Line, Page, max_pages }
 import ./markup { Word }
 import ./survey { Survey }
-
-// Nobody who is driving past would see the end of a longer message.
-pub const max_pages = 6
 
 // A line that holds words[start..end].
 data Span { start: Int, end: Int, x: Int, y: Int }
