@@ -14,6 +14,8 @@ pub table Pixel | symbol: Str {
 // x and y are the top left pixel's column and row, counted from 0.
 pub data Area { x: Int, y: Int, width: Int = 1, height: Int = 1 }
 
+spec fn Area.has(self, x: Int, y: Int) -> Bool { @x <= x < @x + @width and @y <= y < @y + @height }
+
 pub type Board { pub readonly width: Width, pub readonly height: Height, pixels: List<Pixel> }
   where pixels.size == width * height
 
@@ -34,6 +36,16 @@ pub fn Board.is_stuck(self, x: Int, y: Int) -> Bool { @has(x, y) and @pixel(x, y
 pub fn Board.count(self, kind: Pixel) -> Int { @pixels.count(pixel => pixel == kind) }
 
 pub fn Board.set(edit self, area: Area, kind: Pixel) {
+  claim @width == old @width and @height == old @height
+  claim succeeds
+    == (0 <= area.x < area.x + area.width <= @width
+      and 0 <= area.y < area.y + area.height <= @height)
+  claim every x in 0..@width {
+    every y in 0..@height {
+      @pixel(x, y) == if succeeds and area.has(x, y) { kind } else { (old self).pixel(x, y) }
+    }
+  }
+
   is_inside = @has(area.x, area.y)
     and 1 <= area.width <= @width - area.x
     and 1 <= area.height <= @height - area.y
@@ -41,8 +53,24 @@ pub fn Board.set(edit self, area: Area, kind: Pixel) {
     fail Rejection.bad_argument("an area within {@width} by {@height} pixels")
   }
 
+  spec before = self
   for y in area.y..area.y + area.height {
-    for x in area.x..area.x + area.width { @pixels[y * @width + x] = kind }
+    invariant every c in 0..@width {
+      every r in 0..@height {
+        @pixels[r * @width + c] == if r < y and area.has(c, r) { kind } else { before.pixel(c, r) }
+      }
+    }
+
+    for x in area.x..area.x + area.width {
+      invariant every c in 0..@width {
+        every r in 0..@height {
+          @pixels[r * @width + c]
+            == if (r, c) < (y, x) and area.has(c, r) { kind } else { before.pixel(c, r) }
+        }
+      }
+
+      @pixels[y * @width + x] = kind
+    }
   }
 }
 

@@ -260,6 +260,17 @@ const large_shapes: List<Shape> = read_drawing(:large, large_drawing)
 const medium_shapes: List<Shape> = read_drawing(:medium, medium_drawing)
 const small_shapes: List<Shape> = read_drawing(:small, small_drawing)
 
+const are_spaces_blank: Bool =
+  large_shapes[' '] == 0 and medium_shapes[' '] == 0 and small_shapes[' '] == 0
+
+pub proof fn Font.space_is_blank(self) {
+  claim @shape(' ') == 0 and @depicts(0, (_, _) => false)
+
+  prove are_spaces_blank
+
+  @starts_dark()
+}
+
 // Returns a shape for each byte. A drawing is a series of strips, each of which has a line of
 // characters, then the rows of their pixels, and then a blank line.
 fn read_drawing(font: Font, drawing: [u8]) -> List<Shape> {

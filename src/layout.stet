@@ -28,13 +28,17 @@ spec fn Line.has_dot(self, font: Font, x: Int, y: Int) -> Bool {
   is_in_text(font, text, text.size, x - @x, y - @y)
 }
 
-// What a passerby sees at one pixel. A working one is lit if it's part of a character.
-pub spec fn is_lit(lines: [Line], font: Font, board: Board, x: Int, y: Int) -> Bool {
+spec fn glows(board: Board, x: Int, y: Int, is_driven: Bool) -> Bool {
   0 <= x < board.width and 0 <= y < board.height and match board.pixel(x, y) {
-    :ok => any line in lines { line.has_dot(font, x, y) }
+    :ok => is_driven
     :dead => false
     :stuck => true
   }
+}
+
+// What a passerby sees at one pixel. A working one is lit if it's part of a character.
+pub spec fn is_lit(lines: [Line], font: Font, board: Board, x: Int, y: Int) -> Bool {
+  glows(board, x, y, any line in lines { line.has_dot(font, x, y) })
 }
 
 // Returns what a passerby sees while this page is up.
@@ -107,11 +111,16 @@ spec fn Page.is_on_board(self, font: Font, board: Board) -> Bool {
   }
 }
 
-// Each character passes for itself among the lit pixels, as does the blank at each end of a line.
+// A line has a cell for each character, and a blank one at each end.
+spec fn Line.cells(self) -> [u8] { [' '] + @words.join(" ") + [' '] }
+
+spec fn Line.left(self, font: Font, cell: Int) -> Int { @x + (cell - 1) * (font.width + 1) }
+
+// Each cell passes for its own character among the lit pixels.
 spec fn Page.can_be_read(self, font: Font, board: Board) -> Bool {
   every line in @lines {
-    every index, char in [' '] + line.words.join(" ") + [' '] {
-      @passes_for(char, font, board, line.x + (index - 1) * (font.width + 1), line.y)
+    every index, char in line.cells() {
+      @passes_for(char, font, board, line.left(font, index), line.y)
     }
   }
 }
@@ -184,16 +193,16 @@ fn Page.is_legible(self, font: Font, board: Board) -> Bool {
   picture = @picture(font, board)
   for done, line in @lines {
     invariant every earlier in @lines[..done] {
-      every at, char in [' '] + earlier.words.join(" ") + [' '] {
-        @passes_for(char, font, board, earlier.x + (at - 1) * (font.width + 1), earlier.y)
+      every at, char in earlier.cells() {
+        @passes_for(char, font, board, earlier.left(font, at), earlier.y)
       }
     }
 
     padded = " {line.text()} "
-    prove padded.bytes == [' '] + line.words.join(" ") + [' ']
+    prove padded.bytes == line.cells()
     for index, char in padded.bytes {
       invariant every at in 0..index {
-        @passes_for(padded.bytes[at], font, board, line.x + (at - 1) * (font.width + 1), line.y)
+        @passes_for(padded.bytes[at], font, board, line.left(font, at), line.y)
       }
 
       left = line.x + (index - 1) * font.pitch()
@@ -207,4 +216,69 @@ fn Page.is_legible(self, font: Font, board: Board) -> Bool {
   }
 
   true
+}
+
+// ## The same rule, in terms of failed pixels
+
+// README.md's rule for a cell that's told to show this character. It reads just the failed pixels.
+pub spec fn survives(char: u8, font: Font, board: Board, left: Int, top: Int) -> Bool {
+  shape = font.shape(char)
+  font.passes_for(char, (c, r) => glows(board, left + c, top + r, font.has_dot(shape, c, r)))
+}
+
+// Reading the finished picture neither misses a fault nor blames a neighboring character.
+pub proof fn only_failed_pixels_matter(page: Page, font: Font, board: Board) {
+  require page.is_on_board(font, board)
+  claim page.can_be_read(font, board) == every line in page.lines {
+    every index, char in line.cells() {
+      survives(char, font, board, line.left(font, index), line.y)
+    }
+  }
+
+  prove every number, line in page.lines {
+    every index, char in line.cells() {
+      page.passes_for(char, font, board, line.left(font, index), line.y)
+        == survives(char, font, board, line.left(font, index), line.y)
+    }
+  } by {
+    characters_keep_apart(page, font, board, number, index)
+    lone_cell_survives(page, char, font, board, line.left(font, index), line.y)
+  }
+}
+
+// No other character of the page reaches this cell or its border.
+spec fn Page.has_only(self, char: u8, font: Font, left: Int, top: Int) -> Bool {
+  every c in -1..=font.width {
+    every r in -1..=font.height {
+      (any line in @lines { line.has_dot(font, left + c, top + r) })
+        == font.has_dot(font.shape(char), c, r)
+    }
+  }
+}
+
+proof fn characters_keep_apart(page: Page, font: Font, board: Board, number: Int, index: Int) {
+  require page.is_on_board(font, board), 0 <= number < page.lines.size
+
+  spec line = page.lines[number]
+
+  require 0 <= index < line.cells().size
+
+  claim page.has_only(line.cells()[index], font, line.left(font, index), line.y)
+
+  font.space_is_blank()
+  prove every j in 0..page.lines.size {
+    every i in 0..j { page.lines[i].y + font.height < page.lines[j].y }
+  }
+}
+
+proof fn lone_cell_survives(page: Page, char: u8, font: Font, board: Board, left: Int, top: Int) {
+  require page.has_only(char, font, left, top)
+  claim page.passes_for(char, font, board, left, top) == survives(char, font, board, left, top)
+
+  shape = font.shape(char)
+  font.reads_alike(
+    char,
+    (c, r) => is_lit(page.lines, font, board, left + c, top + r),
+    (c, r) => glows(board, left + c, top + r, font.has_dot(shape, c, r)),
+  )
 }
