@@ -54,7 +54,7 @@ spec fn is_valid(activation: Activation, time: Int) -> Bool {
 }
 
 // It's valid, and so is nothing with a higher priority, or with the same one and made later.
-spec fn is_on_top(activations: [Activation], index: Int, time: Int) -> Bool {
+pub spec fn is_on_top(activations: [Activation], index: Int, time: Int) -> Bool {
   0 <= index < activations.size
     and is_valid(activations[index], time)
     and every rival in 0..activations.size {
@@ -66,7 +66,7 @@ spec fn is_on_top(activations: [Activation], index: Int, time: Int) -> Bool {
 }
 
 // Counts the milliseconds in from..to, one by one, in which an activation is on top.
-spec fn time_on_top(activations: [Activation], index: Int, from: Int, to: Int) -> Int {
+pub spec fn time_on_top(activations: [Activation], index: Int, from: Int, to: Int) -> Int {
   decreases max(to - from, 0)
 
   if to <= from { return 0 }
@@ -102,6 +102,14 @@ pub fn Schedule.remove(edit self, index: Size) -> Activation { @activations.remo
 // Call this when pixels have changed. A message starts again only if its words change pages.
 pub fn Schedule.lay_out_again(edit self, survey: Survey) {
   claim every activation in @activations { activation.suits(survey.board) }
+  claim @now == old @now and @activations.size == old @activations.size
+  claim every index, before in old @activations {
+    @activations[index] == Activation {
+      ..before,
+      layout: typesetting.lay_out(before.message, survey),
+      streak_ms: @activations[index].streak_ms,
+    }
+  }
 
   for edit activation in @activations {
     layout = typesetting.lay_out(activation.message, survey)

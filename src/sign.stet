@@ -6,7 +6,7 @@ import ./markup { Message }
 import ./name { Name }
 import ./picture { Picture }
 import ./rejection { Rejection }
-import ./schedule { Activation, Priority, Schedule, Tally }
+import ./schedule { Activation, Priority, Schedule, Tally, is_on_top, time_on_top }
 import ./sensors { Celsius, Lux, Sensors }
 import ./survey { Survey }
 import ./typesetting
@@ -31,6 +31,70 @@ pub type Sign {
 }
   // No layout outlives the pixels that it was checked against.
   claim every activation in @schedule.activations { activation.suits(@survey.board) }
+  claim are_stored(@schedule.activations, @messages)
+  claim have_distinct_names(@schedule.activations)
+  claim @schedule.activations.size <= max_active
+  claim every activation in @schedule.activations { @schedule.now < activation.expires_at }
+
+  // Whatever is done to the sign, each message gains just the time for which a passerby saw it.
+  claim every method except [delete] {
+    every name: Name {
+      @shown_ms(name) == (old self).shown_ms(name) + (old self).time_seen(name, @schedule.now)
+    }
+  }
+
+spec fn are_stored(activations: [Activation], messages: Table<Name, Stored>) -> Bool {
+  every activation in activations {
+    messages.get(activation.name) is some(stored) and stored.message == activation.message
+  }
+}
+
+spec fn have_distinct_names(activations: [Activation]) -> Bool {
+  every j in 0..activations.size {
+    every i in 0..j { activations[i].name != activations[j].name }
+  }
+}
+
+// Whether a passerby sees this message at `time`, if no request comes before then.
+spec fn Sign.is_seen(self, name: Name, time: Int) -> Bool {
+  not @sensors.is_overheated and any index, activation in @schedule.activations {
+    activation.name == name and is_on_top(@schedule.activations, index, time)
+  }
+}
+
+// Counts the milliseconds from now until `to`, one by one, in which a passerby sees this message.
+spec fn Sign.time_seen(self, name: Name, to: Int) -> Int {
+  decreases max(to - @schedule.now, 0)
+
+  if to <= @schedule.now { 0 } else { @time_seen(name, to - 1) + Int(@is_seen(name, to - 1)) }
+}
+
+// The time that STATUS reports.
+spec fn Sign.shown_ms(self, name: Name) -> Int {
+  recorded_ms(@schedule.activations, @messages, name)
+}
+
+spec fn recorded_ms(activations: [Activation], messages: Table<Name, Stored>, name: Name) -> Int {
+  if activations.find_where(each => each.name == name) is some(index) {
+    return activations[index].tally.shown_ms
+  }
+
+  if messages.get(name) is some(stored) { stored.tally.shown_ms } else { 0 }
+}
+
+proof fn seen_while_on_top(sign: Sign, name: Name, to: Int) {
+  claim sign.time_seen(name, to)
+    == if not sign.sensors.is_overheated
+        and sign.schedule.activations.find_where(each => each.name == name) is some(index) {
+          time_on_top(sign.schedule.activations, index, sign.schedule.now, to)
+        } else {
+          0
+        }
+
+  decreases max(to - sign.schedule.now, 0)
+
+  if to > sign.schedule.now { seen_while_on_top(sign, name, to - 1) }
+}
 
 pub fn Sign.new(take board: Board) -> Sign { Sign { survey: Frozen.of(Survey(board)) } }
 
@@ -57,6 +121,11 @@ fn Sign.stored(self, name: Name) -> read Stored {
 pub fn Sign.message(self, name: Name) -> Message { @stored(name).message }
 
 pub fn Sign.delete(edit self, name: Name) {
+  claim @schedule.now == old @schedule.now
+  claim every other: Name {
+    if fails or other != name { @shown_ms(other) == (old self).shown_ms(other) }
+  }
+
   if not @messages.has(name) { fail Rejection.no_such_message }
   if @schedule.find(name) is not none { fail Rejection.active }
   @messages.remove(name)
@@ -72,9 +141,28 @@ pub fn Sign.preview(self, name: Name) -> Layout {
 
 // Catches up with the clock. Call this before anything else in each request.
 pub fn Sign.advance(edit self, to: Int) {
+  claim @schedule.now == to
+
+  spec before = self
   @schedule.advance(to, is_lit: not @sensors.is_overheated)
+  prove every name: Name {
+    recorded_ms(@schedule.activations, @messages, name)
+      == before.shown_ms(name) + before.time_seen(name, to)
+  } by {
+    seen_while_on_top(before, name, to)
+  }
+
   while @schedule.activations.find_where(each => each.expires_at <= to) is some(index) {
-    @retire(index, :expired)
+    invariant @schedule.now == to and @schedule.activations.size <= max_active
+    invariant are_stored(@schedule.activations, @messages)
+      and have_distinct_names(@schedule.activations)
+    invariant every activation in @schedule.activations { activation.suits(@survey.board) }
+    invariant every name: Name {
+      recorded_ms(@schedule.activations, @messages, name)
+        == before.shown_ms(name) + before.time_seen(name, to)
+    }
+
+    retire(edit @schedule, edit @messages, index, :expired)
   }
 }
 
@@ -110,12 +198,26 @@ pub fn Sign.activate(edit self, name: Name, priority: Priority, lifetime: Lifeti
 // Does nothing to a message that isn't active, since it may just have expired.
 pub fn Sign.cancel(edit self, name: Name) {
   if not @messages.has(name) { fail Rejection.no_such_message }
-  if @schedule.find(name) is some(index) { @retire(index, :canceled) }
+  if @schedule.find(name) is some(index) {
+    retire(edit @schedule, edit @messages, index, :canceled)
+  }
 }
 
-fn Sign.retire(edit self, index: Size, state: State) {
-  activation = @schedule.remove(index)
-  edit stored = @messages.at_to_edit(activation.name)
+// Ends an activation, and leaves its times with the stored message.
+fn retire(edit schedule: Schedule, edit messages: Table<Name, Stored>, index: Size, state: State) {
+  proved require index < schedule.activations.size
+  proved require are_stored(schedule.activations, messages)
+    and have_distinct_names(schedule.activations)
+  claim schedule.now == old schedule.now
+    and schedule.activations == (old schedule.activations).without(index)
+  claim are_stored(schedule.activations, messages) and have_distinct_names(schedule.activations)
+  claim every name: Name {
+    recorded_ms(schedule.activations, messages, name)
+      == recorded_ms(old schedule.activations, old messages, name)
+  }
+
+  activation = schedule.remove(index)
+  edit stored = messages.at_to_edit(activation.name)
   stored.state = state
   stored.tally = activation.tally
 }
@@ -126,6 +228,9 @@ pub data Status { state: State, tally: Tally, lease: Lease? = none }
 pub data Lease { priority: Priority, remaining_ms: Int }
 
 pub fn Sign.status(self, name: Name) -> Status {
+  claim succeeds == @messages.has(name)
+  claim if succeeds { result.tally.shown_ms == @shown_ms(name) }
+
   index = @schedule.find(name) else {
     stored = @stored(name)
     return Status { state: stored.state, tally: stored.tally }
