@@ -1,7 +1,7 @@
 // The whole sign. Each request edits a draft of it, which is dropped if the request is refused.
 import shared_state { Table, Visitor }
 import ./board { Area, Board, Pixel }
-import ./layout { Layout }
+import ./layout { Layout, is_lit }
 import ./markup { Message }
 import ./name { Name }
 import ./picture { Picture }
@@ -21,7 +21,9 @@ pub type LifetimeSeconds = Int where 1 <= it <= 1_000_000_000
 pub type State = stored | expired | canceled | showing | hidden | illegible | overheated
 
 // While a message is active, its state and its tally come from the schedule instead.
-data Stored { message: Message, state: State = :stored, tally: Tally = Tally {} }
+data Stored { message: Message, state: Ending = :stored, tally: Tally = Tally {} }
+
+type Ending = State where it is :stored | :expired | :canceled
 
 pub type Sign {
   survey: Frozen<Survey>,
@@ -31,6 +33,10 @@ pub type Sign {
 }
   // No layout outlives the pixels that it was checked against.
   claim every activation in @schedule.activations { activation.suits(@survey.board) }
+  // A message is only illegible while the search finds no layout, so a repair brings it back.
+  claim every activation in @schedule.activations {
+    activation.layout == typesetting.lay_out(activation.message, @survey.value)
+  }
   claim are_stored(@schedule.activations, @messages)
   claim have_distinct_names(@schedule.activations)
   claim @schedule.activations.size <= max_active
@@ -133,6 +139,10 @@ pub fn Sign.delete(edit self, name: Name) {
 
 // Returns the layout that the message would have on the board as it is now.
 pub fn Sign.preview(self, name: Name) -> Layout {
+  claim if succeeds {
+    @messages.get(name) is some(stored) and result.conveys(stored.message, @survey.board)
+  }
+
   message = @message(name)
   typesetting.lay_out(message, @survey.value) else fail typesetting.refusal(message, @board())
 }
@@ -156,7 +166,11 @@ pub fn Sign.advance(edit self, to: Int) {
     invariant @schedule.now == to and @schedule.activations.size <= max_active
     invariant are_stored(@schedule.activations, @messages)
       and have_distinct_names(@schedule.activations)
-    invariant every activation in @schedule.activations { activation.suits(@survey.board) }
+    invariant every activation in @schedule.activations {
+      activation.suits(@survey.board)
+        and activation.layout == typesetting.lay_out(activation.message, @survey.value)
+    }
+
     invariant every name: Name {
       recorded_ms(@schedule.activations, @messages, name)
         == before.shown_ms(name) + before.time_seen(name, to)
@@ -204,7 +218,7 @@ pub fn Sign.cancel(edit self, name: Name) {
 }
 
 // Ends an activation, and leaves its times with the stored message.
-fn retire(edit schedule: Schedule, edit messages: Table<Name, Stored>, index: Size, state: State) {
+fn retire(edit schedule: Schedule, edit messages: Table<Name, Stored>, index: Size, state: Ending) {
   proved require index < schedule.activations.size
   proved require are_stored(schedule.activations, messages)
     and have_distinct_names(schedule.activations)
@@ -230,6 +244,7 @@ pub data Lease { priority: Priority, remaining_ms: Int }
 pub fn Sign.status(self, name: Name) -> Status {
   claim succeeds == @messages.has(name)
   claim if succeeds { result.tally.shown_ms == @shown_ms(name) }
+  claim if succeeds { (result.state is :showing) == @is_seen(name, @schedule.now) }
 
   index = @schedule.find(name) else {
     stored = @stored(name)
@@ -252,6 +267,35 @@ pub data Caption { name: Name, page_number: Int, page_count: Int }
 
 // Returns what a passerby sees now.
 pub fn Sign.view(self) -> View {
+  // It names the message that's gaining time, and no other.
+  claim every name: Name {
+    (result.caption?.name == name) == @is_seen(name, @schedule.now)
+  }
+
+  // It draws the page that it names, from a layout that conveys the stored message.
+  claim if result.caption is some(caption) {
+    any activation in @schedule.activations {
+      activation.name == caption.name
+        and @messages.get(caption.name) is some(stored)
+        and activation.layout is some(layout)
+        and layout.conveys(stored.message, @survey.board)
+        and caption.page_count == layout.pages.size
+        and layout.pages.get(caption.page_number - 1) is some(page)
+        and result.picture.shows(
+          @survey.board,
+          (x, y) => is_lit(page.lines, layout.font, @survey.board, x, y),
+        )
+    }
+  }
+
+  // With no message, only stuck pixels are lit, and not even those if the sign is overheated.
+  claim if result.caption is none {
+    result.picture.shows(
+      @survey.board,
+      (x, y) => not @sensors.is_overheated and @survey.board.is_stuck(x, y),
+    )
+  }
+
   if @sensors.is_overheated { return View { picture: Picture.dark(@board()) } }
   top = @schedule.activations[@schedule.top() else return View { picture: Picture.blank(@board()) }]
   layout = top.layout else panic("a message without a layout is never on top")
