@@ -126,6 +126,20 @@ test "an urgent message hides another for its lifetime, whatever the date does" 
   })
 }
 
+test "a refused request neither loses time nor counts it twice" {
+  with_sign(() => {
+    set_up(["STORE slow SLOW", "STORE stop STOP", "ACTIVATE slow 10 60", "ACTIVATE stop 200 9"])
+    for request in ["DELETE slow", "PIXELS dead 99 0", "ACTIVATE fog 255 60"] {
+      wait(5s)
+      expect ask(request).starts_with("ERR ")
+    }
+
+    wait(60s)
+    expect ask("STATUS stop") == "OK expired shown_ms=9000 passes=4"
+    expect ask("STATUS slow").starts_with("OK expired shown_ms=51000 ")
+  })
+}
+
 test "an active message has to be canceled before it's deleted" {
   with_sign(() => {
     set_up(["STORE slow SLOW", "ACTIVATE slow 10 60"])

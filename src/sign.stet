@@ -49,6 +49,29 @@ pub type Sign {
     }
   }
 
+  // Only a client or the end of a lifetime starts, changes or ends an activation.
+  claim every method except [activate, cancel] {
+    @bookings() == (old self).bookings().filter(each => @schedule.now < each.expires_at)
+  }
+
+  // Time only passes, and the sensors only change, when the sign is told so.
+  claim every method except [advance, skip] { @schedule.now == old @schedule.now }
+  claim every method except [set_light, set_temperature] { @sensors == old @sensors }
+
+// What a client asked for when it activated a message.
+spec data Booking { name: Name, priority: Int, expires_at: Int }
+
+// The active messages, with the latest activation last.
+spec fn Sign.bookings(self) -> [Booking] { bookings(@schedule.activations) }
+
+spec fn bookings(activations: [Activation]) -> [Booking] {
+  activations.map(each => Booking {
+    name: each.name,
+    priority: each.priority,
+    expires_at: each.expires_at,
+  })
+}
+
 spec fn are_stored(activations: [Activation], messages: Table<Name, Stored>) -> Bool {
   every activation in activations {
     messages.get(activation.name) is some(stored) and stored.message == activation.message
@@ -102,6 +125,15 @@ proof fn seen_while_on_top(sign: Sign, name: Name, to: Int) {
   if to > sign.schedule.now { seen_while_on_top(sign, name, to - 1) }
 }
 
+// A client is never told that two messages had the sign at the same time.
+pub proof fn time_is_never_counted_twice(sign: Sign, a: Name, b: Name, to: Int) {
+  require a != b, to >= sign.schedule.now
+  claim sign.time_seen(a, to) + sign.time_seen(b, to) <= to - sign.schedule.now
+  decreases to - sign.schedule.now
+
+  if to > sign.schedule.now { time_is_never_counted_twice(sign, a, b, to - 1) }
+}
+
 pub fn Sign.new(take board: Board) -> Sign { Sign { survey: Frozen.of(Survey(board)) } }
 
 pub fn Sign.visit_tables(edit self, edit visitor: Visitor) { @messages.visit(edit visitor) }
@@ -127,7 +159,6 @@ fn Sign.stored(self, name: Name) -> read Stored {
 pub fn Sign.message(self, name: Name) -> Message { @stored(name).message }
 
 pub fn Sign.delete(edit self, name: Name) {
-  claim @schedule.now == old @schedule.now
   claim every other: Name {
     if fails or other != name { @shown_ms(other) == (old self).shown_ms(other) }
   }
@@ -155,6 +186,7 @@ pub fn Sign.advance(edit self, to: Int) {
 
   spec before = self
   @schedule.advance(to, is_lit: not @sensors.is_overheated)
+  prove bookings(@schedule.activations) == before.bookings()
   prove every name: Name {
     recorded_ms(@schedule.activations, @messages, name)
       == before.shown_ms(name) + before.time_seen(name, to)
@@ -163,6 +195,8 @@ pub fn Sign.advance(edit self, to: Int) {
   }
 
   while @schedule.activations.find_where(each => each.expires_at <= to) is some(index) {
+    invariant bookings(@schedule.activations).filter(each => to < each.expires_at)
+      == before.bookings().filter(each => to < each.expires_at)
     invariant @schedule.now == to and @schedule.activations.size <= max_active
     invariant are_stored(@schedule.activations, @messages)
       and have_distinct_names(@schedule.activations)
@@ -182,10 +216,14 @@ pub fn Sign.advance(edit self, to: Int) {
 
 // Ends the streak of a message that has just left the sign, in case it's back before time moves.
 fn Sign.settle(edit self) {
+  claim @bookings() == (old self).bookings()
+
   @schedule.advance(@schedule.now, is_lit: not @sensors.is_overheated)
 }
 
 pub fn Sign.skip(edit self, ms: Int) {
+  claim @schedule.now == old @schedule.now + if succeeds { ms } else { 0 }
+
   time_left = max_uptime_ms - @schedule.now
   if not (0 <= ms <= time_left) { fail Rejection.bad_argument("0 to {time_left} milliseconds") }
   @advance(@schedule.now + ms)
@@ -194,6 +232,22 @@ pub fn Sign.skip(edit self, ms: Int) {
 // Activating an active message replaces its priority and lifetime. Its pages keep turning, or a
 // client that renewed it often would hold it on the first.
 pub fn Sign.activate(edit self, name: Name, priority: Priority, lifetime: LifetimeSeconds) {
+  claim @bookings()
+    == if fails {
+      (old self).bookings()
+    } else {
+      (old self).bookings().filter(other => other.name != name)
+        + [Booking { name, priority, expires_at: @schedule.now + lifetime * 1000 }]
+    }
+
+  // It's accepted whenever the message has a layout, and there's room.
+  claim succeeds
+    == ((old @messages).get(name) is some(stored)
+      and typesetting.lay_out(stored.message, old @survey.value) is not none
+      and (old @schedule.activations.size < 64
+        or (old @schedule.activations).any(each => each.name == name)))
+
+  spec others = @bookings().filter(other => other.name != name)
   layout = @preview(name)
   Stored { message, tally, .. } = @stored(name)
   expires_at = @schedule.now + lifetime * 1000
@@ -204,13 +258,17 @@ pub fn Sign.activate(edit self, name: Name, priority: Priority, lifetime: Lifeti
     activation.streak_ms = earlier.streak_ms
   }
 
+  prove bookings(@schedule.activations) == others
   if @schedule.activations.size >= max_active { fail Rejection.schedule_full }
   @schedule.add(activation)
+  prove @bookings() == others + [Booking { name, priority, expires_at }]
   @settle()
 }
 
 // Does nothing to a message that isn't active, since it may just have expired.
 pub fn Sign.cancel(edit self, name: Name) {
+  claim @bookings() == (old self).bookings().filter(other => other.name != name)
+
   if not @messages.has(name) { fail Rejection.no_such_message }
   if @schedule.find(name) is some(index) {
     retire(edit @schedule, edit @messages, index, :canceled)
@@ -316,9 +374,19 @@ pub fn Sign.set_pixels(edit self, area: Area, kind: Pixel) {
   @settle()
 }
 
-pub fn Sign.set_light(edit self, lux: Lux) { @sensors.set_light(lux) }
+pub fn Sign.set_light(edit self, lux: Lux) {
+  claim @sensors.lux == lux and @sensors.celsius == old @sensors.celsius
+  claim @sensors.is_overheated == old @sensors.is_overheated
+
+  @sensors.set_light(lux)
+}
 
 pub fn Sign.set_temperature(edit self, celsius: Celsius) {
+  claim @sensors.celsius == celsius and @sensors.lux == old @sensors.lux
+
+  // Between the two limits, it stays as it was, so a hot sign doesn't light before it has cooled.
+  claim if 75 < celsius < 85 { @sensors.is_overheated == old @sensors.is_overheated }
+
   @sensors.set_temperature(celsius)
   @settle()
 }

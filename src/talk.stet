@@ -36,6 +36,9 @@ pub fn handle_connection(edit connection: listener.Connection, timing: Timing) {
 }
 
 fn respond(line: [u8], timing: Timing) -> Text {
+  // On a real clock, no command sees a sign that hasn't caught up.
+  claim before commands.run(_, _) { timing is :manual or Sign.advance returned _ }
+
   command = protocol.parse(line)
   shared_state.change(SharedSign, (sign, _) => {
     if timing is :real(started) {
