@@ -33,10 +33,13 @@ pub type Sign {
 }
   // No layout outlives the pixels that it was checked against.
   claim every activation in @schedule.activations { activation.suits(@survey.board) }
+
   // A message is only illegible while the search finds no layout, so a repair brings it back.
   claim every activation in @schedule.activations {
     activation.layout == typesetting.lay_out(activation.message, @survey.value)
   }
+
+  // An active message is stored, is on the schedule once, and hasn't expired.
   claim are_stored(@schedule.activations, @messages)
   claim have_distinct_names(@schedule.activations)
   claim @schedule.activations.size <= max_active
@@ -57,82 +60,6 @@ pub type Sign {
   // Time only passes, and the sensors only change, when the sign is told so.
   claim every method except [advance, skip] { @schedule.now == old @schedule.now }
   claim every method except [set_light, set_temperature] { @sensors == old @sensors }
-
-// What a client asked for when it activated a message.
-spec data Booking { name: Name, priority: Int, expires_at: Int }
-
-// The active messages, with the latest activation last.
-spec fn Sign.bookings(self) -> [Booking] { bookings(@schedule.activations) }
-
-spec fn bookings(activations: [Activation]) -> [Booking] {
-  activations.map(each => Booking {
-    name: each.name,
-    priority: each.priority,
-    expires_at: each.expires_at,
-  })
-}
-
-spec fn are_stored(activations: [Activation], messages: Table<Name, Stored>) -> Bool {
-  every activation in activations {
-    messages.get(activation.name) is some(stored) and stored.message == activation.message
-  }
-}
-
-spec fn have_distinct_names(activations: [Activation]) -> Bool {
-  every j in 0..activations.size {
-    every i in 0..j { activations[i].name != activations[j].name }
-  }
-}
-
-// Whether a passerby sees this message at `time`, if no request comes before then.
-spec fn Sign.is_seen(self, name: Name, time: Int) -> Bool {
-  not @sensors.is_overheated and any index, activation in @schedule.activations {
-    activation.name == name and is_on_top(@schedule.activations, index, time)
-  }
-}
-
-// Counts the milliseconds from now until `to`, one by one, in which a passerby sees this message.
-spec fn Sign.time_seen(self, name: Name, to: Int) -> Int {
-  decreases max(to - @schedule.now, 0)
-
-  if to <= @schedule.now { 0 } else { @time_seen(name, to - 1) + Int(@is_seen(name, to - 1)) }
-}
-
-// The time that STATUS reports.
-spec fn Sign.shown_ms(self, name: Name) -> Int {
-  recorded_ms(@schedule.activations, @messages, name)
-}
-
-spec fn recorded_ms(activations: [Activation], messages: Table<Name, Stored>, name: Name) -> Int {
-  if activations.find_where(each => each.name == name) is some(index) {
-    return activations[index].tally.shown_ms
-  }
-
-  if messages.get(name) is some(stored) { stored.tally.shown_ms } else { 0 }
-}
-
-proof fn seen_while_on_top(sign: Sign, name: Name, to: Int) {
-  claim sign.time_seen(name, to)
-    == if not sign.sensors.is_overheated
-        and sign.schedule.activations.find_where(each => each.name == name) is some(index) {
-          time_on_top(sign.schedule.activations, index, sign.schedule.now, to)
-        } else {
-          0
-        }
-
-  decreases max(to - sign.schedule.now, 0)
-
-  if to > sign.schedule.now { seen_while_on_top(sign, name, to - 1) }
-}
-
-// A client is never told that two messages had the sign at the same time.
-pub proof fn time_is_never_counted_twice(sign: Sign, a: Name, b: Name, to: Int) {
-  require a != b, to >= sign.schedule.now
-  claim sign.time_seen(a, to) + sign.time_seen(b, to) <= to - sign.schedule.now
-  decreases to - sign.schedule.now
-
-  if to > sign.schedule.now { time_is_never_counted_twice(sign, a, b, to - 1) }
-}
 
 pub fn Sign.new(take board: Board) -> Sign { Sign { survey: Frozen.of(Survey(board)) } }
 
@@ -389,4 +316,82 @@ pub fn Sign.set_temperature(edit self, celsius: Celsius) {
 
   @sensors.set_temperature(celsius)
   @settle()
+}
+
+// ## The terms that the claims use
+
+// What a client asked for when it activated a message.
+spec data Booking { name: Name, priority: Int, expires_at: Int }
+
+// The active messages, with the latest activation last.
+spec fn Sign.bookings(self) -> [Booking] { bookings(@schedule.activations) }
+
+spec fn bookings(activations: [Activation]) -> [Booking] {
+  activations.map(each => Booking {
+    name: each.name,
+    priority: each.priority,
+    expires_at: each.expires_at,
+  })
+}
+
+spec fn are_stored(activations: [Activation], messages: Table<Name, Stored>) -> Bool {
+  every activation in activations {
+    messages.get(activation.name) is some(stored) and stored.message == activation.message
+  }
+}
+
+spec fn have_distinct_names(activations: [Activation]) -> Bool {
+  every j in 0..activations.size {
+    every i in 0..j { activations[i].name != activations[j].name }
+  }
+}
+
+// Whether a passerby sees this message at `time`, if no request comes before then.
+spec fn Sign.is_seen(self, name: Name, time: Int) -> Bool {
+  not @sensors.is_overheated and any index, activation in @schedule.activations {
+    activation.name == name and is_on_top(@schedule.activations, index, time)
+  }
+}
+
+// Counts the milliseconds from now until `to`, one by one, in which a passerby sees this message.
+spec fn Sign.time_seen(self, name: Name, to: Int) -> Int {
+  decreases max(to - @schedule.now, 0)
+
+  if to <= @schedule.now { 0 } else { @time_seen(name, to - 1) + Int(@is_seen(name, to - 1)) }
+}
+
+// The time that STATUS reports.
+spec fn Sign.shown_ms(self, name: Name) -> Int {
+  recorded_ms(@schedule.activations, @messages, name)
+}
+
+spec fn recorded_ms(activations: [Activation], messages: Table<Name, Stored>, name: Name) -> Int {
+  if activations.find_where(each => each.name == name) is some(index) {
+    return activations[index].tally.shown_ms
+  }
+
+  if messages.get(name) is some(stored) { stored.tally.shown_ms } else { 0 }
+}
+
+proof fn seen_while_on_top(sign: Sign, name: Name, to: Int) {
+  claim sign.time_seen(name, to)
+    == if not sign.sensors.is_overheated
+        and sign.schedule.activations.find_where(each => each.name == name) is some(index) {
+          time_on_top(sign.schedule.activations, index, sign.schedule.now, to)
+        } else {
+          0
+        }
+
+  decreases max(to - sign.schedule.now, 0)
+
+  if to > sign.schedule.now { seen_while_on_top(sign, name, to - 1) }
+}
+
+// A client is never told that two messages had the sign at the same time.
+pub proof fn time_is_never_counted_twice(sign: Sign, a: Name, b: Name, to: Int) {
+  require a != b, to >= sign.schedule.now
+  claim sign.time_seen(a, to) + sign.time_seen(b, to) <= to - sign.schedule.now
+  decreases to - sign.schedule.now
+
+  if to > sign.schedule.now { time_is_never_counted_twice(sign, a, b, to - 1) }
 }
