@@ -61,16 +61,7 @@ pub fn Board.set(edit self, area: Area, kind: Pixel) {
       }
     }
 
-    for x in area.x..area.x + area.width {
-      invariant every c in 0..@width {
-        every r in 0..@height {
-          @pixels[r * @width + c]
-            == if (r, c) < (y, x) and area.has(c, r) { kind } else { before.pixel(c, r) }
-        }
-      }
-
-      @pixels[y * @width + x] = kind
-    }
+    for x in area.x..area.x + area.width { @pixels[y * @width + x] = kind }
   }
 }
 

@@ -1,5 +1,4 @@
 // The sign's fonts, and the rule for whether a damaged character can still be read.
-import lemmas
 
 // Each font has a cell of one size for all of its characters. The largest font comes first.
 pub table Font | width: Int | height: Int | line_gap: Int {
@@ -41,11 +40,7 @@ pub spec fn Font.depicts(self, shape: Shape, is_lit: fn(Int, Int) -> Bool) -> Bo
   }
 }
 
-pub proof fn Font.starts_dark(self) {
-  claim @depicts(0, (_, _) => false)
-
-  zero_has_no_bits()
-}
+pub proof fn Font.starts_dark(self) { claim @depicts(0, (_, _) => false) }
 
 // The shape that has just this pixel lit.
 pub fn Font.dot(self, column: Int, row: Int) -> Shape { u64(1) << (row * @width + column) }
@@ -67,7 +62,6 @@ pub fn Font.with_dot(self, shape: Shape, column: Int, row: Int) -> Shape {
 
   claim if @is_within_cell(shape) { @is_within_cell(result) }
 
-  proof set_bit_if(shape, row * @width + column, true)
   shape | @dot(column, row)
 }
 
@@ -145,6 +139,7 @@ pub fn Font.spill(self, is_lit: fn(Int, Int) -> Bool) -> Shape {
         and (if is_lit(x, @height) { @has_dot(spill, x.clamp(0, @width - 1), @height - 1) })
     }
 
+    // This column has one border pixel above the cell, and one below it.
     proof @spills_from(is_lit, column, -1)
     proof @spills_from(is_lit, column, @height)
     nearest = column.clamp(0, @width - 1)
@@ -246,8 +241,6 @@ proof fn Font.same_dots_are_equal(self, a: Shape, b: Shape) {
   prove every bit in 0..@width * @height { has_bit(a, bit) == has_bit(b, bit) } by {
     prove @has_dot(a, bit % @width, bit / @width) == @has_dot(b, bit % @width, bit / @width)
   }
-
-  lemmas.same_bits_are_equal(a, b)
 }
 
 // ## The drawings
@@ -267,8 +260,6 @@ pub proof fn Font.space_is_blank(self) {
   claim @shape(' ') == 0 and @depicts(0, (_, _) => false)
 
   prove are_spaces_blank
-
-  @starts_dark()
 }
 
 // Returns a shape for each byte. A drawing is a series of strips, each of which has a line of

@@ -46,9 +46,7 @@ pub fn Page.picture(self, font: Font, board: Board) -> Picture {
   claim result.shows(board, (x, y) => is_lit(@lines, font, board, x, y))
 
   var picture = Picture.blank(board)
-  for done, line in @lines {
-    invariant picture.shows(board, (x, y) => is_lit(@lines[..done], font, board, x, y))
-
+  for line in @lines {
     spec before = picture
     text = line.text()
     for index, char in text.bytes {
@@ -161,9 +159,7 @@ fn breaks_at(sizes: [Int], index: Int) -> Bool {
   claim result == has_break_at(sizes, index)
 
   var start = 0
-  for at, size in sizes {
-    invariant start == sizes[..at].sum()
-
+  for size in sizes {
     if start == index { return true }
     start += size
   }
@@ -191,20 +187,10 @@ fn Page.is_legible(self, font: Font, board: Board) -> Bool {
   claim result == @can_be_read(font, board)
 
   picture = @picture(font, board)
-  for done, line in @lines {
-    invariant every earlier in @lines[..done] {
-      every at, char in earlier.cells() {
-        @passes_for(char, font, board, earlier.left(font, at), earlier.y)
-      }
-    }
-
+  for line in @lines {
     padded = " {line.text()} "
     prove padded.bytes == line.cells()
     for index, char in padded.bytes {
-      invariant every at in 0..index {
-        @passes_for(padded.bytes[at], font, board, line.left(font, at), line.y)
-      }
-
       left = line.x + (index - 1) * font.pitch()
       proof font.reads_alike(
         char,

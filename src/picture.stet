@@ -52,8 +52,6 @@ pub fn Picture.blank(board: Board) -> Picture {
 
   var picture = Picture.dark(board)
   for y in 0..board.height {
-    invariant picture.shows(board, (c, r) => r < y and board.is_stuck(c, r))
-
     for x in 0..board.width {
       invariant picture.shows(board, (c, r) => (r, c) < (y, x) and board.is_stuck(c, r))
 
@@ -75,14 +73,6 @@ pub fn Picture.draw(edit self, board: Board, font: Font, shape: Shape, left: Int
 
   spec before = self
   for row in 0..font.height {
-    invariant @shows(
-      board,
-      (c, r) => before.has_light(c, r)
-        or (r - top < row
-          and font.has_dot(shape, c - left, r - top)
-          and board.pixel(c, r) is not :dead),
-    )
-
     for column in 0..font.width {
       invariant @shows(
         board,
@@ -104,10 +94,7 @@ fn Picture.cell(self, font: Font, left: Int, top: Int) -> Shape {
   claim font.depicts(result, (c, r) => @has_light(left + c, top + r))
 
   var seen: Shape = 0
-  proof font.starts_dark()
   for row in 0..font.height {
-    invariant font.depicts(seen, (c, r) => r < row and @has_light(left + c, top + r))
-
     for column in 0..font.width {
       invariant font.depicts(
         seen,

@@ -66,7 +66,7 @@ pub spec fn is_on_top(activations: [Activation], index: Int, time: Int) -> Bool 
 }
 
 // Counts the milliseconds in from..to, one by one, in which an activation is on top.
-pub spec fn time_on_top(activations: [Activation], index: Int, from: Int, to: Int) -> Int {
+spec fn time_on_top(activations: [Activation], index: Int, from: Int, to: Int) -> Int {
   decreases max(to - from, 0)
 
   if to <= from { return 0 }

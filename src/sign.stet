@@ -6,7 +6,7 @@ import ./markup { Message }
 import ./name { Name }
 import ./picture { Picture }
 import ./rejection { Rejection }
-import ./schedule { Activation, Priority, Schedule, Tally, is_on_top, time_on_top }
+import ./schedule { Activation, Priority, Schedule, Tally, is_on_top }
 import ./sensors { Celsius, Lux, Sensors }
 import ./survey { Survey }
 import ./typesetting
@@ -113,20 +113,15 @@ pub fn Sign.advance(edit self, to: Int) {
 
   spec before = self
   @schedule.advance(to, is_lit: not @sensors.is_overheated)
-  prove bookings(@schedule.activations) == before.bookings()
   prove every name: Name {
     recorded_ms(@schedule.activations, @messages, name)
       == before.shown_ms(name) + before.time_seen(name, to)
-  } by {
-    seen_while_on_top(before, name, to)
   }
 
   while @schedule.activations.find_where(each => each.expires_at <= to) is some(index) {
     invariant bookings(@schedule.activations).filter(each => to < each.expires_at)
       == before.bookings().filter(each => to < each.expires_at)
     invariant @schedule.now == to and @schedule.activations.size <= max_active
-    invariant are_stored(@schedule.activations, @messages)
-      and have_distinct_names(@schedule.activations)
     invariant every activation in @schedule.activations {
       activation.suits(@survey.board)
         and activation.layout == typesetting.lay_out(activation.message, @survey.value)
@@ -371,20 +366,6 @@ spec fn recorded_ms(activations: [Activation], messages: Table<Name, Stored>, na
   }
 
   if messages.get(name) is some(stored) { stored.tally.shown_ms } else { 0 }
-}
-
-proof fn seen_while_on_top(sign: Sign, name: Name, to: Int) {
-  claim sign.time_seen(name, to)
-    == if not sign.sensors.is_overheated
-        and sign.schedule.activations.find_where(each => each.name == name) is some(index) {
-          time_on_top(sign.schedule.activations, index, sign.schedule.now, to)
-        } else {
-          0
-        }
-
-  decreases max(to - sign.schedule.now, 0)
-
-  if to > sign.schedule.now { seen_while_on_top(sign, name, to - 1) }
 }
 
 // A client is never told that two messages had the sign at the same time.
