@@ -75,19 +75,23 @@ NOTES.md has the finer rules.
 
 ## How sure it is
 **Proved**
-- The message that's picked is unexpired, has a layout, and has the highest priority of those that do. One is picked whenever there is one.
-- When the schedule moves forward, each active message gains exactly the milliseconds in which it was the one to pick, and none if the schedule is told that the sign was dark.
-- Every active message's layout has passed the check below against the pixels as they are now.
-- A cell counts as legible exactly when it's nearer to its own character than to every other in the font, in both readings. Finding which pixels its border lights is only tested.
-- The brightness is 0 from 85 °C, and otherwise within the heat limit. It's at least 10% unless the sign is overheated, and more daylight or less heat never dims a lit sign.
+- **What shows.** `VIEW` names the unexpired message with the highest priority among those that have a layout, and of equals the one activated last. It names none only if there's none, or the sign is overheated. `STATUS` says `showing` of that message and no other.
+- **Time.** Whatever is done to the sign, each message's `shown_ms` grows by exactly the milliseconds in which it was that message. So it survives renewals, cancellation, expiry and failed pixels, and only deleting the message resets it. No millisecond counts for two messages.
+- **Activations.** One is accepted exactly when the message is stored, the search finds a layout, and the schedule has room. It keeps its priority and lifetime until it's renewed, is canceled or expires. Its layout is always what the search would find now.
+- **Pixels.** `VIEW`'s picture is the page that it names. A stuck pixel is lit, a dead one is dark, and any other is lit exactly when it's part of a character. With no message only stuck pixels are lit, and an overheated sign has none lit.
+- **The check below** passes exactly the layouts that keep its rule, including the rule for legibility above, with both readings and the borders. Every layout that's previewed or active passes it on the pixels as they are now.
+- **Brightness.** It's 0 from 85 °C until the sign has cooled to 75 °C, and otherwise within the heat limit. It's at least 10% unless the sign is overheated, and more daylight or less heat never dims a lit sign.
 
-**Checked on every layout.** The sign draws each page and reads it back. Every word has to be there, whole and in order, with every line on the board and every character legible. A layout that failed would be a bug, and would end that client's connection with nothing changed.
+These proofs start from a parsed command, and stop before the reply is worded. They take the fonts' shapes, and the one-line count of the pixels in which two shapes differ, as given. They don't show that the search finds a layout, or that a request never panics. On a real clock, it's proved that the sign is moved forward before each command, and only tested that it's moved by the right amount.
+
+**Checked on every layout.** The search isn't proved, so the sign draws each page and reads it back. Every word has to be there, whole and in order, on at most six pages, with the breaks and the font that the markup forces. Every line has to be on the board and clear of the others, and every cell legible. A layout that failed would be a bug, and would end that client's connection with nothing changed.
 
 **Only tested**
-- That check itself, the drawing and counting of pixels, the markup and the protocol.
-- That a message is refused only if no layout exists, and takes the fewest pages in its font. This is compared with an exhaustive search on small boards.
-- Which place a line shifts to. The same search confirms that no other has fewer wrong pixels, on boards where whole rows and columns fail too.
-- That stuck pixels beyond the borders neither move nor refuse a line.
-- That the times reported stay right through renewals, cancellations, expiry and overheating, and that `VIEW` has the right message and page. These are compared with a model of a passerby.
+- The markup, the protocol, the wording of replies, reading the fonts from their drawings, and that `PIXELS` reaches the pixels that it names.
+- That a message is refused only if no layout exists, which refusal it gets, which font it gets, and that it takes the fewest pages in that font. These are compared with an exhaustive search on small boards, with forced breaks, and with whole rows and columns failing.
+- Which place a line shifts to. The same search confirms that no other has fewer wrong pixels, or as few and is nearer to the aligned place.
+- That stuck pixels beyond the borders neither move nor refuse a line, and that damage which leaves a layout legible changes neither its font nor any word's page.
+- Which page is up, when a message starts again, `passes`, `remaining_ms` and the states other than `showing`. These are compared with a model of a passerby, who reads the pixels in `VIEW`'s replies while failed ones move words between pages.
+- The brightness for each level of daylight.
 
 Requests run one at a time, and `PIXELS` lays out every active message again. The slowest case that we tried took about a second, with 64 long messages on the largest board and 1,000 dead pixels.
