@@ -36,7 +36,7 @@ pub fn handle_connection(edit connection: listener.Connection, timing: Timing) {
 }
 
 fn respond(line: [u8], timing: Timing) -> Text {
-  // On a real clock, no command sees a sign that hasn't caught up.
+  // On a real clock, the sign is moved forward before every command. How far is only tested.
   claim before commands.run(_, _) { timing is :manual or Sign.advance returned _ }
 
   command = protocol.parse(line)
