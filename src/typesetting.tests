@@ -51,6 +51,21 @@ test "a word with nowhere to move is shown while it's nearest to itself, and ref
   }
 }
 
+test "a failed row that the text never touches doesn't move a word to another line" {
+  (text, kind, expected) = each(
+    ("ROAD USE EXIT 3", Pixel.stuck, "large: ROAD USE | EXIT 3"),
+    ("12 3 LEFT EXIT", Pixel.dead, "large: 12 3 LEFT | EXIT"),
+  )
+
+  expect outline(text, Survey(Board(96, 28))) == expected
+  expect outline(text, damaged(96, 28, Area { x: 0, y: 0, width: 96 }, kind)) == expected
+}
+
+test "a dead corner doesn't split a line that has room below it" {
+  survey = damaged(48, 40, Area { x: 0, y: 0, width: 20, height: 14 })
+  expect outline("FOG MI", survey) == "large: FOG MI"
+}
+
 // ## A plain model, which counts pixels one at a time and tries every break and every place
 
 type Case { board: Board, font: Font }
