@@ -220,6 +220,27 @@ fn Case.fewest_turns(self, words: [Word], top: Int, edit known: Map<(Int, Int), 
   options.min()
 }
 
+// Every way to break the words into readable lines, on a page that's free from row `top` down.
+// Each is a list of how many words its lines have.
+fn Case.breakings(self, words: [Word], top: Int) -> List<List<Int>> {
+  if words.is_empty() { return [[]] }
+  var found = List<List<Int>>()
+  for end in 1..=words.size {
+    if words[1..end].any(word => word.break_before is not :space) { break }
+    y = @first_row(words[..end].map(word => word.text).join(" "), top) else continue
+    for rest in @breakings(words[end..], y + @font.height + @font.line_gap) {
+      found.push([end] + rest)
+    }
+  }
+
+  found
+}
+
+// The fewest lines win, then the fewest words on the last line, then on the one before, and so on.
+fn Case.best_breaking(self, words: [Word]) -> List<Int>? {
+  @breakings(words, 0).min_by(sizes => (sizes.size, sizes.reversed()))
+}
+
 // What a client asks for. The model reads this, and the sign reads its markup.
 data Order { words: List<Word>, font: Font?, alignment: Alignment = :center }
 
@@ -282,6 +303,15 @@ fn words_shown(layout: Layout) -> List<Word> {
   words
 }
 
+fn expect_best_breaks(model: Case, layout: Layout, words: [Word]) {
+  var start = 0
+  for page in layout.pages {
+    end = start + page.words().size
+    expect page.lines.map(line => line.words.size) == model.best_breaking(words[start..end])
+    start = end
+  }
+}
+
 fn expect_best_layout(survey: Survey, order: Order) {
   message = markup.parse(order.markup())
   found = lay_out(message, survey)
@@ -296,6 +326,7 @@ fn expect_best_layout(survey: Survey, order: Order) {
   for at, word in order.words { expect Int(shown[at].break_before) >= Int(word.break_before) }
 
   model = Case { board: survey.board, font: layout.font }
+  expect_best_breaks(model, layout, order.words)
   for page in layout.pages {
     for line in page.lines { expect model.is_readable(line.text(), line.x, line.y) }
     lines = page.lines.map(line => line.text())
@@ -383,6 +414,22 @@ test "lines that crowd each other among scattered faults shift as little as they
   expect_best_layout(survey, Order { words, font: :small, alignment: Alignment.all[rng.below(3)] })
 }
 
+test "a page whose rows have room for different words gets the model's line breaks" (seed: u64) {
+  set_time_limit(120s)
+  var rng = random.new(seed)
+  texts = List.filled_by(2 + rng.below(4), _ => ["E", "L", "B8"][rng.below(3)])
+  message = markup.parse("[font=small] {texts.join(" ")}")
+  (width, height) = (19 + rng.below(12), 11 + rng.below(14))
+  var board = Board(width, height)
+  for _ in 0..1 + rng.below(3) {
+    y = rng.below(height - 3)
+    board.set(Area { x: 0, y, width: 1 + rng.below(width - 9), height: 4 }, :dead)
+  }
+
+  layout = lay_out(message, Survey(board)) else panic("the right of the board has room")
+  expect_best_breaks(Case { board, font: :small }, layout, message.words)
+}
+
 test "wherever one pixel sticks, each place has the wrong pixels that the model counts" {
   chosen_font = each(Font.all)
   (width, height) = (chosen_font.width + 2, chosen_font.height + 2)
@@ -413,23 +460,78 @@ test "stuck pixels beyond the borders never move or refuse a line" {
   expect lay_out(message, survey) == healthy
 }
 
-// Where a page's lines break can still change, which is an open question in NOTES.md.
-test "damage that leaves a layout legible changes neither its font nor any word's page" (
-  seed: u64,
-) {
-  var rng = random.new(seed)
-  message = markup.parse(random_order(edit rng).markup())
-  (width, height) = (16 + rng.below(24), 9 + rng.below(20))
-  var survey = Survey(Board(width, height))
-  healthy = lay_out(message, survey) else return
-  for _ in 0..6 {
-    (x, y) = (rng.below(width), rng.below(height))
-    areas = [Area { x, y: 0, height }, Area { x: 0, y, width }, Area { x, y }]
-    survey.set(areas[rng.below(3)], if rng.below(3) == 0 { :stuck } else { :dead })
-    if not healthy.is_faithful(message, survey.board) { return }
+// Returns a survey, and a message that has many ways to break. Pixels may have failed already, but
+// in one way only: a stuck one that spills onto a dead one can offset another stuck one.
+fn random_scene(edit rng: random.Rng) -> (Survey, Message) {
+  var order = random_order(edit rng)
+  if rng.below(2) == 0 {
+    for edit word in order.words { word.break_before = :space }
+  }
 
-    layout = lay_out(message, survey) else panic("a legible message was refused")
-    expect layout.font == healthy.font
-    expect layout.pages.map(page => page.words()) == healthy.pages.map(page => page.words())
+  var survey = Survey(Board(16 + rng.below(40), 9 + rng.below(32)))
+  kind = random_failure(edit rng)
+  for _ in 0..rng.below(3) {
+    survey.set(random_area(edit rng, survey.board), kind) catch _ { panic("it's on the board") }
+  }
+
+  (survey, markup.parse(order.markup()) catch _ { panic("it's valid") })
+}
+
+fn random_failure(edit rng: random.Rng) -> Pixel {
+  if rng.below(2) == 0 { :stuck } else { :dead }
+}
+
+fn random_area(edit rng: random.Rng, board: Board) -> Area {
+  (x, y) = (rng.below(board.width), rng.below(board.height))
+  corner = Area { x: 0, y: 0, width: x + 1, height: y + 1 }
+  column = Area { x, y: 0, height: board.height }
+  [corner, column, Area { x: 0, y, width: board.width }, Area { x, y }][rng.below(4)]
+}
+
+// Fails some of the pixels that still work, apart from those that are spared.
+fn wear(edit survey: Survey, edit rng: random.Rng, is_spared: fn(Int, Int) -> Bool) {
+  (area, kind) = (random_area(edit rng, survey.board), random_failure(edit rng))
+  var board = copy survey.board
+  for y in area.y..area.y + area.height {
+    for x in area.x..area.x + area.width {
+      if board.pixel(x, y) is :ok and not is_spared(x, y) { board.set(Area { x, y }, kind) }
+    }
+  }
+
+  survey = Survey(board)
+}
+
+// Whether a pixel is in one of the layout's cells or their borders, on any page.
+fn touches(layout: Layout, x: Int, y: Int) -> Bool {
+  pitch = layout.font.pitch()
+  layout.pages.any(page => page.lines.any(line => {
+    -pitch - 1 <= x - line.x < (line.text().size + 1) * pitch
+      and -1 <= y - line.y <= layout.font.height
+  }))
+}
+
+test "failed pixels beyond the borders change nothing about a layout" (seed: u64) {
+  set_time_limit(120s)
+  var rng = random.new(seed)
+  var (survey, message) = random_scene(edit rng)
+  before = lay_out(message, survey) else return
+  for _ in 0..4 {
+    wear(edit survey, edit rng, (x, y) => touches(before, x, y))
+    expect lay_out(message, survey) == before
+  }
+}
+
+test "damage that leaves a layout legible changes neither its font nor its breaks" (seed: u64) {
+  set_time_limit(120s)
+  var rng = random.new(seed)
+  var (survey, message) = random_scene(edit rng)
+  before = lay_out(message, survey) else return
+  for _ in 0..6 {
+    wear(edit survey, edit rng, (_, _) => false)
+    if not before.is_faithful(message, survey.board) { return }
+
+    after = lay_out(message, survey) else panic("a legible message was refused")
+    expect after.font == before.font
+    expect words_shown(after) == words_shown(before)
   }
 }
