@@ -2,7 +2,6 @@
 
 ## Open questions
 - **Can the second reading light a pixel that's off the board?** It does, as it would a dead one. This matters only for the blank cell at a line's end, when one column lies between the line and the board's edge. A stuck pixel there counts as it would in the middle of the board, since a driver sees the same thing.
-- **May failed pixels that a page never touches change where its lines break?** They can, because the breaks are chosen before the lines are centered. On the default board, a stuck top row turns `ROAD USE | EXIT 3` into `ROAD | USE EXIT 3`, and a dead one turns `12 3 LEFT | EXIT` into `12 3 | LEFT EXIT`. So the rule below about damage that's still legible holds for the font and the page breaks, but not always for the line breaks. Mending that would change answers on boards with no stuck pixels, which you asked to keep as they were.
 
 ## Rules that must always hold
 1. Failed pixels in a character, or touching its cell, never leave it looking as much like a different one.
@@ -16,6 +15,7 @@
 ## Other rules
 - Nearness is the number of pixels that differ, among the characters of one font, including the space.
 - The font is the largest that needs at most two pages, or else the largest of those that need the fewest. A message may have six pages.
+- Each page takes as many words as it can, on the fewest lines. Its last line has as few words as it can, then the one before it, and so on.
 - Each line goes where the page has the fewest wrong pixels, and then as near as it can to its aligned place. A cell's pixel counts as wrong, once, if it's wrong in either reading. Damage that's still legible doesn't change the font or the breaks.
 - Repeated breaks count as the strongest of them, and one at either end is ignored. If a setting is repeated, the last one applies.
 - `STORE` checks only the markup. Whether the message fits is settled by `PREVIEW` and `ACTIVATE`.

@@ -69,7 +69,7 @@ A request is one line of up to 1,024 bytes. The reply is `OK …` or `ERR code r
 
 **Legibility.** Each character has a cell, as does each space and the blank at each end of a line. A cell's border is the ring, one pixel wide, just outside it, corners included. Everything off the board is dark. A cell is read twice: as it is, and again with each stuck pixel in its border also lighting the cell's nearest pixel, even a dead one. Both times it has to be nearer to its own character than to any other, so a tie is illegible. `VIEW` and `PREVIEW` draw the real pixels.
 
-That's the limit of the rule: stuck pixels beyond the borders never move or refuse text, whatever a driver might make of them. They can still change where a page's lines break, which is an open question in NOTES.md.
+That's the limit of the rule: stuck pixels beyond the borders never move or refuse text, whatever a driver might make of them.
 
 NOTES.md has the finer rules.
 
@@ -88,9 +88,9 @@ These proofs start from a parsed command, and stop before the reply is worded. T
 
 **Only tested**
 - The markup, the protocol, the wording of replies, reading the fonts from their drawings, and that `PIXELS` reaches the pixels that it names.
-- That a message is refused only if no layout exists, which refusal it gets, which font it gets, and that it takes the fewest pages in that font. These are compared with an exhaustive search on small boards, with forced breaks, and with whole rows and columns failing.
+- That a message is refused only if no layout exists, which refusal it gets, which font it gets, that it takes the fewest pages in that font, and where its lines break. These are compared with an exhaustive search on small boards, with forced breaks, and with whole rows and columns failing.
 - Which place a line shifts to. The same search confirms that no other has fewer wrong pixels, or as few and is nearer to the aligned place.
-- That stuck pixels beyond the borders neither move nor refuse a line, and that damage which leaves a layout legible changes neither its font nor any word's page.
+- That failed pixels beyond the borders neither move nor refuse text, and that damage which leaves a layout legible changes neither its font nor its breaks.
 - Which page is up, when a message starts again, `passes`, `remaining_ms` and the states other than `showing`. These are compared with a model of a passerby, who reads the pixels in `VIEW`'s replies while failed ones move words between pages.
 - The brightness for each level of daylight.
 

@@ -39,24 +39,38 @@ fn until_page_break(words: [Word]) -> [Word] {
   words
 }
 
-// Returns the lines that get the most words onto one page.
+// Returns the lines that get the most words onto one page. Of those it takes the fewest lines, and
+// then the latest breaks. Where the lines are legible plays no part, since they'll be moved.
 fn fill_page(words: [Word], font: Font, survey: Survey) -> List<Span> {
-  // best_by_row[y] is the best page whose last line starts no lower than row y.
-  var best_by_row = List<List<Span>>(), best = List<Span>()
-  for y in 0..=survey.board.height - font.height {
-    var spans: List<Span> = best_by_row.get(y - font.line_pitch()) else []
-    if longest_line(words, word_count(spans), y, font, survey) is some(span) { spans.push(span) }
-    if (word_count(spans), -spans.size) > (word_count(best), -best.size) { best = spans }
-    best_by_row.push(best)
+  row_count = max(survey.board.height - font.height + 1, 0)  // The font may be too tall.
+
+  // Each round adds a line. above[y] has the best lines so far that let the next start at row y.
+  var above = List<List<Span>?>.filled(row_count, []), fullest = List<Span>()
+  while word_count(fullest) < words.size {
+    var next_above = List<List<Span>?>.filled(row_count, none), best: List<Span>? = none
+    for y in 0..row_count {
+      if above[y] is some(earlier)
+          and longest_line(words, word_count(earlier), y, font, survey) is some(span) {
+        spans = earlier + [span]
+        if best is not some(rival) or ends_from_last(spans) > ends_from_last(rival) { best = spans }
+      }
+
+      if y + font.line_pitch() < row_count { next_above[y + font.line_pitch()] = best }
+    }
+
+    spans = best else break
+    if word_count(spans) > word_count(fullest) { fullest = spans }
+    above = next_above
   }
 
-  best
+  fullest
 }
+
+fn ends_from_last(spans: [Span]) -> List<Int> { spans.reversed().map(span => span.end) }
 
 fn word_count(spans: [Span]) -> Int { spans.last()?.end else 0 }
 
 fn longest_line(words: [Word], start: Int, y: Int, font: Font, survey: Survey) -> Span? {
-  if start == words.size { return none }
   var best = Span { start, end: start, x: 0, y }
   for x in 0..survey.board.width {
     end = start + legible_words(words[start..], x, y, font, survey)
