@@ -72,15 +72,17 @@ fn word_count(spans: [Span]) -> Int { spans.last()?.end else 0 }
 
 fn longest_line(words: [Word], start: Int, y: Int, font: Font, survey: Survey) -> Span? {
   var best = Span { start, end: start, x: 0, y }
+
+  // Further right than this, there's no room for a line that's longer than the best.
+  var last_x = survey.board.width - font.text_width(words[start].text)
   for x in 0..survey.board.width {
+    if x > last_x { break }
     end = start + legible_words(words[start..], x, y, font, survey)
     if end <= best.end { continue }
     best = Span { start, end, x, y }
-
-    // Stop if no place further right could take another word.
     if end == words.size or words[end].break_before is not :space { break }
     characters = words[start..=end].sum(word => word.text.size) + (end - start)
-    if x + characters * font.pitch() > survey.board.width { break }
+    last_x = survey.board.width + 1 - characters * font.pitch()
   }
 
   if best.end > start { best } else { none }
