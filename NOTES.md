@@ -1,6 +1,8 @@
 # Notes
 
 ## Open questions
+- **Should `ACTIVATE` refuse a lifetime that's too short for all of a message's pages?** It doesn't. `ROAD CLOSED [page] TO TRUCKS`, activated for 2 seconds, answers `OK showing` and never shows its second page. Only `passes=0` tells. Refusing it would stop a client from keeping a long message up by short renewals.
+- **May a stuck pixel make a character legible?** It can, since the second reading lights even a dead pixel, which can offset other stuck pixels in the border. So a stuck pixel beyond the text's borders can open up a better layout, and the text then moves. The alternative is to leave dead pixels dark wherever lighting them would help.
 - **Can the second reading light a pixel that's off the board?** It does, as it would a dead one. This matters only for the blank cell at a line's end, when one column lies between the line and the board's edge. A stuck pixel there counts as it would in the middle of the board, since a driver sees the same thing.
 
 ## Rules that must always hold
@@ -18,14 +20,16 @@
 - Each page takes as many words as it can, on the fewest lines. Its last line has as few words as it can, then the one before it, and so on.
 - Each line goes where the page has the fewest wrong pixels, and then as near as it can to its aligned place. A cell's pixel counts as wrong, once, if it's wrong in either reading. Damage that's still legible doesn't change the font or the breaks.
 - Repeated breaks count as the strongest of them, and one at either end is ignored. If a setting is repeated, the last one applies.
+- Any tag ends a word, as a space does. Several spaces count as one, and `GET` returns them as one.
 - `STORE` checks only the markup. Whether the message fits is settled by `PREVIEW` and `ACTIVATE`.
 - A stored message can't be changed, and an active one can't be deleted. Its times add up over all of its activations.
 - Of two messages with the same priority, the one that was activated last shows.
 - A lifetime runs while its message is hidden. Time counts as shown while heat dims the sign, as long as it's lit.
 - Activating an active message replaces its priority and lifetime, and counts as the latest activation. Canceling one that isn't active does nothing.
-- An active message that becomes illegible gives way to the next, and returns if it's repaired within its lifetime.
+- An active message that becomes illegible gives way to the next, and returns if it's repaired within its lifetime. Until then it can't be renewed.
 - A message starts from its first page whenever it comes onto the sign, or failed pixels move its words to other pages. A short lifetime or an interruption can keep later pages from showing, and `passes` tells.
 - The brightness is 10% below 10 lux, 20% below 100, 40% below 1,000, 70% below 10,000, and otherwise 100%. The sign starts at 10,000 lux and 20 °C.
 - The heat limit falls from 100% by 2 points for each degree over 50 °C. At 85 °C the sign goes dark, stuck pixels included, until it has cooled to 75 °C.
-- There's room for 10,000 messages, of which 64 may be active. A lifetime is at most a billion seconds. A connection that's idle for ten minutes is closed.
+- There's room for 10,000 messages, of which 64 may be active. A lifetime is at most a billion seconds. A connection is closed if it's idle for ten minutes, or takes over 30 seconds to send one request.
+- Commands are in capitals. An empty line is an `unknown_command`.
 - Nothing survives a restart. There's no sign-in, so anyone who can reach the port may use the sign.

@@ -69,7 +69,7 @@ A request is one line of up to 1,024 bytes. The reply is `OK …` or `ERR code r
 
 **Legibility.** Each character has a cell, as does each space and the blank at each end of a line. A cell's border is the ring, one pixel wide, just outside it, corners included. Everything off the board is dark. A cell is read twice: as it is, and again with each stuck pixel in its border also lighting the cell's nearest pixel, even a dead one. Both times it has to be nearer to its own character than to any other, so a tie is illegible. `VIEW` and `PREVIEW` draw the real pixels.
 
-That's the limit of the rule: stuck pixels beyond the borders never move or refuse text, whatever a driver might make of them.
+That's the limit of the rule: stuck pixels beyond the borders never move or refuse text, whatever a driver might make of them. The exception is a stuck pixel that lights a dead one, which can make a better layout legible.
 
 NOTES.md has the finer rules.
 
@@ -82,15 +82,15 @@ NOTES.md has the finer rules.
 - **The check below** passes exactly the layouts that keep its rule, including the rule for legibility above, with both readings and the borders. Every layout that's previewed or active passes it on the pixels as they are now.
 - **Brightness.** It's 0 from 85 °C until the sign has cooled to 75 °C, and otherwise within the heat limit. It's at least 10% unless the sign is overheated, and more daylight or less heat never dims a lit sign.
 
-These proofs start from a parsed command, and stop before the reply is worded. They take the fonts' shapes, and the one-line count of the pixels in which two shapes differ, as given. They don't show that the search finds a layout, or that a request never panics. On a real clock, it's proved that the sign is moved forward before each command, and only tested that it's moved by the right amount.
+These proofs cover the sign's own operations, and not the code that reads a request, picks the operation and words the reply. They take the fonts' shapes, and the one-line count of the pixels in which two shapes differ, as given. They don't show that the search finds a layout, or that a request never panics. On a real clock, it's proved that the sign is moved forward before each command, and only tested that it's moved by the right amount.
 
 **Checked on every layout.** The search isn't proved, so the sign draws each page and reads it back. Every word has to be there, whole and in order, on at most six pages, with the breaks and the font that the markup forces. Every line has to be on the board and clear of the others, and every cell legible. A layout that failed would be a bug, and would end that client's connection with nothing changed.
 
 **Only tested**
-- The markup, the protocol, the wording of replies, reading the fonts from their drawings, and that `PIXELS` reaches the pixels that it names.
+- The markup, the protocol, that each command calls the right operation, the wording of replies, reading the fonts from their drawings, and that `PIXELS` reaches the pixels that it names.
 - That a message is refused only if no layout exists, which refusal it gets, which font it gets, that it takes the fewest pages in that font, and where its lines break. These are compared with an exhaustive search on small boards, with forced breaks, and with whole rows and columns failing.
 - Which place a line shifts to. The same search confirms that no other has fewer wrong pixels, or as few and is nearer to the aligned place.
-- That failed pixels beyond the borders neither move nor refuse text, and that damage which leaves a layout legible changes neither its font nor its breaks.
+- That failed pixels beyond the borders neither move nor refuse text, and that damage which leaves a layout legible changes neither its font nor its breaks. These start from boards that don't yet have both dead and stuck pixels.
 - Which page is up, when a message starts again, `passes`, `remaining_ms` and the states other than `showing`. These are compared with a model of a passerby, who reads the pixels in `VIEW`'s replies while failed ones move words between pages.
 - The brightness for each level of daylight.
 

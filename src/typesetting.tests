@@ -460,6 +460,17 @@ test "stuck pixels beyond the borders never move or refuse a line" {
   expect lay_out(message, survey) == healthy
 }
 
+// This is the rule's one exception, and an open question in NOTES.md.
+test "a far-off stuck pixel that spills onto a dead one can make a better layout legible" {
+  var survey = damaged(15, 5, Area { x: 4, y: 0, height: 5 })
+  survey.set(Area { x: 13, y: 0 }, :dead)
+  survey.set(Area { x: 14, y: 1, height: 2 }, :stuck)
+  expect outline("A C", survey) == "small: A || C"
+
+  survey.set(Area { x: 14, y: 0 }, :stuck)
+  expect outline("A C", survey) == "small: A C"
+}
+
 // Returns a survey, and a message that has many ways to break. Pixels may have failed already, but
 // in one way only: a stuck one that spills onto a dead one can offset another stuck one.
 fn random_scene(edit rng: random.Rng) -> (Survey, Message) {
