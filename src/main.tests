@@ -188,6 +188,27 @@ test "a message starts again when failed pixels move its words to other pages" {
   })
 }
 
+// ## Lifetimes that are too short
+
+// Starts a sign of the default size with a manual clock, on which `t` has two pages of two seconds.
+fn with_two_pages(scenario: fn()) {
+  scenarios.run(main, settings: ["--listen", "127.0.0.1:8090", "--manual-clock"], () => {
+    set_up(["STORE t ROAD CLOSED [page] TO TRUCKS"])
+    scenario()
+  })
+}
+
+test "a lifetime that's shorter than one pass is refused" {
+  with_two_pages(() => {
+    for seconds in [2, 3] {
+      expect ask("ACTIVATE t 10 {seconds}") == "ERR too_short needs 4 seconds"
+    }
+
+    expect ask("STATUS t") == "OK stored shown_ms=0 passes=0"
+    expect ask("VIEW").starts_with("OK blank ")
+  })
+}
+
 // ## Failed pixels
 
 test "a message that becomes illegible gives way, and returns after a repair" {
