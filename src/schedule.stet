@@ -22,7 +22,7 @@ pub data Activation {
   priority: Priority,
   expires_at: Int,
   tally: Tally = Tally {},
-  streak_ms: Int = 0,  // How long it has been on the sign without a break.
+  streak_ms: Size = 0,  // How long it has been on the sign without a break.
 }
 
 fn Activation.can_show(self, time: Int) -> Bool { @layout is not none and time < @expires_at }
@@ -36,7 +36,20 @@ fn Activation.page_ms(self) -> Int { @message.page_seconds * 1000 }
 
 // Each time that a message comes onto the sign, it starts from its first page.
 pub fn Activation.page_index(self, layout: Layout) -> Int {
+  claim result == @page_after(layout, 0)
+
   @streak_ms / @page_ms() % layout.pages.size
+}
+
+// The page that's up once it has stayed on the sign for `ms` more.
+spec fn Activation.page_after(self, layout: Layout, ms: Int) -> Int {
+  (@streak_ms + ms).floor_div(@message.page_seconds * 1000).floor_mod(max(layout.pages.size, 1))
+}
+
+pub spec fn Activation.reaches_every_page(self, within_ms: Int) -> Bool {
+  @layout is some(layout) and every page in 0..layout.pages.size {
+    any ms in 0..within_ms { @page_after(layout, ms) == page }
+  }
 }
 
 // The activations are in the order that they were made.

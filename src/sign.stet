@@ -169,6 +169,13 @@ pub fn Sign.activate(edit self, name: Name, priority: Priority, lifetime: Lifeti
       and (old @schedule.activations.size < 64
         or (old @schedule.activations).any(each => each.name == name)))
 
+  // No words are cut off: whichever page is up now, each comes round before the message expires.
+  claim if succeeds {
+    @schedule.activations.last() is some(latest)
+      and latest.name == name
+      and latest.reaches_every_page(latest.expires_at - @schedule.now)
+  }
+
   spec others = @bookings().filter(other => other.name != name)
   layout = @preview(name)
   Stored { message, tally, .. } = @stored(name)

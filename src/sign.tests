@@ -2,6 +2,7 @@
 // The requests and the replies are the ones that a client would see.
 import ./commands
 import ./font { Font }
+import ./markup { Break }
 import ./protocol
 
 // The board has room for three small characters.
@@ -285,4 +286,53 @@ test "a full schedule can still be renewed, and has room again after an expiry" 
   sign.activate("m5", 2, 60)
   sign.skip(1_000)
   sign.activate("m64", 1, 60)
+}
+
+// ## Time for every page
+
+type WordCount = Int where 1 <= it <= 6
+type Lifetime = Int where 1 <= it <= 20
+
+// Watches `m` for this long, and says whether a passerby could read it all. Each page of several
+// has to be up for its full time. A single page is read as soon as it shows.
+fn is_read_in(take sign: Sign, seconds: Int, page_seconds: Int) -> Bool {
+  page_count = sign.preview("m").pages.size
+  var ms_by_page = List.filled(page_count, 0)
+  for _ in 0..seconds * 1000 / tick_ms {
+    if sign.view().caption is some(caption) { ms_by_page[caption.page_number - 1] += tick_ms }
+    sign.skip(tick_ms)
+  }
+
+  ms_by_page.all(ms => ms >= if page_count == 1 { 1 } else { page_seconds * 1000 })
+}
+
+test "an accepted lifetime shows every page, and a refusal names the shortest that would" (
+  word_count: WordCount,
+  breaks: [Break; 6],
+  page_seconds: Level,
+  ticks_before_renewal: Ticks?,
+  is_narrow: Bool,
+  lifetime: Lifetime,
+) {
+  var sign = Sign(Board(board_width, board_height))
+  words = breaks[..word_count].map(kind => if kind is :space { "A" } else { "[{kind.name}] A" })
+  tell(edit sign, "STORE m [seconds={page_seconds}] {words.join(" ")}")
+  if ticks_before_renewal is some(ticks) {
+    tell(edit sign, "ACTIVATE m 1 60")
+    tell(edit sign, "ADVANCE {ticks * tick_ms}")
+  }
+
+  if is_narrow { set_area(edit sign, left_side, :dead) }
+
+  reply = ask(edit sign, "ACTIVATE m 1 {lifetime}")
+  if reply.starts_with("OK") {
+    expect is_read_in(sign, lifetime, page_seconds)
+    return
+  }
+
+  needed = reply.trim_prefix("ERR too_short needs ").trim_suffix(" seconds").to_int()
+    else panic("another refusal: {reply}")
+  expect lifetime < needed
+  tell(edit sign, "ACTIVATE m 1 {needed}")
+  expect is_read_in(sign, needed, page_seconds) and not is_read_in(sign, needed - 1, page_seconds)
 }
