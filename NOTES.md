@@ -1,7 +1,6 @@
 # Notes
 
 ## Open questions
-- **Should `ACTIVATE` refuse a lifetime that's too short for all of a message's pages?** It doesn't. `ROAD CLOSED [page] TO TRUCKS`, activated for 2 seconds, answers `OK showing` and never shows its second page. Only `passes=0` tells. Refusing it would stop a client from keeping a long message up by short renewals.
 - **May a stuck pixel make a character legible?** It can, since the second reading lights even a dead pixel, which can offset other stuck pixels in the border. So a stuck pixel beyond the text's borders can open up a better layout, and the text then moves. The alternative is to leave dead pixels dark wherever lighting them would help.
 - **Can the second reading light a pixel that's off the board?** It does, as it would a dead one. This matters only for the blank cell at a line's end, when one column lies between the line and the board's edge. A stuck pixel there counts as it would in the middle of the board, since a driver sees the same thing.
 
@@ -13,6 +12,8 @@
 5. What I read back is exactly what a passerby sees.
 6. A hot sign is never driven harder than its temperature allows.
 7. A message is refused as illegible only if no layout passes README.md's rule for legibility.
+8. If an accepted message is on the sign for its whole lifetime, and no pixel fails or is repaired meanwhile, every one of its pages shows.
+9. I'm told `too_short` only if the message has several pages and the lifetime is less than one pass of them.
 
 ## Other rules
 - Nearness is the number of pixels that differ, among the characters of one font, including the space.
@@ -27,7 +28,7 @@
 - A lifetime runs while its message is hidden. Time counts as shown while heat dims the sign, as long as it's lit.
 - Activating an active message replaces its priority and lifetime, and counts as the latest activation. Canceling one that isn't active does nothing.
 - An active message that becomes illegible gives way to the next, and returns if it's repaired within its lifetime. Until then it can't be renewed.
-- A message starts from its first page whenever it comes onto the sign, or failed pixels move its words to other pages. A short lifetime or an interruption can keep later pages from showing, and `passes` tells.
+- A message starts from its first page whenever it comes onto the sign, or failed pixels move its words to other pages.
 - The brightness is 10% below 10 lux, 20% below 100, 40% below 1,000, 70% below 10,000, and otherwise 100%. The sign starts at 10,000 lux and 20 °C.
 - The heat limit falls from 100% by 2 points for each degree over 50 °C. At 85 °C the sign goes dark, stuck pixels included, until it has cooled to 75 °C.
 - There's room for 10,000 messages, of which 64 may be active. A lifetime is at most a billion seconds. A connection is closed if it's idle for ten minutes, or takes over 30 seconds to send one request.

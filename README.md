@@ -59,7 +59,11 @@ A request is one line of up to 1,024 bytes. The reply is `OK …` or `ERR code r
 
 **States.** An active message is `showing`, `hidden` by another, `illegible` because of failed pixels, or `overheated` if only heat keeps it off the sign. Any other is `stored`, `expired` or `canceled`.
 
-**Errors.** A layout is refused as `too_wide` (one word), `too_long` or `illegible`. The others are `bad_argument`, `bad_markup`, `no_such_message`, `name_taken`, `active`, `memory_full`, `schedule_full` and `real_clock`. The connection is closed after `unknown_command`, `long_line` or `busy`.
+**Errors.** A layout is refused as `too_wide` (one word), `too_long` or `illegible`. The others are `bad_argument`, `bad_markup`, `no_such_message`, `name_taken`, `active`, `memory_full`, `schedule_full`, `too_short` and `real_clock`. The connection is closed after `unknown_command`, `long_line` or `busy`.
+
+**Lifetimes.** One pass of a message takes its number of pages times its seconds per page, counting the pages that `PREVIEW` would give at that moment. If it has two or more pages, `ACTIVATE` refuses a lifetime that's shorter than one pass, and says how long that is: `ERR too_short needs 4 seconds`. A message of one page may have any lifetime. The rule is the same for a renewal, for a message that would start out hidden, and on an overheated sign, so a client that keeps a message up by renewals has to ask for at least one pass each time. Any other refusal comes first.
+
+The sign can't know what will happen later. A more urgent message, heat, a cancellation or failed pixels that add pages may still keep a page from showing. The lifetime isn't changed to make up for that, and `passes` tells.
 
 **Markup.** Text has letters, which are shown as capitals, digits and `. , ! ? - / : ' & +`. `<` and `>` are arrows, and `_` is a space that's never broken, as in `EXIT_12`. `[line]` and `[page]` force a break. These apply to the whole message:
 
@@ -77,7 +81,8 @@ NOTES.md has the finer rules.
 **Proved**
 - **What shows.** `VIEW` names the unexpired message with the highest priority among those that have a layout, and of equals the one activated last. It names none only if there's none, or the sign is overheated. `STATUS` says `showing` of that message and no other.
 - **Time.** Whatever is done to the sign, each message's `shown_ms` grows by exactly the milliseconds in which it was that message. So it survives renewals, cancellation, expiry and failed pixels, and only deleting the message resets it. No millisecond counts for two messages.
-- **Activations.** One is accepted exactly when the message is stored, the search finds a layout, and the schedule has room. It keeps its priority and lifetime until it's renewed, is canceled or expires. Its layout is always what the search would find now.
+- **Activations.** One is accepted exactly when the message is stored, the search finds a layout, the schedule has room, and the message has one page or a lifetime of at least one pass. It's refused as `too_short`, with the length of a pass, exactly when time is all that it lacks. A refused one changes nothing. An accepted one keeps its priority and lifetime until it's renewed, is canceled or expires. Its layout is always what the search would find now.
+- **Time for every page.** An accepted lifetime is long enough to reach each page, from whichever is up, if the pages turn on time. That they do is only tested.
 - **Pixels.** `VIEW`'s picture is the page that it names. A stuck pixel is lit, a dead one is dark, and any other is lit exactly when it's part of a character. With no message only stuck pixels are lit, and an overheated sign has none lit.
 - **The check below** passes exactly the layouts that keep its rule, including the rule for legibility above, with both readings and the borders. Every layout that's previewed or active passes it on the pixels as they are now.
 - **Brightness.** It's 0 from 85 °C until the sign has cooled to 75 °C, and otherwise within the heat limit. It's at least 10% unless the sign is overheated, and more daylight or less heat never dims a lit sign.
@@ -92,6 +97,7 @@ These proofs cover the sign's own operations, and not the code that reads a requ
 - Which place a line shifts to. The same search confirms that no other has fewer wrong pixels, or as few and is nearer to the aligned place.
 - That failed pixels beyond the borders neither move nor refuse text, and that damage which leaves a layout legible changes neither its font nor its breaks. These start from boards that don't yet have both dead and stuck pixels.
 - Which page is up, when a message starts again, `passes`, `remaining_ms` and the states other than `showing`. These are compared with a model of a passerby, who reads the pixels in `VIEW`'s replies while failed ones move words between pages.
+- That an accepted message which stays on the sign shows each of several pages for its full time, and that `too_short` names the shortest lifetime that would. These are found by watching drawn messages, both new and renewed.
 - The brightness for each level of daylight.
 
 Requests run one at a time, and `PIXELS` lays out every active message again. The slowest case that we tried took about a second, with 64 long messages on the largest board and 1,000 dead pixels.

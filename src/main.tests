@@ -175,7 +175,7 @@ test "a real clock can't be moved" {
 
 test "neither a renewal nor a small shift sends a message back to its first page" {
   with_manual_clock(() => {
-    set_up(["STORE slow GO SLOW", "ACTIVATE slow 1 2", "ADVANCE 1500", "ACTIVATE slow 1 2"])
+    set_up(["STORE slow GO SLOW", "ACTIVATE slow 1 4", "ADVANCE 1500", "ACTIVATE slow 1 4"])
     set_up(["PIXELS dead 0 0 24 1", "ADVANCE 500"])
     expect ask("VIEW").starts_with("OK showing name=slow page=2/2")
   })

@@ -12,6 +12,7 @@ pub type Rejection =
   | too_wide(word: Text)
   | too_long
   | illegible
+  | too_short(pass_seconds: Int)
   | real_clock
 
 // Returns the reply: a code for programs, and then a reason for people.
@@ -28,6 +29,7 @@ pub fn Rejection.reply(self) -> Text {
     :too_wide(word) => "ERR too_wide {word} is wider than the sign"
     :too_long => "ERR too_long the words don't fit on the sign's pages"
     :illegible => "ERR illegible failed pixels would change a character wherever it went"
+    :too_short(pass_seconds) => "ERR too_short needs {pass_seconds} seconds"
     :real_clock => "ERR real_clock the sign wasn't started with --manual-clock"
   }
 }

@@ -234,3 +234,24 @@ proof fn turn_is_one_stretch(activations: [Activation], index: Int, now: Int, st
 
   if to > now { turn_is_one_stretch(activations, index, now, start, to - 1) }
 }
+
+// ## Why one pass is enough, whichever page it starts on
+
+pub proof fn a_pass_reaches_every_page(activation: Activation, within_ms: Int) {
+  require activation.layout is some(layout)
+    and within_ms > 0
+    and (layout.pages.size == 1 or within_ms >= layout.pages.size * activation.page_ms())
+  claim activation.reaches_every_page(within_ms)
+
+  layout = activation.layout else return
+  page_ms = activation.page_ms()
+  prove every page in 0..layout.pages.size {
+    any ms in 0..within_ms { activation.page_after(layout, ms) == page }
+  } by {
+    turns = (page - activation.page_after(layout, 0)).floor_mod(layout.pages.size)
+    prove 0 <= turns * page_ms < within_ms
+    prove (activation.streak_ms + turns * page_ms).floor_div(page_ms)
+      == activation.streak_ms.floor_div(page_ms) + turns
+    prove activation.page_after(layout, turns * page_ms) == page
+  }
+}

@@ -6,7 +6,7 @@ import ./markup { Message }
 import ./name { Name }
 import ./picture { Picture }
 import ./rejection { Rejection }
-import ./schedule { Activation, Priority, Schedule, Tally, is_on_top }
+import ./schedule { Activation, Priority, Schedule, Tally, a_pass_reaches_every_page, is_on_top }
 import ./sensors { Celsius, Lux, Sensors }
 import ./survey { Survey }
 import ./typesetting
@@ -162,12 +162,23 @@ pub fn Sign.activate(edit self, name: Name, priority: Priority, lifetime: Lifeti
         + [Booking { name, priority, expires_at: @schedule.now + lifetime * 1000 }]
     }
 
-  // It's accepted whenever the message has a layout, and there's room.
-  claim succeeds
-    == ((old @messages).get(name) is some(stored)
-      and typesetting.lay_out(stored.message, old @survey.value) is not none
+  claim if fails { identical(self, old self) }
+
+  // It's accepted whenever the message has a layout, there's room, and its pages have time to show.
+  // It's refused as too short only if time is all that it lacks.
+  claim if (old @messages).get(name) is some(stored)
+      and typesetting.lay_out(stored.message, old @survey.value) is some(layout)
       and (old @schedule.activations.size < 64
-        or (old @schedule.activations).any(each => each.name == name)))
+        or (old @schedule.activations).any(each => each.name == name)) {
+    one_pass = layout.pages.size * stored.message.page_seconds
+    if layout.pages.size == 1 or lifetime >= one_pass {
+      succeeds
+    } else {
+      fails Rejection.too_short(needed) and needed == one_pass
+    }
+  } else {
+    fails and not fails Rejection.too_short(_)
+  }
 
   // No words are cut off: whichever page is up now, each comes round before the message expires.
   claim if succeeds {
@@ -179,19 +190,25 @@ pub fn Sign.activate(edit self, name: Name, priority: Priority, lifetime: Lifeti
   spec others = @bookings().filter(other => other.name != name)
   layout = @preview(name)
   Stored { message, tally, .. } = @stored(name)
+  renewed = @schedule.find(name)
+  if renewed is none and @schedule.activations.size >= max_active { fail Rejection.schedule_full }
+  pass_seconds = layout.pages.size * message.page_seconds
+  if layout.pages.size > 1 and lifetime < pass_seconds { fail Rejection.too_short(pass_seconds) }
+
   expires_at = @schedule.now + lifetime * 1000
   var activation = Activation { name, message, layout, priority, expires_at, tally }
-  if @schedule.find(name) is some(index) {
+  if renewed is some(index) {
     earlier = @schedule.remove(index)
     activation.tally = earlier.tally
     activation.streak_ms = earlier.streak_ms
   }
 
   prove bookings(@schedule.activations) == others
-  if @schedule.activations.size >= max_active { fail Rejection.schedule_full }
   @schedule.add(activation)
   prove @bookings() == others + [Booking { name, priority, expires_at }]
   @settle()
+  spec added = @schedule.activations[@schedule.activations.size - 1]
+  proof a_pass_reaches_every_page(added, lifetime * 1000)
 }
 
 // Does nothing to a message that isn't active, since it may just have expired.

@@ -180,8 +180,14 @@ fn take_step(edit sign: Sign, edit model: Model, step: Step) {
   match step {
     :activate(letter, priority, seconds) => {
       reply = ask(edit sign, "ACTIVATE {letter.name} {priority} {seconds}")
-      if model.sight(letter) is none {
+      sight = model.sight(letter) else {
         expect reply.starts_with("ERR illegible ")
+        return
+      }
+
+      pass_ticks = sight.pages.size * letter.ticks_per_page
+      if sight.pages.size >= 2 and seconds * 4 < pass_ticks {
+        expect reply == "ERR too_short needs {pass_ticks / 4} seconds"
         return
       }
 
@@ -258,13 +264,14 @@ test "whatever happens to a message on its second page, the passerby agrees" {
     :weather(:hot),
     :weather(:cool),
     :activate(letter, 2, 9),
-    :activate(rival, 2, 1),
+    :activate(letter, 3, 1),  // This is refused if it has several pages.
+    :activate(rival, 2, 4),
     :cancel(letter),
     :cancel(rival),
   ]
 
   start: List<Step> = [:activate(letter, 2, 9), :wait(letter.ticks_per_page + 1)]
-  watch(start + [each(events), each(events), each(events), :wait(12)])
+  watch(start + [each(events), each(events), each(events), :wait(12), :wait(12)])
 }
 
 test "a message that's hidden for less than a millisecond still starts again" {
