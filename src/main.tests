@@ -209,6 +209,74 @@ test "a lifetime that's shorter than one pass is refused" {
   })
 }
 
+test "a lifetime of exactly one pass shows every page" {
+  with_two_pages(() => {
+    expect ask("ACTIVATE t 10 4") == "OK showing shown_ms=0 passes=0 priority=10 remaining_ms=4000"
+    set_up(["ADVANCE 2000"])
+    expect ask("VIEW").starts_with("OK showing name=t page=2/2 ")
+    set_up(["ADVANCE 2000"])
+    expect ask("STATUS t") == "OK expired shown_ms=4000 passes=1"
+  })
+}
+
+test "a pass takes the message's own seconds for each page" {
+  with_two_pages(() => {
+    set_up(["STORE s [seconds=10] EXIT 12 OPEN [page] TO BUSES [page] ONLY"])
+    expect ask("ACTIVATE s 10 29") == "ERR too_short needs 30 seconds"
+    expect ask("ACTIVATE s 10 30").starts_with("OK showing ")
+  })
+}
+
+test "a message of one page may have any lifetime" {
+  with_two_pages(() => {
+    set_up(["STORE i [seconds=60] ICE"])
+    expect ask("ACTIVATE i 10 1") == "OK showing shown_ms=0 passes=0 priority=10 remaining_ms=1000"
+  })
+}
+
+test "a refused renewal keeps the old priority, lifetime and page" {
+  with_two_pages(() => {
+    set_up(["ACTIVATE t 10 60", "ADVANCE 3000"])
+    expect ask("ACTIVATE t 200 3") == "ERR too_short needs 4 seconds"
+    expect ask("STATUS t") == "OK showing shown_ms=3000 passes=0 priority=10 remaining_ms=57000"
+    expect ask("VIEW").starts_with("OK showing name=t page=2/2 ")
+  })
+}
+
+test "a refused renewal keeps its place among equals" {
+  with_two_pages(() => {
+    set_up(["STORE i ICE", "ACTIVATE i 10 60", "ACTIVATE t 10 60"])
+    expect refusal("ACTIVATE t 10 3") == "too_short" and state("t") == "showing"
+    set_up(["ACTIVATE i 10 60"])
+    expect refusal("ACTIVATE t 10 3") == "too_short" and state("t") == "hidden"
+  })
+}
+
+test "failed pixels that add a page leave a lifetime alone, but count for a renewal" {
+  with_two_pages(() => {
+    set_up(["STORE w ROAD WORK AHEAD", "ACTIVATE w 10 3", "PIXELS dead 0 14 96 14"])
+    expect ask("STATUS w") == "OK showing shown_ms=0 passes=0 priority=10 remaining_ms=3000"
+    expect ask("ACTIVATE w 10 3") == "ERR too_short needs 4 seconds"
+  })
+}
+
+test "a message needs a whole pass even if it starts out hidden, or on an overheated sign" {
+  (cause, expected) = each(("ACTIVATE i 200 60", "hidden"), ("TEMPERATURE 90", "overheated"))
+  with_two_pages(() => {
+    set_up(["STORE i ICE", cause])
+    expect ask("ACTIVATE t 10 3") == "ERR too_short needs 4 seconds"
+    expect ask("ACTIVATE t 10 4")
+      == "OK {expected} shown_ms=0 passes=0 priority=10 remaining_ms=4000"
+  })
+}
+
+test "an illegible message is refused as that, however short its lifetime" {
+  with_two_pages(() => {
+    set_up(["PIXELS dead 0 0 96 28"])
+    expect refusal("ACTIVATE t 10 1") == "illegible"
+  })
+}
+
 // ## Failed pixels
 
 test "a message that becomes illegible gives way, and returns after a repair" {

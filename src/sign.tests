@@ -295,6 +295,15 @@ test "a full schedule can still be renewed, and has room again after an expiry" 
   sign.activate("m64", 1, 60)
 }
 
+test "a full schedule is refused before a short lifetime, unless it's a renewal" {
+  var sign = Sign(Board(4, 5))
+  for number in 0..=64 { sign.store("m{number}", markup.parse("A [page] B")) }
+  for number in 0..64 { sign.activate("m{number}", 1, 60) }
+
+  expect sign.activate("m64", 1, 3) fails :schedule_full
+  expect sign.activate("m5", 1, 3) fails :too_short(4)
+}
+
 // ## Time for every page
 
 type WordCount = Int where 1 <= it <= 6

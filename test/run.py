@@ -83,6 +83,9 @@ def the_largest_sign_lays_out_a_full_schedule(markup, kind, failed_pixels):
             client.ok(f"STORE m{number} {markup}")
             client.ok(f"ACTIVATE m{number} {number + 1} 1000000000")
         timed(client, "PREVIEW m0")
+        one_pass = 2 * field(client.ok("PREVIEW m0"), "pages")
+        assert client.ask(f"ACTIVATE m0 255 {one_pass - 1}") == f"ERR too_short needs {one_pass} seconds"
+        timed(client, "ACTIVATE m0 1 1000000000")
         timed(client, f"PIXELS {kind} 100 30")
         assert client.ok("VIEW").startswith("OK showing name=m63") and len(client.lines) == 64
         timed(client, "PIXELS stuck 0 0 256 64")
