@@ -1,8 +1,7 @@
 # Notes
 
 ## Open questions
-- **May a stuck pixel make a character legible?** It can, since the second reading lights even a dead pixel, which can offset other stuck pixels in the border. So a stuck pixel beyond the text's borders can open up a better layout, and the text then moves. The alternative is to leave dead pixels dark wherever lighting them would help.
-- **Can the second reading light a pixel that's off the board?** It does, as it would a dead one. This matters only for the blank cell at a line's end, when one column lies between the line and the board's edge. A stuck pixel there counts as it would in the middle of the board, since a driver sees the same thing.
+None.
 
 ## Rules that must always hold
 1. Failed pixels in a character, or touching its cell, never leave it looking as much like a different one.
@@ -17,6 +16,7 @@
 
 ## Other rules
 - Nearness is the number of pixels that differ, among the characters of one font, including the space.
+- The second reading may light a pixel that's off the board, as it would a dead one. This matters only for the blank cell at a line's end, when one column lies between the line and the board's edge.
 - The font is the largest that needs at most two pages, or else the largest of those that need the fewest. A message may have six pages.
 - Each page takes as many words as it can, on the fewest lines. Its last line has as few words as it can, then the one before it, and so on.
 - Each line goes where the page has the fewest wrong pixels, and then as near as it can to its aligned place. A cell's pixel counts as wrong, once, if it's wrong in either reading. Damage that's still legible doesn't change the font or the breaks.
