@@ -141,7 +141,7 @@ pub fn Font.spill(self, is_lit: fn(Int, Int) -> Bool) -> Shape {
 
     // This column has one border pixel above the cell, and one below it.
     proof @spills_from(is_lit, column, -1)
-    proof @spills_from(is_lit, column, @height)
+    proof @spills_from(is_lit, column, @height)  // The one below spills upward.
     nearest = column.clamp(0, @width - 1)
     if is_lit(column, -1) { spill = @with_dot(spill, nearest, 0) }
     if is_lit(column, @height) { spill = @with_dot(spill, nearest, @height - 1) }

@@ -249,9 +249,11 @@ pub proof fn a_pass_reaches_every_page(activation: Activation, within_ms: Int) {
     any ms in 0..within_ms { activation.page_after(layout, ms) == page }
   } by {
     turns = (page - activation.page_after(layout, 0)).floor_mod(layout.pages.size)
-    prove 0 <= turns * page_ms < within_ms
     prove (activation.streak_ms + turns * page_ms).floor_div(page_ms)
       == activation.streak_ms.floor_div(page_ms) + turns
-    prove activation.page_after(layout, turns * page_ms) == page
+
+    // That's fewer turns than there are pages, so the page is up before a pass has gone by.
+    prove 0 <= turns * page_ms < within_ms
+      and activation.page_after(layout, turns * page_ms) == page
   }
 }

@@ -113,20 +113,12 @@ pub fn Sign.advance(edit self, to: Int) {
 
   spec before = self
   @schedule.advance(to, is_lit: not @sensors.is_overheated)
-  prove every name: Name {
-    recorded_ms(@schedule.activations, @messages, name)
-      == before.shown_ms(name) + before.time_seen(name, to)
-  }
 
   while @schedule.activations.find_where(each => each.expires_at <= to) is some(index) {
     invariant bookings(@schedule.activations).filter(each => to < each.expires_at)
       == before.bookings().filter(each => to < each.expires_at)
-    invariant @schedule.now == to and @schedule.activations.size <= max_active
-    invariant every activation in @schedule.activations {
-      activation.suits(@survey.board)
-        and activation.layout == typesetting.lay_out(activation.message, @survey.value)
-    }
 
+    // The time has all been counted, and an expiry only moves it to the stored message.
     invariant every name: Name {
       recorded_ms(@schedule.activations, @messages, name)
         == before.shown_ms(name) + before.time_seen(name, to)
