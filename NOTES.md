@@ -1,18 +1,21 @@
 # Notes
 
 ## Open questions
-None.
+- One `PIXELS` can make a message illegible during its turn, and also make a higher rank legible. The first would send it to the back, and the second would keep it in front. For now it stays in front, and goes to the back only if it's still illegible when its queue returns.
 
 ## Rules that must always hold
 1. Failed pixels in a character, or touching its cell, never leave it looking as much like a different one.
 2. A message shows with all of its words, whole and in order, or I'm told that it can't.
 3. The sign shows the highest-priority message that's still valid and can be read, and never an expired one.
-4. The time reported for a message is the time that it was on the sign. Hidden time never counts.
+4. The time reported for a message is exactly the time for which `VIEW` would have named it. Hidden time and waiting never count.
 5. What I read back is exactly what a passerby sees.
 6. A hot sign is never driven harder than its temperature allows.
 7. A message is refused as illegible only if no layout passes README.md's rule for legibility.
 8. If an accepted message is on the sign for its whole lifetime, and no pixel fails or is repaired meanwhile, every one of its pages shows.
 9. I'm told `too_short` only if the message has several pages and the lifetime is less than one pass of them.
+10. Turns are fair: no message finishes two turns while another stays legible in the same queue and finishes none.
+11. A sharing message of several pages is never cut off partway through a pass by its own lifetime, or by another message joining or leaving its queue.
+12. One long `ADVANCE` gives the same answers as many short ones.
 
 ## Other rules
 - Nearness is the number of pixels that differ, among the characters of one font, including the space.
@@ -24,11 +27,14 @@ None.
 - Any tag ends a word, as a space does. Several spaces count as one, and `GET` returns them as one.
 - `STORE` checks only the markup. Whether the message fits is settled by `PREVIEW` and `ACTIVATE`.
 - A stored message can't be changed, and an active one can't be deleted. Its times add up over all of its activations.
-- Of two messages with the same priority, the one that was activated last shows.
-- A lifetime runs while its message is hidden. Time counts as shown while heat dims the sign, as long as it's lit.
-- Activating an active message replaces its priority and lifetime, and counts as the latest activation. Canceling one that isn't active does nothing.
+- Of two plain messages with the same priority, the one that was activated last shows.
+- A lifetime runs while its message is hidden or waiting. Time counts as shown while heat dims the sign, as long as it's lit.
+- Activating an active message replaces its priority and lifetime, and without `share` it counts as the latest activation. Canceling one that isn't active does nothing.
 - An active message that becomes illegible gives way to the next, and returns if it's repaired within its lifetime. Until then it can't be renewed.
 - A message starts from its first page whenever it comes onto the sign, or failed pixels move its words to other pages.
+- A message that expires just as its turn comes never takes the sign, so it doesn't interrupt the one that's there.
+- Lifetimes that end at an instant do so before that instant's turn comes.
+- A message that's renewed out of a queue and into a higher rank interrupts that queue's turn, as any higher rank does.
 - The brightness is 10% below 10 lux, 20% below 100, 40% below 1,000, 70% below 10,000, and otherwise 100%. The sign starts at 10,000 lux and 20 °C.
 - The heat limit falls from 100% by 2 points for each degree over 50 °C. At 85 °C the sign goes dark, stuck pixels included, until it has cooled to 75 °C.
 - There's room for 10,000 messages, of which 64 may be active. A lifetime is at most a billion seconds. A connection is closed if it's idle for ten minutes, or takes over 30 seconds to send one request.
