@@ -50,6 +50,7 @@ A request is one line of up to 1,024 bytes. The reply is `OK …` or `ERR code r
 | `ACTIVATE name priority seconds` | Schedules it, and returns its status. Priorities go from 1 to 255, and the highest shows |
 | `CANCEL name` | Ends its activation, and returns its status |
 | `STATUS name` | Returns its state, `shown_ms`, and `passes`, which counts unbroken showings of all its pages. If it's active, `priority` and `remaining_ms` follow |
+| `LIST` | Returns a line for each active message, with its name and its status. Higher priorities come first, and within one the latest activation |
 | `VIEW` | Returns `showing`, `blank` or `overheated`, the brightness, and the pixels, with `#` for a lit one |
 | `PIXELS dead\|stuck\|ok x y [width height]` | Fails or repairs a pixel or an area. `0 0` is the top left, and a stuck pixel stays lit |
 | `FAULTS` | Returns a map, with `x` for a dead pixel and `*` for a stuck one |

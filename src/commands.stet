@@ -26,6 +26,7 @@ pub fn run(edit sign: Sign, command: Command) -> Text {
       "OK {describe(sign.status(name))}"
     }
     :status(name) => "OK {describe(sign.status(name))}"
+    :list => listing("OK", sign.active_names().map(name => "{name} {describe(sign.status(name))}"))
     :view => view(sign.view(), sign.sensors)
     :set_pixels(area, kind) => {
       sign.set_pixels(area, kind)

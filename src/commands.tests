@@ -8,6 +8,7 @@ const request_forms: List<Text> = [
   "ACTIVATE m ? ?",
   "CANCEL ?",
   "STATUS ?",
+  "LIST",
   "VIEW",
   "PIXELS dead ? ?",
   "PIXELS stuck ? ? ? ?",

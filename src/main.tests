@@ -158,6 +158,22 @@ test "when clients activate at once, the most urgent message gets the sign" {
   })
 }
 
+test "a list has the active messages by priority, and then the latest first" {
+  with_manual_clock(() => {
+    expect ask("LIST") == "OK lines=0"
+    set_up(["STORE a A", "STORE b B", "STORE c C", "STORE d D", "STORE idle E"])
+    set_up(["ACTIVATE a 5 60", "ACTIVATE b 9 60", "ACTIVATE c 5 60", "ACTIVATE d 20 1"])
+    set_up(["ADVANCE 3000"])
+    expect ask("LIST") == """
+      OK lines=3
+      b showing shown_ms=2000 passes=1 priority=9 remaining_ms=57000
+      c hidden shown_ms=0 passes=0 priority=5 remaining_ms=57000
+      a hidden shown_ms=0 passes=0 priority=5 remaining_ms=57000
+      """
+    expect ask("LIST all") == "ERR bad_argument expected LIST"
+  })
+}
+
 // ## The manual clock
 
 test "a manual clock moves only when it's told to, and only forward" {

@@ -15,6 +15,7 @@ pub type Command =
   | activate(name: Name, priority: Priority, lifetime: LifetimeSeconds)
   | cancel(name: Name)
   | status(name: Name)
+  | list
   | view
   | set_pixels(area: Area, kind: Pixel)
   | faults
@@ -31,6 +32,7 @@ table usage(verb: Str) -> Str? {
   "ACTIVATE"    => "ACTIVATE name priority seconds"
   "CANCEL"      => "CANCEL name"
   "STATUS"      => "STATUS name"
+  "LIST"        => "LIST"
   "VIEW"        => "VIEW"
   "PIXELS"      => "PIXELS dead|stuck|ok x y [width height]"
   "FAULTS"      => "FAULTS"
@@ -53,6 +55,7 @@ pub fn parse(line: [u8]) -> Command {
       :activate(parse_name(name), parse_priority(priority), parse_lifetime(seconds))
     ["CANCEL", name] => :cancel(parse_name(name))
     ["STATUS", name] => :status(parse_name(name))
+    ["LIST"] => :list
     ["VIEW"] => :view
     ["PIXELS", kind, x, y] => :set_pixels(parse_area(x, y, "1", "1"), parse_pixel(kind))
     ["PIXELS", kind, x, y, width, height] =>

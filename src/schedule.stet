@@ -104,6 +104,12 @@ pub fn Schedule.top(self) -> Size? {
   best
 }
 
+pub fn Schedule.ranked_names(self) -> List<Name> {
+  var indexes = List.filled_by(@activations.size, index => index)
+  indexes.sort_with((a, b) => outranks(@activations, a, b))
+  indexes.map(index => @activations[index].name)
+}
+
 pub fn Schedule.find(self, name: Name) -> Size? {
   @activations.find_where(each => each.name == name)
 }

@@ -258,6 +258,9 @@ fn Sign.active_state(self, index: Size) -> State {
   if @sensors.is_overheated { :overheated } else { :showing }
 }
 
+// Returns the names of the active messages, from the highest rank down.
+pub fn Sign.active_names(self) -> List<Name> { @schedule.ranked_names() }
+
 pub data View { picture: Picture, caption: Caption? = none }
 pub data Caption { name: Name, page_number: Int, page_count: Int }
 
