@@ -1,7 +1,7 @@
 // Decides which active message is on the sign, and counts how long each one has shown.
 //
-// Times are in milliseconds since the sign started. Nothing runs on a timer. Only expiries change
-// what's shown between two requests, so `advance` works out afterward what happened meanwhile.
+// Times are in milliseconds since the sign started. Nothing runs on a timer, so `advance` works
+// out afterward what happened between two requests.
 import ./board { Board }
 import ./layout { Layout }
 import ./markup { Message }
@@ -22,7 +22,8 @@ pub data Activation {
   priority: Priority,
   expires_at: Int,
   tally: Tally = Tally {},
-  streak_ms: Size = 0,  // How long it has been on the sign without a break.
+  // How much of the current pass has shown. It's 0 while it's off the sign.
+  into_pass_ms: Size = 0,
 }
 
 fn Activation.can_show(self, time: Int) -> Bool { @layout is not none and time < @expires_at }
@@ -34,16 +35,19 @@ pub spec fn Activation.suits(self, board: Board) -> Bool {
 
 fn Activation.page_ms(self) -> Int { @message.page_seconds * 1000 }
 
+// An illegible message has no pages, so its pass takes no time.
+fn Activation.pass_ms(self) -> Int { (@layout?.pages.size else 0) * @page_ms() }
+
 // Each time that a message comes onto the sign, it starts from its first page.
 pub fn Activation.page_index(self, layout: Layout) -> Int {
   claim result == @page_after(layout, 0)
 
-  @streak_ms / @page_ms() % layout.pages.size
+  @into_pass_ms / @page_ms() % layout.pages.size
 }
 
 // The page that's up once it has stayed on the sign for `ms` more.
 spec fn Activation.page_after(self, layout: Layout, ms: Int) -> Int {
-  (@streak_ms + ms).floor_div(@message.page_seconds * 1000).floor_mod(max(layout.pages.size, 1))
+  (@into_pass_ms + ms).floor_div(@message.page_seconds * 1000).floor_mod(max(layout.pages.size, 1))
 }
 
 pub spec fn Activation.reaches_every_page(self, within_ms: Int) -> Bool {
@@ -126,13 +130,13 @@ pub fn Schedule.lay_out_again(edit self, survey: Survey) {
     @activations[index] == Activation {
       ..before,
       layout: typesetting.lay_out(before.message, survey),
-      streak_ms: @activations[index].streak_ms,
+      into_pass_ms: @activations[index].into_pass_ms,
     }
   }
 
   for edit activation in @activations {
     layout = typesetting.lay_out(activation.message, survey)
-    if words_by_page(layout) != words_by_page(activation.layout) { activation.streak_ms = 0 }
+    if words_by_page(layout) != words_by_page(activation.layout) { activation.into_pass_ms = 0 }
     activation.layout = layout
   }
 }
@@ -157,51 +161,42 @@ pub fn Schedule.advance(edit self, to: Int, is_lit: Bool) {
     has_same_terms(@activations[index], (old @activations)[index])
   }
 
-  spec before = @activations
-  turns = List.filled_by(@activations.size, index => turn_start(@activations, index, @now))
-  for index in 0..@activations.size {
-    invariant every later in index..before.size { @activations[later] == before[later] }
+  @settle(is_lit)
+  while @now < to {
+    @run(@next_expiry(to), is_lit)
+    @settle(is_lit)
+  }
+}
 
-    proof turn_is_one_stretch(before, index, @now, turns[index], to)
-    edit activation = @activations[index]
-    if is_lit { activation.take_turn(@now, turns[index], to) } else { activation.streak_ms = 0 }
+// Returns when the next lifetime ends, or `limit` if that's sooner.
+fn Schedule.next_expiry(self, limit: Int) -> Int {
+  var soonest = limit
+  for activation in @activations {
+    if @now < activation.expires_at { soonest = min(soonest, activation.expires_at) }
   }
 
-  @now = to
+  soonest
 }
 
-// Returns the time at which the last of the messages that hide this one expires.
-fn turn_start(activations: [Activation], index: Size, now: Int) -> Int {
-  claim is_turn_start(activations, index, now, result)
+// Moves time to `end`. No lifetime may end before then.
+fn Schedule.run(edit self, end: Int, is_lit: Bool) {
+  if is_lit and @top() is some(index) { @activations[index].show_for(end - @now) }
+  @now = end
+}
 
-  var start = now
-  for rival, activation in activations {
-    if activation.layout is not none and outranks(activations, rival, index) {
-      start = max(start, activation.expires_at)
-    }
+fn Activation.show_for(edit self, ms: Int) {
+  @tally.shown_ms += ms
+  @tally.passes += (@into_pass_ms + ms) / @pass_ms()
+  @into_pass_ms = (@into_pass_ms + ms) % @pass_ms()
+}
+
+// Ends the pass of a message that has just left the sign.
+fn Schedule.settle(edit self, is_lit: Bool) {
+  shown = if is_lit { @top() } else { none }
+  for index, edit activation in @activations {
+    if shown != index { activation.into_pass_ms = 0 }
   }
-
-  start
 }
-
-// Counts the part of now..to that's after the turn's start and before the expiry.
-fn Activation.take_turn(edit self, now: Int, start: Int, to: Int) {
-  claim @tally.shown_ms == old @tally.shown_ms + turn_length(old self, start, to)
-  claim has_same_terms(self, old self)
-
-  if start > now or @layout is none { @streak_ms = 0 }
-  layout = @layout else return
-  end = min(to, @expires_at)
-  if end <= start { return }
-
-  pass_ms = layout.pages.size * @page_ms()
-  passes_before = @streak_ms / pass_ms
-  @streak_ms += end - start
-  @tally.shown_ms += end - start
-  @tally.passes += @streak_ms / pass_ms - passes_before
-}
-
-// ## Why a turn's length is the time on top
 
 spec fn has_same_terms(a: Activation, b: Activation) -> Bool {
   a.name == b.name
@@ -209,36 +204,6 @@ spec fn has_same_terms(a: Activation, b: Activation) -> Bool {
     and a.layout == b.layout
     and a.priority == b.priority
     and a.expires_at == b.expires_at
-}
-
-spec fn hides(activations: [Activation], rival: Int, index: Int) -> Bool {
-  0 <= rival < activations.size
-    and 0 <= index < activations.size
-    and activations[rival].layout is not none
-    and (activations[rival].priority > activations[index].priority
-      or (activations[rival].priority == activations[index].priority and rival > index))
-}
-
-spec fn is_turn_start(activations: [Activation], index: Int, now: Int, start: Int) -> Bool {
-  start >= now
-    and (every rival in 0..activations.size {
-      if hides(activations, rival, index) { activations[rival].expires_at <= start }
-    })
-    and (start == now or any rival in 0..activations.size {
-      hides(activations, rival, index) and activations[rival].expires_at == start
-    })
-}
-
-spec fn turn_length(activation: Activation, start: Int, to: Int) -> Int {
-  if activation.layout is none { 0 } else { max(min(to, activation.expires_at) - start, 0) }
-}
-
-proof fn turn_is_one_stretch(activations: [Activation], index: Int, now: Int, start: Int, to: Int) {
-  require 0 <= index < activations.size, is_turn_start(activations, index, now, start)
-  claim time_on_top(activations, index, now, to) == turn_length(activations[index], start, to)
-  decreases max(to - now, 0)
-
-  if to > now { turn_is_one_stretch(activations, index, now, start, to - 1) }
 }
 
 // ## Why one pass is enough, whichever page it starts on
@@ -255,8 +220,8 @@ pub proof fn a_pass_reaches_every_page(activation: Activation, within_ms: Int) {
     any ms in 0..within_ms { activation.page_after(layout, ms) == page }
   } by {
     turns = (page - activation.page_after(layout, 0)).floor_mod(layout.pages.size)
-    prove (activation.streak_ms + turns * page_ms).floor_div(page_ms)
-      == activation.streak_ms.floor_div(page_ms) + turns
+    prove (activation.into_pass_ms + turns * page_ms).floor_div(page_ms)
+      == activation.into_pass_ms.floor_div(page_ms) + turns
 
     // That's fewer turns than there are pages, so the page is up before a pass has gone by.
     prove 0 <= turns * page_ms < within_ms

@@ -128,7 +128,7 @@ pub fn Sign.advance(edit self, to: Int) {
   }
 }
 
-// Ends the streak of a message that has just left the sign, in case it's back before time moves.
+// Ends the pass of a message that has just left the sign, in case it's back before time moves.
 fn Sign.settle(edit self) {
   claim @bookings() == (old self).bookings()
 
@@ -192,7 +192,7 @@ pub fn Sign.activate(edit self, name: Name, priority: Priority, lifetime: Lifeti
   if renewed is some(index) {
     earlier = @schedule.remove(index)
     activation.tally = earlier.tally
-    activation.streak_ms = earlier.streak_ms
+    activation.into_pass_ms = earlier.into_pass_ms
   }
 
   prove bookings(@schedule.activations) == others
