@@ -17,8 +17,8 @@ pub fn run(edit sign: Sign, command: Command) -> Text {
       "OK"
     }
     :preview(name) => preview(sign.preview(name), sign.board())
-    :activate(name, priority, lifetime) => {
-      sign.activate(name, priority, lifetime)
+    :activate(name, priority, lifetime, is_sharing) => {
+      sign.activate(name, priority, lifetime, is_sharing)
       "OK {describe(sign.status(name))}"
     }
     :cancel(name) => {
@@ -52,7 +52,8 @@ pub fn run(edit sign: Sign, command: Command) -> Text {
 fn describe(status: Status) -> Text {
   text = "{status.state.name} shown_ms={status.tally.shown_ms} passes={status.tally.passes}"
   lease = status.lease else return text
-  "{text} priority={lease.priority} remaining_ms={lease.remaining_ms}"
+  place = if lease.place is some(number) { " place={number}" } else { "" }
+  "{text} priority={lease.priority} remaining_ms={lease.remaining_ms}{place}"
 }
 
 fn view(seen: View, sensors: Sensors) -> Text {

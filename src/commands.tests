@@ -6,6 +6,7 @@ const request_forms: List<Text> = [
   "DELETE ?",
   "PREVIEW ?",
   "ACTIVATE m ? ?",
+  "ACTIVATE m ? ? share",
   "CANCEL ?",
   "STATUS ?",
   "LIST",

@@ -293,6 +293,138 @@ test "an illegible message is refused as that, however short its lifetime" {
   })
 }
 
+// ## Taking turns
+
+// A pass of `t` takes 4 seconds, and a pass of `a` or `i` takes 2. Only `a` is active.
+fn with_a_queue(scenario: fn()) {
+  with_two_pages(() => {
+    set_up(["STORE a DOWNTOWN 12 MIN", "STORE i ICE", "ACTIVATE a 10 600 share"])
+    scenario()
+  })
+}
+
+// Returns the name and the page in VIEW's reply, such as "t 1/2".
+fn viewed() -> Text {
+  reply = ask("VIEW")
+  ["OK", "showing", name, page, ..] = reply.words().list()[..] else return reply
+  "{name.trim_prefix("name=")} {page.trim_prefix("page=")}"
+}
+
+// Returns each name and state in LIST's reply, such as "a showing, t waiting".
+fn listed() -> Text {
+  ask("LIST").lines()[1..].map(line => line.words().list()[..2].join(" ")).join(", ")
+}
+
+test "sharing messages of one priority show for a pass each" {
+  with_a_queue(() => {
+    set_up(["ADVANCE 1000"])
+    expect ask("ACTIVATE t 10 3 share") == "ERR too_short needs 4 seconds"
+    expect refusal("ACTIVATE t 10 600 shared") == "bad_argument"
+    expect ask("ACTIVATE t 10 600 share")
+      == "OK waiting shown_ms=0 passes=0 priority=10 remaining_ms=600000 place=2"
+    for (ms, expected) in [(1000, "t 1/2"), (2000, "t 2/2"), (2000, "a 1/1")] {
+      set_up(["ADVANCE {ms}"])
+      expect viewed() == expected
+    }
+
+    set_up(["ADVANCE 54000"])
+    expect ask("LIST") == """
+      OK lines=2
+      a showing shown_ms=20000 passes=10 priority=10 remaining_ms=540000 place=1
+      t waiting shown_ms=40000 passes=10 priority=10 remaining_ms=541000 place=2
+      """
+  })
+}
+
+test "a renewal keeps a turn going, and a cancellation brings the next at once" {
+  with_a_queue(() => {
+    set_up(["ACTIVATE t 10 600 share", "ADVANCE 5000", "ACTIVATE i 10 600 share"])
+    expect ask("ACTIVATE t 10 60 share")
+      == "OK showing shown_ms=3000 passes=0 priority=10 remaining_ms=60000 place=1"
+    expect viewed() == "t 2/2"
+    set_up(["ADVANCE 1000"])
+    expect listed() == "a showing, i waiting, t waiting"
+    expect ask("CANCEL a") == "OK canceled shown_ms=2000 passes=1"
+    expect viewed() == "i 1/1"
+  })
+}
+
+test "a plain message interrupts a turn, which comes afresh" {
+  with_a_queue(() => {
+    set_up(["ACTIVATE t 10 600 share", "ADVANCE 5000"])
+    set_up(["ACTIVATE i 10 3", "ACTIVATE a 10 600 share"])
+    expect ask("LIST") == """
+      OK lines=3
+      i showing shown_ms=0 passes=0 priority=10 remaining_ms=3000
+      t hidden shown_ms=3000 passes=0 priority=10 remaining_ms=595000 place=1
+      a hidden shown_ms=2000 passes=1 priority=10 remaining_ms=600000 place=2
+      """
+    set_up(["ADVANCE 3000"])
+    expect viewed() == "t 1/2"
+    set_up(["ADVANCE 4000"])
+    expect ask("STATUS t")
+      == "OK waiting shown_ms=7000 passes=1 priority=10 remaining_ms=588000 place=2"
+  })
+}
+
+test "a message of several pages expires when its turn comes with less than a pass left" {
+  with_a_queue(() => {
+    set_up(["ACTIVATE t 10 11 share", "ADVANCE 7999"])
+    expect ask("STATUS t")
+      == "OK waiting shown_ms=4000 passes=1 priority=10 remaining_ms=3001 place=2"
+    set_up(["ADVANCE 1"])
+    expect ask("STATUS t") == "OK expired shown_ms=4000 passes=1"
+    expect viewed() == "a 1/1"
+  })
+}
+
+test "exactly one pass is enough for a turn" {
+  with_a_queue(() => {
+    set_up(["ACTIVATE t 10 12 share", "ADVANCE 12000"])
+    expect ask("STATUS t") == "OK expired shown_ms=8000 passes=2"
+  })
+}
+
+test "one page uses whatever time it has, and a message that starts sharing finishes its pass" {
+  with_a_queue(() => {
+    set_up(["ACTIVATE i 10 3 share", "ADVANCE 3000"])
+    expect ask("STATUS i") == "OK expired shown_ms=1000 passes=0"
+    expect viewed() == "a 1/1"
+    set_up(["ACTIVATE t 20 60", "ADVANCE 3000", "ACTIVATE t 20 60 share", "ACTIVATE a 20 60 share"])
+    expect viewed() == "t 2/2"
+    set_up(["ADVANCE 1000"])
+    expect viewed() == "a 1/1"
+  })
+}
+
+test "heat interrupts a turn, which comes afresh" {
+  with_a_queue(() => {
+    set_up(["ACTIVATE t 10 600 share", "ADVANCE 5000", "TEMPERATURE 85", "ADVANCE 10000"])
+    expect ask("LIST") == """
+      OK lines=2
+      t overheated shown_ms=3000 passes=0 priority=10 remaining_ms=585000 place=1
+      a overheated shown_ms=2000 passes=1 priority=10 remaining_ms=585000 place=2
+      """
+    set_up(["TEMPERATURE 75"])
+    expect viewed() == "t 1/2"
+  })
+}
+
+test "an illegible message goes to the back when its turn comes" {
+  with_a_queue(() => {
+    set_up(["STORE b [font=large] EXIT", "ACTIVATE b 10 600 share", "ACTIVATE i 10 600 share"])
+    set_up(["PIXELS dead 0 7 96 21"])
+    expect ask("STATUS b")
+      == "OK illegible shown_ms=0 passes=0 priority=10 remaining_ms=600000 place=2"
+    set_up(["ADVANCE 2000"])
+    expect viewed() == "i 1/1"
+    set_up(["PIXELS ok 0 7 96 21"])
+    expect viewed() == "i 1/1"
+    expect ask("STATUS b")
+      == "OK waiting shown_ms=0 passes=0 priority=10 remaining_ms=598000 place=3"
+  })
+}
+
 // ## Failed pixels
 
 test "a message that becomes illegible gives way, and returns after a repair" {

@@ -12,7 +12,7 @@ pub type Command =
   | get(name: Name)
   | delete(name: Name)
   | preview(name: Name)
-  | activate(name: Name, priority: Priority, lifetime: LifetimeSeconds)
+  | activate(name: Name, priority: Priority, lifetime: LifetimeSeconds, is_sharing: Bool)
   | cancel(name: Name)
   | status(name: Name)
   | list
@@ -29,7 +29,7 @@ table usage(verb: Str) -> Str? {
   "GET"         => "GET name"
   "DELETE"      => "DELETE name"
   "PREVIEW"     => "PREVIEW name"
-  "ACTIVATE"    => "ACTIVATE name priority seconds"
+  "ACTIVATE"    => "ACTIVATE name priority seconds [share]"
   "CANCEL"      => "CANCEL name"
   "STATUS"      => "STATUS name"
   "LIST"        => "LIST"
@@ -52,7 +52,9 @@ pub fn parse(line: [u8]) -> Command {
     ["DELETE", name] => :delete(parse_name(name))
     ["PREVIEW", name] => :preview(parse_name(name))
     ["ACTIVATE", name, priority, seconds] =>
-      :activate(parse_name(name), parse_priority(priority), parse_lifetime(seconds))
+      :activate(parse_name(name), parse_priority(priority), parse_lifetime(seconds), false)
+    ["ACTIVATE", name, priority, seconds, "share"] =>
+      :activate(parse_name(name), parse_priority(priority), parse_lifetime(seconds), true)
     ["CANCEL", name] => :cancel(parse_name(name))
     ["STATUS", name] => :status(parse_name(name))
     ["LIST"] => :list

@@ -21,6 +21,11 @@ pub data Activation {
   layout: Layout?,  // This is none while failed pixels make the message illegible.
   priority: Priority,
   expires_at: Int,
+  is_sharing: Bool = false,
+
+  // This goes up each time that it goes to the back of its queue.
+  laps: Int = 0,
+
   tally: Tally = Tally {},
   // How much of the current pass has shown. It's 0 while it's off the sign.
   into_pass_ms: Size = 0,
@@ -37,6 +42,15 @@ fn Activation.page_ms(self) -> Int { @message.page_seconds * 1000 }
 
 // An illegible message has no pages, so its pass takes no time.
 fn Activation.pass_ms(self) -> Int { (@layout?.pages.size else 0) * @page_ms() }
+
+// A single page is read as soon as it shows, but several need the rest of their pass.
+fn Activation.has_time_for_turn(self, now: Int) -> Bool {
+  @layout?.pages.size == 1 or @pass_ms() - @into_pass_ms <= @expires_at - now
+}
+
+pub fn Activation.is_in_queue(self, priority: Priority) -> Bool {
+  @is_sharing and @priority == priority
+}
 
 // Each time that a message comes onto the sign, it starts from its first page.
 pub fn Activation.page_index(self, layout: Layout) -> Int {
@@ -56,14 +70,27 @@ pub spec fn Activation.reaches_every_page(self, within_ms: Int) -> Bool {
   }
 }
 
-// The activations are in the order that they were made.
+// The plain activations are in the order that they were made. Those of a queue form a ring, in the
+// order that their turns come round, and its front is the first of those with the fewest laps.
 pub type Schedule { pub readonly now: Int = 0, pub readonly activations: List<Activation> = [] }
 
 pub fn Schedule.new() -> Schedule { Schedule {} }
 
 fn outranks(activations: [Activation], a: Int, b: Int) -> Bool {
-  activations[a].priority > activations[b].priority
-    or (activations[a].priority == activations[b].priority and a > b)
+  first = activations[a]
+  second = activations[b]
+  if first.priority != second.priority { return first.priority > second.priority }
+  if first.is_sharing != second.is_sharing { return second.is_sharing }
+  if first.is_sharing { is_ahead(activations, a, b) } else { a > b }
+}
+
+// Whether both are in one queue, and `a` is nearer to its front.
+fn is_ahead(activations: [Activation], a: Int, b: Int) -> Bool {
+  first = activations[a]
+  second = activations[b]
+  first.is_sharing
+    and second.is_in_queue(first.priority)
+    and (first.laps < second.laps or (first.laps == second.laps and a < b))
 }
 
 spec fn is_valid(activation: Activation, time: Int) -> Bool {
@@ -118,7 +145,42 @@ pub fn Schedule.find(self, name: Name) -> Size? {
   @activations.find_where(each => each.name == name)
 }
 
-pub fn Schedule.add(edit self, take activation: Activation) { @activations.push(activation) }
+// Returns a sharing message's place in its queue, where 1 is the front.
+pub fn Schedule.place(self, index: Size) -> Int? {
+  if not @activations[index].is_sharing { return none }
+  var place = 1
+  for other in 0..@activations.size {
+    if is_ahead(@activations, other, index) { place += 1 }
+  }
+
+  place
+}
+
+// A plain message becomes the latest, and a sharing one joins the back of its queue.
+pub fn Schedule.add(edit self, take activation: Activation) {
+  if activation.is_sharing and @back_of_queue(activation.priority) is some(back) {
+    activation.laps = @activations[back].laps
+    @activations.insert(back + 1, activation)
+  } else {
+    @activations.push(activation)
+  }
+}
+
+fn Schedule.back_of_queue(self, priority: Priority) -> Size? {
+  var back: Size? = none
+  for index, activation in @activations {
+    if not activation.is_in_queue(priority) { continue }
+    if back is some(other) and is_ahead(@activations, index, other) { continue }
+    back = index
+  }
+
+  back
+}
+
+// Changes a lifetime, and leaves the message where it is.
+pub fn Schedule.set_expiry(edit self, index: Size, expires_at: Int) {
+  @activations[index].expires_at = expires_at
+}
 
 pub fn Schedule.remove(edit self, index: Size) -> Activation { @activations.remove(index) }
 
@@ -178,23 +240,48 @@ fn Schedule.next_expiry(self, limit: Int) -> Int {
   soonest
 }
 
-// Moves time to `end`. No lifetime may end before then.
-fn Schedule.run(edit self, end: Int, is_lit: Bool) {
-  if is_lit and @top() is some(index) { @activations[index].show_for(end - @now) }
+// Moves time to `limit`, or to the end of a turn if that's sooner. No lifetime may end before then.
+fn Schedule.run(edit self, limit: Int, is_lit: Bool) {
+  var end = limit
+  if is_lit and @top() is some(index) {
+    edit top = @activations[index]
+    if top.is_sharing { end = min(limit, @now + top.pass_ms() - top.into_pass_ms) }
+    top.show_for(end - @now)
+  }
+
   @now = end
 }
 
 fn Activation.show_for(edit self, ms: Int) {
+  passes = (@into_pass_ms + ms) / @pass_ms()
   @tally.shown_ms += ms
-  @tally.passes += (@into_pass_ms + ms) / @pass_ms()
+  @tally.passes += passes
+  if @is_sharing { @laps += passes }
   @into_pass_ms = (@into_pass_ms + ms) % @pass_ms()
 }
 
-// Ends the pass of a message that has just left the sign.
+// Brings on any turn that's due, and ends the pass of a message that has just left the sign.
 fn Schedule.settle(edit self, is_lit: Bool) {
+  if is_lit { @start_turn() }
   shown = if is_lit { @top() } else { none }
   for index, edit activation in @activations {
     if shown != index { activation.into_pass_ms = 0 }
+  }
+}
+
+// This changes nothing while a turn is under way, or a plain message has the sign.
+fn Schedule.start_turn(edit self) {
+  while @top() is some(index) and @activations[index].is_sharing {
+    @pass_over_those_ahead(index)
+    if @activations[index].has_time_for_turn(@now) { return }
+    @activations[index].expires_at = @now
+  }
+}
+
+// Those that are ahead of the message on top can't be shown, so they go to the back.
+fn Schedule.pass_over_those_ahead(edit self, top: Size) {
+  for index in 0..@activations.size {
+    if is_ahead(@activations, index, top) { @activations[index].laps += 1 }
   }
 }
 

@@ -18,7 +18,7 @@ const max_uptime_ms = 1 << 53  // Only a manual clock could get this far.
 pub type LifetimeSeconds = Int where 1 <= it <= 1_000_000_000
 
 // The first three are for a message that isn't active.
-pub type State = stored | expired | canceled | showing | hidden | illegible | overheated
+pub type State = stored | expired | canceled | showing | waiting | hidden | illegible | overheated
 
 // While a message is active, its state and its tally come from the schedule instead.
 data Stored { message: Message, state: Ending = :stored, tally: Tally = Tally {} }
@@ -111,28 +111,16 @@ pub fn Sign.preview(self, name: Name) -> Layout {
 pub fn Sign.advance(edit self, to: Int) {
   claim @schedule.now == to
 
-  spec before = self
-  @schedule.advance(to, is_lit: not @sensors.is_overheated)
-
-  while @schedule.activations.find_where(each => each.expires_at <= to) is some(index) {
-    invariant bookings(@schedule.activations).filter(each => to < each.expires_at)
-      == before.bookings().filter(each => to < each.expires_at)
-
-    // The time has all been counted, and an expiry only moves it to the stored message.
-    invariant every name: Name {
-      recorded_ms(@schedule.activations, @messages, name)
-        == before.shown_ms(name) + before.time_seen(name, to)
-    }
-
-    retire(edit @schedule, edit @messages, index, :expired)
-  }
+  catch_up(edit @schedule, edit @messages, to, is_lit: not @sensors.is_overheated)
 }
 
-// Ends the pass of a message that has just left the sign, in case it's back before time moves.
-fn Sign.settle(edit self) {
-  claim @bookings() == (old self).bookings()
-
-  @schedule.advance(@schedule.now, is_lit: not @sensors.is_overheated)
+// Moves time forward, and ends the activations that expire. A request that changes what's on the
+// sign calls this too, since a turn may come at that instant, and a message may expire as it does.
+fn catch_up(edit schedule: Schedule, edit messages: Table<Name, Stored>, to: Int, is_lit: Bool) {
+  schedule.advance(to, is_lit)
+  while schedule.activations.find_where(each => each.expires_at <= to) is some(index) {
+    retire(edit schedule, edit messages, index, :expired)
+  }
 }
 
 pub fn Sign.skip(edit self, ms: Int) {
@@ -144,8 +132,15 @@ pub fn Sign.skip(edit self, ms: Int) {
 }
 
 // Activating an active message replaces its priority and lifetime. Its pages keep turning, or a
-// client that renewed it often would hold it on the first.
-pub fn Sign.activate(edit self, name: Name, priority: Priority, lifetime: LifetimeSeconds) {
+// client that renewed it often would hold it on the first. If it stays in its queue, it keeps its
+// place.
+pub fn Sign.activate(
+  edit self,
+  name: Name,
+  priority: Priority,
+  lifetime: LifetimeSeconds,
+  is_sharing: Bool = false,
+) {
   claim @bookings()
     == if fails {
       (old self).bookings()
@@ -179,7 +174,6 @@ pub fn Sign.activate(edit self, name: Name, priority: Priority, lifetime: Lifeti
       and latest.reaches_every_page(latest.expires_at - @schedule.now)
   }
 
-  spec others = @bookings().filter(other => other.name != name)
   layout = @preview(name)
   Stored { message, tally, .. } = @stored(name)
   renewed = @schedule.find(name)
@@ -188,19 +182,20 @@ pub fn Sign.activate(edit self, name: Name, priority: Priority, lifetime: Lifeti
   if layout.pages.size > 1 and lifetime < pass_seconds { fail Rejection.too_short(pass_seconds) }
 
   expires_at = @schedule.now + lifetime * 1000
-  var activation = Activation { name, message, layout, priority, expires_at, tally }
-  if renewed is some(index) {
-    earlier = @schedule.remove(index)
-    activation.tally = earlier.tally
-    activation.into_pass_ms = earlier.into_pass_ms
+  var activation = Activation { name, message, layout, priority, expires_at, is_sharing, tally }
+  match renewed {
+    some(index) if is_sharing and @schedule.activations[index].is_in_queue(priority) =>
+      @schedule.set_expiry(index, expires_at)
+    some(index) => {
+      earlier = @schedule.remove(index)
+      activation.tally = earlier.tally
+      activation.into_pass_ms = earlier.into_pass_ms
+      @schedule.add(activation)
+    }
+    none => @schedule.add(activation)
   }
 
-  prove bookings(@schedule.activations) == others
-  @schedule.add(activation)
-  prove @bookings() == others + [Booking { name, priority, expires_at }]
-  @settle()
-  spec added = @schedule.activations[@schedule.activations.size - 1]
-  proof a_pass_reaches_every_page(added, lifetime * 1000)
+  catch_up(edit @schedule, edit @messages, @schedule.now, is_lit: not @sensors.is_overheated)
 }
 
 // Does nothing to a message that isn't active, since it may just have expired.
@@ -210,6 +205,7 @@ pub fn Sign.cancel(edit self, name: Name) {
   if not @messages.has(name) { fail Rejection.no_such_message }
   if @schedule.find(name) is some(index) {
     retire(edit @schedule, edit @messages, index, :canceled)
+    catch_up(edit @schedule, edit @messages, @schedule.now, is_lit: not @sensors.is_overheated)
   }
 }
 
@@ -235,7 +231,7 @@ fn retire(edit schedule: Schedule, edit messages: Table<Name, Stored>, index: Si
 // ## Reading back
 
 pub data Status { state: State, tally: Tally, lease: Lease? = none }
-pub data Lease { priority: Priority, remaining_ms: Int }
+pub data Lease { priority: Priority, remaining_ms: Int, place: Int? }
 
 pub fn Sign.status(self, name: Name) -> Status {
   claim succeeds == @messages.has(name)
@@ -248,14 +244,23 @@ pub fn Sign.status(self, name: Name) -> Status {
   }
 
   Activation { priority, expires_at, tally, .. } = @schedule.activations[index]
-  lease = Lease { priority, remaining_ms: expires_at - @schedule.now }
+  lease = Lease {
+    priority,
+    remaining_ms: expires_at - @schedule.now,
+    place: @schedule.place(index),
+  }
+
   Status { state: @active_state(index), tally, lease }
 }
 
 fn Sign.active_state(self, index: Size) -> State {
-  if @schedule.activations[index].layout is none { return :illegible }
-  if @schedule.top() != index { return :hidden }
-  if @sensors.is_overheated { :overheated } else { :showing }
+  activation = @schedule.activations[index]
+  if activation.layout is none { return :illegible }
+  top = @schedule.top() else panic("a legible message is active, so something is on top")
+  is_in_top_queue =
+    activation.is_sharing and @schedule.activations[top].is_in_queue(activation.priority)
+  if top != index and not is_in_top_queue { return :hidden }
+  if @sensors.is_overheated { :overheated } else if top == index { :showing } else { :waiting }
 }
 
 // Returns the names of the active messages, from the highest rank down.
@@ -312,7 +317,7 @@ pub fn Sign.board(self) -> read Board { @survey.board }
 pub fn Sign.set_pixels(edit self, area: Area, kind: Pixel) {
   @survey.edit_value(survey => survey.set(area, kind))
   @schedule.lay_out_again(@survey.value)
-  @settle()
+  catch_up(edit @schedule, edit @messages, @schedule.now, is_lit: not @sensors.is_overheated)
 }
 
 pub fn Sign.set_light(edit self, lux: Lux) {
@@ -329,7 +334,7 @@ pub fn Sign.set_temperature(edit self, celsius: Celsius) {
   claim if 75 < celsius < 85 { @sensors.is_overheated == old @sensors.is_overheated }
 
   @sensors.set_temperature(celsius)
-  @settle()
+  catch_up(edit @schedule, edit @messages, @schedule.now, is_lit: not @sensors.is_overheated)
 }
 
 // ## The terms that the claims use
