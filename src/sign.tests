@@ -43,6 +43,7 @@ table Weather | celsius: Int {
 
 type Step =
   | activate(Letter, Level, Seconds)
+  | share(Letter, Level, Seconds)
   | cancel(Letter)
   | store_afresh(Letter)
   | wait(Ticks)
@@ -52,13 +53,17 @@ type Step =
 
 const tick_ms = 250
 
-data Request { letter: Letter, priority: Int, ticks_left: Int }
+data Request { letter: Letter, priority: Int, ticks_left: Int, is_sharing: Bool }
 
 // A message that's on the sign, with the words of each of its pages.
 data Sight { letter: Letter, pages: List<Text> }
 
+fn Sight.pass_ticks(self) -> Int { @pages.size * @letter.ticks_per_page }
+
 type Model {
-  requests: List<Request> = [],  // The newest comes first.
+  // The plain ones come first, from the newest, and then the sharing ones, from the front.
+  requests: List<Request> = [],
+
   weather: Weather = :cool,
   is_hot: Bool = false,
   is_narrow: Bool = false,
@@ -75,51 +80,102 @@ fn Model.sight(self, letter: Letter) -> Sight? {
 }
 
 fn Model.request(self, letter: Letter) -> Request? {
-  @requests.first_where(request => request.letter == letter and request.ticks_left > 0)
+  @requests.first_where(request => request.letter == letter)
 }
 
-fn Model.most_urgent(self) -> Sight? {
-  for priority in [3, 2, 1] {
-    for request in @requests {
-      if request.ticks_left <= 0 or request.priority != priority { continue }
-      if @sight(request.letter) is some(sight) { return sight }
-    }
-  }
+fn Model.ranked(self) -> List<Request> { @requests.sorted_by(request => -request.priority) }
 
-  none
+fn Model.queue(self, priority: Int) -> List<Letter> {
+  @requests.filter(each => each.is_sharing and each.priority == priority).map(each => each.letter)
+}
+
+fn Model.most_urgent(self) -> Request? {
+  @ranked().first_where(request => @sight(request.letter) is not none)
+}
+
+fn Model.forget(edit self, letter: Letter) { @requests.retain(request => request.letter != letter) }
+
+fn Model.send_to_back(edit self, letter: Letter) {
+  request = @request(letter) else panic("it isn't active")
+  @forget(letter)
+  @requests.push(request)
+}
+
+fn Model.activate(edit self, request: Request) {
+  @endings[Int(request.letter)] = :expired
+  if request.is_sharing and @queue(request.priority).has(request.letter) {
+    for edit earlier in @requests {
+      if earlier.letter == request.letter { earlier.ticks_left = request.ticks_left }
+    }
+  } else {
+    @forget(request.letter)
+    @requests.insert(if request.is_sharing { @requests.size } else { 0 }, request)
+  }
+}
+
+// Gives out turns until a message takes one, and returns what's then on the sign.
+fn Model.next_sight(edit self) -> Sight? {
+  if @is_hot { return none }
+  loop {
+    urgent = try @most_urgent()
+    if not urgent.is_sharing { return @sight(urgent.letter) }
+
+    front = @queue(urgent.priority)[0]
+    sight = @sight(front) else {
+      @send_to_back(front)
+      continue
+    }
+
+    is_under_way = @watched == sight
+    if is_under_way or sight.pages.size == 1 or urgent.ticks_left >= sight.pass_ticks() {
+      return sight
+    }
+
+    @forget(front)
+  }
 }
 
 fn Model.look(edit self) {
-  sight = if @is_hot { none } else { @most_urgent() }
+  sight = @next_sight()
   if sight != @watched { @watched_ticks = 0 }
   @watched = sight
 }
 
 fn Model.tick(edit self) {
-  if @watched is some(Sight { letter, pages: texts }) {
+  if @watched is some(sight) {
+    letter = sight.letter
     @watched_ticks += 1
     @tallies[Int(letter)].shown_ms += tick_ms
-    if @watched_ticks % (texts.size * letter.ticks_per_page) == 0 {
+    if @watched_ticks % sight.pass_ticks() == 0 {
       @tallies[Int(letter)].passes += 1
+      if @request(letter)?.is_sharing == true {
+        @send_to_back(letter)
+        @watched = none
+      }
     }
   }
 
   for edit request in @requests { request.ticks_left -= 1 }
 
+  @requests.retain(request => request.ticks_left > 0)
   @look()
+}
+
+fn Model.state(self, request: Request) -> State {
+  if @sight(request.letter) is none { return :illegible }
+  if @watched?.letter == request.letter { return :showing }
+  urgent = @most_urgent() else panic("nothing is legible")
+  is_next = urgent == request or (urgent.is_sharing and @queue(urgent.priority).has(request.letter))
+  if not is_next { :hidden } else if @is_hot { :overheated } else { :waiting }
 }
 
 fn Model.status(self, letter: Letter) -> Text {
   tally = @tallies[Int(letter)]
   times = "shown_ms={tally.shown_ms} passes={tally.passes}"
   request = @request(letter) else return "OK {@endings[Int(letter)].name} {times}"
-  var state = State.hidden
-  if @sight(letter) is none { state = :illegible }
-  if @most_urgent()?.letter == letter {
-    state = if @is_hot { :overheated } else { :showing }
-  }
-
-  "OK {state.name} {times} priority={request.priority} remaining_ms={request.ticks_left * tick_ms}"
+  lease = "priority={request.priority} remaining_ms={request.ticks_left * tick_ms}"
+  place = if @queue(request.priority).find(letter) is some(at) { " place={at + 1}" } else { "" }
+  "OK {@state(request).name} {times} {lease}{place}"
 }
 
 // Returns the rows of a lit board that was told to show this text from column `left` on.
@@ -170,6 +226,9 @@ fn expect_agreement(edit sign: Sign, model: Model) {
   for letter in Letter.all {
     expect ask(edit sign, "STATUS {letter.name}") == model.status(letter)
   }
+
+  lines = model.ranked().map(each => "\n{each.letter.name}{model.status(each.letter)[2..]}")
+  expect ask(edit sign, "LIST") == "OK lines={lines.size}{lines.join("")}"
 }
 
 fn set_area(edit sign: Sign, area: Area, kind: Pixel) {
@@ -178,27 +237,28 @@ fn set_area(edit sign: Sign, area: Area, kind: Pixel) {
 
 fn take_step(edit sign: Sign, edit model: Model, step: Step) {
   match step {
-    :activate(letter, priority, seconds) => {
-      reply = ask(edit sign, "ACTIVATE {letter.name} {priority} {seconds}")
+    :activate(letter, priority, seconds) | :share(letter, priority, seconds) => {
+      is_sharing = step is :share(_, _, _)
+      option = if is_sharing { " share" } else { "" }
+      reply = ask(edit sign, "ACTIVATE {letter.name} {priority} {seconds}{option}")
       sight = model.sight(letter) else {
         expect reply.starts_with("ERR illegible ")
         return
       }
 
-      pass_ticks = sight.pages.size * letter.ticks_per_page
+      pass_ticks = sight.pass_ticks()
       if sight.pages.size >= 2 and seconds * 4 < pass_ticks {
         expect reply == "ERR too_short needs {pass_ticks / 4} seconds"
         return
       }
 
-      model.requests.retain(request => request.letter != letter)
-      model.requests.insert(0, Request { letter, priority, ticks_left: seconds * 4 })
-      model.endings[Int(letter)] = :expired
+      model.activate(Request { letter, priority, ticks_left: seconds * 4, is_sharing })
+      model.look()
       expect reply == model.status(letter)
     }
     :cancel(letter) => {
       if model.request(letter) is not none { model.endings[Int(letter)] = :canceled }
-      model.requests.retain(request => request.letter != letter)
+      model.forget(letter)
       expect ask(edit sign, "CANCEL {letter.name}") == model.status(letter)
     }
     :store_afresh(letter) => {
@@ -272,6 +332,35 @@ test "whatever happens to a message on its second page, the passerby agrees" {
 
   start: List<Step> = [:activate(letter, 2, 9), :wait(letter.ticks_per_page + 1)]
   watch(start + [each(events), each(events), each(events), :wait(12), :wait(12)])
+}
+
+// Drawn steps seldom fill one queue, either. Its front is on its second page, and `c` is anywhere.
+test "whatever happens to a queue during a turn, the passerby agrees" {
+  first = each(0..3)
+  (front, second, back) =
+    (Letter.all[first], Letter.all[(first + 1) % 3], Letter.all[(first + 2) % 3])
+  events: List<Step> = [
+    :toggle_left_side,
+    :toggle_mouth,
+    :weather(:hot),
+    :share(front, 2, 4),
+    :share(front, 3, 4),
+    :share(second, 2, 9),
+    :share(second, 1, 9),
+    :activate(front, 2, 4),
+    :activate(back, 2, 4),
+    :cancel(front),
+    :cancel(second),
+    :wait(7),
+  ]
+
+  start: List<Step> = [
+    :share(front, 2, 9),
+    :share(second, 2, 9),
+    :share(back, 2, 9),
+    :wait(front.ticks_per_page + 1),
+  ]
+  watch(start + [each(events), each(events), :weather(:cool), :wait(3), :toggle_mouth, :wait(16)])
 }
 
 test "a message that's hidden for less than a millisecond still starts again" {
