@@ -425,6 +425,16 @@ test "an illegible message goes to the back when its turn comes" {
   })
 }
 
+test "a billion seconds of turns are counted exactly" {
+  with_a_queue(() => {
+    set_up(["ACTIVATE a 10 1000000000 share", "ACTIVATE t 10 1000000000 share"])
+    set_up(["ADVANCE 1000000000000"])
+    expect ask("STATUS a") == "OK expired shown_ms=333333336000 passes=166666668"
+    expect ask("STATUS t") == "OK expired shown_ms=666666664000 passes=166666666"
+    expect ask("LIST") == "OK lines=0"
+  })
+}
+
 // ## Failed pixels
 
 test "a message that becomes illegible gives way, and returns after a repair" {

@@ -225,7 +225,9 @@ pub fn Schedule.advance(edit self, to: Int, is_lit: Bool) {
 
   @settle(is_lit)
   while @now < to {
-    @run(@next_expiry(to), is_lit)
+    limit = @next_expiry(to)
+    if is_lit { @skip_rounds(limit) }
+    @run(limit, is_lit)
     @settle(is_lit)
   }
 }
@@ -238,6 +240,33 @@ fn Schedule.next_expiry(self, limit: Int) -> Int {
   }
 
   soonest
+}
+
+// A round gives each message in a queue its turn, and leaves their order as it was, so many can be
+// counted at once. The last before `limit` is left to `run`, since a lifetime may be ending.
+fn Schedule.skip_rounds(edit self, limit: Int) {
+  top = @activations[@top() else return]
+  if not top.is_sharing or top.into_pass_ms > 0 { return }
+  priority = top.priority
+  round_ms = @activations.sum(each => if each.is_in_queue(priority) and each.can_show(@now) {
+    each.pass_ms()
+  } else {
+    0
+  })
+
+  rounds = (limit - @now) / round_ms - 1
+  if rounds <= 0 { return }
+
+  for edit activation in @activations {
+    if not activation.is_in_queue(priority) { continue }
+    if activation.can_show(@now) {
+      activation.show_for(rounds * activation.pass_ms())
+    } else {
+      activation.laps += rounds
+    }
+  }
+
+  @now += rounds * round_ms
 }
 
 // Moves time to `limit`, or to the end of a turn if that's sooner. No lifetime may end before then.

@@ -70,3 +70,49 @@ test "a message that's interrupted starts again, and its half passes don't add u
   schedule.advance(6_500, true)
   expect schedule.activations[0].tally == Tally { shown_ms: 6_000, passes: 0 }
 }
+
+// ## Many rounds at once
+
+type PageCount = Int where 0 <= it <= 3
+type Level = Int where 1 <= it <= 2
+type Seconds = Int where 0 <= it <= 200
+
+// With no pages, it's illegible.
+data Member { page_count: PageCount, priority: Level, seconds: Seconds, seconds_before_next: u8 }
+
+fn Schedule.join(edit self, page_count: PageCount, priority: Priority, seconds: Int) {
+  pages = List.filled(page_count, Page { lines: [] })
+  @add(Activation {
+    ..activation("m{@activations.size}", priority, @now + seconds * 1000),
+    layout: if page_count == 0 { none } else { Layout { font: :small, pages } },
+    is_sharing: true,
+  })
+}
+
+// Steps of a second are too short for a round to be skipped.
+fn Schedule.advance_both_ways(edit self, seconds: Int) {
+  var twin = copy self
+  for _ in 0..seconds { twin.advance(twin.now + 1_000, true) }
+  @advance(@now + seconds * 1000, true)
+  if seconds > 0 { expect self == twin }
+}
+
+test "one long step comes to the same as many short ones" (members: List<Member>, rest: Seconds) {
+  var schedule = Schedule()
+  for member in members {
+    schedule.join(member.page_count, member.priority, member.seconds)
+    schedule.advance_both_ways(member.seconds_before_next % 16)
+  }
+
+  schedule.advance_both_ways(rest)
+}
+
+test "illegible messages keep their order when the others expire just as a round ends" {
+  var schedule = Schedule()
+  for page_count in [1, 0, 1, 0] {
+    schedule.join(page_count, 1, if page_count == 0 { 99 } else { 40 })
+  }
+
+  schedule.advance_both_ways(50)
+  expect schedule.ranked_names().filter(name => name is "m1" | "m3") == ["m3", "m1"]
+}

@@ -70,7 +70,24 @@ def hidden_time_is_not_counted_on_the_real_clock():
 def timed(client, request):
     start = time.monotonic()
     client.ok(request)
-    print(f"{time.monotonic() - start:6.3f} s  {request}")
+    seconds = time.monotonic() - start
+    print(f"{seconds:6.3f} s  {request}")
+    return seconds
+
+
+def a_full_queue_takes_turns_for_a_billion_seconds(markup_of):
+    with running_sign("--width", "256", "--height", "64", "--manual-clock"):
+        client = Client()
+        for number in range(64):
+            client.ok(f"STORE m{number} {markup_of(number)}")
+            client.ok(f"ACTIVATE m{number} 10 {1_000_000_000 - number * 15_000_017} share")
+        timed(client, "ACTIVATE m0 10 1000000000 share")
+        timed(client, "LIST")
+        assert [field(line, "place") for line in client.lines] == list(range(1, 65))
+        assert timed(client, "ADVANCE 1000000000000") < 1
+        assert client.ok("LIST") == "OK lines=0"
+        # m0 has one page and outlives the rest, so the sign was never blank.
+        assert sum(field(client.ok(f"STATUS m{number}"), "shown_ms") for number in range(64)) == 10**12
 
 
 def the_largest_sign_lays_out_a_full_schedule(markup, kind, failed_pixels):
@@ -96,6 +113,8 @@ def the_largest_sign_lays_out_a_full_schedule(markup, kind, failed_pixels):
 
 many_clients_fill_the_memory()
 hidden_time_is_not_counted_on_the_real_clock()
+a_full_queue_takes_turns_for_a_billion_seconds(lambda n: f"[seconds={1 + n % 60}] " + "A [page] " * (1 + n % 6))
+a_full_queue_takes_turns_for_a_billion_seconds(lambda n: "M " * (505 if n else 1))
 the_largest_sign_lays_out_a_full_schedule("M " * 505, "dead", 300)
 # Lines that fill half the width have the most pixels to try in the most places.
 the_largest_sign_lays_out_a_full_schedule(("M" * 13 + "[line]") * 53, "dead", 1_000)
