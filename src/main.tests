@@ -425,6 +425,59 @@ test "an illegible message goes to the back when its turn comes" {
   })
 }
 
+test "a lone message of several pages expires rather than start a pass that it can't finish" {
+  with_two_pages(() => {
+    set_up(["ACTIVATE t 10 7 share", "ADVANCE 4000"])
+    expect ask("STATUS t") == "OK expired shown_ms=4000 passes=1"
+    expect viewed().starts_with("OK blank ")
+  })
+}
+
+test "a queue with nothing legible keeps its order" {
+  with_a_queue(() => {
+    set_up(["ACTIVATE t 10 600 share", "ADVANCE 3000", "PIXELS dead 0 0 96 28", "ADVANCE 9000"])
+    expect listed() == "t illegible, a illegible"
+    set_up(["PIXELS ok 0 0 96 28"])
+    expect viewed() == "t 1/2"
+  })
+}
+
+test "a message that expires as its turn comes doesn't interrupt a lower queue" {
+  with_two_pages(() => {
+    set_up(["STORE b [font=large] EXIT [page] 12", "STORE s [font=small] GO [page] SLOW"])
+    set_up(["ACTIVATE b 20 4 share", "ACTIVATE s 10 4 share", "PIXELS dead 0 7 96 21"])
+    set_up(["ADVANCE 3000", "PIXELS ok 0 7 96 21"])
+    expect state("b") == "expired" and viewed() == "s 2/2"
+  })
+}
+
+test "turns come on a real clock" {
+  with_sign(() => {
+    set_up(["STORE slow [seconds=10] GO SLOW", "STORE ice [seconds=10] ICE"])
+    set_up(["ACTIVATE slow 10 60 share", "ACTIVATE ice 10 60 share"])
+    for expected in ["slow 1/2", "slow 2/2", "ice 1/1", "slow 1/2", "slow 2/2", "ice 1/1"] {
+      expect viewed() == expected
+      wait(10s)
+    }
+
+    expect ask("STATUS slow") == "OK expired shown_ms=40000 passes=2"
+  })
+}
+
+test "when clients join a queue at once, each gets its own place and its turn" {
+  with_manual_clock(() => {
+    set_up(["STORE m0 A", "STORE m1 B", "STORE m2 C"])
+    replies =
+      simulate(only: [], () => tasks.map_index(3, i => send("c{i}", "ACTIVATE m{i} 5 60 share")))
+    for place in 1..=3 {
+      client = replies.find_where(reply => reply.ends_with(" place={place}"))
+        else panic("nobody has place {place}")
+      expect viewed() == "m{client} 1/1"
+      set_up(["ADVANCE 2000"])
+    }
+  })
+}
+
 test "a billion seconds of turns are counted exactly" {
   with_a_queue(() => {
     set_up(["ACTIVATE a 10 1000000000 share", "ACTIVATE t 10 1000000000 share"])

@@ -384,6 +384,18 @@ test "a full schedule can still be renewed, and has room again after an expiry" 
   sign.activate("m64", 1, 60)
 }
 
+test "plain and sharing messages count toward the same 64" {
+  var sign = Sign(Board(4, 5))
+  for number in 0..=64 { sign.store("m{number}", markup.parse("A")) }
+  for number in 0..64 {
+    sign.activate("m{number}", 1, 60, is_sharing: number % 2 == 0)
+  }
+
+  is_sharing = each(false, true)
+  expect sign.activate("m64", 1, 60, is_sharing) fails :schedule_full
+  sign.activate("m5", 1, 60, is_sharing)
+}
+
 test "a full schedule is refused before a short lifetime, unless it's a renewal" {
   var sign = Sign(Board(4, 5))
   for number in 0..=64 { sign.store("m{number}", markup.parse("A [page] B")) }
@@ -440,4 +452,84 @@ test "an accepted lifetime shows every page, and a refusal names the shortest th
   expect lifetime < needed
   tell(edit sign, "ACTIVATE m 1 {needed}")
   expect is_read_in(sign, needed, page_seconds) and not is_read_in(sign, needed - 1, page_seconds)
+}
+
+// ## What turns must never do
+// This knows nothing of a queue's order. It only reads each message's status, before and after.
+
+type Hazard =
+  | join(Letter, Lifetime)
+  | leave(Letter)
+  | wait(Ticks)
+  | outrank(Seconds)
+  | heat(Bool)
+  | narrow(Bool)
+  | stick(Bool)
+
+type Auditor {
+  // How many turns one message has finished while another stayed legible and finished none.
+  leads: [[Int; 3]; 3] = [[0; 3]; 3],
+}
+
+fn statuses(sign: Sign) -> List<Status> { Letter.all.map(letter => sign.status(letter.name)) }
+
+fn is_queued_and_legible(status: Status) -> Bool {
+  status.lease is not none and status.state is not :illegible
+}
+
+// Sends a request. Returns the messages that it took off the sign partway through several pages.
+fn Auditor.audit(edit self, edit sign: Sign, request: Str) -> List<Letter> {
+  before = statuses(sign)
+  caption = sign.view().caption
+  _ = ask(edit sign, request)
+  after = statuses(sign)
+  finished = List.filled_by(3, at => after[at].tally.passes - before[at].tally.passes)
+  for other in 0..3 {
+    is_passed_by = is_queued_and_legible(before[other])
+      and is_queued_and_legible(after[other])
+      and finished[other] == 0
+    for at in 0..3 {
+      @leads[at][other] = if is_passed_by { @leads[at][other] + finished[at] } else { 0 }
+      expect @leads[at][other] < 2
+    }
+  }
+
+  Letter.all.filter(letter => {
+    caption is some(was)
+      and was.name == letter.name
+      and was.page_count > 1
+      and finished[Int(letter)] == 0
+      and not (sign.view().caption is some(now)
+        and now.name == was.name
+        and now.page_number >= was.page_number)
+  })
+}
+
+test "turns are fair, and neither time nor the rest of the queue cuts one short" (
+  hazards: List<Hazard>,
+) {
+  var sign = Sign(Board(board_width, board_height)), auditor = Auditor {}
+  tell(edit sign, "STORE urgent U")
+  for letter in Letter.all {
+    tell(edit sign, "STORE {letter.name} {letter.markup}")
+    tell(edit sign, "ACTIVATE {letter.name} 1 19 share")
+  }
+
+  for hazard in hazards {
+    match hazard {
+      :join(letter, seconds) =>
+        expect auditor.audit(edit sign, "ACTIVATE {letter.name} 1 {seconds} share") == []
+      :leave(letter) =>
+        expect auditor.audit(edit sign, "CANCEL {letter.name}").all(cut => cut == letter)
+      :wait(ticks) => for _ in 0..ticks {
+        expect auditor.audit(edit sign, "ADVANCE {tick_ms}") == []
+      }
+      :outrank(seconds) => _ = auditor.audit(edit sign, "ACTIVATE urgent 1 {seconds}")
+      :heat(is_hot) => _ = auditor.audit(edit sign, "TEMPERATURE {if is_hot { 100 } else { 20 }}")
+      :narrow(is_dead) =>
+        _ = auditor.audit(edit sign, "PIXELS {if is_dead { "dead" } else { "ok" }} 0 0 10 5")
+      :stick(is_stuck) =>
+        _ = auditor.audit(edit sign, "PIXELS {if is_stuck { "stuck" } else { "ok" }} 13 1 1 3")
+    }
+  }
 }
