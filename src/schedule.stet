@@ -6,7 +6,9 @@ import ./board { Board }
 import ./layout { Layout }
 import ./markup { Message }
 import ./name { Name }
+import ./shortcuts
 import ./survey { Survey }
+import ./timeline { Slot, is_on_top, is_settled, is_sound, later, settled }
 import ./typesetting
 
 // A higher priority is more urgent.
@@ -73,6 +75,7 @@ pub spec fn Activation.reaches_every_page(self, within_ms: Int) -> Bool {
 // The plain activations are in the order that they were made. Those of a queue form a ring, in the
 // order that their turns come round, and its front is the first of those with the fewest laps.
 pub type Schedule { pub readonly now: Int = 0, pub readonly activations: List<Activation> = [] }
+  claim is_sound(slots(@activations))
 
 pub fn Schedule.new() -> Schedule { Schedule {} }
 
@@ -93,37 +96,13 @@ fn is_ahead(activations: [Activation], a: Int, b: Int) -> Bool {
     and (first.laps < second.laps or (first.laps == second.laps and a < b))
 }
 
-spec fn is_valid(activation: Activation, time: Int) -> Bool {
-  activation.layout is not none and time < activation.expires_at
-}
-
-// It's valid, and so is nothing with a higher priority, or with the same one and made later.
-pub spec fn is_on_top(activations: [Activation], index: Int, time: Int) -> Bool {
-  0 <= index < activations.size
-    and is_valid(activations[index], time)
-    and every rival in 0..activations.size {
-      if is_valid(activations[rival], time) {
-        activations[rival].priority <= activations[index].priority
-          and (rival <= index or activations[rival].priority < activations[index].priority)
-      }
-    }
-}
-
-// Counts the milliseconds in from..to, one by one, in which an activation is on top.
-spec fn time_on_top(activations: [Activation], index: Int, from: Int, to: Int) -> Int {
-  decreases max(to - from, 0)
-
-  if to <= from { return 0 }
-  time_on_top(activations, index, from, to - 1)
-    + if is_on_top(activations, index, to - 1) { 1 } else { 0 }
-}
-
 // Returns the position of the activation that's shown if the sign is lit.
 pub fn Schedule.top(self) -> Size? {
-  claim if result is some(index) { is_on_top(@activations, index, @now) }
+  claim if result is some(index) { is_on_top(slots(@activations), index, @now) }
 
   // The sign is never blank while there's something to show.
-  claim (result is none) == every activation in @activations { not is_valid(activation, @now) }
+  claim (result is none)
+    == every activation in @activations { not activation.slot().is_valid(@now) }
 
   var best: Size? = none
   for index, activation in @activations {
@@ -158,15 +137,32 @@ pub fn Schedule.place(self, index: Size) -> Int? {
 
 // A plain message becomes the latest, and a sharing one joins the back of its queue.
 pub fn Schedule.add(edit self, take activation: Activation) {
+  proved require activation.slot().is_sound()
+  claim @now == old @now
+  claim any at in 0..@activations.size {
+    is_added_at(@activations, old @activations, old activation, at)
+  }
+
   if activation.is_sharing and @back_of_queue(activation.priority) is some(back) {
     activation.laps = @activations[back].laps
     @activations.insert(back + 1, activation)
+    prove is_added_at(@activations, old @activations, old activation, back + 1)
   } else {
     @activations.push(activation)
+    prove is_added_at(@activations, old @activations, old activation, @activations.size - 1)
   }
 }
 
 fn Schedule.back_of_queue(self, priority: Priority) -> Size? {
+  claim (result is none) == every each in @activations { not each.is_in_queue(priority) }
+  claim if result is some(back) {
+    back < @activations.size
+      and @activations[back].is_in_queue(priority)
+      and every other in 0..@activations.size {
+        not timeline.is_ahead(slots(@activations), back, other)
+      }
+  }
+
   var back: Size? = none
   for index, activation in @activations {
     if not activation.is_in_queue(priority) { continue }
@@ -212,28 +208,36 @@ pub fn Schedule.advance(edit self, to: Int, is_lit: Bool) {
   require to >= @now
   claim @now == to and @activations.size == old @activations.size
 
-  // Each message gains exactly the time for which it was on top of a lit sign.
-  claim every index in 0..@activations.size {
-    @activations[index].tally.shown_ms - (old @activations)[index].tally.shown_ms
-      == if is_lit { time_on_top(old @activations, index, old @now, to) } else { 0 }
-  }
+  // However long the step, it comes to the same as one millisecond after another.
+  spec start = settled(slots(old @activations), old @now, is_lit)
+  claim slots(@activations) == later(start, old @now, to, is_lit)
+  claim have_same_messages(@activations, old @activations)
+  claim timeline.is_fair(slots(old @activations), slots(@activations), to)
 
-  // Time changes nothing but the counts.
-  claim every index in 0..@activations.size {
-    has_same_terms(@activations[index], (old @activations)[index])
-  }
-
+  proof timeline.turns_are_fair(slots(@activations), @now, to, is_lit)
   @settle(is_lit)
   while @now < to {
+    invariant old @now <= @now <= to
+    invariant have_same_messages(@activations, old @activations)
+    invariant slots(@activations) == later(start, old @now, @now, is_lit)
+    invariant is_settled(slots(@activations), @now, is_lit)
+
     limit = @next_expiry(to)
+    spec first = @now
     if is_lit { @skip_rounds(limit) }
+    proof timeline.waits_add_up(start, old @now, first, @now, is_lit)
+    spec second = @now
     @run(limit, is_lit)
     @settle(is_lit)
+    proof timeline.waits_add_up(start, old @now, second, @now, is_lit)
   }
 }
 
 // Returns when the next lifetime ends, or `limit` if that's sooner.
 fn Schedule.next_expiry(self, limit: Int) -> Int {
+  claim if @now < limit { @now < result <= limit }
+  claim shortcuts.is_quiet(slots(@activations), @now, result)
+
   var soonest = limit
   for activation in @activations {
     if @now < activation.expires_at { soonest = min(soonest, activation.expires_at) }
@@ -245,7 +249,15 @@ fn Schedule.next_expiry(self, limit: Int) -> Int {
 // A round gives each message in a queue its turn, and leaves their order as it was, so many can be
 // counted at once. The last before `limit` is left to `run`, since a lifetime may be ending.
 fn Schedule.skip_rounds(edit self, limit: Int) {
-  top = @activations[@top() else return]
+  proved require @now < limit and is_settled(slots(@activations), @now, true)
+  proved require shortcuts.is_quiet(slots(@activations), @now, limit)
+  claim old @now <= @now < limit and have_same_messages(@activations, old @activations)
+  claim slots(@activations) == later(slots(old @activations), old @now, @now, true)
+  claim is_settled(slots(@activations), @now, true)
+  claim shortcuts.is_quiet(slots(@activations), @now, limit)
+
+  front = @top() else return
+  top = @activations[front]
   if not top.is_sharing or top.into_pass_ms > 0 { return }
   priority = top.priority
   round_ms = @activations.sum(each => if each.is_in_queue(priority) and each.can_show(@now) {
@@ -257,7 +269,19 @@ fn Schedule.skip_rounds(edit self, limit: Int) {
   rounds = (limit - @now) / round_ms - 1
   if rounds <= 0 { return }
 
-  for edit activation in @activations {
+  spec before = slots(@activations)
+  prove round_ms == shortcuts.round_ms(before, before[front], @now)
+  prove round_ms > 0
+  prove @now + rounds * round_ms + round_ms <= limit
+  proof shortcuts.rounds_are_one_step(before, front, @now, limit, rounds)
+  proof timeline.waiting_keeps_the_rules(before, @now, @now + rounds * round_ms, true)
+  spec goal = shortcuts.after_rounds(before, before[front], @now, rounds)
+  for index, edit activation in @activations {
+    invariant have_same_messages(@activations, old @activations)
+    invariant every i in 0..before.size {
+      @activations[i].slot() == if i < index { goal[i] } else { before[i] }
+    }
+
     if not activation.is_in_queue(priority) { continue }
     if activation.can_show(@now) {
       activation.show_for(rounds * activation.pass_ms())
@@ -266,11 +290,20 @@ fn Schedule.skip_rounds(edit self, limit: Int) {
     }
   }
 
+  prove slots(@activations) == goal
   @now += rounds * round_ms
 }
 
 // Moves time to `limit`, or to the end of a turn if that's sooner. No lifetime may end before then.
 fn Schedule.run(edit self, limit: Int, is_lit: Bool) {
+  proved require @now < limit and is_settled(slots(@activations), @now, is_lit)
+  proved require shortcuts.is_quiet(slots(@activations), @now, limit)
+  claim old @now < @now <= limit and have_same_messages(@activations, old @activations)
+  claim settled(slots(@activations), @now, is_lit)
+    == later(slots(old @activations), old @now, @now, is_lit)
+
+  spec before = slots(@activations)
+  proof timeline.something_is_on_top(before, @now)
   var end = limit
   if is_lit and @top() is some(index) {
     edit top = @activations[index]
@@ -278,10 +311,15 @@ fn Schedule.run(edit self, limit: Int, is_lit: Bool) {
     top.show_for(end - @now)
   }
 
+  prove slots(@activations) == shortcuts.stretched(before, @now, end, is_lit)
+  proof shortcuts.a_stretch_is_one_step(before, @now, end, is_lit)
   @now = end
 }
 
 fn Activation.show_for(edit self, ms: Int) {
+  proved require @layout is not none and @slot().is_sound() and ms >= 0
+  claim @slot() == shortcuts.shown_for((old self).slot(), ms) and @has_message_of(old self)
+
   passes = (@into_pass_ms + ms) / @pass_ms()
   @tally.shown_ms += ms
   @tally.passes += passes
@@ -291,35 +329,97 @@ fn Activation.show_for(edit self, ms: Int) {
 
 // Brings on any turn that's due, and ends the pass of a message that has just left the sign.
 fn Schedule.settle(edit self, is_lit: Bool) {
+  claim @now == old @now and have_same_messages(@activations, old @activations)
+  claim slots(@activations) == settled(slots(old @activations), @now, is_lit)
+  claim is_settled(slots(@activations), @now, is_lit)
+
+  proof timeline.settling_settles(slots(@activations), @now, is_lit)
   if is_lit { @start_turn() }
+  spec turned = @activations
   shown = if is_lit { @top() } else { none }
   for index, edit activation in @activations {
     if shown != index { activation.into_pass_ms = 0 }
   }
+
+  prove slots(@activations) == timeline.rewound(slots(turned), @now, is_lit)
 }
 
 // This changes nothing while a turn is under way, or a plain message has the sign.
 fn Schedule.start_turn(edit self) {
+  claim @now == old @now and have_same_messages(@activations, old @activations)
+  claim slots(@activations) == timeline.with_turn(slots(old @activations), @now)
+
   while @top() is some(index) and @activations[index].is_sharing {
+    invariant @now == old @now and have_same_messages(@activations, old @activations)
+    invariant is_sound(slots(@activations))
+    invariant timeline.with_turn(slots(@activations), @now)
+      == timeline.with_turn(slots(old @activations), @now)
+
+    spec before = slots(@activations)
     @pass_over_those_ahead(index)
     if @activations[index].has_time_for_turn(@now) { return }
     @activations[index].expires_at = @now
+    prove slots(@activations) == timeline.passed_over(before, index)
+      .with_item_at(index, Slot { ..before[index], expires_at: @now })
   }
 }
 
 // Those that are ahead of the message on top can't be shown, so they go to the back.
 fn Schedule.pass_over_those_ahead(edit self, top: Size) {
+  proved require top < @activations.size
+  claim @now == old @now and have_same_messages(@activations, old @activations)
+  claim slots(@activations) == timeline.passed_over(slots(old @activations), top)
+
   for index in 0..@activations.size {
     if is_ahead(@activations, index, top) { @activations[index].laps += 1 }
   }
 }
 
-spec fn has_same_terms(a: Activation, b: Activation) -> Bool {
-  a.name == b.name
-    and a.message == b.message
-    and a.layout == b.layout
-    and a.priority == b.priority
-    and a.expires_at == b.expires_at
+// ## The terms that the claims use
+
+pub spec fn Activation.slot(self) -> Slot {
+  page_count = if @layout is some(layout) { layout.pages.size } else { 0 }
+  Slot {
+    priority: @priority,
+    is_sharing: @is_sharing,
+    is_legible: @layout is not none,
+    has_one_page: page_count == 1,
+    pass_ms: page_count * (@message.page_seconds * 1000),
+    expires_at: @expires_at,
+    laps: @laps,
+    into_pass_ms: @into_pass_ms,
+    shown_ms: @tally.shown_ms,
+    passes: @tally.passes,
+  }
+}
+
+pub spec fn slots(activations: [Activation]) -> [Slot] {
+  claim result.size == activations.size
+  claim every i in 0..activations.size { result[i] == activations[i].slot() }
+
+  activations.map(each => each.slot())
+}
+
+// The others are as they were. The newcomer is last if it's plain, or else ahead of nobody.
+pub spec fn is_added_at(
+  after: [Activation],
+  before: [Activation],
+  newcomer: Activation,
+  at: Int,
+) -> Bool {
+  0 <= at < after.size
+    and after.without(at) == before
+    and after[at] == Activation { ..newcomer, laps: after[at].laps }
+    and (newcomer.is_sharing or at == before.size)
+    and every other in 0..after.size { not timeline.is_ahead(slots(after), at, other) }
+}
+
+pub spec fn Activation.has_message_of(self, other: Activation) -> Bool {
+  @name == other.name and @message == other.message and @layout == other.layout
+}
+
+pub spec fn have_same_messages(a: [Activation], b: [Activation]) -> Bool {
+  a.size == b.size and every i in 0..a.size { a[i].has_message_of(b[i]) }
 }
 
 // ## Why one pass is enough, whichever page it starts on

@@ -1,14 +1,21 @@
 // The whole sign. Each request edits a draft of it, which is dropped if the request is refused.
 import shared_state { Table, Visitor }
 import ./board { Area, Board, Pixel }
+import ./bookings {
+  Booking, booking, booking_of, have_distinct_names, joining_keeps_the_others,
+  leaving_keeps_the_others, named, plain_bookings, same_plain_bookings,
+}
 import ./layout { Layout, is_lit }
 import ./markup { Message }
 import ./name { Name }
 import ./picture { Picture }
 import ./rejection { Rejection }
-import ./schedule { Activation, Priority, Schedule, Tally, a_pass_reaches_every_page, is_on_top }
+import ./schedule {
+  Activation, Priority, Schedule, Tally, a_pass_reaches_every_page, is_added_at, slots,
+}
 import ./sensors { Celsius, Lux, Sensors }
 import ./survey { Survey }
+import ./timeline { is_on_top, is_settled, later, settled, time_on_top }
 import ./typesetting
 
 const max_messages = 10_000
@@ -45,6 +52,9 @@ pub type Sign {
   claim @schedule.activations.size <= max_active
   claim every activation in @schedule.activations { @schedule.now < activation.expires_at }
 
+  // No turn is overdue, and a sharing message of several pages that's showing has time to finish.
+  claim is_settled(slots(@schedule.activations), @schedule.now, not @sensors.is_overheated)
+
   // Whatever is done to the sign, each message gains just the time for which a passerby saw it.
   claim every method except [delete] {
     every name: Name {
@@ -54,7 +64,8 @@ pub type Sign {
 
   // Only a client or the end of a lifetime starts, changes or ends an activation.
   claim every method except [activate, cancel] {
-    @bookings() == (old self).bookings().filter(each => @schedule.now < each.expires_at)
+    @plain_bookings() == (old self).plain_bookings().filter(each => @schedule.now < each.expires_at)
+      and every name: Name { @honors(name, (old self).booking(name)) }
   }
 
   // Time only passes, and the sensors only change, when the sign is told so.
@@ -111,14 +122,110 @@ pub fn Sign.preview(self, name: Name) -> Layout {
 pub fn Sign.advance(edit self, to: Int) {
   claim @schedule.now == to
 
+  spec before = self
+  proof timeline.settling_twice_does_nothing(
+    slots(@schedule.activations),
+    @schedule.now,
+    not @sensors.is_overheated,
+  )
+  prove every name: Name {
+    before.time_seen(name, to)
+      == if before.schedule.activations.find_where(each => each.name == name) is some(index) {
+        time_on_top(
+          slots(before.schedule.activations),
+          index,
+          before.schedule.now,
+          to,
+          not @sensors.is_overheated,
+        )
+      } else {
+        0
+      }
+  } by {
+    seen_means_on_top(before, name, to)
+  }
+
   catch_up(edit @schedule, edit @messages, to, is_lit: not @sensors.is_overheated)
 }
 
 // Moves time forward, and ends the activations that expire. A request that changes what's on the
 // sign calls this too, since a turn may come at that instant, and a message may expire as it does.
 fn catch_up(edit schedule: Schedule, edit messages: Table<Name, Stored>, to: Int, is_lit: Bool) {
+  proved require are_stored(schedule.activations, messages)
+    and have_distinct_names(schedule.activations)
+  spec before = old schedule.activations
+  spec start = settled(slots(before), old schedule.now, is_lit)
+  claim schedule.now == to and schedule.activations.size <= before.size
+  claim are_stored(schedule.activations, messages) and have_distinct_names(schedule.activations)
+  claim is_settled(slots(schedule.activations), to, is_lit)
+  claim every activation in schedule.activations {
+    to < activation.expires_at and any earlier in before { activation.has_message_of(earlier) }
+  }
+
+  claim plain_bookings(schedule.activations)
+    == plain_bookings(before).filter(each => to < each.expires_at)
+  claim every name: Name {
+    booking(schedule.activations, name) == booking(before, name)
+      or (booking(schedule.activations, name) is none
+        and before.find_where(each => each.name == name) is some(index)
+        and before[index].slot().may_expire_by(to))
+  }
+
+  claim every name: Name {
+    recorded_ms(schedule.activations, messages, name)
+      == recorded_ms(before, old messages, name)
+        + if before.find_where(each => each.name == name) is some(index) {
+          time_on_top(start, index, old schedule.now, to, is_lit)
+        } else {
+          0
+        }
+  }
+
+  claim every name: Name {
+    messages.get(name)?.message == (old messages).get(name)?.message
+  }
+
+  proof timeline.settling_settles(slots(before), schedule.now, is_lit)
   schedule.advance(to, is_lit)
+  proof timeline.waiting_keeps_the_rules(start, old schedule.now, to, is_lit)
+  spec moved = schedule.activations
+  prove every i in 0..before.size {
+    moved[i].slot().has_terms_of(before[i].slot())
+      and moved[i].slot().keeps_lifetime_of(before[i].slot(), old schedule.now, to)
+  }
+
+  prove every name: Name {
+    moved.find_where(each => each.name == name) == before.find_where(each => each.name == name)
+  }
+
+  proof same_plain_bookings(moved, before)
   while schedule.activations.find_where(each => each.expires_at <= to) is some(index) {
+    invariant schedule.now == to and schedule.activations.size <= before.size
+    invariant are_stored(schedule.activations, messages)
+      and have_distinct_names(schedule.activations)
+    invariant is_settled(slots(schedule.activations), to, is_lit)
+    invariant every activation in schedule.activations { moved.has(activation) }
+    invariant plain_bookings(schedule.activations).filter(each => to < each.expires_at)
+      == plain_bookings(before).filter(each => to < each.expires_at)
+    invariant every name: Name {
+      booking(schedule.activations, name) == booking(moved, name)
+        or (booking(schedule.activations, name) is none
+          and booking(moved, name) is some(ended)
+          and ended.expires_at <= to)
+    }
+
+    // The time has all been counted, and an expiry only moves it to the stored message.
+    invariant every name: Name {
+      recorded_ms(schedule.activations, messages, name) == recorded_ms(moved, old messages, name)
+    }
+
+    invariant every name: Name {
+      messages.get(name)?.message == (old messages).get(name)?.message
+    }
+
+    proof timeline.the_expired_are_not_missed(slots(schedule.activations), index, to, is_lit)
+    prove slots(schedule.activations.without(index)) == slots(schedule.activations).without(index)
+    proof bookings.the_expired_leave_no_booking(schedule.activations, index, to)
     retire(edit schedule, edit messages, index, :expired)
   }
 }
@@ -141,13 +248,17 @@ pub fn Sign.activate(
   lifetime: LifetimeSeconds,
   is_sharing: Bool = false,
 ) {
-  claim @bookings()
-    == if fails {
-      (old self).bookings()
-    } else {
-      (old self).bookings().filter(other => other.name != name)
-        + [Booking { name, priority, expires_at: @schedule.now + lifetime * 1000 }]
-    }
+  claim if succeeds {
+    asked = Booking { name, priority, expires_at: @schedule.now + lifetime * 1000, is_sharing }
+    @booking(name) == asked
+      and @plain_bookings()
+        == (old self).plain_bookings().filter(other => other.name != name)
+          + if is_sharing { [] } else { [asked] }
+  }
+
+  claim every other: Name {
+    if other != name { @honors(other, (old self).booking(other)) }
+  }
 
   claim if fails { identical(self, old self) }
 
@@ -169,9 +280,9 @@ pub fn Sign.activate(
 
   // No words are cut off: whichever page is up now, each comes round before the message expires.
   claim if succeeds {
-    @schedule.activations.last() is some(latest)
-      and latest.name == name
-      and latest.reaches_every_page(latest.expires_at - @schedule.now)
+    any latest in @schedule.activations {
+      latest.name == name and latest.reaches_every_page(latest.expires_at - @schedule.now)
+    }
   }
 
   layout = @preview(name)
@@ -182,29 +293,100 @@ pub fn Sign.activate(
   if layout.pages.size > 1 and lifetime < pass_seconds { fail Rejection.too_short(pass_seconds) }
 
   expires_at = @schedule.now + lifetime * 1000
-  var activation = Activation { name, message, layout, priority, expires_at, is_sharing, tally }
-  match renewed {
-    some(index) if is_sharing and @schedule.activations[index].is_in_queue(priority) =>
-      @schedule.set_expiry(index, expires_at)
-    some(index) => {
-      earlier = @schedule.remove(index)
-      activation.tally = earlier.tally
-      activation.into_pass_ms = earlier.into_pass_ms
-      @schedule.add(activation)
-    }
-    none => @schedule.add(activation)
+  activation = Activation { name, message, layout, priority, expires_at, is_sharing, tally }
+  prove activation.slot().is_sound()
+  spec made = booking_of(activation)
+  book(edit @schedule, activation)
+  prove every each in @schedule.activations { @schedule.now < each.expires_at }
+  proof bookings.none_has_expired(@schedule.activations, @schedule.now)
+  spec booked = plain_bookings(@schedule.activations)
+  prove booked
+    == (old self).plain_bookings().filter(other => other.name != name)
+      + if is_sharing { [] } else { [made] }
+  prove are_stored(@schedule.activations, @messages)
+  prove every other: Name {
+    recorded_ms(@schedule.activations, @messages, other) == (old self).shown_ms(other)
+  }
+
+  prove every each in @schedule.activations {
+    each.suits(@survey.board) and each.layout == typesetting.lay_out(each.message, @survey.value)
   }
 
   catch_up(edit @schedule, edit @messages, @schedule.now, is_lit: not @sensors.is_overheated)
+  prove booking(@schedule.activations, name) == made
+  prove plain_bookings(@schedule.activations) == booked
+  prove every latest in @schedule.activations {
+    if latest.name == name { latest.reaches_every_page(latest.expires_at - @schedule.now) }
+  } by {
+    a_pass_reaches_every_page(latest, lifetime * 1000)
+  }
+}
+
+// Puts an activation on the schedule, in place of any earlier one of the same message.
+fn book(edit schedule: Schedule, take activation: Activation) {
+  proved require have_distinct_names(schedule.activations) and activation.slot().is_sound()
+  proved require every each in schedule.activations {
+    if each.name == activation.name { each.has_message_of(activation) }
+  }
+
+  spec before = old schedule.activations
+  spec asked = old activation
+  claim schedule.now == old schedule.now and have_distinct_names(schedule.activations)
+  claim schedule.activations.size == before.size + Int(booking(before, asked.name) is none)
+  claim every each in schedule.activations { each.has_message_of(asked) or before.has(each) }
+  claim plain_bookings(schedule.activations)
+    == plain_bookings(before).filter(other => other.name != asked.name)
+      + if asked.is_sharing { [] } else { [booking_of(asked)] }
+  claim every name: Name {
+    if name != asked.name { named(schedule.activations, name) == named(before, name) }
+  }
+
+  claim named(schedule.activations, asked.name) is some(booked)
+    and booking_of(booked) == booking_of(asked)
+    and booked.has_message_of(asked)
+    and booked.tally == (named(before, asked.name) else asked).tally
+
+  if schedule.find(activation.name) is some(index) {
+    proof leaving_keeps_the_others(before, index)
+    if activation.is_sharing and schedule.activations[index].is_in_queue(activation.priority) {
+      schedule.set_expiry(index, activation.expires_at)
+      prove schedule.activations.without(index) == before.without(index)
+      proof joining_keeps_the_others(schedule.activations, index)
+      return
+    }
+
+    earlier = schedule.remove(index)
+    activation.tally = earlier.tally
+    activation.into_pass_ms = earlier.into_pass_ms
+  }
+
+  spec others = schedule.activations
+  prove every each in others { each.name != asked.name }
+  prove plain_bookings(others) == plain_bookings(before).filter(other => other.name != asked.name)
+  spec newcomer = activation
+  schedule.add(activation)
+  spec at = range_list(0, schedule.activations.size)
+      .first_where(at => is_added_at(schedule.activations, others, newcomer, at))
+    else 0
+  prove is_added_at(schedule.activations, others, newcomer, at)
+  proof joining_keeps_the_others(schedule.activations, at)
 }
 
 // Does nothing to a message that isn't active, since it may just have expired.
 pub fn Sign.cancel(edit self, name: Name) {
-  claim @bookings() == (old self).bookings().filter(other => other.name != name)
+  claim @plain_bookings() == (old self).plain_bookings().filter(other => other.name != name)
+  claim @booking(name) is none
+  claim every other: Name {
+    if other != name { @honors(other, (old self).booking(other)) }
+  }
 
   if not @messages.has(name) { fail Rejection.no_such_message }
   if @schedule.find(name) is some(index) {
+    proof leaving_keeps_the_others(@schedule.activations, index)
     retire(edit @schedule, edit @messages, index, :canceled)
+    prove plain_bookings(@schedule.activations)
+      == (old self).plain_bookings().filter(other => other.name != name)
+    proof bookings.none_has_expired(@schedule.activations, @schedule.now)
     catch_up(edit @schedule, edit @messages, @schedule.now, is_lit: not @sensors.is_overheated)
   }
 }
@@ -220,6 +402,16 @@ fn retire(edit schedule: Schedule, edit messages: Table<Name, Stored>, index: Si
   claim every name: Name {
     recorded_ms(schedule.activations, messages, name)
       == recorded_ms(old schedule.activations, old messages, name)
+  }
+
+  claim every name: Name {
+    messages.get(name)?.message == (old messages).get(name)?.message
+  }
+
+  spec gone = (old schedule.activations)[index].name
+  claim every name: Name {
+    booking(schedule.activations, name)
+      == if name == gone { none } else { booking(old schedule.activations, name) }
   }
 
   activation = schedule.remove(index)
@@ -339,18 +531,24 @@ pub fn Sign.set_temperature(edit self, celsius: Celsius) {
 
 // ## The terms that the claims use
 
-// What a client asked for when it activated a message.
-spec data Booking { name: Name, priority: Int, expires_at: Int }
+spec fn Sign.booking(self, name: Name) -> Booking? { booking(@schedule.activations, name) }
 
-// The active messages, with the latest activation last.
-spec fn Sign.bookings(self) -> [Booking] { bookings(@schedule.activations) }
+// The active messages that don't share, with the latest activation last.
+spec fn Sign.plain_bookings(self) -> [Booking] { plain_bookings(@schedule.activations) }
 
-spec fn bookings(activations: [Activation]) -> [Booking] {
-  activations.map(each => Booking {
-    name: each.name,
-    priority: each.priority,
-    expires_at: each.expires_at,
-  })
+// A booking stands until its lifetime ends. A sharing message of several pages may go sooner, but
+// only with less than one pass left.
+spec fn Sign.honors(self, name: Name, earlier: Booking?) -> Bool {
+  if @booking(name) == earlier { return true }
+  ended = earlier else return false
+  left_ms = ended.expires_at - @schedule.now
+  @booking(name) is none
+    and (left_ms <= 0
+      or (ended.is_sharing
+        and @messages.get(name) is some(stored)
+        and typesetting.lay_out(stored.message, @survey.value) is some(layout)
+        and layout.pages.size > 1
+        and left_ms < layout.pages.size * (stored.message.page_seconds * 1000)))
 }
 
 spec fn are_stored(activations: [Activation], messages: Table<Name, Stored>) -> Bool {
@@ -359,16 +557,11 @@ spec fn are_stored(activations: [Activation], messages: Table<Name, Stored>) -> 
   }
 }
 
-spec fn have_distinct_names(activations: [Activation]) -> Bool {
-  every j in 0..activations.size {
-    every i in 0..j { activations[i].name != activations[j].name }
-  }
-}
-
 // Whether a passerby sees this message at `time`, if no request comes before then.
 spec fn Sign.is_seen(self, name: Name, time: Int) -> Bool {
   not @sensors.is_overheated and any index, activation in @schedule.activations {
-    activation.name == name and is_on_top(@schedule.activations, index, time)
+    activation.name == name
+      and is_on_top(later(slots(@schedule.activations), @schedule.now, time, true), index, time)
   }
 }
 
@@ -399,4 +592,18 @@ pub proof fn time_is_never_counted_twice(sign: Sign, a: Name, b: Name, to: Int) 
   decreases to - sign.schedule.now
 
   if to > sign.schedule.now { time_is_never_counted_twice(sign, a, b, to - 1) }
+}
+
+proof fn seen_means_on_top(sign: Sign, name: Name, to: Int) {
+  spec activations = sign.schedule.activations
+  claim sign.time_seen(name, to)
+    == if activations.find_where(each => each.name == name) is some(index) {
+      time_on_top(slots(activations), index, sign.schedule.now, to, not sign.sensors.is_overheated)
+    } else {
+      0
+    }
+
+  decreases max(to - sign.schedule.now, 0)
+
+  if to > sign.schedule.now { seen_means_on_top(sign, name, to - 1) }
 }

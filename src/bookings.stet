@@ -1,0 +1,127 @@
+// The schedule as its clients see it, by name and not by position. Only claims use this.
+import ./name { Name }
+import ./schedule { Activation }
+
+// What a client asked for when it activated a message.
+pub spec data Booking { name: Name, priority: Int, expires_at: Int, is_sharing: Bool }
+
+pub spec fn booking_of(activation: Activation) -> Booking {
+  Activation { name, priority, expires_at, is_sharing, .. } = activation
+  Booking { name, priority, expires_at, is_sharing }
+}
+
+pub spec fn named(activations: [Activation], name: Name) -> Activation? {
+  activations[try activations.find_where(each => each.name == name)]
+}
+
+pub spec fn booking(activations: [Activation], name: Name) -> Booking? {
+  booking_of(try named(activations, name))
+}
+
+// The active messages that don't share, with the latest activation last.
+pub spec fn plain_bookings(activations: [Activation]) -> [Booking] {
+  activations.map(each => booking_of(each)).filter(each => not each.is_sharing)
+}
+
+pub spec fn have_distinct_names(activations: [Activation]) -> Bool {
+  every j in 0..activations.size {
+    every i in 0..j { activations[i].name != activations[j].name }
+  }
+}
+
+// ## How they change
+
+proof fn plain_bookings_around(activations: [Activation], at: Int) {
+  require 0 <= at < activations.size
+
+  spec ahead = plain_bookings(activations[..at])
+  spec behind = plain_bookings(activations[at + 1..])
+  claim plain_bookings(activations.without(at)) == ahead + behind
+  claim plain_bookings(activations)
+    == ahead
+      + (if activations[at].is_sharing { [] } else { [booking_of(activations[at])] })
+      + behind
+
+  prove activations.without(at) == activations[..at] + activations[at + 1..]
+  prove activations == activations[..at] + [activations[at]] + activations[at + 1..]
+}
+
+proof fn a_stranger_has_no_booking(activations: [Activation], name: Name) {
+  require every each in activations { each.name != name }
+  claim plain_bookings(activations).filter(each => each.name != name) == plain_bookings(activations)
+}
+
+pub proof fn leaving_keeps_the_others(activations: [Activation], at: Int) {
+  require 0 <= at < activations.size, have_distinct_names(activations)
+
+  spec gone = activations[at].name
+  spec rest = activations.without(at)
+  claim have_distinct_names(rest)
+    and every each in rest { each.name != gone and activations.has(each) }
+  claim plain_bookings(rest) == plain_bookings(activations).filter(each => each.name != gone)
+  claim every name: Name {
+    named(rest, name) == if name == gone { none } else { named(activations, name) }
+  }
+
+  plain_bookings_around(activations, at)
+  a_stranger_has_no_booking(activations[..at], gone)
+  a_stranger_has_no_booking(activations[at + 1..], gone)
+}
+
+pub proof fn joining_keeps_the_others(activations: [Activation], at: Int) {
+  require 0 <= at < activations.size
+
+  spec newcomer = activations[at]
+  spec others = activations.without(at)
+
+  require have_distinct_names(others), every each in others { each.name != newcomer.name }
+  require newcomer.is_sharing or at == others.size
+
+  claim have_distinct_names(activations)
+    and every each in activations { each == newcomer or others.has(each) }
+  claim plain_bookings(activations)
+    == plain_bookings(others) + if newcomer.is_sharing { [] } else { [booking_of(newcomer)] }
+  claim every name: Name {
+    named(activations, name) == if name == newcomer.name { newcomer } else { named(others, name) }
+  }
+
+  prove every i in 0..activations.size {
+    if i != at {
+      others[if i < at { i } else { i - 1 }] == activations[i]
+    }
+  }
+
+  prove have_distinct_names(activations)
+  plain_bookings_around(activations, at)
+  leaving_keeps_the_others(activations, at)
+}
+
+pub proof fn the_expired_leave_no_booking(activations: [Activation], at: Int, time: Int) {
+  require 0 <= at < activations.size, activations[at].expires_at <= time
+  claim plain_bookings(activations.without(at)).filter(each => time < each.expires_at)
+    == plain_bookings(activations).filter(each => time < each.expires_at)
+
+  plain_bookings_around(activations, at)
+}
+
+pub proof fn same_plain_bookings(a: [Activation], b: [Activation]) {
+  require a.size == b.size
+  require every i in 0..a.size {
+    booking_of(a[i]) == booking_of(b[i]) or (a[i].is_sharing and b[i].is_sharing)
+  }
+
+  claim plain_bookings(a) == plain_bookings(b)
+  decreases a.size
+
+  if a.size > 0 {
+    last = a.size - 1
+    same_plain_bookings(a[..last], b[..last])
+    prove a == a[..last] + [a[last]] and b == b[..last] + [b[last]]
+  }
+}
+
+pub proof fn none_has_expired(activations: [Activation], time: Int) {
+  require every each in activations { time < each.expires_at }
+  claim plain_bookings(activations).filter(each => time < each.expires_at)
+    == plain_bookings(activations)
+}
