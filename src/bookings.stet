@@ -41,9 +41,6 @@ proof fn plain_bookings_around(activations: [Activation], at: Int) {
     == ahead
       + (if activations[at].is_sharing { [] } else { [booking_of(activations[at])] })
       + behind
-
-  prove activations.without(at) == activations[..at] + activations[at + 1..]
-  prove activations == activations[..at] + [activations[at]] + activations[at + 1..]
 }
 
 proof fn a_stranger_has_no_booking(activations: [Activation], name: Name) {
@@ -84,16 +81,6 @@ pub proof fn joining_keeps_the_others(activations: [Activation], at: Int) {
   claim every name: Name {
     named(activations, name) == if name == newcomer.name { newcomer } else { named(others, name) }
   }
-
-  prove every i in 0..activations.size {
-    if i != at {
-      others[if i < at { i } else { i - 1 }] == activations[i]
-    }
-  }
-
-  prove have_distinct_names(activations)
-  plain_bookings_around(activations, at)
-  leaving_keeps_the_others(activations, at)
 }
 
 pub proof fn the_expired_leave_no_booking(activations: [Activation], at: Int, time: Int) {
@@ -116,7 +103,6 @@ pub proof fn same_plain_bookings(a: [Activation], b: [Activation]) {
   if a.size > 0 {
     last = a.size - 1
     same_plain_bookings(a[..last], b[..last])
-    prove a == a[..last] + [a[last]] and b == b[..last] + [b[last]]
   }
 }
 

@@ -29,6 +29,7 @@ pub data Activation {
   laps: Int = 0,
 
   tally: Tally = Tally {},
+
   // How much of the current pass has shown. It's 0 while it's off the sign.
   into_pass_ms: Size = 0,
 }
@@ -149,7 +150,6 @@ pub fn Schedule.add(edit self, take activation: Activation) {
     prove is_added_at(@activations, old @activations, old activation, back + 1)
   } else {
     @activations.push(activation)
-    prove is_added_at(@activations, old @activations, old activation, @activations.size - 1)
   }
 }
 
@@ -217,10 +217,7 @@ pub fn Schedule.advance(edit self, to: Int, is_lit: Bool) {
   proof timeline.turns_are_fair(slots(@activations), @now, to, is_lit)
   @settle(is_lit)
   while @now < to {
-    invariant old @now <= @now <= to
-    invariant have_same_messages(@activations, old @activations)
     invariant slots(@activations) == later(start, old @now, @now, is_lit)
-    invariant is_settled(slots(@activations), @now, is_lit)
 
     limit = @next_expiry(to)
     spec first = @now
@@ -272,12 +269,10 @@ fn Schedule.skip_rounds(edit self, limit: Int) {
   spec before = slots(@activations)
   prove round_ms == shortcuts.round_ms(before, before[front], @now)
   prove round_ms > 0
-  prove @now + rounds * round_ms + round_ms <= limit
   proof shortcuts.rounds_are_one_step(before, front, @now, limit, rounds)
   proof timeline.waiting_keeps_the_rules(before, @now, @now + rounds * round_ms, true)
   spec goal = shortcuts.after_rounds(before, before[front], @now, rounds)
   for index, edit activation in @activations {
-    invariant have_same_messages(@activations, old @activations)
     invariant every i in 0..before.size {
       @activations[i].slot() == if i < index { goal[i] } else { before[i] }
     }
@@ -290,7 +285,6 @@ fn Schedule.skip_rounds(edit self, limit: Int) {
     }
   }
 
-  prove slots(@activations) == goal
   @now += rounds * round_ms
 }
 
@@ -303,7 +297,6 @@ fn Schedule.run(edit self, limit: Int, is_lit: Bool) {
     == later(slots(old @activations), old @now, @now, is_lit)
 
   spec before = slots(@activations)
-  proof timeline.something_is_on_top(before, @now)
   var end = limit
   if is_lit and @top() is some(index) {
     edit top = @activations[index]
@@ -335,13 +328,10 @@ fn Schedule.settle(edit self, is_lit: Bool) {
 
   proof timeline.settling_settles(slots(@activations), @now, is_lit)
   if is_lit { @start_turn() }
-  spec turned = @activations
   shown = if is_lit { @top() } else { none }
   for index, edit activation in @activations {
     if shown != index { activation.into_pass_ms = 0 }
   }
-
-  prove slots(@activations) == timeline.rewound(slots(turned), @now, is_lit)
 }
 
 // This changes nothing while a turn is under way, or a plain message has the sign.
@@ -350,8 +340,6 @@ fn Schedule.start_turn(edit self) {
   claim slots(@activations) == timeline.with_turn(slots(old @activations), @now)
 
   while @top() is some(index) and @activations[index].is_sharing {
-    invariant @now == old @now and have_same_messages(@activations, old @activations)
-    invariant is_sound(slots(@activations))
     invariant timeline.with_turn(slots(@activations), @now)
       == timeline.with_turn(slots(old @activations), @now)
 

@@ -50,13 +50,11 @@ pub proof fn a_stretch_is_one_step(slots: [Slot], from: Int, to: Int, is_lit: Bo
   before = stretched(slots, from, to - 1, is_lit)
   if is_lit and on_top(slots, from) is some(top) { one_more_millisecond(slots[top], to - 1 - from) }
   prove every i in 0..slots.size { is_on_top(before, i, to - 1) == is_on_top(slots, i, from) }
-  prove on_top(before, to - 1) == on_top(slots, from)
   if to - 1 > from {
     a_stretch_is_one_step(slots, from, to - 1, is_lit)
     timeline.settling_twice_does_nothing(before, to - 1, is_lit)
   }
 
-  prove later(slots, from, to - 1, is_lit) == before
   prove timeline.ticked(before, to - 1, is_lit) == stretched(slots, from, to, is_lit)
 }
 
@@ -170,6 +168,7 @@ spec fn has_slack(slots: [Slot], top: Int, now: Int, time: Int) -> Bool {
   }
 }
 
+// The message that's next shows for exactly its pass.
 proof fn one_turn(slots: [Slot], top: Int, now: Int, next: Int, time: Int) {
   require starts_round(slots, top, now), 0 <= next < slots.size, now <= time
   require slots[next].queues_with(slots[top]), slots[next].is_valid(now)
@@ -183,23 +182,18 @@ proof fn one_turn(slots: [Slot], top: Int, now: Int, next: Int, time: Int) {
     == settled(during.with_item_at(next, lapped(slots[next], now, 1)), end, true)
 
   prove every i in 0..slots.size { slots[i].into_pass_ms == 0 }
-  prove is_sound(during)
-  prove every i in 0..slots.size { not is_ahead(during, i, next) }
   prove is_on_top(during, next, time)
-  prove is_settled(during, time, true)
-  prove is_quiet(during, time, end)
   prove shown_for(slots[next], end - time) == lapped(slots[next], now, 1)
   a_stretch_is_one_step(during, time, end, true)
 }
 
-proof fn a_plain_turn_comes(slots: [Slot], top: Int, time: Int) {
+proof fn a_turn_comes(slots: [Slot], top: Int, time: Int) {
   require is_on_top(slots, top, time), slots[top].is_sharing, slots[top].can_finish(time)
   require every slot in slots { slot.into_pass_ms == 0 }
   claim settled(slots, time, true) == passed_over(slots, top)
-
-  prove timeline.with_turn(slots, time) == passed_over(slots, top)
 }
 
+// After that, the turn goes to the next valid message, or else the round is over.
 proof fn the_next_turn(slots: [Slot], top: Int, now: Int, next: Int, end: Int) {
   require starts_round(slots, top, now), 0 <= next < slots.size, has_slack(slots, top, now, end)
   require slots[next].queues_with(slots[top]), slots[next].is_valid(now)
@@ -217,9 +211,8 @@ proof fn the_next_turn(slots: [Slot], top: Int, now: Int, next: Int, end: Int) {
   prove every i in 0..slots.size { done[i].is_valid(end) == slots[i].is_valid(now) }
   if is_last(slots, next, now) {
     prove is_on_top(done, top, end)
-    a_plain_turn_comes(done, top, end)
+    a_turn_comes(done, top, end)
     prove every i in 0..slots.size { is_ahead(done, i, top) == is_ahead(slots, next, i) }
-    prove passed_over(done, top) == after_rounds(slots, slots[top], now, 1)
   } else {
     timeline.something_is_on_top(done, end)
     prove done[next].is_valid(end)
@@ -230,8 +223,6 @@ proof fn the_next_turn(slots: [Slot], top: Int, now: Int, next: Int, end: Int) {
       is_ahead(done, i, then) == (is_ahead(slots, next, i) and is_ahead(slots, i, then))
     }
 
-    prove follows(slots, then, next, now)
-    a_plain_turn_comes(done, then, end)
     prove passed_over(done, then) == partway(slots, then, now)
   }
 }
@@ -253,7 +244,6 @@ proof fn the_rest_of_a_round(slots: [Slot], top: Int, now: Int, next: Int, time:
   done = partway(slots, next, now).with_item_at(next, lapped(slots[next], now, 1))
   then = on_top(done, end) else next
   the_rest_shrinks(slots, next, then, now, slots.size)
-  prove has_slack(slots, top, now, end)
   one_turn(slots, top, now, next, time)
   the_next_turn(slots, top, now, next, end)
   if is_last(slots, next, now) { return }
@@ -271,8 +261,6 @@ proof fn one_round(slots: [Slot], top: Int, now: Int, limit: Int) {
   claim now < end and later(slots, now, end, true) == after_rounds(slots, slots[top], now, 1)
 
   the_rest_starts_whole(slots, top, now, slots.size)
-  prove slots[..slots.size] == slots
-  prove turn_ms(slots[top], slots[top], now) > 0
   prove partway(slots, top, now) == slots
   the_rest_of_a_round(slots, top, now, top, now)
 }
@@ -290,11 +278,7 @@ pub proof fn rounds_are_one_step(slots: [Slot], top: Int, now: Int, limit: Int, 
 
   decreases rounds
 
-  the_rest_starts_whole(slots, top, now, slots.size)
-  prove slots[..slots.size] == slots
   prove turn_ms(slots[top], slots[top], now) > 0
-  prove length > 0
-  prove length <= rounds * length
   one_round(slots, top, now, limit)
   if rounds == 1 { return }
 
@@ -303,12 +287,10 @@ pub proof fn rounds_are_one_step(slots: [Slot], top: Int, now: Int, limit: Int, 
   timeline.waiting_keeps_the_rules(slots, now, then, true)
   prove every i in 0..slots.size { next[i].is_valid(then) == slots[i].is_valid(now) }
   prove is_on_top(next, top, then)
-  prove is_quiet(next, then, limit)
   prove every i in 0..slots.size {
     turn_ms(next[i], next[top], then) == turn_ms(slots[i], slots[top], now)
   }
 
-  prove round_ms(next, next[top], then) == length
   rounds_are_one_step(next, top, then, limit, rounds - 1)
   timeline.waits_add_up(slots, now, then, now + rounds * length, true)
   prove every i in 0..slots.size {

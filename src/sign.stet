@@ -62,7 +62,7 @@ pub type Sign {
     }
   }
 
-  // Only a client or the end of a lifetime starts, changes or ends an activation.
+  // Only a client or a lifetime that has run out starts, changes or ends an activation.
   claim every method except [activate, cancel] {
     @plain_bookings() == (old self).plain_bookings().filter(each => @schedule.now < each.expires_at)
       and every name: Name { @honors(name, (old self).booking(name)) }
@@ -122,29 +122,7 @@ pub fn Sign.preview(self, name: Name) -> Layout {
 pub fn Sign.advance(edit self, to: Int) {
   claim @schedule.now == to
 
-  spec before = self
-  proof timeline.settling_twice_does_nothing(
-    slots(@schedule.activations),
-    @schedule.now,
-    not @sensors.is_overheated,
-  )
-  prove every name: Name {
-    before.time_seen(name, to)
-      == if before.schedule.activations.find_where(each => each.name == name) is some(index) {
-        time_on_top(
-          slots(before.schedule.activations),
-          index,
-          before.schedule.now,
-          to,
-          not @sensors.is_overheated,
-        )
-      } else {
-        0
-      }
-  } by {
-    seen_means_on_top(before, name, to)
-  }
-
+  proof seen_means_on_top(self, to)
   catch_up(edit @schedule, edit @messages, to, is_lit: not @sensors.is_overheated)
 }
 
@@ -162,6 +140,7 @@ fn catch_up(edit schedule: Schedule, edit messages: Table<Name, Stored>, to: Int
     to < activation.expires_at and any earlier in before { activation.has_message_of(earlier) }
   }
 
+  // Bookings end only by expiring, and none is changed.
   claim plain_bookings(schedule.activations)
     == plain_bookings(before).filter(each => to < each.expires_at)
   claim every name: Name {
@@ -173,12 +152,7 @@ fn catch_up(edit schedule: Schedule, edit messages: Table<Name, Stored>, to: Int
 
   claim every name: Name {
     recorded_ms(schedule.activations, messages, name)
-      == recorded_ms(before, old messages, name)
-        + if before.find_where(each => each.name == name) is some(index) {
-          time_on_top(start, index, old schedule.now, to, is_lit)
-        } else {
-          0
-        }
+      == recorded_ms(before, old messages, name) + time_gained(old schedule, name, to, is_lit)
   }
 
   claim every name: Name {
@@ -200,11 +174,6 @@ fn catch_up(edit schedule: Schedule, edit messages: Table<Name, Stored>, to: Int
 
   proof same_plain_bookings(moved, before)
   while schedule.activations.find_where(each => each.expires_at <= to) is some(index) {
-    invariant schedule.now == to and schedule.activations.size <= before.size
-    invariant are_stored(schedule.activations, messages)
-      and have_distinct_names(schedule.activations)
-    invariant is_settled(slots(schedule.activations), to, is_lit)
-    invariant every activation in schedule.activations { moved.has(activation) }
     invariant plain_bookings(schedule.activations).filter(each => to < each.expires_at)
       == plain_bookings(before).filter(each => to < each.expires_at)
     invariant every name: Name {
@@ -217,10 +186,6 @@ fn catch_up(edit schedule: Schedule, edit messages: Table<Name, Stored>, to: Int
     // The time has all been counted, and an expiry only moves it to the stored message.
     invariant every name: Name {
       recorded_ms(schedule.activations, messages, name) == recorded_ms(moved, old messages, name)
-    }
-
-    invariant every name: Name {
-      messages.get(name)?.message == (old messages).get(name)?.message
     }
 
     proof timeline.the_expired_are_not_missed(slots(schedule.activations), index, to, is_lit)
@@ -278,7 +243,7 @@ pub fn Sign.activate(
     fails and not fails Rejection.too_short(_)
   }
 
-  // No words are cut off: whichever page is up now, each comes round before the message expires.
+  // No words are cut off: if it stays up, each page comes round within its lifetime.
   claim if succeeds {
     any latest in @schedule.activations {
       latest.name == name and latest.reaches_every_page(latest.expires_at - @schedule.now)
@@ -572,6 +537,13 @@ spec fn Sign.time_seen(self, name: Name, to: Int) -> Int {
   if to <= @schedule.now { 0 } else { @time_seen(name, to - 1) + Int(@is_seen(name, to - 1)) }
 }
 
+// The same count, for a schedule in which a turn may still be due.
+spec fn time_gained(schedule: Schedule, name: Name, to: Int, is_lit: Bool) -> Int {
+  index = schedule.activations.find_where(each => each.name == name) else return 0
+  start = settled(slots(schedule.activations), schedule.now, is_lit)
+  time_on_top(start, index, schedule.now, to, is_lit)
+}
+
 // The time that STATUS reports.
 spec fn Sign.shown_ms(self, name: Name) -> Int {
   recorded_ms(@schedule.activations, @messages, name)
@@ -594,16 +566,17 @@ pub proof fn time_is_never_counted_twice(sign: Sign, a: Name, b: Name, to: Int) 
   if to > sign.schedule.now { time_is_never_counted_twice(sign, a, b, to - 1) }
 }
 
-proof fn seen_means_on_top(sign: Sign, name: Name, to: Int) {
-  spec activations = sign.schedule.activations
-  claim sign.time_seen(name, to)
-    == if activations.find_where(each => each.name == name) is some(index) {
-      time_on_top(slots(activations), index, sign.schedule.now, to, not sign.sensors.is_overheated)
-    } else {
-      0
-    }
+proof fn seen_means_on_top(sign: Sign, to: Int) {
+  claim every name: Name {
+    sign.time_seen(name, to) == time_gained(sign.schedule, name, to, not sign.sensors.is_overheated)
+  }
 
   decreases max(to - sign.schedule.now, 0)
 
-  if to > sign.schedule.now { seen_means_on_top(sign, name, to - 1) }
+  timeline.settling_twice_does_nothing(
+    slots(sign.schedule.activations),
+    sign.schedule.now,
+    not sign.sensors.is_overheated,
+  )
+  if to > sign.schedule.now { seen_means_on_top(sign, to - 1) }
 }

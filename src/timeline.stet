@@ -191,6 +191,8 @@ pub spec fn Slot.may_expire_by(self, time: Int) -> Bool {
     or (@is_sharing and @is_legible and not @has_one_page and @expires_at < time + @pass_ms)
 }
 
+// ## Why those hold
+
 pub proof fn a_turn_is_found(slots: [Slot], time: Int) {
   require is_sound(slots)
 
@@ -212,8 +214,6 @@ pub proof fn a_turn_is_found(slots: [Slot], time: Int) {
   top = on_top(slots, time) else return
   if not slots[top].is_sharing { return }
   moved = passed_over(slots, top)
-  prove is_sound(moved)
-  prove is_on_top(moved, top, time)
   if slots[top].can_finish(time) { return }
   a_turn_is_found(moved.with_item_at(top, Slot { ..slots[top], expires_at: time }), time)
 }
@@ -238,12 +238,6 @@ pub proof fn settling_settles(slots: [Slot], time: Int, is_lit: Bool) {
 pub proof fn settling_twice_does_nothing(slots: [Slot], time: Int, is_lit: Bool) {
   require is_settled(slots, time, is_lit)
   claim settled(slots, time, is_lit) == slots
-
-  if is_lit and on_top(slots, time) is some(top) and slots[top].is_sharing {
-    prove passed_over(slots, top) == slots
-  }
-
-  prove if is_lit { with_turn(slots, time) == slots }
 }
 
 // One long wait comes to the same as two shorter ones.
@@ -283,7 +277,6 @@ pub proof fn waiting_keeps_the_rules(slots: [Slot], from: Int, to: Int, is_lit: 
   if to == from { return }
   waiting_keeps_the_rules(slots, from, to - 1, is_lit)
   before = later(slots, from, to - 1, is_lit)
-  prove is_sound(ticked(before, to - 1, is_lit))
   settling_settles(ticked(before, to - 1, is_lit), to, is_lit)
 }
 
@@ -295,27 +288,11 @@ pub proof fn something_is_on_top(slots: [Slot], time: Int) {
   if slots.size == 0 { return }
   last = slots.size - 1
   something_is_on_top(slots[..last], time)
-  if on_top(slots[..last], time) is some(best) {
-    prove is_on_top(slots, best, time) or is_on_top(slots, last, time)
-  } else {
-    prove if slots[last].is_valid(time) { is_on_top(slots, last, time) }
-  }
 }
 
 pub proof fn the_expired_are_not_missed(slots: [Slot], index: Int, time: Int, is_lit: Bool) {
   require 0 <= index < slots.size, slots[index].expires_at <= time, is_settled(slots, time, is_lit)
   claim is_settled(slots.without(index), time, is_lit)
-
-  rest = slots.without(index)
-  prove every i in 0..slots.size {
-    if i != index {
-      rest[if i < index { i } else { i - 1 }] == slots[i]
-    }
-  }
-
-  prove every i in 0..rest.size {
-    is_on_top(rest, i, time) == is_on_top(slots, if i < index { i } else { i + 1 }, time)
-  }
 }
 
 // ## What turns must never do
@@ -354,7 +331,6 @@ proof fn starting_a_turn_skips_nobody(slots: [Slot], time: Int) {
   top = on_top(slots, time) else return
   if not slots[top].is_sharing or slots[top].can_finish(time) { return }
   next = passed_over(slots, top).with_item_at(top, Slot { ..slots[top], expires_at: time })
-  prove is_sound(next)
   a_turn_is_found(next, time)
   starting_a_turn_skips_nobody(next, time)
 }
@@ -375,7 +351,6 @@ proof fn waiting_skips_nobody(slots: [Slot], from: Int, to: Int, is_lit: Bool) {
   waiting_skips_nobody(slots, from, to - 1, is_lit)
   waiting_keeps_the_rules(slots, from, to - 1, is_lit)
   next = ticked(later(slots, from, to - 1, is_lit), to - 1, is_lit)
-  prove is_sound(next) and laps_follow_turns(slots, next, to)
   settling_settles(next, to, is_lit)
   settling_skips_nobody(next, to, is_lit)
 }
@@ -390,7 +365,6 @@ pub proof fn turns_are_fair(slots: [Slot], from: Int, to: Int, is_lit: Bool) {
   settling_skips_nobody(slots, from, is_lit)
   waiting_keeps_the_rules(start, from, to, is_lit)
   waiting_skips_nobody(start, from, to, is_lit)
-  prove laps_follow_turns(slots, later(start, from, to, is_lit), to)
 }
 
 // Until a request comes, a sharing message of several pages stays on the sign to the end of its
@@ -412,10 +386,7 @@ pub proof fn a_turn_is_never_cut_off(slots: [Slot], top: Int, from: Int, time: I
   decreases time - from
 
   after = slots.with_item_at(top, shown)
-  prove is_on_top(after, top, time)
   if time == from { return }
   a_turn_is_never_cut_off(slots, top, from, time - 1)
-  prove ticked(later(slots, from, time - 1, true), time - 1, true) == after
-  prove is_settled(after, time, true)
   settling_twice_does_nothing(after, time, true)
 }
