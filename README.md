@@ -1,6 +1,6 @@
 # Roadside message sign
 
-A simulated electronic sign for testing scheduling software. Clients connect over TCP, store messages and activate them with priorities and lifetimes. The sign chooses fonts and page breaks, shifts text away from failed pixels, and refuses a message if they would turn one character into another. Clients can also break its pixels, heat it, and read back what a passerby sees.
+A simulated electronic sign for testing scheduling software. Clients connect over TCP, store messages and activate them with priorities and lifetimes. Routine messages can take turns. The sign chooses fonts and page breaks, shifts text away from failed pixels, and refuses a message if they would turn one character into another. Clients can also break its pixels, heat it, and read back what a passerby sees.
 
 ## Running it
 
@@ -39,6 +39,29 @@ The size is 96 by 28 pixels by default, and at most 256 by 64. Without `--manual
     > ACTIVATE ice 200 5
     ERR illegible failed pixels would change a character wherever it went
 
+Messages that are activated with `share` take turns. On a new sign of the default size:
+
+    > STORE time DOWNTOWN 12 MIN
+    OK
+    > STORE works ROAD CLOSED [page] TO TRUCKS
+    OK
+    > ACTIVATE time 10 600 share
+    OK showing shown_ms=0 passes=0 priority=10 remaining_ms=600000 place=1
+    > ACTIVATE works 10 600 share
+    OK waiting shown_ms=0 passes=0 priority=10 remaining_ms=600000 place=2
+    > ADVANCE 2000
+    OK
+    > LIST
+    OK lines=2
+    works showing shown_ms=0 passes=0 priority=10 remaining_ms=598000 place=1
+    time waiting shown_ms=2000 passes=1 priority=10 remaining_ms=598000 place=2
+    > ADVANCE 58000
+    OK
+    > LIST
+    OK lines=2
+    time showing shown_ms=20000 passes=10 priority=10 remaining_ms=540000 place=1
+    works waiting shown_ms=40000 passes=10 priority=10 remaining_ms=540000 place=2
+
 ## The protocol
 A request is one line of up to 1,024 bytes. The reply is `OK …` or `ERR code reason`, and a refused request changes nothing. A reply whose first line ends in `lines=N` has N more lines.
 
@@ -47,10 +70,10 @@ A request is one line of up to 1,024 bytes. The reply is `OK …` or `ERR code r
 | `STORE name markup` | Stores a message. A name has up to 64 letters, digits, `-`, `_` or `.` |
 | `GET name`, `DELETE name` | Returns its markup, or forgets it and its times |
 | `PREVIEW name` | Returns its font, and each page's words and pixels on the board as it is now |
-| `ACTIVATE name priority seconds` | Schedules it, and returns its status. Priorities go from 1 to 255, and the highest shows |
+| `ACTIVATE name priority seconds [share]` | Schedules it, and returns its status. Priorities go from 1 to 255, and the highest shows. With `share` it takes turns, and without it it's plain |
 | `CANCEL name` | Ends its activation, and returns its status |
-| `STATUS name` | Returns its state, `shown_ms`, and `passes`, which counts unbroken showings of all its pages. If it's active, `priority` and `remaining_ms` follow |
-| `LIST` | Returns a line for each active message, with its name and its status. Higher priorities come first, and within one the latest activation |
+| `STATUS name` | Returns its state, `shown_ms`, and `passes`, which counts unbroken showings of all its pages. If it's active, `priority` and `remaining_ms` follow, and then `place` if it's sharing |
+| `LIST` | Returns a line for each active message, with its name and its status. Higher priorities come first. Within one, plain messages come first, from the latest activation, and then the queue, from the front |
 | `VIEW` | Returns `showing`, `blank` or `overheated`, the brightness, and the pixels, with `#` for a lit one |
 | `PIXELS dead\|stuck\|ok x y [width height]` | Fails or repairs a pixel or an area. `0 0` is the top left, and a stuck pixel stays lit |
 | `FAULTS` | Returns a map, with `x` for a dead pixel and `*` for a stuck one |
@@ -58,13 +81,23 @@ A request is one line of up to 1,024 bytes. The reply is `OK …` or `ERR code r
 | `INFO` | Returns the sign's size, sensors and brightness |
 | `ADVANCE milliseconds` | Moves a manual clock |
 
-**States.** An active message is `showing`, `hidden` by another, `illegible` because of failed pixels, or `overheated` if only heat keeps it off the sign. Any other is `stored`, `expired` or `canceled`.
+**States.** An active message is `showing`, `waiting` while another in its queue shows, `hidden` by a higher rank, `illegible` because of failed pixels, or `overheated` if only heat keeps it or its queue off the sign. Any other is `stored`, `expired` or `canceled`.
 
 **Errors.** A layout is refused as `too_wide` (one word), `too_long` or `illegible`. The others are `bad_argument`, `bad_markup`, `no_such_message`, `name_taken`, `active`, `memory_full`, `schedule_full`, `too_short` and `real_clock`. The connection is closed after `unknown_command`, `long_line` or `busy`.
 
 **Lifetimes.** One pass of a message takes its number of pages times its seconds per page, counting the pages that `PREVIEW` would give at that moment. If it has two or more pages, `ACTIVATE` refuses a lifetime that's shorter than one pass, and says how long that is: `ERR too_short needs 4 seconds`. A message of one page may have any lifetime. The rule is the same for a renewal, for a message that would start out hidden, and on an overheated sign, so a client that keeps a message up by renewals has to ask for at least one pass each time. Any other refusal comes first.
 
 The sign can't know what will happen later. A more urgent message, heat, a cancellation or failed pixels that add pages may still keep a page from showing. The lifetime isn't changed to make up for that, and `passes` tells.
+
+**Queues.** The sharing messages of one priority form a queue, and a newcomer joins the back. `place=1` is the front, and illegible messages count. A queue ranks below every plain message of its priority, and above lower priorities. Turns only come while it has the sign, which is when it holds a legible message, nothing legible outranks it, and the sign isn't overheated. Both kinds of activation have the same refusals, and count toward the same 64.
+
+**Turns.** The front message shows for one pass, from its first page, and goes to the back. The next turn comes at that instant, before any request. Lifetimes run during the wait.
+
+- A message that's illegible when its turn comes, or becomes so during it, goes to the back. A queue with nothing legible keeps its order.
+- If a message is canceled or expires during its turn, the next turn comes at once.
+- If heat or a higher rank interrupts a turn, the message stays in front, and its turn comes afresh when the queue returns. It also comes afresh when pixel changes move its words between pages while it shows.
+- A message of several pages whose turn comes with less than one pass of its lifetime left expires at that instant, even if it's alone. A message of one page uses whatever it has left. So a short lifetime in a long queue may get no turn at all.
+- A renewal with `share` at the same priority keeps a sharing message's place and any turn in progress. Any other renewal with `share` joins the back of its new queue, and one without it makes the message plain. If a renewal leaves a message on the sign, its pages keep turning, and any turn ends when the current pass does.
 
 **Markup.** Text has letters, which are shown as capitals, digits and `. , ! ? - / : ' & +`. `<` and `>` are arrows, and `_` is a space that's never broken, as in `EXIT_12`. `[line]` and `[page]` force a break. These apply to the whole message:
 
@@ -80,10 +113,12 @@ NOTES.md has the finer rules.
 
 ## How sure it is
 **Proved**
-- **What shows.** `VIEW` names the unexpired message with the highest priority among those that have a layout, and of equals the one activated last. It names none only if there's none, or the sign is overheated. `STATUS` says `showing` of that message and no other.
-- **Time.** Whatever is done to the sign, each message's `shown_ms` grows by exactly the milliseconds in which it was that message. So it survives renewals, cancellation, expiry and failed pixels, and only deleting the message resets it. No millisecond counts for two messages.
-- **Activations.** One is accepted exactly when the message is stored, the search finds a layout, the schedule has room, and the message has one page or a lifetime of at least one pass. It's refused as `too_short`, with the length of a pass, exactly when time is all that it lacks. A refused one changes nothing. An accepted one keeps its priority and lifetime until it's renewed, is canceled or expires. Its layout is always what the search would find now.
-- **Time for every page.** An accepted lifetime is long enough to reach each page, from whichever is up, if the pages turn on time. That they do is only tested.
+- **What shows.** `VIEW` names the unexpired message with the highest priority among those that have a layout, and of equals the plain one that was activated last, or else the front of the queue. It names none only if there's none, or the sign is overheated. `STATUS` says `showing` of that message and no other.
+- **Time.** Whatever is done to the sign, each message's `shown_ms` grows by exactly the milliseconds in which it was that message. So it survives renewals, cancellation, expiry and failed pixels, and only deleting the message resets it. No millisecond counts for two messages, and waiting never counts.
+- **Long steps.** Moving the schedule forward by any amount gives the same times, passes, queue order and expiries as taking the turns one millisecond at a time.
+- **Turns.** While time passes, no message finishes two turns as another stays legible in its queue and finishes none. A newcomer joins the back. A sharing message of several pages that's showing always has the lifetime to finish its pass, and it does finish unless a request comes first.
+- **Activations.** One is accepted exactly when the message is stored, the search finds a layout, the schedule has room, and the message has one page or a lifetime of at least one pass. It's refused as `too_short`, with the length of a pass, exactly when time is all that it lacks. A refused one changes nothing. An accepted one keeps its priority and lifetime until it's renewed, is canceled or expires. It expires early only if it's sharing, has several pages and has less than one pass left. Its layout is always what the search would find now.
+- **Time for every page.** An accepted lifetime is long enough to reach each page, from whichever is up, if the message stays up and its pages turn on time. That they do is only tested.
 - **Pixels.** `VIEW`'s picture is the page that it names. A stuck pixel is lit, a dead one is dark, and any other is lit exactly when it's part of a character. With no message only stuck pixels are lit, and an overheated sign has none lit.
 - **The check below** passes exactly the layouts that keep its rule, including the rule for legibility above, with both readings and the borders. Every layout that's previewed or active passes it on the pixels as they are now.
 - **Brightness.** It's 0 from 85 °C until the sign has cooled to 75 °C, and otherwise within the heat limit. It's at least 10% unless the sign is overheated, and more daylight or less heat never dims a lit sign.
@@ -97,8 +132,9 @@ These proofs cover the sign's own operations, and not the code that reads a requ
 - That a message is refused only if no layout exists, which refusal it gets, which font it gets, that it takes the fewest pages in that font, and where its lines break. These are compared with an exhaustive search on small boards, with forced breaks, and with whole rows and columns failing.
 - Which place a line shifts to. The same search confirms that no other has fewer wrong pixels, or as few and is nearer to the aligned place.
 - That failed pixels beyond the borders neither move nor refuse text, and that damage which leaves a layout legible changes neither its font nor its breaks. These start from boards that don't yet have both dead and stuck pixels.
-- Which page is up, when a message starts again, `passes`, `remaining_ms` and the states other than `showing`. These are compared with a model of a passerby, who reads the pixels in `VIEW`'s replies while failed ones move words between pages.
+- Which page is up, when a message starts again, `passes`, `remaining_ms`, `place`, `LIST`, what a renewal does to a queue, and the states other than `showing`. These are compared with a model of a passerby, who reads the pixels in `VIEW`'s replies while failed ones move words between pages.
+- That turns stay fair across requests, and that a message joining a queue, or being canceled, doesn't cut another's turn short. These are found by watching drawn requests.
 - That an accepted message which stays on the sign shows each of several pages for its full time, and that `too_short` names the shortest lifetime that would. These are found by watching drawn messages, both new and renewed.
 - The brightness for each level of daylight.
 
-Requests run one at a time, and `PIXELS` lays out every active message again. The slowest case that we tried took about a second, with 64 long messages on the largest board and 1,000 dead pixels.
+Requests run one at a time, and `PIXELS` lays out every active message again. The slowest case that we tried took about a second, with 64 long messages on the largest board and 1,000 dead pixels. An `ADVANCE` of a billion seconds with 64 sharing messages of different lifetimes took about 15 ms.
