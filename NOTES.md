@@ -1,7 +1,7 @@
 # Notes
 
 ## Open questions
-- One `PIXELS` can make a message illegible during its turn, and also make a higher rank legible. The first would send it to the back, and the second would keep it in front. For now it stays in front, and goes to the back only if it's still illegible when its queue returns.
+- Should `UPDATE` be refused when the lifetime that's left is too short for the new words? The ticket lists no such refusal, but accepting them would silently drop pages, against rules 2, 8 and 11, and rule 14 forbids adding time. So for now it's `too_short`, even if the message is hidden or waiting. That takes several pages and less than one pass left, and then it's still accepted if the pass goes on and each page whose words change would come up.
 
 ## Rules that must always hold
 1. Failed pixels in a character, or touching its cell, never leave it looking as much like a different one.
@@ -16,6 +16,9 @@
 10. Turns are fair: no message finishes two turns while another stays legible in the same queue and finishes none.
 11. A sharing message of several pages is never cut off partway through a pass by its own lifetime, or by another message joining or leaving its queue.
 12. One long `ADVANCE` gives the same answers as many short ones.
+13. Once an update is accepted, the sign never shows the old words for that name.
+14. An update is never an activation: it doesn't lengthen a lifetime, or move a message up or down among the others.
+15. A refused update changes nothing.
 
 ## Other rules
 - Nearness is the number of pixels that differ, among the characters of one font, including the space.
@@ -26,12 +29,14 @@
 - Repeated breaks count as the strongest of them, and one at either end is ignored. If a setting is repeated, the last one applies.
 - Any tag ends a word, as a space does. Several spaces count as one, and `GET` returns them as one.
 - `STORE` checks only the markup. Whether the message fits is settled by `PREVIEW` and `ACTIVATE`.
-- A stored message can't be changed, and an active one can't be deleted. Its times add up over all of its activations.
+- Only `UPDATE` changes a stored message, and an active one can't be deleted. Its times add up over all of its activations and updates.
 - Of two plain messages with the same priority, the one that was activated last shows.
 - A lifetime runs while its message is hidden or waiting. Time counts as shown while heat dims the sign, as long as it's lit.
 - Activating an active message replaces its priority and lifetime, and without `share` it counts as the latest activation. Canceling one that isn't active does nothing.
 - An active message that becomes illegible gives way to the next, and returns if it's repaired within its lifetime. Until then it can't be renewed.
-- A message starts from its first page whenever it comes onto the sign, or failed pixels move its words to other pages.
+- A message starts from its first page whenever it comes onto the sign, failed pixels move its words to other pages, or an update changes its number of pages or its seconds for each.
+- If an update makes a message legible in a queue that had nothing legible, its turn comes as after a repair, so the illegible ones ahead of it go to the back.
+- If one `PIXELS` makes a message illegible during its turn, and a higher rank legible, the message stays in front. It goes to the back only if it's still illegible when its queue returns.
 - A message that expires just as its turn comes never takes the sign, so it doesn't interrupt the one that's there.
 - Lifetimes that end at an instant do so before that instant's turn comes.
 - A message that's renewed out of a queue and into a higher rank interrupts that queue's turn, as any higher rank does.
