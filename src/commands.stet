@@ -11,6 +11,10 @@ pub fn run(edit sign: Sign, command: Command) -> Text {
       sign.store(name, message)
       "OK"
     }
+    :update(name, message) => {
+      sign.update(name, message)
+      "OK {describe(sign.status(name))}"
+    }
     :get(name) => "OK {sign.message(name).markup}"
     :delete(name) => {
       sign.delete(name)

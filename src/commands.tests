@@ -2,6 +2,7 @@ import ./board { Board }
 
 const request_forms: List<Text> = [
   "STORE m ?",
+  "UPDATE m ?",
   "GET ?",
   "DELETE ?",
   "PREVIEW ?",

@@ -488,6 +488,113 @@ test "a billion seconds of turns are counted exactly" {
   })
 }
 
+// ## Updates
+
+// `a` has just taken its turn of 2 seconds, and `t` waits for one of 4.
+fn with_two_sharing(scenario: fn()) {
+  with_two_pages(() => {
+    set_up(["STORE a DOWNTOWN 12 MIN", "ACTIVATE a 10 600 share", "ACTIVATE t 10 600 share"])
+    scenario()
+  })
+}
+
+// Whether VIEW has the pixels of the page that PREVIEW gives for `name`, which has these words.
+fn reads(name: Str, page: Int, words: Str) -> Bool {
+  (_, pixels) = ask("VIEW").cut('\n')
+  ask("PREVIEW {name}")
+    .replace(" | ", " ")
+    .contains("page {page}: {words}\n{pixels else return false}")
+}
+
+test "new words show at once, and the turn ends when it would have" {
+  with_two_sharing(() => {
+    set_up(["ADVANCE 1500"])
+    expect ask("UPDATE a DOWNTOWN 14 MIN")
+      == "OK showing shown_ms=1500 passes=0 priority=10 remaining_ms=598500 place=1"
+    expect ask("GET a") == "OK DOWNTOWN 14 MIN" and reads("a", 1, "DOWNTOWN 14 MIN")
+    set_up(["ADVANCE 500"])
+    expect ask("STATUS a")
+      == "OK waiting shown_ms=2000 passes=1 priority=10 remaining_ms=598000 place=2"
+  })
+}
+
+test "with the same pages and seconds, an updated message's pages keep turning" {
+  with_two_sharing(() => {
+    set_up(["ADVANCE 5000", "UPDATE t ROAD CLOSED [page] TO BUSES"])
+    expect viewed() == "t 2/2" and reads("t", 2, "TO BUSES")
+    set_up(["ADVANCE 1000"])
+    expect viewed() == "a 1/1"
+    expect ask("STATUS t")
+      == "OK waiting shown_ms=4000 passes=1 priority=10 remaining_ms=594000 place=2"
+  })
+}
+
+test "with other pages or seconds, an updated message's turn comes afresh" {
+  (markup, expected) = each(
+    ("ROAD CLOSED [page] TO TRUCKS [page] USE EXIT_12", "t 1/3"),
+    ("[seconds=3] ROAD CLOSED [page] TO TRUCKS", "t 1/2"),
+  )
+  with_two_sharing(() => {
+    set_up(["ADVANCE 5000", "UPDATE t {markup}"])
+    expect viewed() == expected
+    set_up(["ADVANCE 6000"])
+    expect ask("STATUS t")
+      == "OK waiting shown_ms=9000 passes=1 priority=10 remaining_ms=589000 place=2"
+  })
+}
+
+test "a refused update changes nothing" {
+  with_two_sharing(() => {
+    before = [ask("VIEW"), ask("LIST")]
+    expect refusal("UPDATE z ICE") == "no_such_message"
+    expect ask("UPDATE a") == "ERR bad_argument expected UPDATE name markup"
+    expect refusal("UPDATE a/b 50%") == "bad_argument"
+    for name in ["a", "z"] { expect refusal("UPDATE {name} 50%") == "bad_markup" }
+    expect refusal("UPDATE a [font=large] TRANSPORTATION") == "too_wide"
+    expect refusal("UPDATE a {"A [page] ".repeat(7)}") == "too_long"
+    expect refusal("STORE a ICE") == "name_taken"
+    expect ask("GET a") == "OK DOWNTOWN 12 MIN" and [ask("VIEW"), ask("LIST")] == before
+  })
+}
+
+test "a message that isn't active may be given words that don't fit" {
+  with_two_sharing(() => {
+    set_up(["CANCEL t"])
+    expect ask("UPDATE t [font=large] TRANSPORTATION") == "OK canceled shown_ms=0 passes=0"
+    expect refusal("ACTIVATE t 10 600") == "too_wide"
+  })
+}
+
+test "an updated message keeps its rank among equals" {
+  with_two_sharing(() => {
+    set_up(["ACTIVATE a 10 600", "ACTIVATE t 10 600"])
+    expect ask("UPDATE a ICE") == "OK hidden shown_ms=0 passes=0 priority=10 remaining_ms=600000"
+    expect viewed() == "t 1/2"
+    set_up(["CANCEL t"])
+    expect viewed() == "a 1/1" and reads("a", 1, "ICE")
+  })
+}
+
+test "illegible words are refused, and legible ones bring a message back" {
+  with_two_sharing(() => {
+    set_up(["UPDATE t [font=large] EXIT", "PIXELS dead 0 7 96 21"])
+    expect ask("STATUS t")
+      == "OK illegible shown_ms=0 passes=0 priority=10 remaining_ms=600000 place=2"
+    expect refusal("UPDATE a [font=large] EXIT") == "illegible" and state("a") == "showing"
+    expect ask("UPDATE t EXIT")
+      == "OK waiting shown_ms=0 passes=0 priority=10 remaining_ms=600000 place=2"
+  })
+}
+
+test "in a queue with nothing legible, an updated message gets its turn as after a repair" {
+  with_two_sharing(() => {
+    set_up(["UPDATE a [font=large] ICE", "UPDATE t [font=large] EXIT", "PIXELS dead 0 7 96 21"])
+    expect listed() == "a illegible, t illegible"
+    set_up(["UPDATE t EXIT"])
+    expect listed() == "t showing, a illegible"
+  })
+}
+
 // ## Failed pixels
 
 test "a message that becomes illegible gives way, and returns after a repair" {

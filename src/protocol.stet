@@ -9,6 +9,7 @@ import ./sign { LifetimeSeconds }
 
 pub type Command =
   | store(name: Name, message: Message)
+  | update(name: Name, message: Message)
   | get(name: Name)
   | delete(name: Name)
   | preview(name: Name)
@@ -26,6 +27,7 @@ pub type Command =
 
 table usage(verb: Str) -> Str? {
   "STORE"       => "STORE name markup"
+  "UPDATE"      => "UPDATE name markup"
   "GET"         => "GET name"
   "DELETE"      => "DELETE name"
   "PREVIEW"     => "PREVIEW name"
@@ -48,6 +50,7 @@ pub fn parse(line: [u8]) -> Command {
   words = text.words().list()
   match words[..] {
     ["STORE", name, _, ..] => :store(parse_name(name), markup.parse(words[2..].join(" ")))
+    ["UPDATE", name, _, ..] => :update(parse_name(name), markup.parse(words[2..].join(" ")))
     ["GET", name] => :get(parse_name(name))
     ["DELETE", name] => :delete(parse_name(name))
     ["PREVIEW", name] => :preview(parse_name(name))

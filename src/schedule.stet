@@ -51,6 +51,11 @@ fn Activation.has_time_for_turn(self, now: Int) -> Bool {
   @layout?.pages.size == 1 or @pass_ms() - @into_pass_ms <= @expires_at - now
 }
 
+// Whether new words would turn their pages just when the old ones do.
+fn Activation.keeps_pace(self, message: Message, layout: Layout) -> Bool {
+  @layout?.pages.size == layout.pages.size and @message.page_seconds == message.page_seconds
+}
+
 pub fn Activation.is_in_queue(self, priority: Priority) -> Bool {
   @is_sharing and @priority == priority
 }
@@ -176,6 +181,14 @@ fn Schedule.back_of_queue(self, priority: Priority) -> Size? {
 // Changes a lifetime, and leaves the message where it is.
 pub fn Schedule.set_expiry(edit self, index: Size, expires_at: Int) {
   @activations[index].expires_at = expires_at
+}
+
+// Changes a message's words, and leaves it where it is. It starts again unless they keep its pace.
+pub fn Schedule.reword(edit self, index: Size, message: Message, layout: Layout) {
+  edit activation = @activations[index]
+  if not activation.keeps_pace(message, layout) { activation.into_pass_ms = 0 }
+  activation.message = message
+  activation.layout = layout
 }
 
 pub fn Schedule.remove(edit self, index: Size) -> Activation { @activations.remove(index) }

@@ -78,7 +78,7 @@ pub fn Sign.visit_tables(edit self, edit visitor: Visitor) { @messages.visit(edi
 
 // ## Stored messages
 
-// A name keeps its message until it's deleted, so that its time on the sign is that message's.
+// A name that's in use is refused, so that only `update` changes a message's words.
 // Storing the same one again is a harmless retry.
 pub fn Sign.store(edit self, name: Name, message: Message) {
   if @messages.get(name) is some(stored) {
@@ -112,8 +112,30 @@ pub fn Sign.preview(self, name: Name) -> Layout {
     @messages.get(name) is some(stored) and result.conveys(stored.message, @survey.board)
   }
 
-  message = @message(name)
+  @lay_out(@message(name))
+}
+
+fn Sign.lay_out(self, message: Message) -> Layout {
   typesetting.lay_out(message, @survey.value) else fail typesetting.refusal(message, @board())
+}
+
+// Replaces a message's words, and keeps its times and any activation.
+pub fn Sign.update(edit self, name: Name, message: Message) {
+  if not @messages.has(name) { fail Rejection.no_such_message }
+  index = @schedule.find(name) else {
+    @messages.at_to_edit(name).message = message
+    return
+  }
+
+  layout = @lay_out(message)
+  was_illegible = @schedule.activations[index].layout is none
+  @messages.at_to_edit(name).message = message
+  @schedule.reword(index, message, layout)
+
+  // Only a message that has become legible can change who has the sign.
+  if was_illegible {
+    catch_up(edit @schedule, edit @messages, @schedule.now, is_lit: not @sensors.is_overheated)
+  }
 }
 
 // ## Active messages
