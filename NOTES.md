@@ -2,6 +2,7 @@
 
 ## Open questions
 - Should `UPDATE` be refused when the lifetime that's left is too short for the new words? The ticket lists no such refusal, but accepting them would silently drop pages, against rules 2, 8 and 11, and rule 14 forbids adding time. So for now it's `too_short`, even if the message is hidden or waiting. That takes several pages and less than one pass left, and then it's still accepted if the pass goes on and each page whose words change would come up.
+- A sharing message with a whole pass left may be updated on its second page, and then expire early instead of getting another turn, so that its new first page never shows. Rule 9 forbids `too_short` there, and the ticket says that its pass goes on, so for now it's accepted. Should its turn come afresh instead?
 
 ## Rules that must always hold
 1. Failed pixels in a character, or touching its cell, never leave it looking as much like a different one.

@@ -595,6 +595,63 @@ test "in a queue with nothing legible, an updated message gets its turn as after
   })
 }
 
+test "words that start afresh need one pass of the lifetime that's left" {
+  option = each("", " share")
+  with_two_pages(() => {
+    set_up(["STORE i ICE", "ACTIVATE i 10 5{option}", "ADVANCE 1000"])
+    set_up(["UPDATE i ICE [page] GO SLOW", "UPDATE i ICE", "ADVANCE 1"])
+    before = [ask("VIEW"), ask("LIST")]
+    expect ask("UPDATE i ICE [page] GO SLOW") == "ERR too_short needs 4 seconds"
+    expect ask("GET i") == "OK ICE" and [ask("VIEW"), ask("LIST")] == before
+    expect ask("UPDATE i [seconds=60] FOG").starts_with("OK showing ")
+  })
+}
+
+test "new words need their time even if the message is off the sign" {
+  cause = each("ACTIVATE t 200 60", "TEMPERATURE 90", "PIXELS dead 0 7 96 21")
+  with_two_pages(() => {
+    set_up(["STORE i [font=large] ICE", "ACTIVATE i 10 3", cause])
+    expect ask("UPDATE i ICE [page] GO SLOW") == "ERR too_short needs 4 seconds"
+    expect refusal("UPDATE i ICE [page] [font=large] TRANSPORTATION") == "too_wide"
+  })
+}
+
+test "in its last pass, a message can't change a page that won't come up again" {
+  activation = each("ACTIVATE t 10 4", "ACTIVATE t 10 6 share")
+  with_two_pages(() => {
+    set_up([activation, "ADVANCE 3000"])
+    expect ask("UPDATE t ROAD OPEN [page] TO BUSES") == "ERR too_short needs 4 seconds"
+    set_up(["UPDATE t ROAD CLOSED [page] TO BUSES"])
+    expect viewed() == "t 2/2" and reads("t", 2, "TO BUSES")
+  })
+}
+
+test "with less than a pass left, a plain message can change a page that does come up again" {
+  with_two_pages(() => {
+    set_up(["ACTIVATE t 10 6", "ADVANCE 3000", "UPDATE t ROAD OPEN [page] TO BUSES"])
+    set_up(["ADVANCE 1000"])
+    expect reads("t", 1, "ROAD OPEN")
+    expect ask("UPDATE t ROAD OPEN [page] TO CARS") == "ERR too_short needs 4 seconds"
+  })
+}
+
+test "with a whole pass left an update is accepted, though the turn in progress may be the last" {
+  with_two_pages(() => {
+    set_up(["ACTIVATE t 10 7 share", "ADVANCE 3000", "UPDATE t ROAD OPEN [page] TO TRUCKS"])
+    expect viewed() == "t 2/2"
+    set_up(["ADVANCE 1000"])
+    expect ask("STATUS t") == "OK expired shown_ms=4000 passes=1"
+  })
+}
+
+test "a waiting message that won't get another turn can't change its pages" {
+  with_a_queue(() => {
+    set_up(["ACTIVATE t 10 4 share", "ADVANCE 1"])
+    expect ask("UPDATE t ROAD OPEN [page] TO TRUCKS") == "ERR too_short needs 4 seconds"
+    expect ask("UPDATE t ROAD CLOSED [page] TO TRUCKS").starts_with("OK waiting ")
+  })
+}
+
 // ## Failed pixels
 
 test "a message that becomes illegible gives way, and returns after a repair" {

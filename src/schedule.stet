@@ -56,6 +56,38 @@ fn Activation.keeps_pace(self, message: Message, layout: Layout) -> Bool {
   @layout?.pages.size == layout.pages.size and @message.page_seconds == message.page_seconds
 }
 
+// Whether its lifetime would cut none of these new words off. With less than a pass left, several
+// pages have to keep its pace, and any that changes has to be still to come.
+pub fn Activation.has_time_for_words(self, message: Message, layout: Layout, now: Int) -> Bool {
+  page_count = layout.pages.size
+  if page_count == 1 or page_count * message.page_seconds * 1000 <= @expires_at - now {
+    return true
+  }
+
+  earlier = @layout else return false
+  if not @keeps_pace(message, layout) { return false }
+  for index, page in layout.pages {
+    if page.words() != earlier.pages[index].words() and not @comes_to_page(index, now) {
+      return false
+    }
+  }
+
+  true
+}
+
+// Whether a page is up or would come up in time, when it has several and less than a pass left.
+fn Activation.comes_to_page(self, index: Int, now: Int) -> Bool {
+  is_up = index == @into_pass_ms / @page_ms()
+  wait_ms = if is_up { 0 } else { (index * @page_ms() - @into_pass_ms).floor_mod(@pass_ms()) }
+
+  // A sharing message may finish the turn that it's in, but won't get another.
+  if @is_sharing {
+    return @has_time_for_turn(now) and wait_ms < @pass_ms() - @into_pass_ms
+  }
+
+  wait_ms < @expires_at - now
+}
+
 pub fn Activation.is_in_queue(self, priority: Priority) -> Bool {
   @is_sharing and @priority == priority
 }

@@ -128,7 +128,12 @@ pub fn Sign.update(edit self, name: Name, message: Message) {
   }
 
   layout = @lay_out(message)
-  was_illegible = @schedule.activations[index].layout is none
+  activation = @schedule.activations[index]
+  if not activation.has_time_for_words(message, layout, @schedule.now) {
+    fail Rejection.too_short(layout.pages.size * message.page_seconds)
+  }
+
+  was_illegible = activation.layout is none
   @messages.at_to_edit(name).message = message
   @schedule.reword(index, message, layout)
 

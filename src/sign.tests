@@ -454,6 +454,69 @@ test "an accepted lifetime shows every page, and a refusal names the shortest th
   expect is_read_in(sign, needed, page_seconds) and not is_read_in(sign, needed - 1, page_seconds)
 }
 
+// Its pages have one letter each, which is a `B` where `is_b` says so and otherwise an `A`.
+data Wording { page_count: Level, is_b: [Bool; 3], page_seconds: Level }
+
+fn Wording.pages(self) -> List<Text> {
+  @is_b[..@page_count].map(is_b => if is_b { "B" } else { "A" })
+}
+
+fn Wording.markup(self) -> Text { "[seconds={@page_seconds}] {@pages().join(" [page] ")}" }
+
+// Watches `m` for up to this long. Returns the number and the words of each page that was up.
+fn watch_pages(edit sign: Sign, ticks: Int) -> List<(Int, Text)> {
+  var seen = List<(Int, Text)>()
+  for _ in 0..ticks {
+    caption = sign.view().caption else break
+    page = sign.preview("m").pages[caption.page_number - 1]
+    expect sign.view().picture == page.picture(:small, sign.board())
+    seen.push_unique((caption.page_number, page.words().join(" ")))
+    sign.skip(tick_ms)
+  }
+
+  seen
+}
+
+test "however a message is updated, each page of its last accepted words is seen" (
+  first: Wording,
+  lifetime: Seconds,
+  is_sharing: Bool,
+  updates: List<(Ticks, Wording, Bool)>,
+) {
+  var sign = Sign(Board(board_width, board_height)), latest = first
+  tell(edit sign, "STORE m {first.markup()}")
+  one_pass = first.page_count * first.page_seconds
+  tell(edit sign, "ACTIVATE m 1 {one_pass + lifetime - 1}{if is_sharing { " share" } else { "" }}")
+  var seen = List<(Int, Text)>(), pages_behind = 0, passes_then = 0
+  for (ticks, drawn, keeps_pace) in updates {
+    seen.append(watch_pages(edit sign, ticks))
+    left_ms = sign.status("m").lease?.remaining_ms else break
+    wording = if keeps_pace { Wording { ..latest, is_b: drawn.is_b } } else { drawn }
+    needed = wording.page_count * wording.page_seconds
+    reply = ask(edit sign, "UPDATE m {wording.markup()}")
+    if not reply.starts_with("OK showing ") {
+      expect reply == "ERR too_short needs {needed} seconds"
+      expect wording.page_count > 1 and left_ms < needed * 1000
+      continue
+    }
+
+    latest = wording
+    if left_ms >= needed * 1000 or wording.page_count == 1 {
+      pages_behind = (sign.view().caption else panic("it isn't showing")).page_number - 1
+      passes_then = sign.status("m").tally.passes
+    }
+  }
+
+  seen.append(watch_pages(edit sign, 100))
+
+  // An update with a whole pass left is never refused. A sharing message may then expire early, as
+  // its turn ends, and not return to the pages that were behind it.
+  had_no_more_turns = is_sharing and sign.status("m").tally.passes == passes_then + 1
+  for index, words in latest.pages() {
+    expect seen.has((index + 1, words)) or (had_no_more_turns and index < pages_behind)
+  }
+}
+
 // ## What turns must never do
 // This knows nothing of a queue's order. It only reads each message's status, before and after.
 
