@@ -9,22 +9,37 @@ import ./protocol
 const board_width = 14
 const board_height = 5
 
-table Letter | markup: Str                  | ticks_per_page: Int {
-  a          | "[seconds=1] A N"            | 4
-  b          | "[seconds=2] M [page] U"     | 8
-  c          | "[seconds=1] D C H [page] C" | 4
+// Each of these is the name of a message.
+table Letter | first_script: Script {
+  a          | :an
+  b          | :mu
+  c          | :dchc
+}
+
+// `mn` keeps the pace of `mu`, and `un` that of `an` on a narrow board. A pass of `u` is as long as
+// one of `un`, but it has fewer pages.
+table Script | markup: Str                  | ticks_per_page: Int {
+  an         | "[seconds=1] A N"            | 4
+  mu         | "[seconds=2] M [page] U"     | 8
+  dchc       | "[seconds=1] D C H [page] C" | 4
+  mn         | "[seconds=2] M [page] N"     | 8
+  un         | "[seconds=1] U [page] N"     | 4
+  u          | "[seconds=2] U"              | 8
 }
 
 // The left of the board can die, which leaves room for one character. Stuck pixels at the right can
 // close the mouth of a C there. The other letters have those pixels lit anyway.
-table pages(letter: Letter, is_narrow: Bool, has_stuck: Bool) -> Str? {
-  :a | false | _     => "A N"
-  :a | true  | _     => "A/N"
-  :b | _     | _     => "M/U"
-  :c | false | false => "D C/H/C"
-  :c | false | true  => "D/C H/C"
-  :c | true  | false => "D/C/H/C"
-  :c | true  | true  => none
+table pages(script: Script, is_narrow: Bool, has_stuck: Bool) -> Str? {
+  :an   | false | _     => "A N"
+  :an   | true  | _     => "A/N"
+  :mu   | _     | _     => "M/U"
+  :dchc | false | false => "D C/H/C"
+  :dchc | false | true  => "D/C H/C"
+  :dchc | true  | false => "D/C/H/C"
+  :dchc | true  | true  => none
+  :mn   | _     | _     => "M/N"
+  :un   | _     | _     => "U/N"
+  :u    | _     | _     => "U"
 }
 
 const left_side: Area = Area { x: 0, y: 0, width: 10, height: 5 }
@@ -46,6 +61,7 @@ type Step =
   | share(Letter, Level, Seconds)
   | cancel(Letter)
   | store_afresh(Letter)
+  | update(Letter, Script)
   | wait(Ticks)
   | weather(Weather)
   | toggle_left_side
@@ -56,14 +72,15 @@ const tick_ms = 250
 data Request { letter: Letter, priority: Int, ticks_left: Int, is_sharing: Bool }
 
 // A message that's on the sign, with the words of each of its pages.
-data Sight { letter: Letter, pages: List<Text> }
+data Sight { letter: Letter, pages: List<Text>, ticks_per_page: Int }
 
-fn Sight.pass_ticks(self) -> Int { @pages.size * @letter.ticks_per_page }
+fn Sight.pass_ticks(self) -> Int { @pages.size * @ticks_per_page }
 
 type Model {
   // The plain ones come first, from the newest, and then the sharing ones, from the front.
   requests: List<Request> = [],
 
+  scripts: List<Script> = Letter.all.map(letter => letter.first_script),
   weather: Weather = :cool,
   is_hot: Bool = false,
   is_narrow: Bool = false,
@@ -75,8 +92,13 @@ type Model {
 }
 
 fn Model.sight(self, letter: Letter) -> Sight? {
-  texts = try pages(letter, @is_narrow, @has_stuck)
-  Sight { letter, pages: texts.split('/').map(text => copy text) }
+  script = @scripts[Int(letter)]
+  texts = try pages(script, @is_narrow, @has_stuck)
+  Sight {
+    letter,
+    pages: texts.split('/').map(text => copy text),
+    ticks_per_page: script.ticks_per_page,
+  }
 }
 
 fn Model.request(self, letter: Letter) -> Request? {
@@ -161,6 +183,48 @@ fn Model.tick(edit self) {
   @look()
 }
 
+// Returns the pages that an active message would still show, if it had a cool sign to itself.
+fn pages_to_come(take model: Model, letter: Letter) -> Set<Int> {
+  model.requests.retain(request => request.letter == letter)
+  model.is_hot = false
+  model.look()
+  var seen = Set<Int>()
+  while model.watched is some(sight) {
+    seen.add(model.watched_ticks / sight.ticks_per_page % sight.pages.size)
+    model.tick()
+  }
+
+  seen
+}
+
+// Returns how the reply begins if it's a refusal.
+fn Model.update(edit self, letter: Letter, script: Script) -> Text? {
+  var updated = copy self
+  updated.scripts[Int(letter)] = script
+  if @request(letter) is some(request) {
+    after = updated.sight(letter) else return "ERR illegible "
+    before = @sight(letter) else Sight { letter, pages: [], ticks_per_page: 0 }
+    goes_on =
+      before.pages.size == after.pages.size and before.ticks_per_page == after.ticks_per_page
+    if after.pages.size > 1 and request.ticks_left < after.pass_ticks() {
+      too_short = "ERR too_short needs {after.pass_ticks() / 4} seconds"
+      if not goes_on { return too_short }
+      to_come = pages_to_come(self, letter)
+      for index, words in after.pages {
+        if words != before.pages[index] and not to_come.has(index) { return too_short }
+      }
+    }
+
+    if @watched == before {
+      updated.watched = if goes_on { after } else { none }
+    }
+  }
+
+  self = updated
+  @look()
+  none
+}
+
 fn Model.state(self, request: Request) -> State {
   if @sight(request.letter) is none { return :illegible }
   if @watched?.letter == request.letter { return :showing }
@@ -205,8 +269,8 @@ fn expect_view(edit sign: Sign, model: Model) {
   reply = ask(edit sign, "VIEW").lines()
   (heading, rows) = (reply[0], reply[1..].map(row => copy row))
   ending = "brightness={if model.weather is :warm { 40 } else { 100 }} lines=5"
-  if model.watched is some(Sight { letter, pages: texts }) {
-    page = model.watched_ticks / letter.ticks_per_page % texts.size
+  if model.watched is some(Sight { letter, pages: texts, ticks_per_page }) {
+    page = model.watched_ticks / ticks_per_page % texts.size
     expect heading == "OK showing name={letter.name} page={page + 1}/{texts.size} {ending}"
 
     // The words may be anywhere that has them whole, and on pixels that aren't dead.
@@ -267,11 +331,21 @@ fn take_step(edit sign: Sign, edit model: Model, step: Step) {
         expect reply == "OK"
         model.tallies[Int(letter)] = Tally {}
         model.endings[Int(letter)] = :stored
+        model.scripts[Int(letter)] = letter.first_script
       } else {
         expect reply.starts_with("ERR active ")
       }
 
-      tell(edit sign, "STORE {letter.name} {letter.markup}")
+      tell(edit sign, "STORE {letter.name} {model.scripts[Int(letter)].markup}")
+    }
+    :update(letter, script) => {
+      reply = ask(edit sign, "UPDATE {letter.name} {script.markup}")
+      match model.update(letter, script) {
+        some(refusal) => expect reply.starts_with(refusal)
+        none => expect reply == model.status(letter)
+      }
+
+      expect ask(edit sign, "GET {letter.name}") == "OK {model.scripts[Int(letter)].markup}"
     }
     :wait(ticks) => {
       // A copy of the sign is looked at all along, while the sign itself takes one long step.
@@ -304,7 +378,9 @@ fn take_step(edit sign: Sign, edit model: Model, step: Step) {
 
 fn watch(steps: [Step]) {
   var sign = Sign(Board(board_width, board_height)), model = Model {}
-  for letter in Letter.all { tell(edit sign, "STORE {letter.name} {letter.markup}") }
+  for letter in Letter.all {
+    tell(edit sign, "STORE {letter.name} {letter.first_script.markup}")
+  }
 
   for step in steps {
     take_step(edit sign, edit model, step)
@@ -330,7 +406,7 @@ test "whatever happens to a message on its second page, the passerby agrees" {
     :cancel(rival),
   ]
 
-  start: List<Step> = [:activate(letter, 2, 9), :wait(letter.ticks_per_page + 1)]
+  start: List<Step> = [:activate(letter, 2, 9), :wait(letter.first_script.ticks_per_page + 1)]
   watch(start + [each(events), each(events), each(events), :wait(12), :wait(12)])
 }
 
@@ -358,9 +434,33 @@ test "whatever happens to a queue during a turn, the passerby agrees" {
     :share(front, 2, 9),
     :share(second, 2, 9),
     :share(back, 2, 9),
-    :wait(front.ticks_per_page + 1),
+    :wait(front.first_script.ticks_per_page + 1),
   ]
   watch(start + [each(events), each(events), :weather(:cool), :wait(3), :toggle_mouth, :wait(16)])
+}
+
+// Drawn steps seldom update a message partway through a pass, or with little of its lifetime left.
+test "whichever words replace whichever, at whatever point, the passerby agrees" {
+  start: List<Step> = [
+    :update(:a, each(Script.all)),
+    each(Step.activate(:a, 2, 5), :share(:a, 2, 5)),
+    :share(:b, 2, 9),
+    :wait(each(3, 5, 9, 13, 16)),
+  ]
+  event = each(Step.wait(0), :toggle_left_side, :weather(:hot))
+  watch(start + [event, :update(:a, each(Script.all)), :weather(:cool), :wait(16)])
+}
+
+test "whichever words an illegible message gets, the passerby agrees" {
+  start: List<Step> = [
+    :update(:b, each(Script.mu, :dchc)),
+    :share(:b, 2, 9),
+    each(Step.activate(:c, 2, 5), :share(:c, 1, 5), :share(:c, 2, 5), :share(:c, 3, 5)),
+    :wait(each(1, 5, 9)),
+    :toggle_left_side,
+    :toggle_mouth,
+  ]
+  watch(start + [:update(:c, each(Script.all)), :toggle_mouth, :wait(16)])
 }
 
 test "a message that's hidden for less than a millisecond still starts again" {
@@ -523,6 +623,7 @@ test "however a message is updated, each page of its last accepted words is seen
 type Hazard =
   | join(Letter, Lifetime)
   | leave(Letter)
+  | update(Letter, Script)
   | wait(Ticks)
   | outrank(Seconds)
   | heat(Bool)
@@ -574,7 +675,7 @@ test "turns are fair, and neither time nor the rest of the queue cuts one short"
   var sign = Sign(Board(board_width, board_height)), auditor = Auditor {}
   tell(edit sign, "STORE urgent U")
   for letter in Letter.all {
-    tell(edit sign, "STORE {letter.name} {letter.markup}")
+    tell(edit sign, "STORE {letter.name} {letter.first_script.markup}")
     tell(edit sign, "ACTIVATE {letter.name} 1 19 share")
   }
 
@@ -584,6 +685,10 @@ test "turns are fair, and neither time nor the rest of the queue cuts one short"
         expect auditor.audit(edit sign, "ACTIVATE {letter.name} 1 {seconds} share") == []
       :leave(letter) =>
         expect auditor.audit(edit sign, "CANCEL {letter.name}").all(cut => cut == letter)
+      :update(letter, script) => {
+        request = "UPDATE {letter.name} {script.markup}"
+        expect auditor.audit(edit sign, request).all(cut => cut == letter)
+      }
       :wait(ticks) => for _ in 0..ticks {
         expect auditor.audit(edit sign, "ADVANCE {tick_ms}") == []
       }
