@@ -595,6 +595,41 @@ test "in a queue with nothing legible, an updated message gets its turn as after
   })
 }
 
+test "a travel time that's refreshed every 20 seconds for an hour gets all of its turns" {
+  with_two_pages(() => {
+    for number in 0..6 {
+      set_up(["STORE n{number} NOTICE [page] {number}", "ACTIVATE n{number} 10 7200 share"])
+    }
+
+    set_up(["STORE a DOWNTOWN 12 MIN", "ACTIVATE a 10 7200 share"])
+    for minutes in 0..180 { set_up(["ADVANCE 20000", "UPDATE a DOWNTOWN {minutes} MIN"]) }
+
+    // A round takes 26 seconds, and there's time for 138.
+    expect ask("STATUS a").starts_with("OK waiting shown_ms=276000 passes=138 ")
+  })
+}
+
+test "on a real clock, the time before an update is counted at the old pace" {
+  with_sign(() => {
+    set_up(["STORE m [seconds=10] ICE", "ACTIVATE m 10 60"])
+    wait(25s)
+    set_up(["UPDATE m [seconds=15] GO SLOW"])
+    expect viewed() == "m 1/2"
+    wait(60s)
+    expect ask("UPDATE m ICE") == "OK expired shown_ms=60000 passes=3"
+  })
+}
+
+test "when clients update one message at once, the sign shows the words that it stores" {
+  with_two_sharing(() => {
+    replies = simulate(only: [], () => tasks.map_index(3, i => send("c{i}", "UPDATE a LANE {i}")))
+    status = "OK showing shown_ms=0 passes=0 priority=10 remaining_ms=600000 place=1"
+    expect replies.all(reply => reply == status)
+    words = ask("GET a").trim_prefix("OK ")
+    expect words.starts_with("LANE ") and reads("a", 1, words)
+  })
+}
+
 test "words that start afresh need one pass of the lifetime that's left" {
   option = each("", " share")
   with_two_pages(() => {

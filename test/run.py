@@ -49,6 +49,7 @@ def many_clients_fill_the_memory():
         for number in range(10_000):
             clients[number % 100].ok(f"STORE m{number} " + "A " * 500)
         assert clients[0].ask("STORE extra A").startswith("ERR memory_full")
+        timed(clients[0], "UPDATE m9999 " + "B " * 500)
         clients[0].ok("DELETE m0")
         clients[1].ok("STORE extra A")
 
@@ -71,7 +72,7 @@ def timed(client, request):
     start = time.monotonic()
     client.ok(request)
     seconds = time.monotonic() - start
-    print(f"{seconds:6.3f} s  {request}")
+    print(f"{seconds:6.3f} s  {request[:60]}")
     return seconds
 
 
@@ -82,6 +83,7 @@ def a_full_queue_takes_turns_for_a_billion_seconds(markup_of):
             client.ok(f"STORE m{number} {markup_of(number)}")
             client.ok(f"ACTIVATE m{number} 10 {1_000_000_000 - number * 15_000_017} share")
         timed(client, "ACTIVATE m0 10 1000000000 share")
+        timed(client, f"UPDATE m63 {markup_of(62)}")
         timed(client, "LIST")
         assert [field(line, "place") for line in client.lines] == list(range(1, 65))
         assert timed(client, "ADVANCE 1000000000000") < 1
@@ -103,6 +105,7 @@ def the_largest_sign_lays_out_a_full_schedule(markup, kind, failed_pixels):
         one_pass = 2 * field(client.ok("PREVIEW m0"), "pages")
         assert client.ask(f"ACTIVATE m0 255 {one_pass - 1}") == f"ERR too_short needs {one_pass} seconds"
         timed(client, "ACTIVATE m0 1 1000000000")
+        timed(client, f"UPDATE m63 {markup.replace('M', 'W')}")
         timed(client, f"PIXELS {kind} 100 30")
         assert client.ok("VIEW").startswith("OK showing name=m63") and len(client.lines) == 64
         timed(client, "PIXELS stuck 0 0 256 64")
