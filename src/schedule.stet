@@ -77,8 +77,7 @@ pub fn Activation.has_time_for_words(self, message: Message, layout: Layout, now
 
 // Whether a page is up or would come up in time, when it has several and less than a pass left.
 fn Activation.comes_to_page(self, index: Int, now: Int) -> Bool {
-  is_up = index == @into_pass_ms / @page_ms()
-  wait_ms = if is_up { 0 } else { (index * @page_ms() - @into_pass_ms).floor_mod(@pass_ms()) }
+  wait_ms = @wait_for_page(index)
 
   // A sharing message may finish the turn that it's in, but won't get another.
   if @is_sharing {
@@ -86,6 +85,13 @@ fn Activation.comes_to_page(self, index: Int, now: Int) -> Bool {
   }
 
   wait_ms < @expires_at - now
+}
+
+// Returns how long it has to stay on the sign for a page to be up.
+fn Activation.wait_for_page(self, index: Int) -> Int {
+  starts_in_ms = index * @page_ms() - @into_pass_ms
+  has_gone_by = starts_in_ms + @page_ms() <= 0
+  if has_gone_by { starts_in_ms + @pass_ms() } else { max(starts_in_ms, 0) }
 }
 
 pub fn Activation.is_in_queue(self, priority: Priority) -> Bool {
@@ -217,6 +223,12 @@ pub fn Schedule.set_expiry(edit self, index: Size, expires_at: Int) {
 
 // Changes a message's words, and leaves it where it is. It starts again unless they keep its pace.
 pub fn Schedule.reword(edit self, index: Size, message: Message, layout: Layout) {
+  proved require index < @activations.size and layout.pages.size > 0
+  claim @now == old @now
+  claim @activations == (old @activations).with_item_at(index, @activations[index])
+  claim @activations[index].message == message and @activations[index].layout == layout
+  claim @activations[index].is_reworded((old @activations)[index])
+
   edit activation = @activations[index]
   if not activation.keeps_pace(message, layout) { activation.into_pass_ms = 0 }
   activation.message = message
@@ -451,6 +463,31 @@ pub spec fn Activation.has_message_of(self, other: Activation) -> Bool {
   @name == other.name and @message == other.message and @layout == other.layout
 }
 
+// It has other words, and nothing else has changed but that its pass may have started again.
+pub spec fn Activation.is_reworded(self, earlier: Activation) -> Bool {
+  self == Activation {
+    ..earlier,
+    message: @message,
+    layout: @layout,
+    into_pass_ms: if @has_pace_of(earlier) { earlier.into_pass_ms } else { 0 },
+  }
+}
+
+spec fn Activation.has_pace_of(self, other: Activation) -> Bool {
+  @layout?.pages.size == other.layout?.pages.size
+    and @message.page_seconds == other.message.page_seconds
+}
+
+// A page needs no time of its own if it has the words that it had, and comes when it would have.
+pub spec fn Activation.reaches_every_new_page(self, earlier: Activation, within_ms: Int) -> Bool {
+  @layout is some(layout) and every page in 0..layout.pages.size {
+    (any ms in 0..within_ms { @page_after(layout, ms) == page })
+      or (@has_pace_of(earlier)
+        and earlier.layout is some(was)
+        and was.pages[page].words() == layout.pages[page].words())
+  }
+}
+
 pub spec fn have_same_messages(a: [Activation], b: [Activation]) -> Bool {
   a.size == b.size and every i in 0..a.size { a[i].has_message_of(b[i]) }
 }
@@ -476,4 +513,35 @@ pub proof fn a_pass_reaches_every_page(activation: Activation, within_ms: Int) {
     prove 0 <= turns * page_ms < within_ms
       and activation.page_after(layout, turns * page_ms) == page
   }
+}
+
+pub proof fn new_words_have_their_time(earlier: Activation, latest: Activation, now: Int) {
+  require latest.is_reworded(earlier), earlier.slot().is_sound(), now < earlier.expires_at
+  require latest.layout is some(layout) and earlier.has_time_for_words(latest.message, layout, now)
+  claim latest.reaches_every_new_page(earlier, latest.expires_at - now)
+
+  layout = latest.layout else return
+  left_ms = latest.expires_at - now
+  if layout.pages.size == 1 or left_ms >= layout.pages.size * latest.page_ms() {
+    a_pass_reaches_every_page(latest, left_ms)
+    return
+  }
+
+  prove every page in 0..layout.pages.size {
+    if earlier.comes_to_page(page, now) {
+      any ms in 0..left_ms { latest.page_after(layout, ms) == page }
+    }
+  } by {
+    wait_ms = earlier.wait_for_page(page)
+    the_wait_ends_on_its_page(earlier, page)
+    prove latest.page_after(layout, wait_ms) == page
+  }
+}
+
+proof fn the_wait_ends_on_its_page(activation: Activation, page: Int) {
+  require activation.slot().is_sound()
+  require activation.layout is some(layout) and 0 <= page < layout.pages.size
+  claim activation.wait_for_page(page) >= 0
+  claim activation.layout is some(layout)
+    and activation.page_after(layout, activation.wait_for_page(page)) == page
 }

@@ -11,7 +11,8 @@ import ./name { Name }
 import ./picture { Picture }
 import ./rejection { Rejection }
 import ./schedule {
-  Activation, Priority, Schedule, Tally, a_pass_reaches_every_page, is_added_at, slots,
+  Activation, Priority, Schedule, Tally, a_pass_reaches_every_page, is_added_at,
+  new_words_have_their_time, slots,
 }
 import ./sensors { Celsius, Lux, Sensors }
 import ./survey { Survey }
@@ -68,6 +69,15 @@ pub type Sign {
       and every name: Name { @honors(name, (old self).booking(name)) }
   }
 
+  // A stored message keeps its words until it's updated or deleted, so old ones never come back.
+  claim every method except [update, delete] {
+    every name: Name {
+      if (old @messages).get(name) is some(stored) {
+        @messages.get(name)?.message == stored.message
+      }
+    }
+  }
+
   // Time only passes, and the sensors only change, when the sign is told so.
   claim every method except [advance, skip] { @schedule.now == old @schedule.now }
   claim every method except [set_light, set_temperature] { @sensors == old @sensors }
@@ -121,6 +131,49 @@ fn Sign.lay_out(self, message: Message) -> Layout {
 
 // Replaces a message's words, and keeps its times and any activation.
 pub fn Sign.update(edit self, name: Name, message: Message) {
+  claim if fails { identical(self, old self) }
+  claim if succeeds { @messages.get(name)?.message == message }
+  claim every other: Name {
+    if other != name {
+      @messages.get(other)?.message == (old @messages).get(other)?.message
+    }
+  }
+
+  // It's never an activation. Unless it ends a message's illegibility, nothing on the schedule
+  // moves.
+  spec before = old @schedule.activations
+  claim @booking(name) == (old self).booking(name)
+  claim if every each in before { each.name != name or each.layout is not none } {
+    @schedule.activations.size == before.size and every index, earlier in before {
+      later = @schedule.activations[index]
+      if succeeds and earlier.name == name { later.is_reworded(earlier) } else { later == earlier }
+    }
+  }
+
+  // Only an active message needs a layout, and one page or the time for a pass is then enough.
+  claim if not (old @messages).has(name) {
+    fails Rejection.no_such_message
+  } else if named(before, name) is some(earlier) {
+    if typesetting.lay_out(message, old @survey.value) is some(layout) {
+      one_pass = layout.pages.size * message.page_seconds
+      succeeds
+        or (fails Rejection.too_short(needed)
+          and needed == one_pass
+          and layout.pages.size != 1
+          and earlier.expires_at - old @schedule.now < one_pass * 1000)
+    } else {
+      fails and not fails Rejection.too_short(_)
+    }
+  } else {
+    succeeds
+  }
+
+  // No new words are cut off: if it stays up, each page that changed comes round in its lifetime.
+  claim if succeeds and named(before, name) is some(earlier) {
+    named(@schedule.activations, name) is some(latest)
+      and latest.reaches_every_new_page(earlier, latest.expires_at - @schedule.now)
+  }
+
   if not @messages.has(name) { fail Rejection.no_such_message }
   index = @schedule.find(name) else {
     @messages.at_to_edit(name).message = message
@@ -136,10 +189,28 @@ pub fn Sign.update(edit self, name: Name, message: Message) {
   was_illegible = activation.layout is none
   @messages.at_to_edit(name).message = message
   @schedule.reword(index, message, layout)
+  spec reworded = @schedule.activations
+  proof same_plain_bookings(reworded, before)
+  proof bookings.none_has_expired(before, @schedule.now)
+  prove every other: Name {
+    reworded.find_where(each => each.name == other) == before.find_where(each => each.name == other)
+  }
+
+  prove every other: Name {
+    recorded_ms(reworded, @messages, other) == (old self).shown_ms(other)
+  }
+
+  proof new_words_have_their_time(before[index], reworded[index], @schedule.now)
 
   // Only a message that has become legible can change who has the sign.
   if was_illegible {
     catch_up(edit @schedule, edit @messages, @schedule.now, is_lit: not @sensors.is_overheated)
+    prove booking(@schedule.activations, name) == booking(before, name)
+    prove every latest in @schedule.activations {
+      if latest.name == name { latest.reaches_every_page(latest.expires_at - @schedule.now) }
+    } by {
+      a_pass_reaches_every_page(latest, latest.expires_at - @schedule.now)
+    }
   }
 }
 
