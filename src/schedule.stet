@@ -532,6 +532,7 @@ pub proof fn new_words_have_their_time(earlier: Activation, latest: Activation, 
       any ms in 0..left_ms { latest.page_after(layout, ms) == page }
     }
   } by {
+    // The pass goes on, so the new page is up just when the old one would have been.
     wait_ms = earlier.wait_for_page(page)
     the_wait_ends_on_its_page(earlier, page)
     prove latest.page_after(layout, wait_ms) == page

@@ -54,8 +54,6 @@ pub proof fn a_stretch_is_one_step(slots: [Slot], from: Int, to: Int, is_lit: Bo
     a_stretch_is_one_step(slots, from, to - 1, is_lit)
     timeline.settling_twice_does_nothing(before, to - 1, is_lit)
   }
-
-  prove timeline.ticked(before, to - 1, is_lit) == stretched(slots, from, to, is_lit)
 }
 
 // ## Whole rounds of turns

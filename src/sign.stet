@@ -266,10 +266,6 @@ fn catch_up(edit schedule: Schedule, edit messages: Table<Name, Stored>, to: Int
       and moved[i].slot().keeps_lifetime_of(before[i].slot(), old schedule.now, to)
   }
 
-  prove every name: Name {
-    moved.find_where(each => each.name == name) == before.find_where(each => each.name == name)
-  }
-
   proof same_plain_bookings(moved, before)
   while schedule.activations.find_where(each => each.expires_at <= to) is some(index) {
     invariant plain_bookings(schedule.activations).filter(each => to < each.expires_at)
@@ -287,7 +283,6 @@ fn catch_up(edit schedule: Schedule, edit messages: Table<Name, Stored>, to: Int
     }
 
     proof timeline.the_expired_are_not_missed(slots(schedule.activations), index, to, is_lit)
-    prove slots(schedule.activations.without(index)) == slots(schedule.activations).without(index)
     proof bookings.the_expired_leave_no_booking(schedule.activations, index, to)
     retire(edit schedule, edit messages, index, :expired)
   }
