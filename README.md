@@ -1,6 +1,6 @@
 # Roadside message sign
 
-A simulated electronic sign for testing scheduling software. Clients connect over TCP, store messages and activate them with priorities and lifetimes. Routine messages can take turns. The sign chooses fonts and page breaks, shifts text away from failed pixels, and refuses a message if they would turn one character into another. Clients can also break its pixels, heat it, and read back what a passerby sees.
+A simulated electronic sign for testing scheduling software. Clients connect over TCP, store messages and activate them with priorities and lifetimes. Routine messages can take turns, and a message's words can be changed in place. The sign chooses fonts and page breaks, shifts text away from failed pixels, and refuses a message if they would turn one character into another. Clients can also break its pixels, heat it, and read back what a passerby sees.
 
 ## Running it
 
@@ -61,6 +61,8 @@ Messages that are activated with `share` take turns. On a new sign of the defaul
     OK lines=2
     time showing shown_ms=20000 passes=10 priority=10 remaining_ms=540000 place=1
     works waiting shown_ms=40000 passes=10 priority=10 remaining_ms=540000 place=2
+    > UPDATE time DOWNTOWN 14 MIN
+    OK showing shown_ms=20000 passes=10 priority=10 remaining_ms=540000 place=1
 
 ## The protocol
 A request is one line of up to 1,024 bytes. The reply is `OK …` or `ERR code reason`, and a refused request changes nothing. A reply whose first line ends in `lines=N` has N more lines.
@@ -68,6 +70,7 @@ A request is one line of up to 1,024 bytes. The reply is `OK …` or `ERR code r
 | Request | What it does |
 |-|-|
 | `STORE name markup` | Stores a message. A name has up to 64 letters, digits, `-`, `_` or `.` |
+| `UPDATE name markup` | Replaces a stored message's markup, whether or not it's active, and returns its status |
 | `GET name`, `DELETE name` | Returns its markup, or forgets it and its times |
 | `PREVIEW name` | Returns its font, and each page's words and pixels on the board as it is now |
 | `ACTIVATE name priority seconds [share]` | Schedules it, and returns its status. Priorities go from 1 to 255, and the highest shows. With `share` it takes turns, and without it it's plain |
@@ -99,6 +102,15 @@ The sign can't know what will happen later. A more urgent message, heat, a cance
 - A message of several pages whose turn comes with less than one pass of its lifetime left expires at that instant, even if it's alone. A message of one page uses whatever it has left. So a short lifetime in a long queue may get no turn at all.
 - A renewal with `share` at the same priority keeps a sharing message's place and any turn in progress. Any other renewal with `share` joins the back of its new queue, and one without it makes the message plain. If a renewal leaves a message on the sign, its pages keep turning, and any turn ends when the current pass does.
 
+**Updates.** `UPDATE` keeps a message's `shown_ms` and `passes`. An active one also keeps its priority, its lifetime, and its rank among equals or its place in its queue. If it's showing, the new words are on the sign at once. With as many pages as before, and the same seconds for each, its pass goes on. Otherwise it starts from its first page, and any turn comes afresh, so a client that keeps changing those can hold up its queue. An illegible message whose new words have a layout returns as it would after a repair.
+
+The name and the markup are checked as for `STORE`, and then an unknown name is `no_such_message`. A message that isn't active needs no more than that. For an active one, even if it's off the sign:
+
+- Words that have no layout on the board as it is are refused as `ACTIVATE` would refuse them.
+- Words of several pages are refused as `too_short` if less than one pass of them is left of the lifetime, so renew the message first. They're still accepted if they have the same pages and seconds as before, and each page whose words change is up or would still come up.
+
+A sharing message with a whole pass left may still expire before its next turn, and then a page that changed after its turn had passed it never shows.
+
 **Markup.** Text has letters, which are shown as capitals, digits and `. , ! ? - / : ' & +`. `<` and `>` are arrows, and `_` is a space that's never broken, as in `EXIT_12`. `[line]` and `[page]` force a break. These apply to the whole message:
 
 - `[font=large]`, `medium` or `small`, which are 7×9, 5×7 and 4×5 pixels. By default, the sign chooses.
@@ -119,6 +131,7 @@ NOTES.md has the finer rules.
 - **Turns.** While time passes, no message finishes two turns as another stays legible in its queue and finishes none. A newcomer joins the back. A sharing message of several pages that's showing always has the lifetime to finish its pass, and it does finish unless a request comes first.
 - **Activations.** One is accepted exactly when the message is stored, the search finds a layout, the schedule has room, and the message has one page or a lifetime of at least one pass. It's refused as `too_short`, with the length of a pass, exactly when time is all that it lacks. A refused one changes nothing. An accepted one keeps its priority and lifetime until it's renewed, is canceled or expires. It expires early only if it's sharing, has several pages and has less than one pass left. Its layout is always what the search would find now.
 - **Time for every page.** An accepted lifetime is long enough to reach each page, from whichever is up, if the message stays up and its pages turn on time. That they do is only tested.
+- **Updates.** An accepted one stores the new words, which stay until the next update or a deletion, and `VIEW` only draws the words that are stored. It keeps the message's priority, lifetime and rank among plain messages. Unless the message was illegible, nothing else on the schedule changes either, except that its pass starts again if its number of pages or its seconds differ. A refused one changes nothing. A stored message is only refused if it's active, and then always if the search finds no layout, and otherwise only as `too_short`, with several pages and less than one pass left. After an accepted one, an active message's lifetime is long enough to reach each page that changed, if it stays up and its pages turn on time.
 - **Pixels.** `VIEW`'s picture is the page that it names. A stuck pixel is lit, a dead one is dark, and any other is lit exactly when it's part of a character. With no message only stuck pixels are lit, and an overheated sign has none lit.
 - **The check below** passes exactly the layouts that keep its rule, including the rule for legibility above, with both readings and the borders. Every layout that's previewed or active passes it on the pixels as they are now.
 - **Brightness.** It's 0 from 85 °C until the sign has cooled to 75 °C, and otherwise within the heat limit. It's at least 10% unless the sign is overheated, and more daylight or less heat never dims a lit sign.
@@ -135,6 +148,7 @@ These proofs cover the sign's own operations, and not the code that reads a requ
 - Which page is up, when a message starts again, `passes`, `remaining_ms`, `place`, `LIST`, what a renewal does to a queue, and the states other than `showing`. These are compared with a model of a passerby, who reads the pixels in `VIEW`'s replies while failed ones move words between pages.
 - That turns stay fair across requests, and that a message joining a queue, or being canceled, doesn't cut another's turn short. These are found by watching drawn requests.
 - That an accepted message which stays on the sign shows each of several pages for its full time, and that `too_short` names the shortest lifetime that would. These are found by watching drawn messages, both new and renewed.
+- Which updates with less than one pass left are accepted, and where an illegible message comes in its queue after one. These are compared with the passerby. That the pages of an updated message are really seen is found by watching drawn updates.
 - The brightness for each level of daylight.
 
 Requests run one at a time, and `PIXELS` lays out every active message again. The slowest case that we tried took about a second, with 64 long messages on the largest board and 1,000 dead pixels. An `ADVANCE` of a billion seconds with 64 sharing messages of different lifetimes took about 15 ms.
