@@ -131,7 +131,7 @@ NOTES.md has the finer rules.
 - **Turns.** While time passes, no message finishes two turns as another stays legible in its queue and finishes none. A newcomer joins the back. A sharing message of several pages that's showing always has the lifetime to finish its pass, and it does finish unless a request comes first.
 - **Activations.** One is accepted exactly when the message is stored, the search finds a layout, the schedule has room, and the message has one page or a lifetime of at least one pass. It's refused as `too_short`, with the length of a pass, exactly when time is all that it lacks. A refused one changes nothing. An accepted one keeps its priority and lifetime until it's renewed, is canceled or expires. It expires early only if it's sharing, has several pages and has less than one pass left. Its layout is always what the search would find now.
 - **Time for every page.** An accepted lifetime is long enough to reach each page, from whichever is up, if the message stays up and its pages turn on time. That they do is only tested.
-- **Updates.** An accepted one stores the new words, which stay until the next update or a deletion, and `VIEW` only draws the words that are stored. It keeps the message's priority, lifetime and rank among plain messages. Unless the message was illegible, nothing else on the schedule changes either, except that its pass starts again if its number of pages or its seconds differ. A refused one changes nothing. A stored message is only refused if it's active, and then always if the search finds no layout, and otherwise only as `too_short`, with several pages and less than one pass left. After an accepted one, an active message's lifetime is long enough to reach each page that changed, if it stays up and its pages turn on time.
+- **Updates.** An accepted one stores the new words, which stay until the next update or a deletion, and `VIEW` only draws the words that are stored. It keeps the message's priority, lifetime and rank among plain messages. Unless the message was illegible, nothing else on the schedule changes either, except that its pass starts again if its number of pages or its seconds differ. A refused one changes nothing. One is always accepted for a stored message that isn't active. For an active one, it's refused if the search finds no layout, and otherwise only as `too_short`, with several pages and less than one pass left. After an accepted one, an active message's lifetime is long enough to reach each page that changed, if it stays up and its pages turn on time.
 - **Pixels.** `VIEW`'s picture is the page that it names. A stuck pixel is lit, a dead one is dark, and any other is lit exactly when it's part of a character. With no message only stuck pixels are lit, and an overheated sign has none lit.
 - **The check below** passes exactly the layouts that keep its rule, including the rule for legibility above, with both readings and the borders. Every layout that's previewed or active passes it on the pixels as they are now.
 - **Brightness.** It's 0 from 85 °C until the sign has cooled to 75 °C, and otherwise within the heat limit. It's at least 10% unless the sign is overheated, and more daylight or less heat never dims a lit sign.
