@@ -126,17 +126,18 @@ NOTES.md has the finer rules.
 ## How sure it is
 **Proved**
 - **What shows.** `VIEW` names the unexpired message with the highest priority among those that have a layout, and of equals the plain one that was activated last, or else the front of the queue. It names none only if there's none, or the sign is overheated. `STATUS` says `showing` of that message and no other.
-- **Time.** Whatever is done to the sign, each message's `shown_ms` grows by exactly the milliseconds in which it was that message. So it survives renewals, cancellation, expiry and failed pixels, and only deleting the message resets it. No millisecond counts for two messages, and waiting never counts.
+- **Time.** Whatever is done to the sign, each message's `shown_ms` grows by exactly the milliseconds in which `VIEW` would have named it. So it survives renewals, updates, cancellation, expiry and failed pixels, and only deleting the message resets it. No millisecond counts for two messages, and waiting never counts.
 - **Long steps.** Moving the schedule forward by any amount gives the same times, passes, queue order and expiries as taking the turns one millisecond at a time.
-- **Turns.** While time passes, no message finishes two turns as another stays legible in its queue and finishes none. A newcomer joins the back. A sharing message of several pages that's showing always has the lifetime to finish its pass, and it does finish unless a request comes first.
+- **Turns.** Between one request and the next, no message finishes two turns while another stays legible in its queue and finishes none. A newcomer joins the back. A sharing message of several pages that's showing always has the lifetime to finish its pass, and it does finish unless a request comes first.
 - **Activations.** One is accepted exactly when the message is stored, the search finds a layout, the schedule has room, and the message has one page or a lifetime of at least one pass. It's refused as `too_short`, with the length of a pass, exactly when time is all that it lacks. A refused one changes nothing. An accepted one keeps its priority and lifetime until it's renewed, is canceled or expires. It expires early only if it's sharing, has several pages and has less than one pass left. Its layout is always what the search would find now.
-- **Time for every page.** An accepted lifetime is long enough to reach each page, from whichever is up, if the message stays up and its pages turn on time. That they do is only tested.
-- **Updates.** An accepted one stores the new words, which stay until the next update or a deletion, and `VIEW` only draws the words that are stored. It keeps the message's priority, lifetime and rank among plain messages. Unless the message was illegible, nothing else on the schedule changes either, except that its pass starts again if its number of pages or its seconds differ. A refused one changes nothing. One is always accepted for a stored message that isn't active. For an active one, it's refused if the search finds no layout, and otherwise only as `too_short`, with several pages and less than one pass left. After an accepted one, an active message's lifetime is long enough to reach each page that changed, if it stays up and its pages turn on time.
+- **What an update changes.** An accepted one stores the new words, which stay until the next update or a deletion, and `VIEW` only draws the words that are stored. The message keeps its priority, its lifetime and its rank among plain messages. Unless it was illegible, every queue keeps its order, and its pass starts again just when its number of pages or its seconds differ. A refused update changes nothing.
+- **Which updates are accepted.** One is always accepted for a stored message that isn't active. For an active one, it's refused if the search finds no layout. Otherwise it can only be refused as `too_short`, and only with several pages and less than one pass left.
+- **Time to reach each page.** After an accepted activation, the lifetime is long enough for each page to come up. After an update of an active message, that holds for each page whose words changed, though it may be up for just a millisecond. This doesn't promise that the pages are seen, since it supposes that the message stays on the sign. A sharing one may finish the pass that it's in and then expire early, even if it's alone. That pages turn on time is only tested.
 - **Pixels.** `VIEW`'s picture is the page that it names. A stuck pixel is lit, a dead one is dark, and any other is lit exactly when it's part of a character. With no message only stuck pixels are lit, and an overheated sign has none lit.
 - **The check below** passes exactly the layouts that keep its rule, including the rule for legibility above, with both readings and the borders. Every layout that's previewed or active passes it on the pixels as they are now.
 - **Brightness.** It's 0 from 85 °C until the sign has cooled to 75 °C, and otherwise within the heat limit. It's at least 10% unless the sign is overheated, and more daylight or less heat never dims a lit sign.
 
-These proofs cover the sign's own operations, and not the code that reads a request, picks the operation and words the reply. They take the fonts' shapes, and the one-line count of the pixels in which two shapes differ, as given. They don't show that the search finds a layout, or that a request never panics. On a real clock, it's proved that the sign is moved forward before each command, and only tested that it's moved by the right amount.
+These proofs cover the sign's own operations, and not the code that reads a request, picks the operation and words the reply. They take the fonts' shapes, and the one-line count of the pixels in which two shapes differ, as given. They don't show that a request never panics, or that the search finds a layout when there is one. So it's only tested that a message which fits is accepted, and that an illegible one returns after a repair. On a real clock, it's proved that the sign is moved forward before each command, and only tested that it's moved by the right amount.
 
 **Checked on every layout.** The search isn't proved, so the sign draws each page and reads it back. Every word has to be there, whole and in order, on at most six pages, with the breaks and the font that the markup forces. Every line has to be on the board and clear of the others, and every cell legible. A layout that failed would be a bug, and would end that client's connection with nothing changed.
 
