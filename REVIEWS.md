@@ -20,3 +20,24 @@ README.md or NOTES.md names each of these gaps, but they could hurt a user. The 
 7. **Failed pixels can drop a page.** Activate `[font=large] ROAD CLOSED TO TRUCKS` for 2 seconds, and send `PIXELS dead 0 14 96 14`. It now has two pages, and expires after the first. Only `passes=0` tells.
 8. **Stuck pixels beyond the borders can add a digit.** On a sign of 36 by 9 that shows `5`, `PIXELS stuck 1 0 2 9` draws a full-height bar to its left, which could be read as a 1. The text doesn't move.
 9. **There's no sign-in, and nothing is saved.** Any connection can now reword another's message of priority 255, and a restart forgets every message and its times.
+
+## 2027-01-09, a second review of the same code
+**No bug found.** This one looked where the first didn't, again on the built program, over TCP:
+
+- About 37,000 drawn messages against a separate search, this time comparing the line breaks, each line's place and pixels, and which refusal is given. The boards went from 4 by 5 to 256 wide or 64 high, with dead and stuck pixels together, often at the edges. All agreed.
+- Requests sent in bulk on one connection, without waiting: 10,000 of the longest `STORE`s, 20,000 `VIEW`s on the largest board, and 300 slow `PIXELS`, during which another client waited at most 44 ms. No reply was lost to a half-close, or to a bad or overlong line behind it.
+- The limits of 30 seconds and ten minutes, in real time. A request that timed out stored nothing, and a message outlived its client's connection.
+- Pausing the process across an expiry, 15,000 clients at once (about 5,000 got `busy`), eight clients racing to store one name, bad options, and a port that's in use.
+- About 17,000 long messages on striped, gridded and speckled boards, looking for a slow layout. With 64 of the slowest active, one `PIXELS` took 0.7 seconds.
+
+The server library takes a connection's first request for HTTP if it looks like `STORE h HTTP/1.1`, and closes it with no reply. That's its way of holding off web pages, so it isn't counted as a bug.
+
+### For the owner to decide
+These six follow from rules in README.md or NOTES.md, and aren't among the nine above. The worst is first. Each starts on a new sign of the default size, with a manual clock, after `STORE t ROAD CLOSED [page] TO TRUCKS`.
+
+1. **A stuck column in a space can add a digit.** Activate `DELAY 5 MINS`, and send `PIXELS stuck 45 0 1 28`. It stays `showing`, with a full-height bar just before the 5, which a driver could read as DELAY 15 MINS. Unlike the first review's eighth gap, the bar is inside a cell. It passes because it's one pixel wide, and so nearer to a space than to the large font's thick 1. Breaking the line after DELAY would have hidden it in the letters' strokes. Likewise, on a sign of 14 by 5 that shows `1_5`, `PIXELS stuck 7 4` draws 1.5 with its point one pixel to the right, and that passes too. Should a space have a stricter rule than nearness?
+2. **Routine messages can lock out an emergency.** With 64 notices active at priority 1, `ACTIVATE` of WRONG WAY DRIVER at priority 255 is `schedule_full`. Should it displace the lowest, or should some room be kept for it?
+3. **A sharing message that's always renewed in time may never show.** Activate six notices of two pages with `10 4000 share`, and send `ACTIVATE t 10 27 share` every 24 seconds. Every reply is `OK waiting`, but after an hour `t` has `shown_ms=0`: it expires early as each turn comes, and the renewal puts it at the back. Alone on the sign, `ACTIVATE t 10 7 share` every 5 seconds leaves the sign blank for 12 minutes of the hour. README.md tells a renewing client to ask for "at least one pass each time", but a sharing message needs one pass more than the time between renewals. Should README.md say so, or the status give the earliest time that it could expire?
+4. **A recurring alert can hold a message on its first page, and starve its queue.** Activate `t` and then a message of one page with `10 4000 share`. After every 2 seconds, activate an alert for 1 second at priority 200. After an hour, `t` has `shown_ms=2400000 passes=0`. Drivers saw ROAD CLOSED for 40 minutes and never TO TRUCKS, and the other message has `shown_ms=0`. A plain message of 5 seconds a page fares the same under an alert that's 5 seconds on and 5 off. Should a pass that keeps being interrupted resume, or give up its turn?
+5. **A repair can take a message off the sign.** Send `PIXELS dead 0 Y 96 4` for Y of 0, 12 and 24, and activate `ROAD CLOSED TO ALL TRUCKS` with `10 3 share`. It's showing, on one page in the medium font. After `PIXELS ok 0 0 96 28` it has two large pages, so it's at once `expired shown_ms=0`, and the sign is blank, though its layout was still legible. README.md warns that failed pixels may add pages, but not that a repair may. Should a message keep its layout when its lifetime is too short for the new one?
+6. **A message can't be kept alive through a fault.** Activate ICE with `200 60`, and send `PIXELS dead 0 0 96 28`. A renewal at 50 seconds is refused as `illegible`, so after a repair at 60 seconds it's `expired`, until its client tries again. Should a renewal be accepted while it's illegible?
