@@ -687,6 +687,22 @@ test "a waiting message that won't get another turn can't change its pages" {
   })
 }
 
+// ## Updates that start a message again
+
+test "drivers never read half of the old message and half of the new" {
+  ms = each(2000, 1999)
+  with_two_pages(() => {
+    set_up(["STORE l LEFT LANE [page] CLOSED", "ACTIVATE l 10 600 share"])
+    set_up(["ACTIVATE t 10 600 share", "ADVANCE {ms}"])
+    expect ask("UPDATE l RIGHT LANE [page] OPEN")
+      == "OK showing shown_ms={ms} passes=0 priority=10 remaining_ms={600_000 - ms} place=1"
+    expect viewed() == "l 1/2" and reads("l", 1, "RIGHT LANE")
+    set_up(["ADVANCE 4000"])
+    expect ask("STATUS l")
+      == "OK waiting shown_ms={ms + 4000} passes=1 priority=10 remaining_ms={596_000 - ms} place=2"
+  })
+}
+
 // ## Failed pixels
 
 test "a message that becomes illegible gives way, and returns after a repair" {
