@@ -617,6 +617,75 @@ test "however a message is updated, each page of its last accepted words is seen
   }
 }
 
+// ## What a counted pass must be
+// This knows nothing of when a message starts again. It only reads the sign, and its `passes`.
+
+type Meddling =
+  | reword(is_b: [Bool; 3])
+  | rewrite(Wording)
+  | renew(is_sharing: Bool)
+  | interrupt
+  | narrow(Bool)
+
+// Every page but the last gets a second word, which a narrow board moves to a page of its own.
+fn Wording.wide_markup(self) -> Text { @markup().replace("[page]", "H [page]") }
+
+// Returns the words of each page of `m`, on the board as it is.
+fn page_texts(sign: Sign) -> List<Text> {
+  sign.preview("m").pages.map(page => page.words().join(" "))
+}
+
+// Returns the words that are on the sign, if they're those of `m`.
+fn words_up(sign: Sign) -> Text? {
+  view = sign.view()
+  caption = try view.caption
+  if caption.name != "m" { return none }
+  page = sign.preview("m").pages[caption.page_number - 1]
+  expect view.picture == page.picture(:small, sign.board())
+  page.words().join(" ")
+}
+
+test "a pass of several pages is counted only after each has had its full time, in order" (
+  first: Wording,
+  steps: List<(Meddling, Ticks)>,
+) {
+  var sign = Sign(Board(board_width, board_height)), latest = first, seen = List<Text?>()
+  for request in ["STORE m {first.wide_markup()}", "STORE urgent U", "ACTIVATE m 1 9999"] {
+    tell(edit sign, request)
+  }
+
+  for (meddling, ticks) in steps {
+    var wording = latest
+    request = match meddling {
+      :reword(is_b) => {
+        wording.is_b = is_b
+        "UPDATE m {wording.wide_markup()}"
+      }
+      :rewrite(other) => {
+        wording = other
+        "UPDATE m {wording.wide_markup()}"
+      }
+      :renew(is_sharing) => "ACTIVATE m 1 9999{if is_sharing { " share" } else { "" }}"
+      :interrupt => "ACTIVATE urgent 2 1"
+      :narrow(is_dead) => "PIXELS {if is_dead { "dead" } else { "ok" }} 0 0 10 5"
+    }
+
+    var passes = sign.status("m").tally.passes
+    if ask(edit sign, request).starts_with("OK") { latest = wording }
+    expect sign.status("m").tally.passes == passes
+    whole_pass =
+      page_texts(sign).flat_map(words => List<Text?>.filled(latest.page_seconds * 4, words))
+    for _ in 0..ticks {
+      seen.push(words_up(sign))
+      sign.skip(tick_ms)
+      if sign.status("m").tally.passes == passes { continue }
+      if page_texts(sign).size > 1 { expect seen.last_items(whole_pass.size) == whole_pass }
+      passes += 1
+      seen.clear()
+    }
+  }
+}
+
 // ## What turns must never do
 // This knows nothing of a queue's order. It only reads each message's status, before and after.
 
