@@ -703,6 +703,15 @@ test "drivers never read half of the old message and half of the new" {
   })
 }
 
+test "a new first page shows, though the turn in progress is the last" {
+  with_two_pages(() => {
+    set_up(["ACTIVATE t 10 7 share", "ADVANCE 2000", "UPDATE t BRIDGE OUT [page] TO TRUCKS"])
+    expect viewed() == "t 1/2" and reads("t", 1, "BRIDGE OUT")
+    set_up(["ADVANCE 4000"])
+    expect ask("STATUS t") == "OK expired shown_ms=6000 passes=1"
+  })
+}
+
 // ## Failed pixels
 
 test "a message that becomes illegible gives way, and returns after a repair" {
