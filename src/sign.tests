@@ -577,17 +577,17 @@ fn watch_pages(edit sign: Sign, ticks: Int) -> List<(Int, Text)> {
   seen
 }
 
-test "however a message is updated, each page of its last accepted words is seen" (
+fn expect_last_words_seen(
   first: Wording,
   lifetime: Seconds,
   is_sharing: Bool,
-  updates: List<(Ticks, Wording, Bool)>,
+  updates: [(Ticks, Wording, Bool)],
 ) {
   var sign = Sign(Board(board_width, board_height)), latest = first
   tell(edit sign, "STORE m {first.markup()}")
   one_pass = first.page_count * first.page_seconds
   tell(edit sign, "ACTIVATE m 1 {one_pass + lifetime - 1}{if is_sharing { " share" } else { "" }}")
-  var seen = List<(Int, Text)>(), pages_behind = 0, passes_then = 0
+  var seen = List<(Int, Text)>()
   for (ticks, drawn, keeps_pace) in updates {
     seen.append(watch_pages(edit sign, ticks))
     left_ms = sign.status("m").lease?.remaining_ms else break
@@ -601,20 +601,26 @@ test "however a message is updated, each page of its last accepted words is seen
     }
 
     latest = wording
-    if left_ms >= needed * 1000 or wording.page_count == 1 {
-      pages_behind = (sign.view().caption else panic("it isn't showing")).page_number - 1
-      passes_then = sign.status("m").tally.passes
-    }
   }
 
   seen.append(watch_pages(edit sign, 100))
+  for index, words in latest.pages() { expect seen.has((index + 1, words)) }
+}
 
-  // An update with a whole pass left is never refused. A sharing message may then expire early, as
-  // its turn ends, and not return to the pages that were behind it.
-  had_no_more_turns = is_sharing and sign.status("m").tally.passes == passes_then + 1
-  for index, words in latest.pages() {
-    expect seen.has((index + 1, words)) or (had_no_more_turns and index < pages_behind)
-  }
+test "however a message is updated, each page of its last accepted words is seen" (
+  first: Wording,
+  lifetime: Seconds,
+  is_sharing: Bool,
+  updates: List<(Ticks, Wording, Bool)>,
+) {
+  expect_last_words_seen(first, lifetime, is_sharing, updates)
+}
+
+// Drawn updates seldom come in a message's last two passes, so this tries all of those.
+test "whichever pages change, however late in a lifetime, the accepted words are seen" {
+  first = Wording { page_count: each(2, 3), is_b: [false; 3], page_seconds: 1 }
+  second = Wording { ..first, is_b: [each(false, true), each(false, true), each(false, true)] }
+  expect_last_words_seen(first, each(1..=4), each(false, true), [(each(0..=16), second, true)])
 }
 
 // ## What a counted pass must be
