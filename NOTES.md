@@ -1,8 +1,7 @@
 # Notes
 
 ## Open questions
-- Should `UPDATE` be refused when the lifetime that's left is too short for the new words? The ticket lists no such refusal, but accepting them would silently drop pages, against rules 2, 8 and 11, and rule 14 forbids adding time. So for now it's `too_short`, even if the message is hidden or waiting. That takes several pages and less than one pass left, and then it's still accepted if the pass goes on and each page whose words change would come up.
-- A sharing message with a whole pass left may be updated on its second page, and then expire early instead of getting another turn, so that its new first page never shows. Rule 9 forbids `too_short` there, and the ticket says that its pass goes on, so for now it's accepted. Should its turn come afresh instead?
+None.
 
 ## Rules that must always hold
 1. Failed pixels in a character, or touching its cell, never leave it looking as much like a different one.
@@ -20,6 +19,7 @@
 13. Once an update is accepted, the sign never shows the old words for that name.
 14. An update is never an activation: it doesn't lengthen a lifetime, or move a message up or down among the others.
 15. A refused update changes nothing.
+16. When a pass of several pages is counted, each page has had its full time with the words that it now has, in order.
 
 ## Other rules
 - Nearness is the number of pixels that differ, among the characters of one font, including the space.
@@ -35,7 +35,8 @@
 - A lifetime runs while its message is hidden or waiting. Time counts as shown while heat dims the sign, as long as it's lit.
 - Activating an active message replaces its priority and lifetime, and without `share` it counts as the latest activation. Canceling one that isn't active does nothing.
 - An active message that becomes illegible gives way to the next, and returns if it's repaired within its lifetime. Until then it can't be renewed.
-- A message starts from its first page whenever it comes onto the sign, failed pixels move its words to other pages, or an update changes its number of pages or its seconds for each.
+- A message starts from its first page whenever it comes onto the sign, failed or repaired pixels move its words to other pages, or an update starts it again.
+- A page's words don't change with their font, alignment, line breaks or capitals. They do when a `_` joins two of them.
 - If an update makes a message legible in a queue that had nothing legible, its turn comes as after a repair, so the illegible ones ahead of it go to the back.
 - If one `PIXELS` makes a message illegible during its turn, and a higher rank legible, the message stays in front. It goes to the back only if it's still illegible when its queue returns.
 - A message that expires just as its turn comes never takes the sign, so it doesn't interrupt the one that's there.

@@ -102,14 +102,21 @@ The sign can't know what will happen later. A more urgent message, heat, a cance
 - A message of several pages whose turn comes with less than one pass of its lifetime left expires at that instant, even if it's alone. A message of one page uses whatever it has left. So a short lifetime in a long queue may get no turn at all.
 - A renewal with `share` at the same priority keeps a sharing message's place and any turn in progress. Any other renewal with `share` joins the back of its new queue, and one without it makes the message plain. If a renewal leaves a message on the sign, its pages keep turning, and any turn ends when the current pass does.
 
-**Updates.** `UPDATE` keeps a message's `shown_ms` and `passes`. An active one also keeps its priority, its lifetime, and its rank among equals or its place in its queue. If it's showing, the new words are on the sign at once. With as many pages as before, and the same seconds for each, its pass goes on. Otherwise it starts from its first page, and any turn comes afresh, so a client that keeps changing those can hold up its queue. An illegible message whose new words have a layout returns as it would after a repair.
+**Updates.** `UPDATE` keeps a message's `shown_ms` and `passes`. An active one also keeps its priority, its lifetime, and its rank among equals or its place in its queue. If it's showing, the new words are on the sign at once. An illegible message whose new words have a layout returns as it would after a repair.
+
+An update starts a showing message again, from its first page and with any turn afresh, if its current pass has had a millisecond or more, and either:
+
+- its number of pages or its seconds for each change; or
+- it has several pages, and the words change on a page that has had a millisecond or more in this pass.
+
+Otherwise its pass goes on.
 
 The name and the markup are checked as for `STORE`, and then an unknown name is `no_such_message`. A message that isn't active needs no more than that. For an active one, even if it's off the sign:
 
 - Words that have no layout on the board as it is are refused as `ACTIVATE` would refuse them.
-- Words of several pages are refused as `too_short` if less than one pass of them is left of the lifetime, so renew the message first. They're still accepted if they have the same pages and seconds as before, and each page whose words change is up or would still come up.
+- Words of several pages are refused as `too_short` if less than one pass of them is left of the lifetime, so renew the message first. They're still accepted if they have the same pages and seconds as before, they don't start it again, and each page whose words change is up or would still come up.
 
-A sharing message with a whole pass left may still expire before its next turn, and then a page that changed after its turn had passed it never shows.
+A sharing message that's off the sign may still expire before its next turn, even with a whole pass left, and then its new words never show.
 
 **Markup.** Text has letters, which are shown as capitals, digits and `. , ! ? - / : ' & +`. `<` and `>` are arrows, and `_` is a space that's never broken, as in `EXIT_12`. `[line]` and `[page]` force a break. These apply to the whole message:
 

@@ -518,11 +518,11 @@ test "new words show at once, and the turn ends when it would have" {
   })
 }
 
-test "with the same pages and seconds, an updated message's pages keep turning" {
+test "if the page that changes has had no time, an updated message's pages keep turning" {
   with_two_sharing(() => {
-    set_up(["ADVANCE 5000", "UPDATE t ROAD CLOSED [page] TO BUSES"])
+    set_up(["ADVANCE 4000", "UPDATE t ROAD CLOSED [page] TO BUSES"])
     expect viewed() == "t 2/2" and reads("t", 2, "TO BUSES")
-    set_up(["ADVANCE 1000"])
+    set_up(["ADVANCE 2000"])
     expect viewed() == "a 1/1"
     expect ask("STATUS t")
       == "OK waiting shown_ms=4000 passes=1 priority=10 remaining_ms=594000 place=2"
@@ -651,31 +651,24 @@ test "new words need their time even if the message is off the sign" {
   })
 }
 
-test "in its last pass, a message can't change a page that won't come up again" {
-  activation = each("ACTIVATE t 10 4", "ACTIVATE t 10 6 share")
+test "in its last pass, a message can only change a page that has had no time" {
+  activation = each("ACTIVATE t 10 4", "ACTIVATE t 10 5", "ACTIVATE t 10 5 share")
   with_two_pages(() => {
-    set_up([activation, "ADVANCE 3000"])
-    expect ask("UPDATE t ROAD OPEN [page] TO BUSES") == "ERR too_short needs 4 seconds"
+    set_up([activation, "ADVANCE 2000"])
+    expect ask("UPDATE t BRIDGE OUT [page] TO TRUCKS") == "ERR too_short needs 4 seconds"
+    expect viewed() == "t 2/2"
     set_up(["UPDATE t ROAD CLOSED [page] TO BUSES"])
     expect viewed() == "t 2/2" and reads("t", 2, "TO BUSES")
+    set_up(["ADVANCE 1"])
+    expect ask("UPDATE t ROAD CLOSED [page] TO CARS") == "ERR too_short needs 4 seconds"
   })
 }
 
-test "with less than a pass left, a plain message can change a page that does come up again" {
+test "with less than a pass left, a plain message can change a page only if it comes up" {
   with_two_pages(() => {
-    set_up(["ACTIVATE t 10 6", "ADVANCE 3000", "UPDATE t ROAD OPEN [page] TO BUSES"])
-    set_up(["ADVANCE 1000"])
+    set_up(["ACTIVATE t 10 6", "ADVANCE 4000", "UPDATE t ROAD OPEN [page] TO TRUCKS"])
     expect reads("t", 1, "ROAD OPEN")
     expect ask("UPDATE t ROAD OPEN [page] TO CARS") == "ERR too_short needs 4 seconds"
-  })
-}
-
-test "with a whole pass left an update is accepted, though the turn in progress may be the last" {
-  with_two_pages(() => {
-    set_up(["ACTIVATE t 10 7 share", "ADVANCE 3000", "UPDATE t ROAD OPEN [page] TO TRUCKS"])
-    expect viewed() == "t 2/2"
-    set_up(["ADVANCE 1000"])
-    expect ask("STATUS t") == "OK expired shown_ms=4000 passes=1"
   })
 }
 
@@ -709,6 +702,28 @@ test "a new first page shows, though the turn in progress is the last" {
     expect viewed() == "t 1/2" and reads("t", 1, "BRIDGE OUT")
     set_up(["ADVANCE 4000"])
     expect ask("STATUS t") == "OK expired shown_ms=6000 passes=1"
+  })
+}
+
+test "one millisecond of a page is enough for a change to it to start the message again" {
+  with_two_pages(() => {
+    set_up(["ACTIVATE t 10 600", "ADVANCE 2000", "UPDATE t ROAD CLOSED [page] TO BUSES"])
+    expect viewed() == "t 2/2"
+    set_up(["ADVANCE 1", "UPDATE t ROAD CLOSED [page] TO CARS"])
+    expect viewed() == "t 1/2"
+  })
+}
+
+test "it's the words on each page that count, and not how they're written or drawn" {
+  (markup, expected) = each(
+    ("road  closed [page] to trucks", "t 2/2"),
+    ("[font=small] [align=left] ROAD [line] CLOSED [page] TO TRUCKS", "t 2/2"),
+    ("ROAD [page] CLOSED TO TRUCKS", "t 1/2"),
+    ("ROAD_CLOSED [page] TO TRUCKS", "t 1/2"),
+  )
+  with_two_pages(() => {
+    set_up(["ACTIVATE t 10 600", "ADVANCE 3000", "UPDATE t {markup}"])
+    expect viewed() == expected
   })
 }
 

@@ -56,8 +56,22 @@ fn Activation.keeps_pace(self, message: Message, layout: Layout) -> Bool {
   @layout?.pages.size == layout.pages.size and @message.page_seconds == message.page_seconds
 }
 
+// Whether new words would send it back to its first page. Unless it has just one page before and
+// after, what drivers have read of this pass has to stay as it was.
+fn Activation.starts_again(self, message: Message, layout: Layout) -> Bool {
+  earlier = @layout else return false
+  if @into_pass_ms == 0 { return false }
+  if not @keeps_pace(message, layout) { return true }
+  if layout.pages.size == 1 { return false }
+  for index, page in layout.pages {
+    if @wait_for_page(index) < 0 and page.words() != earlier.pages[index].words() { return true }
+  }
+
+  false
+}
+
 // Whether its lifetime would cut none of these new words off. With less than a pass left, several
-// pages have to keep its pace, and any that changes has to be still to come.
+// pages have to keep its pace and its pass, and any that changes has to come up in time.
 pub fn Activation.has_time_for_words(self, message: Message, layout: Layout, now: Int) -> Bool {
   page_count = layout.pages.size
   if page_count == 1 or page_count * message.page_seconds * 1000 <= @expires_at - now {
@@ -65,7 +79,7 @@ pub fn Activation.has_time_for_words(self, message: Message, layout: Layout, now
   }
 
   earlier = @layout else return false
-  if not @keeps_pace(message, layout) { return false }
+  if not @keeps_pace(message, layout) or @starts_again(message, layout) { return false }
   for index, page in layout.pages {
     if page.words() != earlier.pages[index].words() and not @comes_to_page(index, now) {
       return false
@@ -75,24 +89,14 @@ pub fn Activation.has_time_for_words(self, message: Message, layout: Layout, now
   true
 }
 
-// Whether a page is up or would come up in time, when it has several and less than a pass left.
+// Whether a page that has had no time in this pass would come up within the lifetime. A sharing
+// message either finishes its pass or expires before it.
 fn Activation.comes_to_page(self, index: Int, now: Int) -> Bool {
-  wait_ms = @wait_for_page(index)
-
-  // A sharing message may finish the turn that it's in, but won't get another.
-  if @is_sharing {
-    return @has_time_for_turn(now) and wait_ms < @pass_ms() - @into_pass_ms
-  }
-
-  wait_ms < @expires_at - now
+  if @is_sharing { @has_time_for_turn(now) } else { @wait_for_page(index) < @expires_at - now }
 }
 
-// Returns how long it has to stay on the sign for a page to be up.
-fn Activation.wait_for_page(self, index: Int) -> Int {
-  starts_in_ms = index * @page_ms() - @into_pass_ms
-  has_gone_by = starts_in_ms + @page_ms() <= 0
-  if has_gone_by { starts_in_ms + @pass_ms() } else { max(starts_in_ms, 0) }
-}
+// Returns the time until a page starts in this pass, which is negative once it has had any.
+fn Activation.wait_for_page(self, index: Int) -> Int { index * @page_ms() - @into_pass_ms }
 
 pub fn Activation.is_in_queue(self, priority: Priority) -> Bool {
   @is_sharing and @priority == priority
@@ -221,7 +225,7 @@ pub fn Schedule.set_expiry(edit self, index: Size, expires_at: Int) {
   @activations[index].expires_at = expires_at
 }
 
-// Changes a message's words, and leaves it where it is. It starts again unless they keep its pace.
+// Changes a message's words, and leaves it where it is.
 pub fn Schedule.reword(edit self, index: Size, message: Message, layout: Layout) {
   proved require index < @activations.size and layout.pages.size > 0
   claim @now == old @now
@@ -230,7 +234,7 @@ pub fn Schedule.reword(edit self, index: Size, message: Message, layout: Layout)
   claim @activations[index].is_reworded((old @activations)[index])
 
   edit activation = @activations[index]
-  if not activation.keeps_pace(message, layout) { activation.into_pass_ms = 0 }
+  if activation.starts_again(message, layout) { activation.into_pass_ms = 0 }
   activation.message = message
   activation.layout = layout
 }

@@ -204,11 +204,16 @@ fn Model.update(edit self, letter: Letter, script: Script) -> Text? {
   if @request(letter) is some(request) {
     after = updated.sight(letter) else return "ERR illegible "
     before = @sight(letter) else Sight { letter, pages: [], ticks_per_page: 0 }
-    goes_on =
+    has_same_pace =
       before.pages.size == after.pages.size and before.ticks_per_page == after.ticks_per_page
+    ticks_so_far = if @watched == before { @watched_ticks % before.pass_ticks() } else { 0 }
+    pages_read = ticks_so_far.ceil_div(max(before.ticks_per_page, 1))
+    starts_again = ticks_so_far > 0
+      and (not has_same_pace
+        or (after.pages.size > 1 and after.pages[..pages_read] != before.pages[..pages_read]))
     if after.pages.size > 1 and request.ticks_left < after.pass_ticks() {
       too_short = "ERR too_short needs {after.pass_ticks() / 4} seconds"
-      if not goes_on { return too_short }
+      if starts_again or not has_same_pace { return too_short }
       to_come = pages_to_come(self, letter)
       for index, words in after.pages {
         if words != before.pages[index] and not to_come.has(index) { return too_short }
@@ -216,7 +221,8 @@ fn Model.update(edit self, letter: Letter, script: Script) -> Text? {
     }
 
     if @watched == before {
-      updated.watched = if goes_on { after } else { none }
+      updated.watched = after
+      updated.watched_ticks = if starts_again { 0 } else { ticks_so_far }
     }
   }
 
