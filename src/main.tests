@@ -727,6 +727,30 @@ test "it's the words on each page that count, and not how they're written or dra
   })
 }
 
+// ## Starting again only once
+
+const two_times = "[seconds=15] DOWNTOWN 12 MIN [page] AIRPORT 20 MIN"
+
+fn with_travel_times(scenario: fn()) {
+  with_two_pages(() => {
+    set_up(["STORE a {two_times}", "ACTIVATE a 10 4000 share", "ACTIVATE t 10 4000 share"])
+    scenario()
+  })
+}
+
+test "a page that keeps being added and dropped doesn't starve the queue" {
+  with_travel_times(() => {
+    set_up(["ADVANCE 20000", "UPDATE a {two_times} [page] DELAYS", "ADVANCE 20000"])
+    expect ask("UPDATE a {two_times}") == "ERR too_soon wait 25000 ms"
+    set_up(["ADVANCE 25000"])
+    expect ask("LIST") == """
+      OK lines=2
+      t showing shown_ms=0 passes=0 priority=10 remaining_ms=3935000 place=1
+      a waiting shown_ms=65000 passes=1 priority=10 remaining_ms=3935000 place=2
+      """
+  })
+}
+
 // ## Failed pixels
 
 test "a message that becomes illegible gives way, and returns after a repair" {
