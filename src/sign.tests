@@ -698,6 +698,58 @@ test "a pass of several pages is counted only after each has had its full time, 
   }
 }
 
+// ## Every pass gets to its end
+// This knows nothing of when a message starts again. It only times how long a pass has to go.
+
+fn Wording.pass_ticks(self) -> Int { @page_count * @page_seconds * 4 }
+
+// Returns how long `m` would take to finish a pass, if no request came.
+fn ticks_to_finish(take sign: Sign) -> Int {
+  passes = sign.status("m").tally.passes
+  for ticks in 1..=100 {
+    sign.skip(tick_ms)
+    if sign.status("m").tally.passes > passes { return ticks }
+  }
+
+  panic("it never finishes")
+}
+
+test "between two updates that set a message back, it finishes a pass" (
+  first: Wording,
+  is_sharing: Bool,
+  steps: List<(Ticks, Wording, Bool, Bool)>,
+) {
+  var sign = Sign(Board(board_width, board_height)), latest = first
+  activation = "ACTIVATE m 1 9999{if is_sharing { " share" } else { "" }}"
+  for request in ["STORE m {first.markup()}", activation, "STORE n N", "ACTIVATE n 1 9999 share"] {
+    tell(edit sign, request)
+  }
+
+  var passes_at_setback: Int? = none
+  for (ticks, drawn, keeps_pace, is_renewed) in steps {
+    sign.skip(ticks * tick_ms)
+    if is_renewed { tell(edit sign, activation) }
+    passes = sign.status("m").tally.passes
+    ticks_to_go = ticks_to_finish(sign)
+    is_partway = ticks_to_go < latest.pass_ticks()
+    wording = if keeps_pace { Wording { ..latest, is_b: drawn.is_b } } else { drawn }
+    reply = ask(edit sign, "UPDATE m {wording.markup()}")
+    if reply.starts_with("OK") {
+      latest = wording
+    } else {
+      expect reply == "ERR too_soon wait {ticks_to_go * tick_ms} ms" and passes_at_setback == passes
+    }
+
+    if not is_partway { continue }
+    if ticks_to_finish(sign) == latest.pass_ticks() {
+      expect passes_at_setback != passes
+      passes_at_setback = passes
+    } else {
+      expect ticks_to_finish(sign) == ticks_to_go
+    }
+  }
+}
+
 // ## What turns must never do
 // This knows nothing of a queue's order. It only reads each message's status, before and after.
 
