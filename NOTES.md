@@ -20,6 +20,7 @@ None.
 14. An update is never an activation: it doesn't lengthen a lifetime, or move a message up or down among the others.
 15. A refused update changes nothing.
 16. When a pass of several pages is counted, each page has had its full time with the words that it now has, in order.
+17. Updates alone never keep a showing message from finishing a pass: between two that start it again, it finishes one, unless something else interrupts it.
 
 ## Other rules
 - Nearness is the number of pixels that differ, among the characters of one font, including the space.
@@ -37,6 +38,7 @@ None.
 - An active message that becomes illegible gives way to the next, and returns if it's repaired within its lifetime. Until then it can't be renewed.
 - A message starts from its first page whenever it comes onto the sign, failed or repaired pixels move its words to other pages, or an update starts it again.
 - A page's words don't change with their font, alignment, line breaks or capitals. They do when a `_` joins two of them.
+- `too_soon` applies to a message of one page too, and names the rest of the pass even if the lifetime ends sooner. Pixels that move its words to other pages lift it, even before the pass has had a millisecond.
 - If an update makes a message legible in a queue that had nothing legible, its turn comes as after a repair, so the illegible ones ahead of it go to the back.
 - If one `PIXELS` makes a message illegible during its turn, and a higher rank legible, the message stays in front. It goes to the back only if it's still illegible when its queue returns.
 - A message that expires just as its turn comes never takes the sign, so it doesn't interrupt the one that's there.

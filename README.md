@@ -86,7 +86,7 @@ A request is one line of up to 1,024 bytes. The reply is `OK …` or `ERR code r
 
 **States.** An active message is `showing`, `waiting` while another in its queue shows, `hidden` by a higher rank, `illegible` because of failed pixels, or `overheated` if only heat keeps it or its queue off the sign. Any other is `stored`, `expired` or `canceled`.
 
-**Errors.** A layout is refused as `too_wide` (one word), `too_long` or `illegible`. The others are `bad_argument`, `bad_markup`, `no_such_message`, `name_taken`, `active`, `memory_full`, `schedule_full`, `too_short` and `real_clock`. The connection is closed after `unknown_command`, `long_line` or `busy`.
+**Errors.** A layout is refused as `too_wide` (one word), `too_long` or `illegible`. The others are `bad_argument`, `bad_markup`, `no_such_message`, `name_taken`, `active`, `memory_full`, `schedule_full`, `too_short`, `too_soon` and `real_clock`. The connection is closed after `unknown_command`, `long_line` or `busy`.
 
 **Lifetimes.** One pass of a message takes its number of pages times its seconds per page, counting the pages that `PREVIEW` would give at that moment. If it has two or more pages, `ACTIVATE` refuses a lifetime that's shorter than one pass, and says how long that is: `ERR too_short needs 4 seconds`. A message of one page may have any lifetime. The rule is the same for a renewal, for a message that would start out hidden, and on an overheated sign, so a client that keeps a message up by renewals has to ask for at least one pass each time. Any other refusal comes first.
 
@@ -110,6 +110,8 @@ An update starts a showing message again, from its first page and with any turn 
 - it has several pages, and the words change on a page that has had a millisecond or more in this pass.
 
 Otherwise its pass goes on.
+
+A pass is started again like this only once. While it's under way, an update that would start it again is refused with what's left of it: `ERR too_soon wait 3000 ms`. Any other refusal comes first. That lasts until the pass ends, the message leaves the sign, or failed or repaired pixels start it again, and a renewal that leaves the pages turning doesn't lift it. Updates that let the pass go on are still accepted, and `CANCEL` always works.
 
 The name and the markup are checked as for `STORE`, and then an unknown name is `no_such_message`. A message that isn't active needs no more than that. For an active one, even if it's off the sign:
 

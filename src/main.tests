@@ -638,6 +638,7 @@ test "words that start afresh need one pass of the lifetime that's left" {
     before = [ask("VIEW"), ask("LIST")]
     expect ask("UPDATE i ICE [page] GO SLOW") == "ERR too_short needs 4 seconds"
     expect ask("GET i") == "OK ICE" and [ask("VIEW"), ask("LIST")] == before
+    set_up(["ADVANCE 1999"])
     expect ask("UPDATE i [seconds=60] FOG").starts_with("OK showing ")
   })
 }
@@ -748,6 +749,94 @@ test "a page that keeps being added and dropped doesn't starve the queue" {
       t showing shown_ms=0 passes=0 priority=10 remaining_ms=3935000 place=1
       a waiting shown_ms=65000 passes=1 priority=10 remaining_ms=3935000 place=2
       """
+  })
+}
+
+test "in an hour of such updates, both messages have their turns" {
+  with_travel_times(() => {
+    for round in 0..180 {
+      set_up(["ADVANCE 20000"])
+      reply = ask("UPDATE a {two_times}{if round % 2 == 0 { " [page] DELAYS" } else { "" }}")
+      expect reply.starts_with("OK ") or reply.starts_with("ERR too_soon wait ")
+    }
+
+    // A round is at worst two passes of 45 seconds and one of 4, so 38 fit.
+    for name in ["a", "t"] {
+      passes = ask("STATUS {name}").words().list()[3].trim_prefix("passes=")
+      expect passes.to_int() is some(count) and count >= 38
+    }
+  })
+}
+
+// An update started `t` again a second ago.
+fn with_a_restarted_pass(scenario: fn()) {
+  with_two_pages(() => {
+    set_up(["ACTIVATE t 10 600", "ADVANCE 1000", "UPDATE t LANE CLOSED [page] TO TRUCKS"])
+    set_up(["UPDATE t RAMP CLOSED [page] TO TRUCKS", "ADVANCE 1000"])
+    before = [ask("VIEW"), ask("LIST"), ask("GET t")]
+    for markup in ["EXIT CLOSED [page] TO TRUCKS", "ICE"] {
+      expect ask("UPDATE t {markup}") == "ERR too_soon wait 3000 ms"
+    }
+
+    expect [ask("VIEW"), ask("LIST"), ask("GET t")] == before
+    scenario()
+  })
+}
+
+test "until a restarted pass ends, only an update that lets it go on is accepted" {
+  with_a_restarted_pass(() => {
+    set_up(["UPDATE t RAMP CLOSED [page] TO BUSES", "ADVANCE 2999"])
+    expect ask("UPDATE t ICE") == "ERR too_soon wait 1 ms"
+    set_up(["ADVANCE 501"])
+    expect ask("UPDATE t ICE")
+      == "OK showing shown_ms=5500 passes=1 priority=10 remaining_ms=594500"
+  })
+}
+
+test "a restarted message that's hidden may be updated" {
+  with_a_restarted_pass(() => {
+    set_up(["STORE i ICE", "ACTIVATE i 200 1"])
+    expect ask("UPDATE t EXIT CLOSED [page] TO TRUCKS")
+      == "OK hidden shown_ms=2000 passes=0 priority=10 remaining_ms=598000"
+  })
+}
+
+test "leaving the sign, even for an instant, lets an update start a message again" {
+  (away, back) = each(
+    ("ACTIVATE i 200 1", "CANCEL i"),
+    ("TEMPERATURE 90", "TEMPERATURE 20"),
+    ("PIXELS dead 0 0 96 28", "PIXELS ok 0 0 96 28"),
+    ("CANCEL t", "ACTIVATE t 10 600"),
+  )
+  with_a_restarted_pass(() => {
+    set_up(["STORE i ICE", away, back, "ADVANCE 1", "UPDATE t ICE"])
+  })
+}
+
+test "neither a renewal nor a small shift lifts too_soon" {
+  request = each("ACTIVATE t 20 60", "ACTIVATE t 10 60 share", "PIXELS dead 0 0 96 6")
+  with_a_restarted_pass(() => {
+    set_up([request])
+    expect ask("UPDATE t ICE") == "ERR too_soon wait 3000 ms"
+  })
+}
+
+test "any other refusal comes before too_soon" {
+  with_a_restarted_pass(() => {
+    expect refusal("UPDATE t [font=large] TRANSPORTATION") == "too_wide"
+    set_up(["ACTIVATE t 10 4", "ADVANCE 1"])
+    expect ask("UPDATE t EXIT CLOSED [page] TO TRUCKS") == "ERR too_short needs 4 seconds"
+  })
+}
+
+test "when clients update a message at once, it starts again once and none is refused" {
+  with_two_pages(() => {
+    set_up(["ACTIVATE t 10 600", "ADVANCE 3000"])
+    replies =
+      simulate(only: [], () => tasks.map_index(3, i => send("c{i}", "UPDATE t {i} [page] A")))
+    expect replies.all(reply => reply.starts_with("OK showing shown_ms=3000 passes=0 "))
+    set_up(["ADVANCE 1"])
+    expect ask("UPDATE t FOG") == "ERR too_soon wait 3999 ms"
   })
 }
 

@@ -13,6 +13,7 @@ pub type Rejection =
   | too_long
   | illegible
   | too_short(pass_seconds: Int)
+  | too_soon(wait_ms: Int)
   | real_clock
 
 // Returns the reply: a code for programs, and then a reason for people.
@@ -30,6 +31,7 @@ pub fn Rejection.reply(self) -> Text {
     :too_long => "ERR too_long the words don't fit on the sign's pages"
     :illegible => "ERR illegible failed pixels would change a character wherever it went"
     :too_short(pass_seconds) => "ERR too_short needs {pass_seconds} seconds"
+    :too_soon(wait_ms) => "ERR too_soon wait {wait_ms} ms"
     :real_clock => "ERR real_clock the sign wasn't started with --manual-clock"
   }
 }

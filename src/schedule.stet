@@ -32,6 +32,15 @@ pub data Activation {
 
   // How much of the current pass has shown. It's 0 while it's off the sign.
   into_pass_ms: Size = 0,
+
+  // Whether an update started the current pass again, so that no other may.
+  is_restarted: Bool = false,
+}
+
+// Gives up the current pass, because something other than an update has interrupted it.
+fn Activation.rewind(edit self) {
+  @into_pass_ms = 0
+  @is_restarted = false
 }
 
 fn Activation.can_show(self, time: Int) -> Bool { @layout is not none and time < @expires_at }
@@ -68,6 +77,11 @@ fn Activation.starts_again(self, message: Message, layout: Layout) -> Bool {
   }
 
   false
+}
+
+// Returns what's left of this pass, if these words would start it again for a second time.
+pub fn Activation.wait_for_words(self, message: Message, layout: Layout) -> Int? {
+  if @is_restarted and @starts_again(message, layout) { @pass_ms() - @into_pass_ms } else { none }
 }
 
 // Whether its lifetime would cut none of these new words off. With less than a pass left, several
@@ -234,7 +248,11 @@ pub fn Schedule.reword(edit self, index: Size, message: Message, layout: Layout)
   claim @activations[index].is_reworded((old @activations)[index])
 
   edit activation = @activations[index]
-  if activation.starts_again(message, layout) { activation.into_pass_ms = 0 }
+  if activation.starts_again(message, layout) {
+    activation.into_pass_ms = 0
+    activation.is_restarted = true
+  }
+
   activation.message = message
   activation.layout = layout
 }
@@ -255,7 +273,7 @@ pub fn Schedule.lay_out_again(edit self, survey: Survey) {
 
   for edit activation in @activations {
     layout = typesetting.lay_out(activation.message, survey)
-    if words_by_page(layout) != words_by_page(activation.layout) { activation.into_pass_ms = 0 }
+    if words_by_page(layout) != words_by_page(activation.layout) { activation.rewind() }
     activation.layout = layout
   }
 }
@@ -378,6 +396,7 @@ fn Activation.show_for(edit self, ms: Int) {
   @tally.shown_ms += ms
   @tally.passes += passes
   if @is_sharing { @laps += passes }
+  if passes > 0 { @is_restarted = false }
   @into_pass_ms = (@into_pass_ms + ms) % @pass_ms()
 }
 
@@ -391,7 +410,7 @@ fn Schedule.settle(edit self, is_lit: Bool) {
   if is_lit { @start_turn() }
   shown = if is_lit { @top() } else { none }
   for index, edit activation in @activations {
-    if shown != index { activation.into_pass_ms = 0 }
+    if shown != index { activation.rewind() }
   }
 }
 

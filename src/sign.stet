@@ -186,6 +186,8 @@ pub fn Sign.update(edit self, name: Name, message: Message) {
     fail Rejection.too_short(layout.pages.size * message.page_seconds)
   }
 
+  if activation.wait_for_words(message, layout) is some(ms) { fail Rejection.too_soon(ms) }
+
   was_illegible = activation.layout is none
   @messages.at_to_edit(name).message = message
   @schedule.reword(index, message, layout)
@@ -416,6 +418,7 @@ fn book(edit schedule: Schedule, take activation: Activation) {
     earlier = schedule.remove(index)
     activation.tally = earlier.tally
     activation.into_pass_ms = earlier.into_pass_ms
+    activation.is_restarted = earlier.is_restarted
   }
 
   spec others = schedule.activations

@@ -87,6 +87,7 @@ type Model {
   has_stuck: Bool = false,
   watched: Sight? = none,
   watched_ticks: Int = 0,
+  has_started_again: Bool = false,  // This is set while an update's fresh pass is being watched.
   tallies: [Tally; 3] = [Tally {}; 3],
   endings: [State; 3] = [State.stored; 3],
 }
@@ -159,7 +160,11 @@ fn Model.next_sight(edit self) -> Sight? {
 
 fn Model.look(edit self) {
   sight = @next_sight()
-  if sight != @watched { @watched_ticks = 0 }
+  if sight != @watched {
+    @watched_ticks = 0
+    @has_started_again = false
+  }
+
   @watched = sight
 }
 
@@ -170,6 +175,7 @@ fn Model.tick(edit self) {
     @tallies[Int(letter)].shown_ms += tick_ms
     if @watched_ticks % sight.pass_ticks() == 0 {
       @tallies[Int(letter)].passes += 1
+      @has_started_again = false
       if @request(letter)?.is_sharing == true {
         @send_to_back(letter)
         @watched = none
@@ -220,6 +226,11 @@ fn Model.update(edit self, letter: Letter, script: Script) -> Text? {
       }
     }
 
+    if starts_again and @has_started_again {
+      return "ERR too_soon wait {(before.pass_ticks() - ticks_so_far) * tick_ms} ms"
+    }
+
+    if starts_again { updated.has_started_again = true }
     if @watched == before {
       updated.watched = after
       updated.watched_ticks = if starts_again { 0 } else { ticks_so_far }
@@ -457,6 +468,33 @@ test "whichever words replace whichever, at whatever point, the passerby agrees"
   watch(start + [event, :update(:a, each(Script.all)), :weather(:cool), :wait(16)])
 }
 
+// Drawn steps seldom start one pass again twice, so this tries every two things in between.
+test "whatever happens to a pass that an update started again, the passerby agrees" {
+  events: List<Step> = [
+    :wait(3),
+    :wait(16),
+    :toggle_left_side,
+    :toggle_mouth,
+    :weather(:hot),
+    :weather(:cool),
+    :activate(:a, 2, 9),
+    :share(:a, 2, 9),
+    :share(:a, 3, 9),
+    :activate(:b, 2, 4),
+    :cancel(:a),
+    :cancel(:b),
+    :update(:a, :mn),
+  ]
+
+  start: List<Step> = [
+    each(Step.activate(:a, 2, 9), :share(:a, 2, 9)),
+    :share(:c, 2, 9),
+    :wait(1),
+    :update(:a, each(Script.mu, :dchc)),
+  ]
+  watch(start + [each(events), each(events), :wait(1), :update(:a, :u), :wait(8)])
+}
+
 test "whichever words an illegible message gets, the passerby agrees" {
   start: List<Step> = [
     :update(:b, each(Script.mu, :dchc)),
@@ -593,20 +631,26 @@ fn expect_last_words_seen(
   tell(edit sign, "STORE m {first.markup()}")
   one_pass = first.page_count * first.page_seconds
   tell(edit sign, "ACTIVATE m 1 {one_pass + lifetime - 1}{if is_sharing { " share" } else { "" }}")
-  var seen = List<(Int, Text)>()
+  var seen = List<(Int, Text)>(), passes_at_update: Int? = none
   for (ticks, drawn, keeps_pace) in updates {
     seen.append(watch_pages(edit sign, ticks))
     left_ms = sign.status("m").lease?.remaining_ms else break
     wording = if keeps_pace { Wording { ..latest, is_b: drawn.is_b } } else { drawn }
     needed = wording.page_count * wording.page_seconds
+    passes = sign.status("m").tally.passes
     reply = ask(edit sign, "UPDATE m {wording.markup()}")
     if not reply.starts_with("OK showing ") {
-      expect reply == "ERR too_short needs {needed} seconds"
-      expect wording.page_count > 1 and left_ms < needed * 1000
+      if wording.page_count > 1 and left_ms < needed * 1000 {
+        expect reply == "ERR too_short needs {needed} seconds"
+      } else {
+        expect reply.starts_with("ERR too_soon wait ") and passes_at_update == passes
+      }
+
       continue
     }
 
     latest = wording
+    passes_at_update = passes
   }
 
   seen.append(watch_pages(edit sign, 100))
