@@ -840,6 +840,30 @@ test "when clients update a message at once, it starts again once and none is re
   })
 }
 
+// ## Room for an emergency
+
+test "notices leave room for eight messages of priority 255" {
+  with_two_pages(() => {
+    for number in 0..64 {
+      set_up(["STORE n{number} NOTICE", "ACTIVATE n{number} 1 600 share"])
+    }
+
+    set_up(["STORE w WRONG WAY DRIVER"])
+    expect refusal("ACTIVATE w 254 60") == "schedule_full"
+    expect ask("ACTIVATE w 255 60")
+      == "OK showing shown_ms=0 passes=0 priority=255 remaining_ms=60000"
+    expect refusal("ACTIVATE w 1 60") == "schedule_full" and state("w") == "showing"
+
+    for number in 0..7 {
+      set_up(["STORE e{number} CRASH", "ACTIVATE e{number} 255 60"])
+    }
+
+    expect refusal("ACTIVATE t 255 60") == "schedule_full"
+    set_up(["ACTIVATE w 255 60", "ACTIVATE n0 2 600"])
+    expect ask("LIST").starts_with("OK lines=72\n")
+  })
+}
+
 // ## Failed pixels
 
 test "a message that becomes illegible gives way, and returns after a repair" {
