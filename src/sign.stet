@@ -338,6 +338,11 @@ pub fn Sign.activate(
     fails and not fails Rejection.too_short(_)
   }
 
+  // Only eight other emergencies can keep one out, however many lesser messages are active.
+  claim if priority == 255 and (old @schedule.activations).count(each => each.priority == 255) < 8 {
+    never fails Rejection.schedule_full
+  }
+
   // No words are cut off: if it stays up, each page comes round within its lifetime.
   claim if succeeds {
     any latest in @schedule.activations {
