@@ -21,6 +21,7 @@ None.
 15. A refused update changes nothing.
 16. When a pass of several pages is counted, each page has had its full time with the words that it now has, in order.
 17. Updates alone never keep a showing message from finishing a pass: between two that start it again, it finishes one, unless something else interrupts it.
+18. Messages of lower priority never keep out one of priority 255, while fewer than eight of those are active.
 
 ## Other rules
 - Nearness is the number of pixels that differ, among the characters of one font, including the space.
@@ -46,6 +47,7 @@ None.
 - A message that's renewed out of a queue and into a higher rank interrupts that queue's turn, as any higher rank does.
 - The brightness is 10% below 10 lux, 20% below 100, 40% below 1,000, 70% below 10,000, and otherwise 100%. The sign starts at 10,000 lux and 20 °C.
 - The heat limit falls from 100% by 2 points for each degree over 50 °C. At 85 °C the sign goes dark, stuck pixels included, until it has cooled to 75 °C.
-- There's room for 10,000 messages, of which 64 may be active. A lifetime is at most a billion seconds. A connection is closed if it's idle for ten minutes, or takes over 30 seconds to send one request.
+- Room is counted among the messages that are active when `ACTIVATE` comes, including any that would expire early in the turn that it brings on.
+- There's room for 10,000 stored messages. A lifetime is at most a billion seconds. A connection is closed if it's idle for ten minutes, or takes over 30 seconds to send one request.
 - Commands are in capitals. An empty line is an `unknown_command`.
 - Nothing survives a restart. There's no sign-in, so anyone who can reach the port may use the sign.

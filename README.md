@@ -92,7 +92,9 @@ A request is one line of up to 1,024 bytes. The reply is `OK …` or `ERR code r
 
 The sign can't know what will happen later. A more urgent message, heat, a cancellation or failed pixels that add pages may still keep a page from showing. The lifetime isn't changed to make up for that, and `passes` tells.
 
-**Queues.** The sharing messages of one priority form a queue, and a newcomer joins the back. `place=1` is the front, and illegible messages count. A queue ranks below every plain message of its priority, and above lower priorities. Turns only come while it has the sign, which is when it holds a legible message, nothing legible outranks it, and the sign isn't overheated. Both kinds of activation have the same refusals, and count toward the same 64.
+**Room.** At most 72 messages may be active, and at most 64 of them may have a priority below 255, so there's always room for eight emergencies. `ACTIVATE` is `schedule_full` only when it would break one of those limits, even as a renewal that lowers a priority. Nothing is displaced.
+
+**Queues.** The sharing messages of one priority form a queue, and a newcomer joins the back. `place=1` is the front, and illegible messages count. A queue ranks below every plain message of its priority, and above lower priorities. Turns only come while it has the sign, which is when it holds a legible message, nothing legible outranks it, and the sign isn't overheated. Both kinds of activation have the same refusals, and count toward the same limits.
 
 **Turns.** The front message shows for one pass, from its first page, and goes to the back. The next turn comes at that instant, before any request. Lifetimes run during the wait.
 

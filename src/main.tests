@@ -864,6 +864,18 @@ test "notices leave room for eight messages of priority 255" {
   })
 }
 
+test "when clients race for the last room, one notice and the emergency get it" {
+  with_manual_clock(() => {
+    for number in 0..66 { set_up(["STORE n{number} A"]) }
+    for number in 3..66 { set_up(["ACTIVATE n{number} 1 600"]) }
+
+    requests = ["ACTIVATE n0 1 60", "ACTIVATE n1 1 60", "ACTIVATE n2 255 60"]
+    replies = simulate(only: [], () => tasks.map_index(3, i => send("c{i}", requests[i])))
+    expect replies[..2].count(reply => reply.starts_with("ERR schedule_full ")) == 1
+    expect state("n2") == "showing" and ask("LIST").starts_with("OK lines=65\n")
+  })
+}
+
 // ## Failed pixels
 
 test "a message that becomes illegible gives way, and returns after a repair" {

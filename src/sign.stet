@@ -20,8 +20,12 @@ import ./timeline { is_on_top, is_settled, later, settled, time_on_top }
 import ./typesetting
 
 const max_messages = 10_000
-const max_active = 64
 const max_uptime_ms = 1 << 53  // Only a manual clock could get this far.
+
+// An active message is routine unless it's an emergency.
+const max_active = 72
+const max_routine = 64
+const emergency_priority = 255
 
 pub type LifetimeSeconds = Int where 1 <= it <= 1_000_000_000
 
@@ -50,8 +54,10 @@ pub type Sign {
   // An active message is stored, is on the schedule once, and hasn't expired.
   claim are_stored(@schedule.activations, @messages)
   claim have_distinct_names(@schedule.activations)
-  claim @schedule.activations.size <= max_active
   claim every activation in @schedule.activations { @schedule.now < activation.expires_at }
+
+  // The schedule is within its limits, which leave room for eight emergencies.
+  claim @schedule.activations.size <= 72 and routine_count(@schedule.activations) <= 64
 
   // No turn is overdue, and a sharing message of several pages that's showing has time to finish.
   claim is_settled(slots(@schedule.activations), @schedule.now, not @sensors.is_overheated)
@@ -324,10 +330,11 @@ pub fn Sign.activate(
 
   // It's accepted whenever the message has a layout, there's room, and its pages have time to show.
   // It's refused as too short only if time is all that it lacks.
+  spec others = (old @schedule.activations).filter(each => each.name != name)
   claim if (old @messages).get(name) is some(stored)
       and typesetting.lay_out(stored.message, old @survey.value) is some(layout)
-      and (old @schedule.activations.size < 64
-        or (old @schedule.activations).any(each => each.name == name)) {
+      and others.size + 1 <= 72
+      and routine_count(others) + Int(priority < 255) <= 64 {
     one_pass = layout.pages.size * stored.message.page_seconds
     if layout.pages.size == 1 or lifetime >= one_pass {
       succeeds
@@ -352,8 +359,7 @@ pub fn Sign.activate(
 
   layout = @preview(name)
   Stored { message, tally, .. } = @stored(name)
-  renewed = @schedule.find(name)
-  if renewed is none and @schedule.activations.size >= max_active { fail Rejection.schedule_full }
+  if not @has_room(name, priority) { fail Rejection.schedule_full }
   pass_seconds = layout.pages.size * message.page_seconds
   if layout.pages.size > 1 and lifetime < pass_seconds { fail Rejection.too_short(pass_seconds) }
 
@@ -385,6 +391,14 @@ pub fn Sign.activate(
   } by {
     a_pass_reaches_every_page(latest, lifetime * 1000)
   }
+}
+
+// A renewal takes the place of the earlier activation, so only the other messages count.
+fn Sign.has_room(self, name: Name, priority: Priority) -> Bool {
+  others = @schedule.activations.count(each => each.name != name)
+  routine =
+    @schedule.activations.count(each => each.name != name and each.priority < emergency_priority)
+  others < max_active and (priority == emergency_priority or routine < max_routine)
 }
 
 // Puts an activation on the schedule, in place of any earlier one of the same message.
@@ -615,6 +629,10 @@ spec fn Sign.honors(self, name: Name, earlier: Booking?) -> Bool {
         and typesetting.lay_out(stored.message, @survey.value) is some(layout)
         and layout.pages.size > 1
         and left_ms < layout.pages.size * (stored.message.page_seconds * 1000)))
+}
+
+spec fn routine_count(activations: [Activation]) -> Int {
+  activations.count(each => each.priority < 255)
 }
 
 spec fn are_stored(activations: [Activation], messages: Table<Name, Stored>) -> Bool {
