@@ -88,7 +88,9 @@ A request is one line of up to 1,024 bytes. The reply is `OK …` or `ERR code r
 
 **Errors.** A layout is refused as `too_wide` (one word), `too_long` or `illegible`. The others are `bad_argument`, `bad_markup`, `no_such_message`, `name_taken`, `active`, `memory_full`, `schedule_full`, `too_short`, `too_soon` and `real_clock`. The connection is closed after `unknown_command`, `long_line` or `busy`.
 
-**Lifetimes.** One pass of a message takes its number of pages times its seconds per page, counting the pages that `PREVIEW` would give at that moment. If it has two or more pages, `ACTIVATE` refuses a lifetime that's shorter than one pass, and says how long that is: `ERR too_short needs 4 seconds`. A message of one page may have any lifetime. The rule is the same for a renewal, for a message that would start out hidden, and on an overheated sign, so a client that keeps a message up by renewals has to ask for at least one pass each time. Any other refusal comes first.
+**Lifetimes.** One pass of a message takes its number of pages times its seconds per page, counting the pages that `PREVIEW` would give at that moment. If it has two or more pages, `ACTIVATE` refuses a lifetime that's shorter than one pass, and says how long that is: `ERR too_short needs 4 seconds`. A message of one page may have any lifetime. The rule is the same for a renewal, for a message that would start out hidden, and on an overheated sign. Any other refusal comes first.
+
+To keep a message up by renewals, ask for longer than the time between them, and for at least one pass if it has several pages. A sharing message of several pages needs one pass more than the time between renewals, so ask for 28 seconds to renew a pass of 4 every 24. With less, it can expire as each turn comes, rejoin at the back, and never show, though every renewal is accepted.
 
 The sign can't know what will happen later. A more urgent message, heat, a cancellation or failed pixels that add pages may still keep a page from showing. The lifetime isn't changed to make up for that, and `passes` tells.
 

@@ -478,6 +478,22 @@ test "when clients join a queue at once, each gets its own place and its turn" {
   })
 }
 
+test "renewals keep a sharing message in its queue only if they have a pass to spare" {
+  (seconds, expected) = each(
+    (27, "OK expired shown_ms=0 passes=0"),
+    (28, "OK waiting shown_ms=512000 passes=128 priority=10 remaining_ms=4000 place=3"),
+  )
+  with_two_pages(() => {
+    for number in 0..6 {
+      set_up(["STORE n{number} ROAD WORK [page] AHEAD", "ACTIVATE n{number} 10 4000 share"])
+    }
+
+    for _ in 0..150 { set_up(["ACTIVATE t 10 {seconds} share", "ADVANCE 24000"]) }
+
+    expect ask("STATUS t") == expected
+  })
+}
+
 test "a billion seconds of turns are counted exactly" {
   with_a_queue(() => {
     set_up(["ACTIVATE a 10 1000000000 share", "ACTIVATE t 10 1000000000 share"])

@@ -814,6 +814,43 @@ test "between two updates that set a message back, it finishes a pass" (
   }
 }
 
+// ## README.md's advice on renewals
+
+test "a message that's renewed as README.md advises shows as if it had one long lifetime" (
+  wording: Wording,
+  is_sharing: Bool,
+  notices: [Wording?; 4],
+  gap_seconds: Lifetime,
+) {
+  var renewed = Sign(Board(board_width, board_height))
+  for number, drawn in notices {
+    notice = drawn else continue
+    tell(edit renewed, "STORE n{number} {notice.markup()}")
+    tell(edit renewed, "ACTIVATE n{number} 1 9999 share")
+  }
+
+  tell(edit renewed, "STORE m {wording.markup()}")
+  var lasting = copy renewed
+  lasting.activate("m", 1, 9999, is_sharing)
+
+  one_pass = wording.page_count * wording.page_seconds
+  advised = if wording.page_count == 1 {
+    gap_seconds + 1
+  } else if is_sharing {
+    gap_seconds + one_pass
+  } else {
+    max(gap_seconds + 1, one_pass)
+  }
+
+  for _ in 0..40 {
+    renewed.activate("m", 1, advised, is_sharing)
+    renewed.skip(gap_seconds * 1000)
+    lasting.skip(gap_seconds * 1000)
+    expect renewed.status("m").tally == lasting.status("m").tally
+    expect renewed.status("m").state == lasting.status("m").state
+  }
+}
+
 // ## What turns must never do
 // This knows nothing of a queue's order. It only reads each message's status, before and after.
 
