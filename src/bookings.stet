@@ -29,6 +29,15 @@ pub spec fn have_distinct_names(activations: [Activation]) -> Bool {
   }
 }
 
+// How many of them aren't emergencies.
+pub spec fn routine_count(activations: [Activation]) -> Int {
+  activations.count(each => each.priority < 255)
+}
+
+pub spec fn all_but(activations: [Activation], name: Name) -> [Activation] {
+  activations.filter(each => each.name != name)
+}
+
 // ## How they change
 
 proof fn plain_bookings_around(activations: [Activation], at: Int) {
@@ -110,4 +119,30 @@ pub proof fn none_has_expired(activations: [Activation], time: Int) {
   require every each in activations { time < each.expires_at }
   claim plain_bookings(activations).filter(each => time < each.expires_at)
     == plain_bookings(activations)
+}
+
+// ## How much room they take
+
+pub proof fn same_routine_count(a: [Activation], b: [Activation]) {
+  require a.size == b.size, every i in 0..a.size { a[i].priority == b[i].priority }
+  claim routine_count(a) == routine_count(b)
+  decreases a.size
+
+  if a.size > 0 { same_routine_count(a[..a.size - 1], b[..a.size - 1]) }
+}
+
+pub proof fn each_takes_its_own_room(activations: [Activation], at: Int) {
+  require 0 <= at < activations.size
+  claim routine_count(activations)
+    == routine_count(activations.without(at)) + Int(activations[at].priority < 255)
+}
+
+pub proof fn a_name_is_there_once(activations: [Activation], at: Int) {
+  require 0 <= at < activations.size, have_distinct_names(activations)
+  claim all_but(activations, activations[at].name) == activations.without(at)
+
+  name = activations[at].name
+  prove all_but(activations[..at], name) == activations[..at]
+  prove all_but(activations[at + 1..], name) == activations[at + 1..]
+  prove activations == activations[..at] + [activations[at]] + activations[at + 1..]
 }

@@ -68,6 +68,8 @@ fn Activation.keeps_pace(self, message: Message, layout: Layout) -> Bool {
 // Whether new words would send it back to its first page. Unless it has just one page before and
 // after, what drivers have read of this pass has to stay as it was.
 fn Activation.starts_again(self, message: Message, layout: Layout) -> Bool {
+  claim result == @is_set_back_by(message, layout)
+
   earlier = @layout else return false
   if @into_pass_ms == 0 { return false }
   if not @keeps_pace(message, layout) { return true }
@@ -242,6 +244,7 @@ pub fn Schedule.set_expiry(edit self, index: Size, expires_at: Int) {
 // Changes a message's words, and leaves it where it is.
 pub fn Schedule.reword(edit self, index: Size, message: Message, layout: Layout) {
   proved require index < @activations.size and layout.pages.size > 0
+  proved require if @activations[index].layout is none { @activations[index].into_pass_ms == 0 }
   claim @now == old @now
   claim @activations == (old @activations).with_item_at(index, @activations[index])
   claim @activations[index].message == message and @activations[index].layout == layout
@@ -268,6 +271,7 @@ pub fn Schedule.lay_out_again(edit self, survey: Survey) {
       ..before,
       layout: typesetting.lay_out(before.message, survey),
       into_pass_ms: @activations[index].into_pass_ms,
+      is_restarted: @activations[index].is_restarted,
     }
   }
 
@@ -456,6 +460,7 @@ pub spec fn Activation.slot(self) -> Slot {
     expires_at: @expires_at,
     laps: @laps,
     into_pass_ms: @into_pass_ms,
+    is_restarted: @is_restarted,
     shown_ms: @tally.shown_ms,
     passes: @tally.passes,
   }
@@ -488,12 +493,30 @@ pub spec fn Activation.has_message_of(self, other: Activation) -> Bool {
 
 // It has other words, and nothing else has changed but that its pass may have started again.
 pub spec fn Activation.is_reworded(self, earlier: Activation) -> Bool {
-  self == Activation {
-    ..earlier,
-    message: @message,
-    layout: @layout,
-    into_pass_ms: if @has_pace_of(earlier) { earlier.into_pass_ms } else { 0 },
-  }
+  layout = @layout else return false
+  reworded = Activation { ..earlier, message: @message, layout: @layout }
+  self
+    == if earlier.is_set_back_by(@message, layout) {
+      Activation { ..reworded, into_pass_ms: 0, is_restarted: true }
+    } else {
+      reworded
+    }
+}
+
+// README.md's rule for the updates that start a message again.
+pub spec fn Activation.is_set_back_by(self, message: Message, layout: Layout) -> Bool {
+  @into_pass_ms >= 1
+    and @layout is some(was)
+    and (was.pages.size != layout.pages.size
+      or @message.page_seconds != message.page_seconds
+      or (was.pages.size > 1 and any page in 0..was.pages.size {
+        @has_shown_page(page) and was.pages[page].words() != layout.pages[page].words()
+      }))
+}
+
+// Whether a page has had a millisecond or more in this pass.
+spec fn Activation.has_shown_page(self, page: Int) -> Bool {
+  @into_pass_ms - page * (@message.page_seconds * 1000) >= 1
 }
 
 spec fn Activation.has_pace_of(self, other: Activation) -> Bool {
@@ -551,21 +574,34 @@ pub proof fn new_words_have_their_time(earlier: Activation, latest: Activation, 
   }
 
   prove every page in 0..layout.pages.size {
-    if earlier.comes_to_page(page, now) {
+    if earlier.wait_for_page(page) >= 0 and earlier.comes_to_page(page, now) {
       any ms in 0..left_ms { latest.page_after(layout, ms) == page }
     }
   } by {
     // The pass goes on, so the new page is up just when the old one would have been.
-    wait_ms = earlier.wait_for_page(page)
-    the_wait_ends_on_its_page(earlier, page)
-    prove latest.page_after(layout, wait_ms) == page
+    prove latest.page_after(layout, earlier.wait_for_page(page)) == page
   }
 }
 
-proof fn the_wait_ends_on_its_page(activation: Activation, page: Int) {
-  require activation.slot().is_sound()
-  require activation.layout is some(layout) and 0 <= page < layout.pages.size
-  claim activation.wait_for_page(page) >= 0
-  claim activation.layout is some(layout)
-    and activation.page_after(layout, activation.wait_for_page(page)) == page
+// ## Why an update brings on no turn
+
+pub proof fn new_words_leave_it_settled(
+  before: [Activation],
+  index: Int,
+  latest: Activation,
+  now: Int,
+  is_lit: Bool,
+) {
+  require 0 <= index < before.size, is_sound(slots(before)), is_settled(slots(before), now, is_lit)
+
+  spec earlier = before[index]
+  spec after = slots(before.with_item_at(index, latest))
+
+  require earlier.layout is not none, latest.is_reworded(earlier)
+  require latest.layout is some(layout) and earlier.has_time_for_words(latest.message, layout, now)
+
+  claim is_settled(after, now, is_lit)
+
+  prove if earlier.slot().can_finish(now) { latest.slot().can_finish(now) }
+  prove every i in 0..before.size { is_on_top(after, i, now) == is_on_top(slots(before), i, now) }
 }

@@ -18,6 +18,7 @@ pub spec fn shown_for(slot: Slot, ms: Int) -> Slot {
     passes: slot.passes + passes,
     laps: slot.laps + if slot.is_sharing { passes } else { 0 },
     into_pass_ms: (slot.into_pass_ms + ms).floor_mod(max(slot.pass_ms, 1)),
+    is_restarted: slot.is_restarted and passes == 0,
   }
 }
 
@@ -65,6 +66,7 @@ pub spec fn lapped(slot: Slot, now: Int, rounds: Int) -> Slot {
     laps: slot.laps + rounds,
     passes: slot.passes + rounds,
     shown_ms: slot.shown_ms + rounds * slot.pass_ms,
+    is_restarted: slot.is_restarted and rounds == 0,
   }
 }
 
@@ -187,7 +189,7 @@ proof fn one_turn(slots: [Slot], top: Int, now: Int, next: Int, time: Int) {
 
 proof fn a_turn_comes(slots: [Slot], top: Int, time: Int) {
   require is_on_top(slots, top, time), slots[top].is_sharing, slots[top].can_finish(time)
-  require every slot in slots { slot.into_pass_ms == 0 }
+  require every slot in slots { slot.into_pass_ms == 0 and not slot.is_restarted }
   claim settled(slots, time, true) == passed_over(slots, top)
 }
 
@@ -205,7 +207,7 @@ proof fn the_next_turn(slots: [Slot], top: Int, now: Int, next: Int, end: Int) {
       and settled(done, end, true) == partway(slots, then, now)
   }
 
-  prove every slot in done { slot.into_pass_ms == 0 }
+  prove every slot in done { slot.into_pass_ms == 0 and not slot.is_restarted }
   prove every i in 0..slots.size { done[i].is_valid(end) == slots[i].is_valid(now) }
   if is_last(slots, next, now) {
     prove is_on_top(done, top, end)

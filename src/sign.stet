@@ -2,8 +2,9 @@
 import shared_state { Table, Visitor }
 import ./board { Area, Board, Pixel }
 import ./bookings {
-  Booking, booking, booking_of, have_distinct_names, joining_keeps_the_others,
-  leaving_keeps_the_others, named, plain_bookings, same_plain_bookings,
+  Booking, all_but, booking, booking_of, have_distinct_names, joining_keeps_the_others,
+  leaving_keeps_the_others, named, plain_bookings, routine_count, same_plain_bookings,
+  same_routine_count,
 }
 import ./layout { Layout, is_lit }
 import ./markup { Message }
@@ -12,7 +13,7 @@ import ./picture { Picture }
 import ./rejection { Rejection }
 import ./schedule {
   Activation, Priority, Schedule, Tally, a_pass_reaches_every_page, is_added_at,
-  new_words_have_their_time, slots,
+  new_words_have_their_time, new_words_leave_it_settled, slots,
 }
 import ./sensors { Celsius, Lux, Sensors }
 import ./survey { Survey }
@@ -156,19 +157,23 @@ pub fn Sign.update(edit self, name: Name, message: Message) {
     }
   }
 
-  // Only an active message needs a layout, and one page or the time for a pass is then enough.
+  // Only an active message needs a layout. One page or the time for a pass is then enough, unless
+  // it would start one pass again for a second time.
   claim if not (old @messages).has(name) {
     fails Rejection.no_such_message
   } else if named(before, name) is some(earlier) {
     if typesetting.lay_out(message, old @survey.value) is some(layout) {
       one_pass = layout.pages.size * message.page_seconds
-      succeeds
-        or (fails Rejection.too_short(needed)
-          and needed == one_pass
-          and layout.pages.size != 1
-          and earlier.expires_at - old @schedule.now < one_pass * 1000)
+      is_set_back = earlier.is_set_back_by(message, layout)
+      if layout.pages.size != 1 and earlier.expires_at - old @schedule.now < one_pass * 1000 {
+        (succeeds and not is_set_back) or (fails Rejection.too_short(needed) and needed == one_pass)
+      } else if is_set_back and earlier.is_restarted {
+        fails Rejection.too_soon(ms) and ms == earlier.slot().pass_ms - earlier.into_pass_ms
+      } else {
+        succeeds
+      }
     } else {
-      fails and not fails Rejection.too_short(_)
+      fails and not fails Rejection.too_short(_) and not fails Rejection.too_soon(_)
     }
   } else {
     succeeds
@@ -199,6 +204,7 @@ pub fn Sign.update(edit self, name: Name, message: Message) {
   @schedule.reword(index, message, layout)
   spec reworded = @schedule.activations
   proof same_plain_bookings(reworded, before)
+  proof same_routine_count(reworded, before)
   proof bookings.none_has_expired(before, @schedule.now)
   prove every other: Name {
     reworded.find_where(each => each.name == other) == before.find_where(each => each.name == other)
@@ -219,6 +225,14 @@ pub fn Sign.update(edit self, name: Name, message: Message) {
     } by {
       a_pass_reaches_every_page(latest, latest.expires_at - @schedule.now)
     }
+  } else {
+    proof new_words_leave_it_settled(
+      before,
+      index,
+      reworded[index],
+      @schedule.now,
+      not @sensors.is_overheated,
+    )
   }
 }
 
@@ -240,6 +254,7 @@ fn catch_up(edit schedule: Schedule, edit messages: Table<Name, Stored>, to: Int
   spec before = old schedule.activations
   spec start = settled(slots(before), old schedule.now, is_lit)
   claim schedule.now == to and schedule.activations.size <= before.size
+  claim routine_count(schedule.activations) <= routine_count(before)
   claim are_stored(schedule.activations, messages) and have_distinct_names(schedule.activations)
   claim is_settled(slots(schedule.activations), to, is_lit)
   claim every activation in schedule.activations {
@@ -275,7 +290,9 @@ fn catch_up(edit schedule: Schedule, edit messages: Table<Name, Stored>, to: Int
   }
 
   proof same_plain_bookings(moved, before)
+  proof same_routine_count(moved, before)
   while schedule.activations.find_where(each => each.expires_at <= to) is some(index) {
+    invariant routine_count(schedule.activations) <= routine_count(before)
     invariant plain_bookings(schedule.activations).filter(each => to < each.expires_at)
       == plain_bookings(before).filter(each => to < each.expires_at)
     invariant every name: Name {
@@ -330,7 +347,7 @@ pub fn Sign.activate(
 
   // It's accepted whenever the message has a layout, there's room, and its pages have time to show.
   // It's refused as too short only if time is all that it lacks.
-  spec others = (old @schedule.activations).filter(each => each.name != name)
+  spec others = all_but(old @schedule.activations, name)
   claim if (old @messages).get(name) is some(stored)
       and typesetting.lay_out(stored.message, old @survey.value) is some(layout)
       and others.size + 1 <= 72
@@ -395,6 +412,9 @@ pub fn Sign.activate(
 
 // A renewal takes the place of the earlier activation, so only the other messages count.
 fn Sign.has_room(self, name: Name, priority: Priority) -> Bool {
+  spec rest = all_but(@schedule.activations, name)
+  claim result == (rest.size < 72 and (priority == 255 or routine_count(rest) < 64))
+
   others = @schedule.activations.count(each => each.name != name)
   routine =
     @schedule.activations.count(each => each.name != name and each.priority < emergency_priority)
@@ -411,7 +431,9 @@ fn book(edit schedule: Schedule, take activation: Activation) {
   spec before = old schedule.activations
   spec asked = old activation
   claim schedule.now == old schedule.now and have_distinct_names(schedule.activations)
-  claim schedule.activations.size == before.size + Int(booking(before, asked.name) is none)
+  claim schedule.activations.size == all_but(before, asked.name).size + 1
+  claim routine_count(schedule.activations)
+    == routine_count(all_but(before, asked.name)) + Int(asked.priority < 255)
   claim every each in schedule.activations { each.has_message_of(asked) or before.has(each) }
   claim plain_bookings(schedule.activations)
     == plain_bookings(before).filter(other => other.name != asked.name)
@@ -427,10 +449,12 @@ fn book(edit schedule: Schedule, take activation: Activation) {
 
   if schedule.find(activation.name) is some(index) {
     proof leaving_keeps_the_others(before, index)
+    proof bookings.a_name_is_there_once(before, index)
     if activation.is_sharing and schedule.activations[index].is_in_queue(activation.priority) {
       schedule.set_expiry(index, activation.expires_at)
       prove schedule.activations.without(index) == before.without(index)
       proof joining_keeps_the_others(schedule.activations, index)
+      proof bookings.each_takes_its_own_room(schedule.activations, index)
       return
     }
 
@@ -442,6 +466,7 @@ fn book(edit schedule: Schedule, take activation: Activation) {
 
   spec others = schedule.activations
   prove every each in others { each.name != asked.name }
+  prove others == all_but(before, asked.name)
   prove plain_bookings(others) == plain_bookings(before).filter(other => other.name != asked.name)
   spec newcomer = activation
   schedule.add(activation)
@@ -450,6 +475,7 @@ fn book(edit schedule: Schedule, take activation: Activation) {
     else 0
   prove is_added_at(schedule.activations, others, newcomer, at)
   proof joining_keeps_the_others(schedule.activations, at)
+  proof bookings.each_takes_its_own_room(schedule.activations, at)
 }
 
 // Does nothing to a message that isn't active, since it may just have expired.
@@ -488,12 +514,15 @@ fn retire(edit schedule: Schedule, edit messages: Table<Name, Stored>, index: Si
     messages.get(name)?.message == (old messages).get(name)?.message
   }
 
+  claim routine_count(schedule.activations) <= routine_count(old schedule.activations)
+
   spec gone = (old schedule.activations)[index].name
   claim every name: Name {
     booking(schedule.activations, name)
       == if name == gone { none } else { booking(old schedule.activations, name) }
   }
 
+  proof bookings.each_takes_its_own_room(schedule.activations, index)
   activation = schedule.remove(index)
   edit stored = messages.at_to_edit(activation.name)
   stored.state = state
@@ -589,6 +618,7 @@ pub fn Sign.board(self) -> read Board { @survey.board }
 pub fn Sign.set_pixels(edit self, area: Area, kind: Pixel) {
   @survey.edit_value(survey => survey.set(area, kind))
   @schedule.lay_out_again(@survey.value)
+  proof same_routine_count(@schedule.activations, old @schedule.activations)
   catch_up(edit @schedule, edit @messages, @schedule.now, is_lit: not @sensors.is_overheated)
 }
 
@@ -629,10 +659,6 @@ spec fn Sign.honors(self, name: Name, earlier: Booking?) -> Bool {
         and typesetting.lay_out(stored.message, @survey.value) is some(layout)
         and layout.pages.size > 1
         and left_ms < layout.pages.size * (stored.message.page_seconds * 1000)))
-}
-
-spec fn routine_count(activations: [Activation]) -> Int {
-  activations.count(each => each.priority < 255)
 }
 
 spec fn are_stored(activations: [Activation], messages: Table<Name, Stored>) -> Bool {

@@ -11,6 +11,7 @@ pub spec data Slot {
   expires_at: Int,
   laps: Int,
   into_pass_ms: Int,
+  is_restarted: Bool,
   shown_ms: Int,
   passes: Int,
 }
@@ -92,14 +93,14 @@ pub spec fn rewound(slots: [Slot], time: Int, is_lit: Bool) -> [Slot] {
       == if is_lit and is_on_top(slots, i, time) {
         slots[i]
       } else {
-        Slot { ..slots[i], into_pass_ms: 0 }
+        Slot { ..slots[i], into_pass_ms: 0, is_restarted: false }
       }
   }
 
   range_list(0, slots.size).map(i => if is_lit and is_on_top(slots, i, time) {
     slots[i]
   } else {
-    Slot { ..slots[i], into_pass_ms: 0 }
+    Slot { ..slots[i], into_pass_ms: 0, is_restarted: false }
   })
 }
 
@@ -115,7 +116,13 @@ pub spec fn settled(slots: [Slot], time: Int, is_lit: Bool) -> [Slot] {
 pub spec fn Slot.ticked(self) -> Slot {
   shown = Slot { ..self, shown_ms: @shown_ms + 1, into_pass_ms: @into_pass_ms + 1 }
   if shown.into_pass_ms < @pass_ms { return shown }
-  Slot { ..shown, into_pass_ms: 0, passes: @passes + 1, laps: @laps + Int(@is_sharing) }
+  Slot {
+    ..shown,
+    into_pass_ms: 0,
+    is_restarted: false,
+    passes: @passes + 1,
+    laps: @laps + Int(@is_sharing),
+  }
 }
 
 pub spec fn ticked(slots: [Slot], time: Int, is_lit: Bool) -> [Slot] {
@@ -157,7 +164,7 @@ pub spec fn is_sound(slots: [Slot]) -> Bool {
 pub spec fn is_settled(slots: [Slot], time: Int, is_lit: Bool) -> Bool {
   every i in 0..slots.size {
     if not (is_lit and is_on_top(slots, i, time)) {
-      slots[i].into_pass_ms == 0
+      slots[i].into_pass_ms == 0 and not slots[i].is_restarted
     } else {
       if slots[i].is_sharing {
         slots[i].can_finish(time) and every j in 0..slots.size { not is_ahead(slots, j, i) }
