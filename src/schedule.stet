@@ -267,6 +267,12 @@ pub fn Schedule.lay_out_again(edit self, survey: Survey) {
   claim every activation in @activations { activation.suits(survey.board) }
   claim @now == old @now and @activations.size == old @activations.size
   claim every index, before in old @activations {
+    if before.into_pass_ms == 0 or before.layout is not none {
+      @activations[index].into_pass_ms == 0 or @activations[index].continues(before)
+    }
+  }
+
+  claim every index, before in old @activations {
     @activations[index] == Activation {
       ..before,
       layout: typesetting.lay_out(before.message, survey),
@@ -522,6 +528,29 @@ spec fn Activation.has_shown_page(self, page: Int) -> Bool {
 spec fn Activation.has_pace_of(self, other: Activation) -> Bool {
   @layout?.pages.size == other.layout?.pages.size
     and @message.page_seconds == other.message.page_seconds
+}
+
+// It's just as far into the same pass, and all that drivers have read of several pages still
+// stands.
+pub spec fn Activation.continues(self, earlier: Activation) -> Bool {
+  @name == earlier.name
+    and @into_pass_ms == earlier.into_pass_ms
+    and @is_restarted == earlier.is_restarted
+    and @has_pace_of(earlier)
+    and @layout is some(layout)
+    and earlier.layout is some(was)
+    and (layout == was or layout.pages.size == 1 or every page in 0..layout.pages.size {
+      if @has_shown_page(page) { layout.pages[page].words() == was.pages[page].words() }
+    })
+}
+
+// Its pass has had no time, or it's where one of these was, with the same words.
+pub spec fn Activation.has_pass_from(self, before: [Activation]) -> Bool {
+  @into_pass_ms == 0 or any earlier in before {
+    @has_message_of(earlier)
+      and @into_pass_ms == earlier.into_pass_ms
+      and @is_restarted == earlier.is_restarted
+  }
 }
 
 // A page needs no time of its own if it has the words that it had, and comes when it would have.

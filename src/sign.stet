@@ -76,6 +76,14 @@ pub type Sign {
       and every name: Name { @honors(name, (old self).booking(name)) }
   }
 
+  // Only time moves a pass on, and none goes on once a page that drivers have read has changed.
+  claim every method except [advance, skip] {
+    every latest in @schedule.activations {
+      latest.into_pass_ms == 0
+        or any earlier in old @schedule.activations { latest.continues(earlier) }
+    }
+  }
+
   // A stored message keeps its words until it's updated or deleted, so old ones never come back.
   claim every method except [update, delete] {
     every name: Name {
@@ -261,6 +269,10 @@ fn catch_up(edit schedule: Schedule, edit messages: Table<Name, Stored>, to: Int
     to < activation.expires_at and any earlier in before { activation.has_message_of(earlier) }
   }
 
+  claim if to == old schedule.now {
+    every activation in schedule.activations { activation.has_pass_from(before) }
+  }
+
   // Bookings end only by expiring, and none is changed.
   claim plain_bookings(schedule.activations)
     == plain_bookings(before).filter(each => to < each.expires_at)
@@ -289,10 +301,18 @@ fn catch_up(edit schedule: Schedule, edit messages: Table<Name, Stored>, to: Int
       and moved[i].slot().keeps_lifetime_of(before[i].slot(), old schedule.now, to)
   }
 
+  prove if to == old schedule.now {
+    every each in moved { each.has_pass_from(before) }
+  }
+
   proof same_plain_bookings(moved, before)
   proof same_routine_count(moved, before)
   while schedule.activations.find_where(each => each.expires_at <= to) is some(index) {
     invariant routine_count(schedule.activations) <= routine_count(before)
+    invariant if to == old schedule.now {
+      every each in schedule.activations { each.has_pass_from(before) }
+    }
+
     invariant plain_bookings(schedule.activations).filter(each => to < each.expires_at)
       == plain_bookings(before).filter(each => to < each.expires_at)
     invariant every name: Name {
@@ -435,6 +455,10 @@ fn book(edit schedule: Schedule, take activation: Activation) {
   claim routine_count(schedule.activations)
     == routine_count(all_but(before, asked.name)) + Int(asked.priority < 255)
   claim every each in schedule.activations { each.has_message_of(asked) or before.has(each) }
+  claim if asked.into_pass_ms == 0 {
+    every each in schedule.activations { each.has_pass_from(before) }
+  }
+
   claim plain_bookings(schedule.activations)
     == plain_bookings(before).filter(other => other.name != asked.name)
       + if asked.is_sharing { [] } else { [booking_of(asked)] }
@@ -619,6 +643,11 @@ pub fn Sign.set_pixels(edit self, area: Area, kind: Pixel) {
   @survey.edit_value(survey => survey.set(area, kind))
   @schedule.lay_out_again(@survey.value)
   proof same_routine_count(@schedule.activations, old @schedule.activations)
+  prove every index, earlier in old @schedule.activations {
+    @schedule.activations[index].into_pass_ms == 0
+      or @schedule.activations[index].continues(earlier)
+  }
+
   catch_up(edit @schedule, edit @messages, @schedule.now, is_lit: not @sensors.is_overheated)
 }
 

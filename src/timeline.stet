@@ -237,6 +237,12 @@ pub proof fn settling_settles(slots: [Slot], time: Int, is_lit: Bool) {
       and after[i].passes == slots[i].passes
   }
 
+  claim every i in 0..slots.size {
+    after[i].into_pass_ms == 0
+      or (after[i].into_pass_ms == slots[i].into_pass_ms
+        and after[i].is_restarted == slots[i].is_restarted)
+  }
+
   a_turn_is_found(slots, time)
   turned = if is_lit { with_turn(slots, time) } else { slots }
   prove every i in 0..slots.size { is_on_top(after, i, time) == is_on_top(turned, i, time) }
