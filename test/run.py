@@ -92,32 +92,50 @@ def a_full_queue_takes_turns_for_a_billion_seconds(markup_of):
         assert sum(field(client.ok(f"STATUS m{number}"), "shown_ms") for number in range(64)) == 10**12
 
 
+def a_queue_of_emergencies_fills_the_schedule():
+    with running_sign("--width", "256", "--height", "64", "--manual-clock"):
+        client = Client()
+        for number in range(72):
+            client.ok(f"STORE m{number} " + "M " * 505)
+            client.ok(f"ACTIVATE m{number} 255 {1_000_000_000 - number * 13_000_019} share")
+        client.ok("STORE extra A")
+        assert client.ask("ACTIVATE extra 255 60").startswith("ERR schedule_full")
+        one_pass_ms = 2000 * field(client.ok("PREVIEW m0"), "pages")
+        client.ok(f"ADVANCE {one_pass_ms - 1}")
+        timed(client, "UPDATE m0 " + "M " * 504 + "W")
+        client.ok(f"ADVANCE {one_pass_ms - 1}")
+        assert client.ask("UPDATE m0 " + "M " * 505) == "ERR too_soon wait 1 ms"
+        assert timed(client, "ADVANCE 1000000000000") < 1
+        assert client.ok("LIST") == "OK lines=0"
+
+
 def the_largest_sign_lays_out_a_full_schedule(markup, kind, failed_pixels):
     with running_sign("--width", "256", "--height", "64"):
         client = Client()
         rng = random.Random(1)
         for _ in range(failed_pixels):
             client.ok(f"PIXELS {kind} {rng.randrange(256)} {rng.randrange(64)}")
-        for number in range(64):
+        for number in range(72):
             client.ok(f"STORE m{number} {markup}")
-            client.ok(f"ACTIVATE m{number} {number + 1} 1000000000")
+            client.ok(f"ACTIVATE m{number} {number + 1 if number < 64 else 255} 1000000000")
         timed(client, "PREVIEW m0")
         one_pass = 2 * field(client.ok("PREVIEW m0"), "pages")
         assert client.ask(f"ACTIVATE m0 255 {one_pass - 1}") == f"ERR too_short needs {one_pass} seconds"
         timed(client, "ACTIVATE m0 1 1000000000")
-        timed(client, f"UPDATE m63 {markup.replace('M', 'W')}")
+        timed(client, f"UPDATE m71 {markup.replace('M', 'W')}")
         timed(client, f"PIXELS {kind} 100 30")
-        assert client.ok("VIEW").startswith("OK showing name=m63") and len(client.lines) == 64
+        assert client.ok("VIEW").startswith("OK showing name=m71") and len(client.lines) == 64
         timed(client, "PIXELS stuck 0 0 256 64")
-        assert client.ok("STATUS m63").startswith("OK illegible")
+        assert client.ok("STATUS m71").startswith("OK illegible")
         timed(client, "PIXELS ok 0 0 256 64")
-        assert client.ok("STATUS m63").startswith("OK showing")
+        assert client.ok("STATUS m71").startswith("OK showing")
 
 
 many_clients_fill_the_memory()
 hidden_time_is_not_counted_on_the_real_clock()
 a_full_queue_takes_turns_for_a_billion_seconds(lambda n: f"[seconds={1 + n % 60}] " + "A [page] " * (1 + n % 6))
 a_full_queue_takes_turns_for_a_billion_seconds(lambda n: "M " * (505 if n else 1))
+a_queue_of_emergencies_fills_the_schedule()
 the_largest_sign_lays_out_a_full_schedule("M " * 505, "dead", 300)
 # Lines that fill half the width have the most pixels to try in the most places.
 the_largest_sign_lays_out_a_full_schedule(("M" * 13 + "[line]") * 53, "dead", 1_000)
