@@ -140,9 +140,4 @@ pub proof fn each_takes_its_own_room(activations: [Activation], at: Int) {
 pub proof fn a_name_is_there_once(activations: [Activation], at: Int) {
   require 0 <= at < activations.size, have_distinct_names(activations)
   claim all_but(activations, activations[at].name) == activations.without(at)
-
-  name = activations[at].name
-  prove all_but(activations[..at], name) == activations[..at]
-  prove all_but(activations[at + 1..], name) == activations[at + 1..]
-  prove activations == activations[..at] + [activations[at]] + activations[at + 1..]
 }

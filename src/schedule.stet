@@ -357,7 +357,6 @@ fn Schedule.skip_rounds(edit self, limit: Int) {
 
   spec before = slots(@activations)
   prove round_ms == shortcuts.round_ms(before, before[front], @now)
-  prove round_ms > 0
   proof shortcuts.rounds_are_one_step(before, front, @now, limit, rounds)
   proof timeline.waiting_keeps_the_rules(before, @now, @now + rounds * round_ms, true)
   spec goal = shortcuts.after_rounds(before, before[front], @now, rounds)
@@ -631,6 +630,5 @@ pub proof fn new_words_leave_it_settled(
 
   claim is_settled(after, now, is_lit)
 
-  prove if earlier.slot().can_finish(now) { latest.slot().can_finish(now) }
   prove every i in 0..before.size { is_on_top(after, i, now) == is_on_top(slots(before), i, now) }
 }

@@ -210,7 +210,6 @@ proof fn the_next_turn(slots: [Slot], top: Int, now: Int, next: Int, end: Int) {
   prove every slot in done { slot.into_pass_ms == 0 and not slot.is_restarted }
   prove every i in 0..slots.size { done[i].is_valid(end) == slots[i].is_valid(now) }
   if is_last(slots, next, now) {
-    prove is_on_top(done, top, end)
     a_turn_comes(done, top, end)
     prove every i in 0..slots.size { is_ahead(done, i, top) == is_ahead(slots, next, i) }
   } else {

@@ -301,18 +301,8 @@ fn catch_up(edit schedule: Schedule, edit messages: Table<Name, Stored>, to: Int
       and moved[i].slot().keeps_lifetime_of(before[i].slot(), old schedule.now, to)
   }
 
-  prove if to == old schedule.now {
-    every each in moved { each.has_pass_from(before) }
-  }
-
   proof same_plain_bookings(moved, before)
-  proof same_routine_count(moved, before)
   while schedule.activations.find_where(each => each.expires_at <= to) is some(index) {
-    invariant routine_count(schedule.activations) <= routine_count(before)
-    invariant if to == old schedule.now {
-      every each in schedule.activations { each.has_pass_from(before) }
-    }
-
     invariant plain_bookings(schedule.activations).filter(each => to < each.expires_at)
       == plain_bookings(before).filter(each => to < each.expires_at)
     invariant every name: Name {
@@ -546,7 +536,6 @@ fn retire(edit schedule: Schedule, edit messages: Table<Name, Stored>, index: Si
       == if name == gone { none } else { booking(old schedule.activations, name) }
   }
 
-  proof bookings.each_takes_its_own_room(schedule.activations, index)
   activation = schedule.remove(index)
   edit stored = messages.at_to_edit(activation.name)
   stored.state = state
