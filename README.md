@@ -140,17 +140,19 @@ NOTES.md has the finer rules.
 **Proved**
 - **What shows.** `VIEW` names the unexpired message with the highest priority among those that have a layout, and of equals the plain one that was activated last, or else the front of the queue. It names none only if there's none, or the sign is overheated. `STATUS` says `showing` of that message and no other.
 - **Time.** Whatever is done to the sign, each message's `shown_ms` grows by exactly the milliseconds in which `VIEW` would have named it. So it survives renewals, updates, cancellation, expiry and failed pixels, and only deleting the message resets it. No millisecond counts for two messages, and waiting never counts.
-- **Long steps.** Moving the schedule forward by any amount gives the same times, passes, queue order and expiries as taking the turns one millisecond at a time.
+- **Long steps.** Moving the schedule forward by any amount gives the same times, passes, queue order, expiries and waits for `too_soon` as taking the turns one millisecond at a time.
 - **Turns.** Between one request and the next, no message finishes two turns while another stays legible in its queue and finishes none. A newcomer joins the back. A sharing message of several pages that's showing always has the lifetime to finish its pass, and it does finish unless a request comes first.
-- **Activations.** One is accepted exactly when the message is stored, the search finds a layout, the schedule has room, and the message has one page or a lifetime of at least one pass. It's refused as `too_short`, with the length of a pass, exactly when time is all that it lacks. A refused one changes nothing. An accepted one keeps its priority and lifetime until it's renewed, is canceled or expires. It expires early only if it's sharing, has several pages and has less than one pass left. Its layout is always what the search would find now.
-- **What an update changes.** An accepted one stores the new words, which stay until the next update or a deletion, and `VIEW` only draws the words that are stored. The message keeps its priority, its lifetime and its rank among plain messages. Unless it was illegible, every queue keeps its order, and its pass starts again just when its number of pages or its seconds differ. A refused update changes nothing.
-- **Which updates are accepted.** One is always accepted for a stored message that isn't active. For an active one, it's refused if the search finds no layout. Otherwise it can only be refused as `too_short`, and only with several pages and less than one pass left.
+- **Activations.** One is accepted exactly when the message is stored, the search finds a layout, it would break neither limit on room, and the message has one page or a lifetime of at least one pass. It's refused as `too_short`, with the length of a pass, exactly when time is all that it lacks. A refused one changes nothing. An accepted one keeps its priority and lifetime until it's renewed, is canceled or expires. It expires early only if it's sharing, has several pages and has less than one pass left. Its layout is always what the search would find now.
+- **Room.** No more than 72 messages are active, or 64 below priority 255. One of priority 255 is never `schedule_full` while fewer than eight of those are active.
+- **What an update changes.** An accepted one stores the new words, which stay until the next update or a deletion, and `VIEW` only draws the words that are stored. The message keeps its priority, its lifetime and its rank among plain messages. Unless it was illegible, every queue keeps its order, and its pass starts again just when the rule under Updates says so. A refused update changes nothing.
+- **Which updates are accepted.** One is always accepted for a stored message that isn't active. For an active one, it's refused if the search finds no layout. With several pages and less than one pass left, it can only be refused as `too_short`, and it always is if it would start the message again. Any other is accepted, unless it would start a pass again that's marked as restarted. That's `too_soon`, with what's left of the pass. An update that starts a pass again marks it, and the mark goes when the pass ends or the message leaves the sign.
+- **A pass under way.** Only time moves a pass on. Any other request either sends it back to its start, or leaves it where it was, with the same number of pages and the same seconds. If it has several pages, each one that has had time then still has the same words.
 - **Time to reach each page.** After an accepted activation, the lifetime is long enough for each page to come up. After an update of an active message, that holds for each page whose words changed, though it may be up for just a millisecond. This doesn't promise that the pages are seen, since it supposes that the message stays on the sign. A sharing one may finish the pass that it's in and then expire early, even if it's alone. That pages turn on time is only tested.
 - **Pixels.** `VIEW`'s picture is the page that it names. A stuck pixel is lit, a dead one is dark, and any other is lit exactly when it's part of a character. With no message only stuck pixels are lit, and an overheated sign has none lit.
 - **The check below** passes exactly the layouts that keep its rule, including the rule for legibility above, with both readings and the borders. Every layout that's previewed or active passes it on the pixels as they are now.
 - **Brightness.** It's 0 from 85 °C until the sign has cooled to 75 °C, and otherwise within the heat limit. It's at least 10% unless the sign is overheated, and more daylight or less heat never dims a lit sign.
 
-These proofs cover the sign's own operations, and not the code that reads a request, picks the operation and words the reply. They take the fonts' shapes, and the one-line count of the pixels in which two shapes differ, as given. They don't show that a request never panics, or that the search finds a layout when there is one. So it's only tested that a message which fits is accepted, and that an illegible one returns after a repair. On a real clock, it's proved that the sign is moved forward before each command, and only tested that it's moved by the right amount.
+These proofs cover the sign's own operations, and not the code that reads a request, picks the operation and words the reply. They take as given the fonts' shapes, the one-line count of the pixels in which two shapes differ, and the one-line list of a page's words. They don't show that a request never panics, or that the search finds a layout when there is one. So it's only tested that a message which fits is accepted, and that an illegible one returns after a repair. On a real clock, it's proved that the sign is moved forward before each command, and only tested that it's moved by the right amount.
 
 **Checked on every layout.** The search isn't proved, so the sign draws each page and reads it back. Every word has to be there, whole and in order, on at most six pages, with the breaks and the font that the markup forces. Every line has to be on the board and clear of the others, and every cell legible. A layout that failed would be a bug, and would end that client's connection with nothing changed.
 
@@ -159,10 +161,12 @@ These proofs cover the sign's own operations, and not the code that reads a requ
 - That a message is refused only if no layout exists, which refusal it gets, which font it gets, that it takes the fewest pages in that font, and where its lines break. These are compared with an exhaustive search on small boards, with forced breaks, and with whole rows and columns failing.
 - Which place a line shifts to. The same search confirms that no other has fewer wrong pixels, or as few and is nearer to the aligned place.
 - That failed pixels beyond the borders neither move nor refuse text, and that damage which leaves a layout legible changes neither its font nor its breaks. These start from boards that don't yet have both dead and stuck pixels.
-- Which page is up, when a message starts again, `passes`, `remaining_ms`, `place`, `LIST`, what a renewal does to a queue, and the states other than `showing`. These are compared with a model of a passerby, who reads the pixels in `VIEW`'s replies while failed ones move words between pages.
+- Which page is up, when failed pixels start a message again, `passes`, `remaining_ms`, `place`, `LIST`, what a renewal does to a queue, and the states other than `showing`. These are compared with a model of a passerby, who reads the pixels in `VIEW`'s replies while failed ones move words between pages.
 - That turns stay fair across requests, and that a message joining a queue, or being canceled, doesn't cut another's turn short. These are found by watching drawn requests.
 - That an accepted message which stays on the sign shows each of several pages for its full time, and that `too_short` names the shortest lifetime that would. These are found by watching drawn messages, both new and renewed.
 - Which updates with less than one pass left are accepted, and where an illegible message comes in its queue after one. These are compared with the passerby. That the pages of an updated message are really seen is found by watching drawn updates.
+- That a counted pass showed each page's present words for its full time, and that a pass finishes between two updates that start it again. These are found by watching drawn updates and renewals. That renewals keep the mark for `too_soon`, and pixels that move words lift it, is compared with the passerby.
+- That a message renewed as advised under Lifetimes shows as if it had one long lifetime.
 - The brightness for each level of daylight.
 
-Requests run one at a time, and `PIXELS` lays out every active message again. The slowest case that we tried took about a second, with 64 long messages on the largest board and 1,000 dead pixels. An `ADVANCE` of a billion seconds with 64 sharing messages of different lifetimes took about 15 ms.
+Requests run one at a time, and `PIXELS` lays out every active message again. That took between half a second and a second in the slowest cases that we tried, with a full schedule of long messages on the largest board and 1,000 dead pixels. An `ADVANCE` of a billion seconds with 72 sharing messages of different lifetimes took about 10 ms.

@@ -1,4 +1,5 @@
 # Reviews
+The owner has since decided every gap below. The first review's gaps 1, 3, 5 and 6 and the second's gap 2 changed the rules, and the second's gap 3 changed README.md's advice. The rest stay as the sign answers them. README.md and NOTES.md say what holds today.
 
 ## 2027-01-09, after `UPDATE` was added
 **No bug found.** All of this was tried on the built program, over TCP:
