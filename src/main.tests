@@ -54,6 +54,16 @@ test "a name can be stored again only with the same message" {
   })
 }
 
+test "repeated spaces in markup count as one, but capitals make it another message" {
+  with_two_pages(() => {
+    set_up(["STORE s [font=large]   go [font=small] slow"])
+    expect ask("GET s") == "OK [font=large] go [font=small] slow"
+    expect ask("PREVIEW s").starts_with("OK font=small pages=1 ")
+    expect ask("STORE s [font=large] go [font=small] slow") == "OK"
+    expect refusal("STORE s [font=large] GO [font=small] SLOW") == "name_taken"
+  })
+}
+
 test "a message with bad markup isn't stored" {
   with_sign(() => {
     expect ask("STORE sale 50% OFF") == "ERR bad_markup the fonts have no %"
@@ -364,6 +374,20 @@ test "a plain message interrupts a turn, which comes afresh" {
     set_up(["ADVANCE 4000"])
     expect ask("STATUS t")
       == "OK waiting shown_ms=7000 passes=1 priority=10 remaining_ms=588000 place=2"
+  })
+}
+
+test "an alert that recurs faster than a pass holds a message on its first page" {
+  with_two_pages(() => {
+    set_up(["STORE a DOWNTOWN 12 MIN", "STORE i ICE"])
+    set_up(["ACTIVATE t 10 600 share", "ACTIVATE a 10 600 share"])
+    for _ in 0..10 { set_up(["ADVANCE 2000", "ACTIVATE i 200 1", "ADVANCE 1000"]) }
+
+    expect ask("LIST") == """
+      OK lines=2
+      t showing shown_ms=20000 passes=0 priority=10 remaining_ms=570000 place=1
+      a waiting shown_ms=0 passes=0 priority=10 remaining_ms=570000 place=2
+      """
   })
 }
 
@@ -697,6 +721,16 @@ test "a waiting message that won't get another turn can't change its pages" {
   })
 }
 
+test "an update that adds a page can cost a waiting message its only turn" {
+  with_two_pages(() => {
+    set_up(["STORE a DOWNTOWN 12 MIN", "ACTIVATE t 10 600 share", "ACTIVATE a 10 7 share"])
+    expect ask("UPDATE a DOWNTOWN 12 MIN [page] AIRPORT 20 MIN")
+      == "OK waiting shown_ms=0 passes=0 priority=10 remaining_ms=7000 place=2"
+    set_up(["ADVANCE 4000"])
+    expect ask("STATUS a") == "OK expired shown_ms=0 passes=0"
+  })
+}
+
 // ## Updates that start a message again
 
 test "drivers never read half of the old message and half of the new" {
@@ -837,6 +871,16 @@ test "neither a renewal nor a small shift lifts too_soon" {
   })
 }
 
+test "too_soon names the rest of the pass, even of one page whose lifetime ends sooner" {
+  with_two_pages(() => {
+    set_up(["STORE i [seconds=60] ICE", "ACTIVATE i 10 5", "ADVANCE 1000"])
+    set_up(["UPDATE i [seconds=30] ICE", "ADVANCE 1000"])
+    expect ask("UPDATE i FOG") == "ERR too_soon wait 29000 ms"
+    expect ask("UPDATE i [seconds=30] FOG")
+      == "OK showing shown_ms=2000 passes=0 priority=10 remaining_ms=3000"
+  })
+}
+
 test "any other refusal comes before too_soon" {
   with_a_restarted_pass(() => {
     expect refusal("UPDATE t [font=large] TRANSPORTATION") == "too_wide"
@@ -876,6 +920,22 @@ test "notices leave room for eight messages of priority 255" {
 
     expect refusal("ACTIVATE t 255 60") == "schedule_full"
     set_up(["ACTIVATE w 255 60", "ACTIVATE n0 2 600"])
+    expect ask("LIST").starts_with("OK lines=72\n")
+  })
+}
+
+test "an emergency can become a notice only once a notice has made room" {
+  with_two_pages(() => {
+    for number in 0..64 {
+      set_up(["STORE n{number} NOTICE", "ACTIVATE n{number} 1 600"])
+    }
+
+    for number in 0..8 {
+      set_up(["STORE e{number} CRASH", "ACTIVATE e{number} 255 600"])
+    }
+
+    expect refusal("ACTIVATE e0 1 60") == "schedule_full"
+    set_up(["ACTIVATE n0 255 60", "ACTIVATE e0 1 60"])
     expect ask("LIST").starts_with("OK lines=72\n")
   })
 }
@@ -929,6 +989,40 @@ test "an active L that a stuck column turns into a U leaves the sign, and earns 
 
     set_up(["PIXELS ok 4 0 1 5"])
     expect state("u") == "showing"
+  })
+}
+
+test "a thin stuck line inside a space passes as a space" {
+  with_two_pages(() => {
+    set_up(["STORE d DELAY 5 MINS", "ACTIVATE d 10 60"])
+    healthy = ask("PREVIEW d").lines().map(line => copy line)
+    set_up(["PIXELS stuck 45 0 1 28"])
+    expect ask("STATUS d") == "OK showing shown_ms=0 passes=0 priority=10 remaining_ms=60000"
+    with_column_lit = healthy[..2] + healthy[2..].map(row => "{row[..45]}#{row[46..]}")
+    expect ask("PREVIEW d") == with_column_lit.join("\n")
+  })
+}
+
+test "a repair that adds a page can make a sharing message expire early" {
+  with_two_pages(() => {
+    for y in [0, 12, 24] { set_up(["PIXELS dead 0 {y} 96 4"]) }
+
+    set_up(["STORE r ROAD CLOSED TO ALL TRUCKS"])
+    expect ask("PREVIEW r").starts_with("OK font=medium pages=1 ")
+    expect ask("ACTIVATE r 10 3 share").starts_with("OK showing ")
+    set_up(["PIXELS ok 0 0 96 28"])
+    expect ask("PREVIEW r").starts_with("OK font=large pages=2 ")
+    expect ask("STATUS r") == "OK expired shown_ms=0 passes=0"
+    expect ask("VIEW").starts_with("OK blank ")
+  })
+}
+
+test "an illegible message can't be renewed, so it may expire before a repair" {
+  with_two_pages(() => {
+    set_up(["STORE i ICE", "ACTIVATE i 200 60", "PIXELS dead 0 0 96 28", "ADVANCE 50000"])
+    expect refusal("ACTIVATE i 200 60") == "illegible"
+    set_up(["ADVANCE 10000", "PIXELS ok 0 0 96 28"])
+    expect ask("STATUS i") == "OK expired shown_ms=0 passes=0"
   })
 }
 
