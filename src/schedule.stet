@@ -6,6 +6,7 @@ import ./board { Board }
 import ./layout { Layout }
 import ./markup { Message }
 import ./name { Name }
+import ./pass { Pace, Pass }
 import ./shortcuts
 import ./survey { Survey }
 import ./timeline { Slot, is_on_top, is_settled, is_sound, later, settled }
@@ -14,7 +15,6 @@ import ./typesetting
 // A higher priority is more urgent.
 pub type Priority = Int where 1 <= it <= 255
 
-// A pass is one uninterrupted showing of every page.
 pub data Tally { shown_ms: Int = 0, passes: Int = 0 }
 
 pub data Activation {
@@ -29,18 +29,7 @@ pub data Activation {
   laps: Int = 0,
 
   tally: Tally = Tally {},
-
-  // How much of the current pass has shown. It's 0 while it's off the sign.
-  into_pass_ms: Size = 0,
-
-  // Whether an update started the current pass again, so that no other may.
-  is_restarted: Bool = false,
-}
-
-// Gives up the current pass, because something other than an update has interrupted it.
-fn Activation.rewind(edit self) {
-  @into_pass_ms = 0
-  @is_restarted = false
+  pass: Pass = Pass(),
 }
 
 fn Activation.can_show(self, time: Int) -> Bool { @layout is not none and time < @expires_at }
@@ -50,19 +39,12 @@ pub spec fn Activation.suits(self, board: Board) -> Bool {
   if @layout is some(layout) { layout.conveys(@message, board) }
 }
 
-fn Activation.page_ms(self) -> Int { @message.page_seconds * 1000 }
-
-// An illegible message has no pages, so its pass takes no time.
-fn Activation.pass_ms(self) -> Int { (@layout?.pages.size else 0) * @page_ms() }
-
-// A single page is read as soon as it shows, but several need the rest of their pass.
-fn Activation.has_time_for_turn(self, now: Int) -> Bool {
-  @layout?.pages.size == 1 or @pass_ms() - @into_pass_ms <= @expires_at - now
+fn Activation.pace(self) -> Pace {
+  Pace { page_count: @layout?.pages.size else 0, page_seconds: @message.page_seconds }
 }
 
-// Whether new words would turn their pages just when the old ones do.
-fn Activation.keeps_pace(self, message: Message, layout: Layout) -> Bool {
-  @layout?.pages.size == layout.pages.size and @message.page_seconds == message.page_seconds
+fn Activation.has_time_for_turn(self, now: Int) -> Bool {
+  @pass.can_be_read_in(@pace(), @expires_at - now)
 }
 
 // Whether new words would send it back to its first page. Unless it has just one page before and
@@ -71,11 +53,14 @@ fn Activation.starts_again(self, message: Message, layout: Layout) -> Bool {
   claim result == @is_set_back_by(message, layout)
 
   earlier = @layout else return false
-  if @into_pass_ms == 0 { return false }
-  if not @keeps_pace(message, layout) { return true }
-  if layout.pages.size == 1 { return false }
+  if not @pass.has_begun() { return false }
+  pace = Pace(message, layout)
+  if pace != @pace() { return true }
+  if pace.page_count == 1 { return false }
   for index, page in layout.pages {
-    if @wait_for_page(index) < 0 and page.words() != earlier.pages[index].words() { return true }
+    if @pass.has_shown_page(pace, index) and page.words() != earlier.pages[index].words() {
+      return true
+    }
   }
 
   false
@@ -83,19 +68,17 @@ fn Activation.starts_again(self, message: Message, layout: Layout) -> Bool {
 
 // Returns what's left of this pass, if these words would start it again for a second time.
 pub fn Activation.wait_for_words(self, message: Message, layout: Layout) -> Int? {
-  if @is_restarted and @starts_again(message, layout) { @pass_ms() - @into_pass_ms } else { none }
+  if @pass.is_restarted and @starts_again(message, layout) { @pass.left_ms(@pace()) } else { none }
 }
 
 // Whether its lifetime would cut none of these new words off. With less than a pass left, several
 // pages have to keep its pace and its pass, and any that changes has to come up in time.
 pub fn Activation.has_time_for_words(self, message: Message, layout: Layout, now: Int) -> Bool {
-  page_count = layout.pages.size
-  if page_count == 1 or page_count * message.page_seconds * 1000 <= @expires_at - now {
-    return true
-  }
+  pace = Pace(message, layout)
+  if pace.can_be_read_in(@expires_at - now) { return true }
 
   earlier = @layout else return false
-  if not @keeps_pace(message, layout) or @starts_again(message, layout) { return false }
+  if pace != @pace() or @starts_again(message, layout) { return false }
   for index, page in layout.pages {
     if page.words() != earlier.pages[index].words() and not @comes_to_page(index, now) {
       return false
@@ -108,11 +91,9 @@ pub fn Activation.has_time_for_words(self, message: Message, layout: Layout, now
 // Whether a page that has had no time in this pass would come up within the lifetime. A sharing
 // message either finishes its pass or expires before it.
 fn Activation.comes_to_page(self, index: Int, now: Int) -> Bool {
-  if @is_sharing { @has_time_for_turn(now) } else { @wait_for_page(index) < @expires_at - now }
+  if @is_sharing { return @has_time_for_turn(now) }
+  @pass.shows_page_within(@pace(), index, @expires_at - now)
 }
-
-// Returns the time until a page starts in this pass, which is negative once it has had any.
-fn Activation.wait_for_page(self, index: Int) -> Int { index * @page_ms() - @into_pass_ms }
 
 pub fn Activation.is_in_queue(self, priority: Priority) -> Bool {
   @is_sharing and @priority == priority
@@ -122,12 +103,15 @@ pub fn Activation.is_in_queue(self, priority: Priority) -> Bool {
 pub fn Activation.page_index(self, layout: Layout) -> Int {
   claim result == @page_after(layout, 0)
 
-  @into_pass_ms / @page_ms() % layout.pages.size
+  @pass.page_index(Pace(@message, layout))
 }
+
+spec fn Activation.page_ms(self) -> Int { @message.page_seconds * 1000 }
 
 // The page that's up once it has stayed on the sign for `ms` more.
 spec fn Activation.page_after(self, layout: Layout, ms: Int) -> Int {
-  (@into_pass_ms + ms).floor_div(@message.page_seconds * 1000).floor_mod(max(layout.pages.size, 1))
+  (@pass.elapsed_ms + ms).floor_div(@message.page_seconds * 1000)
+    .floor_mod(max(layout.pages.size, 1))
 }
 
 pub spec fn Activation.reaches_every_page(self, within_ms: Int) -> Bool {
@@ -244,18 +228,14 @@ pub fn Schedule.set_expiry(edit self, index: Size, expires_at: Int) {
 // Changes a message's words, and leaves it where it is.
 pub fn Schedule.reword(edit self, index: Size, message: Message, layout: Layout) {
   proved require index < @activations.size and layout.pages.size > 0
-  proved require if @activations[index].layout is none { @activations[index].into_pass_ms == 0 }
+  proved require if @activations[index].layout is none { @activations[index].pass.elapsed_ms == 0 }
   claim @now == old @now
   claim @activations == (old @activations).with_item_at(index, @activations[index])
   claim @activations[index].message == message and @activations[index].layout == layout
   claim @activations[index].is_reworded((old @activations)[index])
 
   edit activation = @activations[index]
-  if activation.starts_again(message, layout) {
-    activation.into_pass_ms = 0
-    activation.is_restarted = true
-  }
-
+  if activation.starts_again(message, layout) { activation.pass = Pass.restarted() }
   activation.message = message
   activation.layout = layout
 }
@@ -267,8 +247,8 @@ pub fn Schedule.lay_out_again(edit self, survey: Survey) {
   claim every activation in @activations { activation.suits(survey.board) }
   claim @now == old @now and @activations.size == old @activations.size
   claim every index, before in old @activations {
-    if before.into_pass_ms == 0 or before.layout is not none {
-      @activations[index].into_pass_ms == 0 or @activations[index].continues(before)
+    if before.pass.elapsed_ms == 0 or before.layout is not none {
+      @activations[index].pass.elapsed_ms == 0 or @activations[index].continues(before)
     }
   }
 
@@ -276,14 +256,13 @@ pub fn Schedule.lay_out_again(edit self, survey: Survey) {
     @activations[index] == Activation {
       ..before,
       layout: typesetting.lay_out(before.message, survey),
-      into_pass_ms: @activations[index].into_pass_ms,
-      is_restarted: @activations[index].is_restarted,
+      pass: @activations[index].pass,
     }
   }
 
   for edit activation in @activations {
     layout = typesetting.lay_out(activation.message, survey)
-    if words_by_page(layout) != words_by_page(activation.layout) { activation.rewind() }
+    if words_by_page(layout) != words_by_page(activation.layout) { activation.pass = Pass() }
     activation.layout = layout
   }
 }
@@ -344,10 +323,10 @@ fn Schedule.skip_rounds(edit self, limit: Int) {
 
   front = @top() else return
   top = @activations[front]
-  if not top.is_sharing or top.into_pass_ms > 0 { return }
+  if not top.is_sharing or top.pass.has_begun() { return }
   priority = top.priority
   round_ms = @activations.sum(each => if each.is_in_queue(priority) and each.can_show(@now) {
-    each.pass_ms()
+    each.pace().pass_ms()
   } else {
     0
   })
@@ -367,7 +346,7 @@ fn Schedule.skip_rounds(edit self, limit: Int) {
 
     if not activation.is_in_queue(priority) { continue }
     if activation.can_show(@now) {
-      activation.show_for(rounds * activation.pass_ms())
+      activation.show_for(rounds * activation.pace().pass_ms())
     } else {
       activation.laps += rounds
     }
@@ -388,7 +367,7 @@ fn Schedule.run(edit self, limit: Int, is_lit: Bool) {
   var end = limit
   if is_lit and @top() is some(index) {
     edit top = @activations[index]
-    if top.is_sharing { end = min(limit, @now + top.pass_ms() - top.into_pass_ms) }
+    if top.is_sharing { end = min(limit, @now + top.pass.left_ms(top.pace())) }
     top.show_for(end - @now)
   }
 
@@ -401,12 +380,10 @@ fn Activation.show_for(edit self, ms: Int) {
   proved require @layout is not none and @slot().is_sound() and ms >= 0
   claim @slot() == shortcuts.shown_for((old self).slot(), ms) and @has_message_of(old self)
 
-  passes = (@into_pass_ms + ms) / @pass_ms()
+  passes = @pass.advance(@pace(), ms)
   @tally.shown_ms += ms
   @tally.passes += passes
   if @is_sharing { @laps += passes }
-  if passes > 0 { @is_restarted = false }
-  @into_pass_ms = (@into_pass_ms + ms) % @pass_ms()
 }
 
 // Brings on any turn that's due, and ends the pass of a message that has just left the sign.
@@ -419,7 +396,7 @@ fn Schedule.settle(edit self, is_lit: Bool) {
   if is_lit { @start_turn() }
   shown = if is_lit { @top() } else { none }
   for index, edit activation in @activations {
-    if shown != index { activation.rewind() }
+    if shown != index { activation.pass = Pass() }
   }
 }
 
@@ -464,8 +441,8 @@ pub spec fn Activation.slot(self) -> Slot {
     pass_ms: page_count * (@message.page_seconds * 1000),
     expires_at: @expires_at,
     laps: @laps,
-    into_pass_ms: @into_pass_ms,
-    is_restarted: @is_restarted,
+    into_pass_ms: @pass.elapsed_ms,
+    is_restarted: @pass.is_restarted,
     shown_ms: @tally.shown_ms,
     passes: @tally.passes,
   }
@@ -499,18 +476,17 @@ pub spec fn Activation.has_message_of(self, other: Activation) -> Bool {
 // It has other words, and nothing else has changed but that its pass may have started again.
 pub spec fn Activation.is_reworded(self, earlier: Activation) -> Bool {
   layout = @layout else return false
-  reworded = Activation { ..earlier, message: @message, layout: @layout }
-  self
-    == if earlier.is_set_back_by(@message, layout) {
-      Activation { ..reworded, into_pass_ms: 0, is_restarted: true }
+  self == Activation { ..earlier, message: @message, layout: @layout, pass: @pass }
+    and if earlier.is_set_back_by(@message, layout) {
+      @pass.elapsed_ms == 0 and @pass.is_restarted
     } else {
-      reworded
+      @pass == earlier.pass
     }
 }
 
 // README.md's rule for the updates that start a message again.
 pub spec fn Activation.is_set_back_by(self, message: Message, layout: Layout) -> Bool {
-  @into_pass_ms >= 1
+  @pass.elapsed_ms >= 1
     and @layout is some(was)
     and (was.pages.size != layout.pages.size
       or @message.page_seconds != message.page_seconds
@@ -521,7 +497,7 @@ pub spec fn Activation.is_set_back_by(self, message: Message, layout: Layout) ->
 
 // Whether a page has had a millisecond or more in this pass.
 spec fn Activation.has_shown_page(self, page: Int) -> Bool {
-  @into_pass_ms - page * (@message.page_seconds * 1000) >= 1
+  @pass.elapsed_ms - page * (@message.page_seconds * 1000) >= 1
 }
 
 spec fn Activation.has_pace_of(self, other: Activation) -> Bool {
@@ -533,8 +509,7 @@ spec fn Activation.has_pace_of(self, other: Activation) -> Bool {
 // stands.
 pub spec fn Activation.continues(self, earlier: Activation) -> Bool {
   @name == earlier.name
-    and @into_pass_ms == earlier.into_pass_ms
-    and @is_restarted == earlier.is_restarted
+    and @pass == earlier.pass
     and @has_pace_of(earlier)
     and @layout is some(layout)
     and earlier.layout is some(was)
@@ -545,11 +520,8 @@ pub spec fn Activation.continues(self, earlier: Activation) -> Bool {
 
 // Its pass has had no time, or it's where one of these was, with the same words.
 pub spec fn Activation.has_pass_from(self, before: [Activation]) -> Bool {
-  @into_pass_ms == 0 or any earlier in before {
-    @has_message_of(earlier)
-      and @into_pass_ms == earlier.into_pass_ms
-      and @is_restarted == earlier.is_restarted
-  }
+  @pass.elapsed_ms == 0
+    or any earlier in before { @has_message_of(earlier) and @pass == earlier.pass }
 }
 
 // A page needs no time of its own if it has the words that it had, and comes when it would have.
@@ -580,8 +552,8 @@ pub proof fn a_pass_reaches_every_page(activation: Activation, within_ms: Int) {
     any ms in 0..within_ms { activation.page_after(layout, ms) == page }
   } by {
     turns = (page - activation.page_after(layout, 0)).floor_mod(layout.pages.size)
-    prove (activation.into_pass_ms + turns * page_ms).floor_div(page_ms)
-      == activation.into_pass_ms.floor_div(page_ms) + turns
+    prove (activation.pass.elapsed_ms + turns * page_ms).floor_div(page_ms)
+      == activation.pass.elapsed_ms.floor_div(page_ms) + turns
 
     // That's fewer turns than there are pages, so the page is up before a pass has gone by.
     prove 0 <= turns * page_ms < within_ms
@@ -602,12 +574,12 @@ pub proof fn new_words_have_their_time(earlier: Activation, latest: Activation, 
   }
 
   prove every page in 0..layout.pages.size {
-    if earlier.wait_for_page(page) >= 0 and earlier.comes_to_page(page, now) {
+    if not earlier.has_shown_page(page) and earlier.comes_to_page(page, now) {
       any ms in 0..left_ms { latest.page_after(layout, ms) == page }
     }
   } by {
     // The pass goes on, so the new page is up just when the old one would have been.
-    prove latest.page_after(layout, earlier.wait_for_page(page)) == page
+    prove latest.page_after(layout, page * earlier.page_ms() - earlier.pass.elapsed_ms) == page
   }
 }
 

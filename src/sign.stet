@@ -9,6 +9,7 @@ import ./bookings {
 import ./layout { Layout, is_lit }
 import ./markup { Message }
 import ./name { Name }
+import ./pass { Pace }
 import ./picture { Picture }
 import ./rejection { Rejection }
 import ./schedule {
@@ -79,7 +80,7 @@ pub type Sign {
   // Only time moves a pass on, and none goes on once a page that drivers have read has changed.
   claim every method except [advance, skip] {
     every latest in @schedule.activations {
-      latest.into_pass_ms == 0
+      latest.pass.elapsed_ms == 0
         or any earlier in old @schedule.activations { latest.continues(earlier) }
     }
   }
@@ -175,8 +176,8 @@ pub fn Sign.update(edit self, name: Name, message: Message) {
       is_set_back = earlier.is_set_back_by(message, layout)
       if layout.pages.size != 1 and earlier.expires_at - old @schedule.now < one_pass * 1000 {
         (succeeds and not is_set_back) or (fails Rejection.too_short(needed) and needed == one_pass)
-      } else if is_set_back and earlier.is_restarted {
-        fails Rejection.too_soon(ms) and ms == earlier.slot().pass_ms - earlier.into_pass_ms
+      } else if is_set_back and earlier.pass.is_restarted {
+        fails Rejection.too_soon(ms) and ms == earlier.slot().pass_ms - earlier.pass.elapsed_ms
       } else {
         succeeds
       }
@@ -202,7 +203,7 @@ pub fn Sign.update(edit self, name: Name, message: Message) {
   layout = @lay_out(message)
   activation = @schedule.activations[index]
   if not activation.has_time_for_words(message, layout, @schedule.now) {
-    fail Rejection.too_short(layout.pages.size * message.page_seconds)
+    fail Rejection.too_short(Pace(message, layout).pass_seconds())
   }
 
   if activation.wait_for_words(message, layout) is some(ms) { fail Rejection.too_soon(ms) }
@@ -387,8 +388,8 @@ pub fn Sign.activate(
   layout = @preview(name)
   Stored { message, tally, .. } = @stored(name)
   if not @has_room(name, priority) { fail Rejection.schedule_full }
-  pass_seconds = layout.pages.size * message.page_seconds
-  if layout.pages.size > 1 and lifetime < pass_seconds { fail Rejection.too_short(pass_seconds) }
+  pace = Pace(message, layout)
+  if not pace.can_be_read_in(lifetime * 1000) { fail Rejection.too_short(pace.pass_seconds()) }
 
   expires_at = @schedule.now + lifetime * 1000
   activation = Activation { name, message, layout, priority, expires_at, is_sharing, tally }
@@ -445,7 +446,7 @@ fn book(edit schedule: Schedule, take activation: Activation) {
   claim routine_count(schedule.activations)
     == routine_count(all_but(before, asked.name)) + Int(asked.priority < 255)
   claim every each in schedule.activations { each.has_message_of(asked) or before.has(each) }
-  claim if asked.into_pass_ms == 0 {
+  claim if asked.pass.elapsed_ms == 0 {
     every each in schedule.activations { each.has_pass_from(before) }
   }
 
@@ -474,8 +475,7 @@ fn book(edit schedule: Schedule, take activation: Activation) {
 
     earlier = schedule.remove(index)
     activation.tally = earlier.tally
-    activation.into_pass_ms = earlier.into_pass_ms
-    activation.is_restarted = earlier.is_restarted
+    activation.pass = earlier.pass
   }
 
   spec others = schedule.activations
@@ -633,7 +633,7 @@ pub fn Sign.set_pixels(edit self, area: Area, kind: Pixel) {
   @schedule.lay_out_again(@survey.value)
   proof same_routine_count(@schedule.activations, old @schedule.activations)
   prove every index, earlier in old @schedule.activations {
-    @schedule.activations[index].into_pass_ms == 0
+    @schedule.activations[index].pass.elapsed_ms == 0
       or @schedule.activations[index].continues(earlier)
   }
 
