@@ -1,6 +1,6 @@
 // The schedule as its clients see it, by name and not by position. Only claims use this.
+import ./activation { Activation }
 import ./name { Name }
-import ./schedule { Activation }
 
 // What a client asked for when it activated a message.
 pub spec data Booking { name: Name, priority: Int, expires_at: Int, is_sharing: Bool }

@@ -1,9 +1,9 @@
 // Parses a line into a command. README.md lists the commands.
+import ./activation { Priority }
 import ./board { Area, Pixel }
 import ./markup { Message }
 import ./name { Name }
 import ./rejection { Rejection }
-import ./schedule { Priority }
 import ./sensors { Celsius, Lux }
 import ./sign { LifetimeSeconds }
 

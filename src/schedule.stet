@@ -2,123 +2,16 @@
 //
 // Times are in milliseconds since the sign started. Nothing runs on a timer, so `advance` works
 // out afterward what happened between two requests.
-import ./board { Board }
+import ./activation { Activation, Priority, have_same_messages, slots }
 import ./layout { Layout }
 import ./markup { Message }
 import ./name { Name }
-import ./pass { Pace, Pass }
+import ./pass { Pass }
 import ./shortcuts
 import ./survey { Survey }
 import ./timeline { Slot, is_on_top, is_settled, is_sound, later, settled }
 import ./typesetting
-
-// A higher priority is more urgent.
-pub type Priority = Int where 1 <= it <= 255
-
-pub data Tally { shown_ms: Int = 0, passes: Int = 0 }
-
-pub data Activation {
-  name: Name,
-  message: Message,
-  layout: Layout?,  // This is none while failed pixels make the message illegible.
-  priority: Priority,
-  expires_at: Int,
-  is_sharing: Bool = false,
-
-  // This goes up each time that it goes to the back of its queue.
-  laps: Int = 0,
-
-  tally: Tally = Tally {},
-  pass: Pass = Pass(),
-}
-
-fn Activation.can_show(self, time: Int) -> Bool { @layout is not none and time < @expires_at }
-
-// It has no layout, or one that conveys its message on this board.
-pub spec fn Activation.suits(self, board: Board) -> Bool {
-  if @layout is some(layout) { layout.conveys(@message, board) }
-}
-
-fn Activation.pace(self) -> Pace {
-  Pace { page_count: @layout?.pages.size else 0, page_seconds: @message.page_seconds }
-}
-
-fn Activation.has_time_for_turn(self, now: Int) -> Bool {
-  @pass.can_be_read_in(@pace(), @expires_at - now)
-}
-
-// Whether new words would send it back to its first page. Unless it has just one page before and
-// after, what drivers have read of this pass has to stay as it was.
-fn Activation.starts_again(self, message: Message, layout: Layout) -> Bool {
-  claim result == @is_set_back_by(message, layout)
-
-  earlier = @layout else return false
-  if not @pass.has_begun() { return false }
-  pace = Pace(message, layout)
-  if pace != @pace() { return true }
-  if pace.page_count == 1 { return false }
-  for index, page in layout.pages {
-    if @pass.has_shown_page(pace, index) and page.words() != earlier.pages[index].words() {
-      return true
-    }
-  }
-
-  false
-}
-
-// Returns what's left of this pass, if these words would start it again for a second time.
-pub fn Activation.wait_for_words(self, message: Message, layout: Layout) -> Int? {
-  if @pass.is_restarted and @starts_again(message, layout) { @pass.left_ms(@pace()) } else { none }
-}
-
-// Whether its lifetime would cut none of these new words off. With less than a pass left, several
-// pages have to keep its pace and its pass, and any that changes has to come up in time.
-pub fn Activation.has_time_for_words(self, message: Message, layout: Layout, now: Int) -> Bool {
-  pace = Pace(message, layout)
-  if pace.can_be_read_in(@expires_at - now) { return true }
-
-  earlier = @layout else return false
-  if pace != @pace() or @starts_again(message, layout) { return false }
-  for index, page in layout.pages {
-    if page.words() != earlier.pages[index].words() and not @comes_to_page(index, now) {
-      return false
-    }
-  }
-
-  true
-}
-
-// Whether a page that has had no time in this pass would come up within the lifetime. A sharing
-// message either finishes its pass or expires before it.
-fn Activation.comes_to_page(self, index: Int, now: Int) -> Bool {
-  if @is_sharing { return @has_time_for_turn(now) }
-  @pass.shows_page_within(@pace(), index, @expires_at - now)
-}
-
-pub fn Activation.is_in_queue(self, priority: Priority) -> Bool {
-  @is_sharing and @priority == priority
-}
-
-// Each time that a message comes onto the sign, it starts from its first page.
-pub fn Activation.page_index(self, layout: Layout) -> Int {
-  claim result == @page_after(layout, 0)
-
-  @pass.page_index(Pace(@message, layout))
-}
-
-spec fn Activation.page_ms(self) -> Int { @message.page_seconds * 1000 }
-
-// The page that's up once it has stayed on the sign for `ms` more.
-spec fn Activation.page_after(self, layout: Layout, ms: Int) -> Int {
-  (@pass.elapsed_ms + ms).floor_div(@message.page_seconds * 1000)
-    .floor_mod(max(layout.pages.size, 1))
-}
-
-pub spec fn Activation.reaches_every_page(self, within_ms: Int) -> Bool {
-  @layout is some(layout) and every page in 0..layout.pages.size {
-    any ms in 0..within_ms { @page_after(layout, ms) == page }
-  }
-}
+import ./updates
 
 // The plain activations are in the order that they were made. Those of a queue form a ring, in the
 // order that their turns come round, and its front is the first of those with the fewest laps.
@@ -232,12 +125,9 @@ pub fn Schedule.reword(edit self, index: Size, message: Message, layout: Layout)
   claim @now == old @now
   claim @activations == (old @activations).with_item_at(index, @activations[index])
   claim @activations[index].message == message and @activations[index].layout == layout
-  claim @activations[index].is_reworded((old @activations)[index])
+  claim updates.is_reworded(@activations[index], (old @activations)[index])
 
-  edit activation = @activations[index]
-  if activation.starts_again(message, layout) { activation.pass = Pass.restarted() }
-  activation.message = message
-  activation.layout = layout
+  updates.apply(edit @activations[index], message, layout)
 }
 
 pub fn Schedule.remove(edit self, index: Size) -> Activation { @activations.remove(index) }
@@ -376,16 +266,6 @@ fn Schedule.run(edit self, limit: Int, is_lit: Bool) {
   @now = end
 }
 
-fn Activation.show_for(edit self, ms: Int) {
-  proved require @layout is not none and @slot().is_sound() and ms >= 0
-  claim @slot() == shortcuts.shown_for((old self).slot(), ms) and @has_message_of(old self)
-
-  passes = @pass.advance(@pace(), ms)
-  @tally.shown_ms += ms
-  @tally.passes += passes
-  if @is_sharing { @laps += passes }
-}
-
 // Brings on any turn that's due, and ends the pass of a message that has just left the sign.
 fn Schedule.settle(edit self, is_lit: Bool) {
   claim @now == old @now and have_same_messages(@activations, old @activations)
@@ -431,30 +311,6 @@ fn Schedule.pass_over_those_ahead(edit self, top: Size) {
 
 // ## The terms that the claims use
 
-pub spec fn Activation.slot(self) -> Slot {
-  page_count = if @layout is some(layout) { layout.pages.size } else { 0 }
-  Slot {
-    priority: @priority,
-    is_sharing: @is_sharing,
-    is_legible: @layout is not none,
-    has_one_page: page_count == 1,
-    pass_ms: page_count * (@message.page_seconds * 1000),
-    expires_at: @expires_at,
-    laps: @laps,
-    into_pass_ms: @pass.elapsed_ms,
-    is_restarted: @pass.is_restarted,
-    shown_ms: @tally.shown_ms,
-    passes: @tally.passes,
-  }
-}
-
-pub spec fn slots(activations: [Activation]) -> [Slot] {
-  claim result.size == activations.size
-  claim every i in 0..activations.size { result[i] == activations[i].slot() }
-
-  activations.map(each => each.slot())
-}
-
 // The others are as they were. The newcomer is last if it's plain, or else ahead of nobody.
 pub spec fn is_added_at(
   after: [Activation],
@@ -467,140 +323,4 @@ pub spec fn is_added_at(
     and after[at] == Activation { ..newcomer, laps: after[at].laps }
     and (newcomer.is_sharing or at == before.size)
     and every other in 0..after.size { not timeline.is_ahead(slots(after), at, other) }
-}
-
-pub spec fn Activation.has_message_of(self, other: Activation) -> Bool {
-  @name == other.name and @message == other.message and @layout == other.layout
-}
-
-// It has other words, and nothing else has changed but that its pass may have started again.
-pub spec fn Activation.is_reworded(self, earlier: Activation) -> Bool {
-  layout = @layout else return false
-  self == Activation { ..earlier, message: @message, layout: @layout, pass: @pass }
-    and if earlier.is_set_back_by(@message, layout) {
-      @pass.elapsed_ms == 0 and @pass.is_restarted
-    } else {
-      @pass == earlier.pass
-    }
-}
-
-// README.md's rule for the updates that start a message again.
-pub spec fn Activation.is_set_back_by(self, message: Message, layout: Layout) -> Bool {
-  @pass.elapsed_ms >= 1
-    and @layout is some(was)
-    and (was.pages.size != layout.pages.size
-      or @message.page_seconds != message.page_seconds
-      or (was.pages.size > 1 and any page in 0..was.pages.size {
-        @has_shown_page(page) and was.pages[page].words() != layout.pages[page].words()
-      }))
-}
-
-// Whether a page has had a millisecond or more in this pass.
-spec fn Activation.has_shown_page(self, page: Int) -> Bool {
-  @pass.elapsed_ms - page * (@message.page_seconds * 1000) >= 1
-}
-
-spec fn Activation.has_pace_of(self, other: Activation) -> Bool {
-  @layout?.pages.size == other.layout?.pages.size
-    and @message.page_seconds == other.message.page_seconds
-}
-
-// It's just as far into the same pass, and all that drivers have read of several pages still
-// stands.
-pub spec fn Activation.continues(self, earlier: Activation) -> Bool {
-  @name == earlier.name
-    and @pass == earlier.pass
-    and @has_pace_of(earlier)
-    and @layout is some(layout)
-    and earlier.layout is some(was)
-    and (layout == was or layout.pages.size == 1 or every page in 0..layout.pages.size {
-      if @has_shown_page(page) { layout.pages[page].words() == was.pages[page].words() }
-    })
-}
-
-// Its pass has had no time, or it's where one of these was, with the same words.
-pub spec fn Activation.has_pass_from(self, before: [Activation]) -> Bool {
-  @pass.elapsed_ms == 0
-    or any earlier in before { @has_message_of(earlier) and @pass == earlier.pass }
-}
-
-// A page needs no time of its own if it has the words that it had, and comes when it would have.
-pub spec fn Activation.reaches_every_new_page(self, earlier: Activation, within_ms: Int) -> Bool {
-  @layout is some(layout) and every page in 0..layout.pages.size {
-    (any ms in 0..within_ms { @page_after(layout, ms) == page })
-      or (@has_pace_of(earlier)
-        and earlier.layout is some(was)
-        and was.pages[page].words() == layout.pages[page].words())
-  }
-}
-
-pub spec fn have_same_messages(a: [Activation], b: [Activation]) -> Bool {
-  a.size == b.size and every i in 0..a.size { a[i].has_message_of(b[i]) }
-}
-
-// ## Why one pass is enough, whichever page it starts on
-
-pub proof fn a_pass_reaches_every_page(activation: Activation, within_ms: Int) {
-  require activation.layout is some(layout)
-    and within_ms > 0
-    and (layout.pages.size == 1 or within_ms >= layout.pages.size * activation.page_ms())
-  claim activation.reaches_every_page(within_ms)
-
-  layout = activation.layout else return
-  page_ms = activation.page_ms()
-  prove every page in 0..layout.pages.size {
-    any ms in 0..within_ms { activation.page_after(layout, ms) == page }
-  } by {
-    turns = (page - activation.page_after(layout, 0)).floor_mod(layout.pages.size)
-    prove (activation.pass.elapsed_ms + turns * page_ms).floor_div(page_ms)
-      == activation.pass.elapsed_ms.floor_div(page_ms) + turns
-
-    // That's fewer turns than there are pages, so the page is up before a pass has gone by.
-    prove 0 <= turns * page_ms < within_ms
-      and activation.page_after(layout, turns * page_ms) == page
-  }
-}
-
-pub proof fn new_words_have_their_time(earlier: Activation, latest: Activation, now: Int) {
-  require latest.is_reworded(earlier), earlier.slot().is_sound(), now < earlier.expires_at
-  require latest.layout is some(layout) and earlier.has_time_for_words(latest.message, layout, now)
-  claim latest.reaches_every_new_page(earlier, latest.expires_at - now)
-
-  layout = latest.layout else return
-  left_ms = latest.expires_at - now
-  if layout.pages.size == 1 or left_ms >= layout.pages.size * latest.page_ms() {
-    a_pass_reaches_every_page(latest, left_ms)
-    return
-  }
-
-  prove every page in 0..layout.pages.size {
-    if not earlier.has_shown_page(page) and earlier.comes_to_page(page, now) {
-      any ms in 0..left_ms { latest.page_after(layout, ms) == page }
-    }
-  } by {
-    // The pass goes on, so the new page is up just when the old one would have been.
-    prove latest.page_after(layout, page * earlier.page_ms() - earlier.pass.elapsed_ms) == page
-  }
-}
-
-// ## Why an update brings on no turn
-
-pub proof fn new_words_leave_it_settled(
-  before: [Activation],
-  index: Int,
-  latest: Activation,
-  now: Int,
-  is_lit: Bool,
-) {
-  require 0 <= index < before.size, is_sound(slots(before)), is_settled(slots(before), now, is_lit)
-
-  spec earlier = before[index]
-  spec after = slots(before.with_item_at(index, latest))
-
-  require earlier.layout is not none, latest.is_reworded(earlier)
-  require latest.layout is some(layout) and earlier.has_time_for_words(latest.message, layout, now)
-
-  claim is_settled(after, now, is_lit)
-
-  prove every i in 0..before.size { is_on_top(after, i, now) == is_on_top(slots(before), i, now) }
 }

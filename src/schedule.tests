@@ -1,3 +1,4 @@
+import ./activation { Tally }
 import ./layout { Page }
 
 // Its message has two pages of two seconds each.

@@ -1,5 +1,6 @@
 // The whole sign. Each request edits a draft of it, which is dropped if the request is refused.
 import shared_state { Table, Visitor }
+import ./activation { Activation, Priority, Tally, a_pass_reaches_every_page, slots }
 import ./board { Area, Board, Pixel }
 import ./bookings {
   Booking, all_but, booking, booking_of, have_distinct_names, joining_keeps_the_others,
@@ -12,14 +13,15 @@ import ./name { Name }
 import ./pass { Pace }
 import ./picture { Picture }
 import ./rejection { Rejection }
-import ./schedule {
-  Activation, Priority, Schedule, Tally, a_pass_reaches_every_page, is_added_at,
-  new_words_have_their_time, new_words_leave_it_settled, slots,
-}
+import ./schedule { Schedule, is_added_at }
 import ./sensors { Celsius, Lux, Sensors }
 import ./survey { Survey }
 import ./timeline { is_on_top, is_settled, later, settled, time_on_top }
 import ./typesetting
+import ./updates {
+  is_reworded, must_restart, new_words_have_their_time, new_words_leave_it_settled,
+  reaches_every_new_page,
+}
 
 const max_messages = 10_000
 const max_uptime_ms = 1 << 53  // Only a manual clock could get this far.
@@ -162,21 +164,21 @@ pub fn Sign.update(edit self, name: Name, message: Message) {
   claim if every each in before { each.name != name or each.layout is not none } {
     @schedule.activations.size == before.size and every index, earlier in before {
       later = @schedule.activations[index]
-      if succeeds and earlier.name == name { later.is_reworded(earlier) } else { later == earlier }
+      if succeeds and earlier.name == name { is_reworded(later, earlier) } else { later == earlier }
     }
   }
 
   // Only an active message needs a layout. One page or the time for a pass is then enough, unless
-  // it would start one pass again for a second time.
+  // it would restart one pass for a second time.
   claim if not (old @messages).has(name) {
     fails Rejection.no_such_message
   } else if named(before, name) is some(earlier) {
     if typesetting.lay_out(message, old @survey.value) is some(layout) {
       one_pass = layout.pages.size * message.page_seconds
-      is_set_back = earlier.is_set_back_by(message, layout)
+      restarts = must_restart(earlier, message, layout)
       if layout.pages.size != 1 and earlier.expires_at - old @schedule.now < one_pass * 1000 {
-        (succeeds and not is_set_back) or (fails Rejection.too_short(needed) and needed == one_pass)
-      } else if is_set_back and earlier.pass.is_restarted {
+        (succeeds and not restarts) or (fails Rejection.too_short(needed) and needed == one_pass)
+      } else if restarts and earlier.pass.is_restarted {
         fails Rejection.too_soon(ms) and ms == earlier.slot().pass_ms - earlier.pass.elapsed_ms
       } else {
         succeeds
@@ -191,7 +193,7 @@ pub fn Sign.update(edit self, name: Name, message: Message) {
   // No new words are cut off: if it stays up, each page that changed comes round in its lifetime.
   claim if succeeds and named(before, name) is some(earlier) {
     named(@schedule.activations, name) is some(latest)
-      and latest.reaches_every_new_page(earlier, latest.expires_at - @schedule.now)
+      and reaches_every_new_page(latest, earlier, latest.expires_at - @schedule.now)
   }
 
   if not @messages.has(name) { fail Rejection.no_such_message }
@@ -202,11 +204,7 @@ pub fn Sign.update(edit self, name: Name, message: Message) {
 
   layout = @lay_out(message)
   activation = @schedule.activations[index]
-  if not activation.has_time_for_words(message, layout, @schedule.now) {
-    fail Rejection.too_short(Pace(message, layout).pass_seconds())
-  }
-
-  if activation.wait_for_words(message, layout) is some(ms) { fail Rejection.too_soon(ms) }
+  if updates.refusal(activation, message, layout, @schedule.now) is some(reason) { fail reason }
 
   was_illegible = activation.layout is none
   @messages.at_to_edit(name).message = message
