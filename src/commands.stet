@@ -46,8 +46,8 @@ pub fn run(edit sign: Sign, command: Command) -> Text {
       "OK brightness={sign.sensors.brightness()}"
     }
     :info => info(sign.board(), sign.sensors)
-    :skip(ms) => {
-      sign.skip(ms)
+    :advance(ms) => {
+      sign.advance_by(ms)
       "OK"
     }
   }

@@ -23,7 +23,7 @@ pub type Command =
   | set_light(lux: Lux)
   | set_temperature(celsius: Celsius)
   | info
-  | skip(ms: Int)
+  | advance(ms: Int)
 
 table usage(verb: Str) -> Str? {
   "STORE"       => "STORE name markup"
@@ -69,7 +69,7 @@ pub fn parse(line: [u8]) -> Command {
     ["LIGHT", lux] => :set_light(parse_lux(lux))
     ["TEMPERATURE", celsius] => :set_temperature(parse_celsius(celsius))
     ["INFO"] => :info
-    ["ADVANCE", ms] => :skip(parse_number(ms))
+    ["ADVANCE", ms] => :advance(parse_number(ms))
     [verb, ..] if usage(verb) is some(form) => fail Rejection.bad_argument(form)
     else => fail Rejection.unknown_command
   }

@@ -1,6 +1,6 @@
 // Decides which active message is on the sign, and counts how long each one has shown.
 //
-// Times are in milliseconds since the sign started. Nothing runs on a timer, so `advance` works
+// Times are in milliseconds since the sign started. Nothing runs on a timer, so `advance_to` works
 // out afterward what happened between two requests.
 import ./activation { Activation, Priority, have_same_messages, slots }
 import ./layout { Layout }
@@ -162,7 +162,7 @@ fn words_by_page(layout: Layout?) -> List<List<Text>>? {
 }
 
 // Moves time forward. `is_lit` says whether the sign had power in the meantime.
-pub fn Schedule.advance(edit self, to: Int, is_lit: Bool) {
+pub fn Schedule.advance_to(edit self, to: Int, is_lit: Bool) {
   require to >= @now
   claim @now == to and @activations.size == old @activations.size
 

@@ -20,12 +20,12 @@ test "when an urgent message expires, the best one that's still valid returns" {
   var schedule = Schedule()
   schedule.add(activation("works", 10, 60_000))
   schedule.add(activation("fog", 50, 4_000))
-  schedule.advance(1_000, true)
+  schedule.advance_to(1_000, true)
   schedule.add(activation("crash", 200, 5_000))
-  schedule.advance(4_999, true)
+  schedule.advance_to(4_999, true)
   expect schedule.showing() == "crash page 2"
 
-  schedule.advance(5_000, true)
+  schedule.advance_to(5_000, true)
   expect schedule.showing() == "works page 1"
   expect schedule.times() == [0, 1_000, 4_000]
 }
@@ -35,7 +35,7 @@ test "one long step shares out the time among messages that expire in turn" {
   schedule.add(activation("b", 2, 9_000))
   schedule.add(activation("a", 3, 2_000))
   schedule.add(activation("c", 1, 30_000))
-  schedule.advance(1 << 50, true)
+  schedule.advance_to(1 << 50, true)
   expect schedule.times() == [7_000, 2_000, 21_000]
   expect schedule.activations.map(each => each.tally.passes) == [1, 0, 5]
   expect schedule.showing() == "nothing"
@@ -46,7 +46,7 @@ test "the later of two equal priorities shows" {
   schedule.add(activation("first", 5, 9_000))
   schedule.add(activation("second", 5, 1_000))
   expect schedule.showing() == "second page 1"
-  schedule.advance(1_500, true)
+  schedule.advance_to(1_500, true)
   expect schedule.showing() == "first page 1" and schedule.times() == [500, 1_000]
 }
 
@@ -54,21 +54,21 @@ test "an illegible message hides nothing and earns no time" {
   var schedule = Schedule()
   schedule.add(activation("works", 1, 9_000))
   schedule.add(Activation { ..activation("crash", 200, 9_000), layout: none })
-  schedule.advance(1_000, true)
+  schedule.advance_to(1_000, true)
   expect schedule.showing() == "works page 1" and schedule.times() == [1_000, 0]
 }
 
 test "a message that's interrupted starts again, and its half passes don't add up" {
   var schedule = Schedule()
   schedule.add(activation("works", 1, 60_000))
-  schedule.advance(3_000, true)
+  schedule.advance_to(3_000, true)
   expect schedule.showing() == "works page 2"
 
   is_lit = each(true, false)
   if is_lit { schedule.add(activation("crash", 200, 3_500)) }
-  schedule.advance(3_500, is_lit)
+  schedule.advance_to(3_500, is_lit)
   expect schedule.showing() == "works page 1"
-  schedule.advance(6_500, true)
+  schedule.advance_to(6_500, true)
   expect schedule.activations[0].tally == Tally { shown_ms: 6_000, passes: 0 }
 }
 
@@ -93,8 +93,8 @@ fn Schedule.join(edit self, page_count: PageCount, priority: Priority, seconds: 
 // Steps of a second are too short for a round to be skipped.
 fn Schedule.advance_both_ways(edit self, seconds: Int) {
   var twin = copy self
-  for _ in 0..seconds { twin.advance(twin.now + 1_000, true) }
-  @advance(@now + seconds * 1000, true)
+  for _ in 0..seconds { twin.advance_to(twin.now + 1_000, true) }
+  @advance_to(@now + seconds * 1000, true)
   if seconds > 0 { expect self == twin }
 }
 

@@ -80,7 +80,7 @@ pub type Sign {
   }
 
   // Only time moves a pass on, and none goes on once a page that drivers have read has changed.
-  claim every method except [advance, skip] {
+  claim every method except [advance_to, advance_by] {
     every latest in @schedule.activations {
       latest.pass.elapsed_ms == 0
         or any earlier in old @schedule.activations { latest.continues(earlier) }
@@ -97,7 +97,7 @@ pub type Sign {
   }
 
   // Time only passes, and the sensors only change, when the sign is told so.
-  claim every method except [advance, skip] { @schedule.now == old @schedule.now }
+  claim every method except [advance_to, advance_by] { @schedule.now == old @schedule.now }
   claim every method except [set_light, set_temperature] { @sensors == old @sensors }
 
 pub fn Sign.new(take board: Board) -> Sign { Sign { survey: Frozen.of(Survey(board)) } }
@@ -245,8 +245,8 @@ pub fn Sign.update(edit self, name: Name, message: Message) {
 
 // ## Active messages
 
-// Catches up with the clock. Call this before anything else in each request.
-pub fn Sign.advance(edit self, to: Int) {
+// Moves time forward to `to`. On a real clock, each request begins with this.
+pub fn Sign.advance_to(edit self, to: Int) {
   claim @schedule.now == to
 
   proof seen_means_on_top(self, to)
@@ -292,7 +292,7 @@ fn catch_up(edit schedule: Schedule, edit messages: Table<Name, Stored>, to: Int
   }
 
   proof timeline.settling_settles(slots(before), schedule.now, is_lit)
-  schedule.advance(to, is_lit)
+  schedule.advance_to(to, is_lit)
   proof timeline.waiting_keeps_the_rules(start, old schedule.now, to, is_lit)
   spec moved = schedule.activations
   prove every i in 0..before.size {
@@ -322,12 +322,13 @@ fn catch_up(edit schedule: Schedule, edit messages: Table<Name, Stored>, to: Int
   }
 }
 
-pub fn Sign.skip(edit self, ms: Int) {
+// Moves a manual clock, as ADVANCE asks.
+pub fn Sign.advance_by(edit self, ms: Int) {
   claim @schedule.now == old @schedule.now + if succeeds { ms } else { 0 }
 
   time_left = max_uptime_ms - @schedule.now
   if not (0 <= ms <= time_left) { fail Rejection.bad_argument("0 to {time_left} milliseconds") }
-  @advance(@schedule.now + ms)
+  @advance_to(@schedule.now + ms)
 }
 
 // Activating an active message replaces its priority and lifetime. Its pages keep turning, or a

@@ -511,7 +511,7 @@ test "a message that's hidden for less than a millisecond still starts again" {
   var sign = Sign(Board(4, 5))
   sign.store("a", markup.parse("A [page] B"))
   sign.activate("a", 1, 60)
-  sign.skip(2_000)
+  sign.advance_by(2_000)
   sign.set_temperature(100)
   sign.set_temperature(20)
   expect sign.view().caption?.page_number == 1
@@ -524,7 +524,7 @@ test "a full schedule can still be renewed, and has room again after an expiry" 
 
   expect sign.activate("m64", 1, 60) fails :schedule_full
   sign.activate("m5", 2, 60)
-  sign.skip(1_000)
+  sign.advance_by(1_000)
   sign.activate("m64", 1, 60)
 }
 
@@ -581,7 +581,7 @@ fn is_read_in(take sign: Sign, seconds: Int, page_seconds: Int) -> Bool {
   var ms_by_page = List.filled(page_count, 0)
   for _ in 0..seconds * 1000 / tick_ms {
     if sign.view().caption is some(caption) { ms_by_page[caption.page_number - 1] += tick_ms }
-    sign.skip(tick_ms)
+    sign.advance_by(tick_ms)
   }
 
   ms_by_page.all(ms => ms >= if page_count == 1 { 1 } else { page_seconds * 1000 })
@@ -635,7 +635,7 @@ fn watch_pages(edit sign: Sign, ticks: Int) -> List<(Int, Text)> {
     page = sign.preview("m").pages[caption.page_number - 1]
     expect sign.view().picture == page.picture(:small, sign.board())
     seen.push_unique((caption.page_number, page.words().join(" ")))
-    sign.skip(tick_ms)
+    sign.advance_by(tick_ms)
   }
 
   seen
@@ -753,7 +753,7 @@ test "a pass of several pages is counted only after each has had its full time, 
       page_texts(sign).flat_map(words => List<Text?>.filled(latest.page_seconds * 4, words))
     for _ in 0..ticks {
       seen.push(words_up(sign))
-      sign.skip(tick_ms)
+      sign.advance_by(tick_ms)
       if sign.status("m").tally.passes == passes { continue }
       if page_texts(sign).size > 1 { expect seen.last_items(whole_pass.size) == whole_pass }
       passes += 1
@@ -771,7 +771,7 @@ fn Wording.pass_ticks(self) -> Int { @page_count * @page_seconds * 4 }
 fn ticks_to_finish(take sign: Sign) -> Int {
   passes = sign.status("m").tally.passes
   for ticks in 1..=100 {
-    sign.skip(tick_ms)
+    sign.advance_by(tick_ms)
     if sign.status("m").tally.passes > passes { return ticks }
   }
 
@@ -791,7 +791,7 @@ test "between two updates that set a message back, it finishes a pass" (
 
   var passes_at_setback: Int? = none
   for (ticks, drawn, keeps_pace, is_renewed) in steps {
-    sign.skip(ticks * tick_ms)
+    sign.advance_by(ticks * tick_ms)
     if is_renewed { tell(edit sign, activation) }
     passes = sign.status("m").tally.passes
     ticks_to_go = ticks_to_finish(sign)
@@ -844,8 +844,8 @@ test "a message that's renewed as README.md advises shows as if it had one long 
 
   for _ in 0..40 {
     renewed.activate("m", 1, advised, is_sharing)
-    renewed.skip(gap_seconds * 1000)
-    lasting.skip(gap_seconds * 1000)
+    renewed.advance_by(gap_seconds * 1000)
+    lasting.advance_by(gap_seconds * 1000)
     expect renewed.status("m").tally == lasting.status("m").tally
     expect renewed.status("m").state == lasting.status("m").state
   }

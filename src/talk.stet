@@ -37,15 +37,15 @@ pub fn handle_connection(edit connection: listener.Connection, timing: Timing) {
 
 fn respond(line: [u8], timing: Timing) -> Text {
   // On a real clock, the sign is moved forward before every command. How far is only tested.
-  claim before commands.run(_, _) { timing is :manual or Sign.advance returned _ }
+  claim before commands.run(_, _) { timing is :manual or Sign.advance_to returned _ }
 
   command = protocol.parse(line)
   shared_state.change(SharedSign, (sign, _) => {
     if timing is :real(started) {
-      if command is :skip(_) { fail Rejection.real_clock }
+      if command is :advance(_) { fail Rejection.real_clock }
 
       // The clock is read inside the change, so that changes see it in order.
-      sign.advance((Clock.monotonic() - started).ms())
+      sign.advance_to((Clock.monotonic() - started).ms())
     }
 
     commands.run(edit sign, command)
