@@ -38,6 +38,42 @@ pub spec fn all_but(activations: [Activation], name: Name) -> [Activation] {
   activations.filter(each => each.name != name)
 }
 
+// What was asked for has taken the place of any earlier activation of its message, whose times it
+// keeps. Every other message is as it was.
+pub spec fn is_booked(after: [Activation], before: [Activation], asked: Activation) -> Bool {
+  others = all_but(before, asked.name)
+  have_distinct_names(after)
+    and after.size == others.size + 1
+    and routine_count(after) == routine_count(others) + Int(asked.priority < 255)
+    and (every each in after { each.has_message_of(asked) or before.has(each) })
+    and (asked.pass.elapsed_ms > 0 or every each in after { each.has_pass_from(before) })
+    and plain_bookings(after)
+      == plain_bookings(before).filter(other => other.name != asked.name)
+        + (if asked.is_sharing { [] } else { [booking_of(asked)] })
+    and (every name: Name {
+      name == asked.name or named(after, name) == named(before, name)
+    })
+    and named(after, asked.name) is some(booked)
+    and booking_of(booked) == booking_of(asked)
+    and booked.has_message_of(asked)
+    and booked.tally == (named(before, asked.name) else asked).tally
+}
+
+// The same thing by position. A plain message has to come last.
+pub spec fn is_booked_at(
+  after: [Activation],
+  before: [Activation],
+  asked: Activation,
+  at: Int,
+) -> Bool {
+  earlier = named(before, asked.name) else asked
+  0 <= at < after.size
+    and after.without(at) == all_but(before, asked.name)
+    and after[at]
+      == Activation { ..asked, laps: after[at].laps, tally: earlier.tally, pass: earlier.pass }
+    and (asked.is_sharing or at == after.size - 1)
+}
+
 // ## How they change
 
 proof fn plain_bookings_around(activations: [Activation], at: Int) {
@@ -74,7 +110,7 @@ pub proof fn leaving_keeps_the_others(activations: [Activation], at: Int) {
   a_stranger_has_no_booking(activations[at + 1..], gone)
 }
 
-pub proof fn joining_keeps_the_others(activations: [Activation], at: Int) {
+proof fn joining_keeps_the_others(activations: [Activation], at: Int) {
   require 0 <= at < activations.size
 
   spec newcomer = activations[at]
@@ -90,6 +126,34 @@ pub proof fn joining_keeps_the_others(activations: [Activation], at: Int) {
   claim every name: Name {
     named(activations, name) == if name == newcomer.name { newcomer } else { named(others, name) }
   }
+}
+
+pub proof fn booking_keeps_the_others(
+  after: [Activation],
+  before: [Activation],
+  asked: Activation,
+) {
+  require have_distinct_names(before)
+  require every each in before {
+    if each.name == asked.name { each.has_message_of(asked) }
+  }
+
+  require any at in 0..after.size { is_booked_at(after, before, asked, at) }
+  claim is_booked(after, before, asked)
+
+  others = all_but(before, asked.name)
+  if before.find_where(each => each.name == asked.name) is some(index) {
+    leaving_keeps_the_others(before, index)
+    a_name_is_there_once(before, index)
+  } else {
+    a_stranger_has_no_booking(before, asked.name)
+    prove others == before
+  }
+
+  at = range_list(0, after.size).first_where(at => is_booked_at(after, before, asked, at)) else 0
+  prove is_booked_at(after, before, asked, at)
+  joining_keeps_the_others(after, at)
+  each_takes_its_own_room(after, at)
 }
 
 pub proof fn the_expired_leave_no_booking(activations: [Activation], at: Int, time: Int) {
@@ -131,7 +195,7 @@ pub proof fn same_routine_count(a: [Activation], b: [Activation]) {
   if a.size > 0 { same_routine_count(a[..a.size - 1], b[..a.size - 1]) }
 }
 
-pub proof fn each_takes_its_own_room(activations: [Activation], at: Int) {
+proof fn each_takes_its_own_room(activations: [Activation], at: Int) {
   require 0 <= at < activations.size
   claim routine_count(activations)
     == routine_count(activations.without(at)) + Int(activations[at].priority < 255)

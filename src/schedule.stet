@@ -3,6 +3,7 @@
 // Times are in milliseconds since the sign started. Nothing runs on a timer, so `advance_to` works
 // out afterward what happened between two requests.
 import ./activation { Activation, Priority, have_same_messages, slots }
+import ./bookings { have_distinct_names, is_booked, is_booked_at }
 import ./layout { Layout }
 import ./markup { Message }
 import ./name { Name }
@@ -76,8 +77,44 @@ pub fn Schedule.place(self, index: Size) -> Int? {
   place
 }
 
+// Puts an activation on the schedule, which renews its message if that's there already.
+pub fn Schedule.book(edit self, take asked: Activation) {
+  proved require have_distinct_names(@activations) and asked.slot().is_sound()
+  proved require every each in @activations {
+    if each.name == asked.name { each.has_message_of(asked) }
+  }
+
+  claim @now == old @now and is_booked(@activations, old @activations, old asked)
+
+  if @find(asked.name) is some(index) { @renew(index, asked) } else { @add(asked) }
+  proof bookings.booking_keeps_the_others(@activations, old @activations, old asked)
+}
+
+// A renewal replaces the priority and the lifetime. The pages keep turning, or a client that
+// renewed a message often would hold it on the first. If it stays in its queue, it keeps its place.
+fn Schedule.renew(edit self, index: Size, take asked: Activation) {
+  proved require have_distinct_names(@activations) and asked.slot().is_sound()
+  proved require index < @activations.size and @activations[index].has_message_of(asked)
+  claim @now == old @now
+  claim any at in 0..@activations.size {
+    is_booked_at(@activations, old @activations, old asked, at)
+  }
+
+  proof bookings.a_name_is_there_once(@activations, index)
+  if asked.is_sharing and @activations[index].is_in_queue(asked.priority) {
+    @activations[index].expires_at = asked.expires_at
+    prove is_booked_at(@activations, old @activations, old asked, index)
+    return
+  }
+
+  earlier = @activations.remove(index)
+  asked.tally = earlier.tally
+  asked.pass = earlier.pass
+  @add(asked)
+}
+
 // A plain message becomes the latest, and a sharing one joins the back of its queue.
-pub fn Schedule.add(edit self, take activation: Activation) {
+fn Schedule.add(edit self, take activation: Activation) {
   proved require activation.slot().is_sound()
   claim @now == old @now
   claim any at in 0..@activations.size {
@@ -111,11 +148,6 @@ fn Schedule.back_of_queue(self, priority: Priority) -> Size? {
   }
 
   back
-}
-
-// Changes a lifetime, and leaves the message where it is.
-pub fn Schedule.set_expiry(edit self, index: Size, expires_at: Int) {
-  @activations[index].expires_at = expires_at
 }
 
 // Changes a message's words, and leaves it where it is.
@@ -312,7 +344,7 @@ fn Schedule.pass_over_those_ahead(edit self, top: Size) {
 // ## The terms that the claims use
 
 // The others are as they were. The newcomer is last if it's plain, or else ahead of nobody.
-pub spec fn is_added_at(
+spec fn is_added_at(
   after: [Activation],
   before: [Activation],
   newcomer: Activation,

@@ -3,9 +3,8 @@ import shared_state { Table, Visitor }
 import ./activation { Activation, Priority, Tally, a_pass_reaches_every_page, slots }
 import ./board { Area, Board, Pixel }
 import ./bookings {
-  Booking, all_but, booking, booking_of, have_distinct_names, joining_keeps_the_others,
-  leaving_keeps_the_others, named, plain_bookings, routine_count, same_plain_bookings,
-  same_routine_count,
+  Booking, all_but, booking, booking_of, have_distinct_names, leaving_keeps_the_others, named,
+  plain_bookings, routine_count, same_plain_bookings, same_routine_count,
 }
 import ./layout { Layout, is_lit }
 import ./markup { Message }
@@ -13,7 +12,7 @@ import ./name { Name }
 import ./pass { Pace }
 import ./picture { Picture }
 import ./rejection { Rejection }
-import ./schedule { Schedule, is_added_at }
+import ./schedule { Schedule }
 import ./sensors { Celsius, Lux, Sensors }
 import ./survey { Survey }
 import ./timeline { is_on_top, is_settled, later, settled, time_on_top }
@@ -331,9 +330,7 @@ pub fn Sign.advance_by(edit self, ms: Int) {
   @advance_to(@schedule.now + ms)
 }
 
-// Activating an active message replaces its priority and lifetime. Its pages keep turning, or a
-// client that renewed it often would hold it on the first. If it stays in its queue, it keeps its
-// place.
+// Activating an active message renews it.
 pub fn Sign.activate(
   edit self,
   name: Name,
@@ -394,7 +391,7 @@ pub fn Sign.activate(
   activation = Activation { name, message, layout, priority, expires_at, is_sharing, tally }
   prove activation.slot().is_sound()
   spec made = booking_of(activation)
-  book(edit @schedule, activation)
+  @schedule.book(activation)
   prove every each in @schedule.activations { @schedule.now < each.expires_at }
   proof bookings.none_has_expired(@schedule.activations, @schedule.now)
   spec booked = plain_bookings(@schedule.activations)
@@ -429,66 +426,6 @@ fn Sign.has_room(self, name: Name, priority: Priority) -> Bool {
   routine =
     @schedule.activations.count(each => each.name != name and each.priority < emergency_priority)
   others < max_active and (priority == emergency_priority or routine < max_routine)
-}
-
-// Puts an activation on the schedule, in place of any earlier one of the same message.
-fn book(edit schedule: Schedule, take activation: Activation) {
-  proved require have_distinct_names(schedule.activations) and activation.slot().is_sound()
-  proved require every each in schedule.activations {
-    if each.name == activation.name { each.has_message_of(activation) }
-  }
-
-  spec before = old schedule.activations
-  spec asked = old activation
-  claim schedule.now == old schedule.now and have_distinct_names(schedule.activations)
-  claim schedule.activations.size == all_but(before, asked.name).size + 1
-  claim routine_count(schedule.activations)
-    == routine_count(all_but(before, asked.name)) + Int(asked.priority < 255)
-  claim every each in schedule.activations { each.has_message_of(asked) or before.has(each) }
-  claim if asked.pass.elapsed_ms == 0 {
-    every each in schedule.activations { each.has_pass_from(before) }
-  }
-
-  claim plain_bookings(schedule.activations)
-    == plain_bookings(before).filter(other => other.name != asked.name)
-      + if asked.is_sharing { [] } else { [booking_of(asked)] }
-  claim every name: Name {
-    if name != asked.name { named(schedule.activations, name) == named(before, name) }
-  }
-
-  claim named(schedule.activations, asked.name) is some(booked)
-    and booking_of(booked) == booking_of(asked)
-    and booked.has_message_of(asked)
-    and booked.tally == (named(before, asked.name) else asked).tally
-
-  if schedule.find(activation.name) is some(index) {
-    proof leaving_keeps_the_others(before, index)
-    proof bookings.a_name_is_there_once(before, index)
-    if activation.is_sharing and schedule.activations[index].is_in_queue(activation.priority) {
-      schedule.set_expiry(index, activation.expires_at)
-      prove schedule.activations.without(index) == before.without(index)
-      proof joining_keeps_the_others(schedule.activations, index)
-      proof bookings.each_takes_its_own_room(schedule.activations, index)
-      return
-    }
-
-    earlier = schedule.remove(index)
-    activation.tally = earlier.tally
-    activation.pass = earlier.pass
-  }
-
-  spec others = schedule.activations
-  prove every each in others { each.name != asked.name }
-  prove others == all_but(before, asked.name)
-  prove plain_bookings(others) == plain_bookings(before).filter(other => other.name != asked.name)
-  spec newcomer = activation
-  schedule.add(activation)
-  spec at = range_list(0, schedule.activations.size)
-      .first_where(at => is_added_at(schedule.activations, others, newcomer, at))
-    else 0
-  prove is_added_at(schedule.activations, others, newcomer, at)
-  proof joining_keeps_the_others(schedule.activations, at)
-  proof bookings.each_takes_its_own_room(schedule.activations, at)
 }
 
 // Does nothing to a message that isn't active, since it may just have expired.
