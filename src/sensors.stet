@@ -26,6 +26,8 @@ pub fn Sensors.set_temperature(edit self, celsius: Celsius) {
   @is_overheated = celsius >= shutdown_celsius or (@is_overheated and celsius > restart_celsius)
 }
 
+pub fn Sensors.is_lit(self) -> Bool { not @is_overheated }
+
 // Returns a percentage of full power.
 pub fn Sensors.brightness(self) -> Int {
   claim result <= 100 and (result == 0 or result <= 100 - 2 * (@celsius - 50))

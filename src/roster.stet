@@ -1,0 +1,249 @@
+// The stored messages, and the schedule of those that are active.
+import shared_state { Table, Visitor }
+import ./activation { Activation, Tally, slots }
+import ./bookings { booking, have_distinct_names, is_booked, plain_bookings, routine_count }
+import ./layout { Layout }
+import ./markup { Message }
+import ./name { Name }
+import ./rejection { Rejection }
+import ./schedule { Schedule }
+import ./survey { Survey }
+import ./timeline { is_settled, settled, time_on_top }
+import ./updates
+
+const max_messages = 10_000
+
+// The first three are for a message that isn't active.
+pub type State = stored | expired | canceled | showing | waiting | hidden | illegible | overheated
+
+pub type Ending = State where it is :stored | :expired | :canceled
+
+// While a message is active, its state and its tally come from the schedule instead.
+pub data Stored { message: Message, state: Ending = :stored, tally: Tally = Tally {} }
+
+pub type Roster {
+  pub readonly messages: Table<Name, Stored> = Table(),
+  pub readonly schedule: Schedule = Schedule(),
+}
+  // An active message is stored, and is on the schedule once.
+  claim every activation in @schedule.activations {
+    @messages.get(activation.name) is some(stored) and stored.message == activation.message
+  }
+
+  claim have_distinct_names(@schedule.activations)
+
+pub fn Roster.new() -> Roster { Roster {} }
+
+pub fn Roster.visit_tables(edit self, edit visitor: Visitor) { @messages.visit(edit visitor) }
+
+pub fn Roster.now(self) -> Int { @schedule.now }
+
+pub fn Roster.active(self) -> [Activation] { @schedule.activations }
+
+// ## Stored messages
+
+// A name that's in use is refused, so that only an update changes a message's words.
+// Storing the same one again is a harmless retry.
+pub fn Roster.store(edit self, name: Name, message: Message) {
+  if @messages.get(name) is some(stored) {
+    if stored.message.markup != message.markup { fail Rejection.name_taken }
+    return
+  }
+
+  if @messages.size() >= max_messages { fail Rejection.memory_full }
+  @messages.put(name, Stored { message })
+}
+
+pub fn Roster.stored(self, name: Name) -> read Stored {
+  @messages.get(name) else fail Rejection.no_such_message
+}
+
+pub fn Roster.delete(edit self, name: Name) {
+  if not @messages.has(name) { fail Rejection.no_such_message }
+  if @schedule.find(name) is not none { fail Rejection.active }
+  @messages.remove(name)
+}
+
+pub fn Roster.reword_inactive(edit self, name: Name, message: Message) {
+  proved require every each in @active() { each.name != name }
+
+  if not @messages.has(name) { fail Rejection.no_such_message }
+  @messages.at_to_edit(name).message = message
+}
+
+// ## Changes to the schedule
+// Any of these may make a turn due, and it's for the caller to bring that on.
+
+pub fn Roster.book(edit self, take asked: Activation) {
+  proved require asked.slot().is_sound()
+  proved require @messages.get(asked.name) is some(stored)
+    and stored.message == asked.message
+    and stored.tally == asked.tally
+  proved require every each in @active() { each.name != asked.name or each.layout == asked.layout }
+  claim @now() == (old self).now() and identical(@messages, old @messages)
+  claim is_booked(@active(), (old self).active(), old asked) and @has_times_of(old self)
+
+  @schedule.book(asked)
+}
+
+pub fn Roster.reword_active(edit self, index: Size, message: Message, layout: Layout) {
+  proved require index < @active().size and layout.pages.size > 0
+  proved require if @active()[index].layout is none { @active()[index].pass.elapsed_ms == 0 }
+  spec before = (old self).active()
+  claim @now() == (old self).now() and @active() == before.with_item_at(index, @active()[index])
+  claim @active()[index].message == message and @active()[index].layout == layout
+  claim updates.is_reworded(@active()[index], before[index]) and @has_times_of(old self)
+  claim plain_bookings(@active()) == plain_bookings(before)
+  claim routine_count(@active()) == routine_count(before)
+  claim every name: Name {
+    @active().find_where(each => each.name == name) == before.find_where(each => each.name == name)
+  }
+
+  claim every name: Name {
+    @messages.get(name)?.message
+      == if name == before[index].name { message } else { (old @messages).get(name)?.message }
+  }
+
+  @messages.at_to_edit(@schedule.activations[index].name).message = message
+  @schedule.reword(index, message, layout)
+  proof bookings.same_plain_bookings(@active(), before)
+  proof bookings.same_routine_count(@active(), before)
+}
+
+pub fn Roster.lay_out_again(edit self, survey: Survey) {
+  claim routine_count(@active()) == routine_count((old self).active())
+
+  @schedule.lay_out_again(survey)
+  proof bookings.same_routine_count(@active(), (old self).active())
+}
+
+// Returns whether the message was active.
+pub fn Roster.cancel(edit self, name: Name) -> Bool {
+  claim plain_bookings(@active())
+    == plain_bookings((old self).active()).filter(other => other.name != name)
+
+  if not @messages.has(name) { fail Rejection.no_such_message }
+  index = @schedule.find(name) else return false
+  proof bookings.leaving_keeps_the_others(@active(), index)
+  @retire(index, :canceled)
+  true
+}
+
+// Ends an activation, and leaves its times with the stored message.
+fn Roster.retire(edit self, index: Size, state: Ending) {
+  proved require index < @active().size
+  spec before = (old self).active()
+  claim @now() == (old self).now() and @active() == before.without(index)
+  claim @has_times_of(old self) and @has_words_of(old self)
+  claim routine_count(@active()) <= routine_count(before)
+  claim every name: Name {
+    booking(@active(), name)
+      == if name == before[index].name { none } else { booking(before, name) }
+  }
+
+  activation = @schedule.remove(index)
+  edit stored = @messages.at_to_edit(activation.name)
+  stored.state = state
+  stored.tally = activation.tally
+}
+
+// ## Turns
+
+// Brings on any turn that a request has made due. No time passes, but a message may expire as its
+// turn comes.
+pub fn Roster.bring_on_turn(edit self, is_lit: Bool) {
+  proved require every each in @active() { @now() < each.expires_at }
+  claim @now() == (old self).now() and @follows(old self, is_lit) and @has_times_of(old self)
+  claim plain_bookings(@active()) == plain_bookings((old self).active())
+
+  proof bookings.none_has_expired(@active(), @now())
+  @take_turns_until(@now(), is_lit)
+}
+
+// Moves time forward, with each turn that comes meanwhile, and ends the activations that expire.
+pub fn Roster.take_turns_until(edit self, to: Int, is_lit: Bool) {
+  spec before = (old self).active()
+  claim @now() == to and @follows(old self, is_lit)
+  claim every name: Name {
+    @shown_ms(name) == (old self).shown_ms(name) + (old self).time_gained(name, to, is_lit)
+  }
+
+  spec start = settled(slots(before), @now(), is_lit)
+  proof timeline.settling_settles(slots(before), @now(), is_lit)
+  @schedule.advance_to(to, is_lit)
+  proof timeline.waiting_keeps_the_rules(start, (old self).now(), to, is_lit)
+  spec moved = self
+  prove every i in 0..before.size {
+    moved.active()[i].slot().has_terms_of(before[i].slot())
+      and moved.active()[i].slot().keeps_lifetime_of(before[i].slot(), (old self).now(), to)
+  }
+
+  proof bookings.same_plain_bookings(moved.active(), before)
+  while @active().find_where(each => each.expires_at <= to) is some(index) {
+    invariant plain_bookings(@active()).filter(each => to < each.expires_at)
+      == plain_bookings(before).filter(each => to < each.expires_at)
+    invariant every name: Name {
+      booking(@active(), name) == booking(moved.active(), name)
+        or (booking(@active(), name) is none
+          and booking(moved.active(), name) is some(ended)
+          and ended.expires_at <= to)
+    }
+
+    // The time has all been counted, and an expiry only moves it to the stored message.
+    invariant @has_times_of(moved)
+
+    proof timeline.the_expired_are_not_missed(slots(@active()), index, to, is_lit)
+    proof bookings.the_expired_leave_no_booking(@active(), index, to)
+    @retire(index, :expired)
+  }
+
+  proof bookings.none_has_expired(@active(), to)
+}
+
+// ## The terms that the claims use
+
+// The time that STATUS reports.
+pub spec fn Roster.shown_ms(self, name: Name) -> Int {
+  if @active().find_where(each => each.name == name) is some(index) {
+    return @active()[index].tally.shown_ms
+  }
+
+  if @messages.get(name) is some(stored) { stored.tally.shown_ms } else { 0 }
+}
+
+// Counts the milliseconds until `to` in which a message has the sign, once any due turn has come.
+pub spec fn Roster.time_gained(self, name: Name, to: Int, is_lit: Bool) -> Int {
+  index = @active().find_where(each => each.name == name) else return 0
+  time_on_top(settled(slots(@active()), @now(), is_lit), index, @now(), to, is_lit)
+}
+
+pub spec fn Roster.has_times_of(self, earlier: Roster) -> Bool {
+  every name: Name { @shown_ms(name) == earlier.shown_ms(name) }
+}
+
+pub spec fn Roster.has_words_of(self, earlier: Roster) -> Bool {
+  every name: Name {
+    @messages.get(name)?.message == earlier.messages.get(name)?.message
+  }
+}
+
+// Turns have come since `earlier`, and none is due. Bookings have ended only by expiring, none has
+// changed, and unless time has passed, no pass has moved on.
+pub spec fn Roster.follows(self, earlier: Roster, is_lit: Bool) -> Bool {
+  before = earlier.active()
+  @has_words_of(earlier)
+    and is_settled(slots(@active()), @now(), is_lit)
+    and @active().size <= before.size
+    and routine_count(@active()) <= routine_count(before)
+    and (every latest in @active() {
+      @now() < latest.expires_at and any each in before { latest.has_message_of(each) }
+    })
+    and (@now() != earlier.now() or every latest in @active() { latest.has_pass_from(before) })
+    and plain_bookings(@active()) == plain_bookings(before).filter(each => @now() < each.expires_at)
+    and every name: Name {
+      booking(@active(), name) == booking(before, name)
+        or (booking(@active(), name) is none
+          and before.find_where(each => each.name == name) is some(index)
+          and before[index].slot().may_expire_by(@now()))
+    }
+}
