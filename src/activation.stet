@@ -162,3 +162,15 @@ pub proof fn a_pass_reaches_every_page(activation: Activation, within_ms: Int) {
       and activation.page_after(layout, turns * page_ms) == page
   }
 }
+
+pub proof fn one_pass_is_enough(activations: [Activation], now: Int) {
+  claim every each in activations {
+    if each.layout is some(layout)
+        and now < each.expires_at
+        and (layout.pages.size == 1 or each.slot().pass_ms <= each.expires_at - now) {
+      each.reaches_every_page(each.expires_at - now)
+    }
+  } by {
+    a_pass_reaches_every_page(each, each.expires_at - now)
+  }
+}

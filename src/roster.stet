@@ -66,6 +66,7 @@ pub fn Roster.delete(edit self, name: Name) {
 
 pub fn Roster.reword_inactive(edit self, name: Name, message: Message) {
   proved require every each in @active() { each.name != name }
+  claim @has_times_of(old self) and identical(@schedule, old @schedule)
 
   if not @messages.has(name) { fail Rejection.no_such_message }
   @messages.at_to_edit(name).message = message
@@ -86,28 +87,30 @@ pub fn Roster.book(edit self, take asked: Activation) {
   @schedule.book(asked)
 }
 
+// This fails if the rules for updates refuse the new words.
 pub fn Roster.reword_active(edit self, index: Size, message: Message, layout: Layout) {
   proved require index < @active().size and layout.pages.size > 0
   proved require if @active()[index].layout is none { @active()[index].pass.elapsed_ms == 0 }
+  proved require @now() < @active()[index].expires_at
   spec before = (old self).active()
-  claim @now() == (old self).now() and @active() == before.with_item_at(index, @active()[index])
-  claim @active()[index].message == message and @active()[index].layout == layout
-  claim updates.is_reworded(@active()[index], before[index]) and @has_times_of(old self)
-  claim plain_bookings(@active()) == plain_bookings(before)
-  claim routine_count(@active()) == routine_count(before)
-  claim every name: Name {
-    @active().find_where(each => each.name == name) == before.find_where(each => each.name == name)
+  claim if fails { identical(self, old self) }
+  claim if succeeds { @has_reworded(index, message, layout, old self) }
+
+  // No turn becomes due, unless the message was illegible.
+  claim every is_lit: Bool {
+    if succeeds and before[index].layout is not none and is_settled(slots(before), @now(), is_lit) {
+      is_settled(slots(@active()), @now(), is_lit)
+    }
+  } by {
+    updates.new_words_leave_it_settled(before, index, @active()[index], @now(), is_lit)
   }
 
-  claim every name: Name {
-    @messages.get(name)?.message
-      == if name == before[index].name { message } else { (old @messages).get(name)?.message }
-  }
-
+  if updates.refusal(@active()[index], message, layout, @now()) is some(reason) { fail reason }
   @messages.at_to_edit(@schedule.activations[index].name).message = message
   @schedule.reword(index, message, layout)
   proof bookings.same_plain_bookings(@active(), before)
   proof bookings.same_routine_count(@active(), before)
+  proof updates.new_words_have_their_time(before[index], @active()[index], @now())
 }
 
 pub fn Roster.lay_out_again(edit self, survey: Survey) {
@@ -225,6 +228,34 @@ pub spec fn Roster.has_words_of(self, earlier: Roster) -> Bool {
   every name: Name {
     @messages.get(name)?.message == earlier.messages.get(name)?.message
   }
+}
+
+// One active message has new words, none of which are cut off, and nothing else has changed.
+spec fn Roster.has_reworded(
+  self,
+  index: Int,
+  message: Message,
+  layout: Layout,
+  earlier: Roster,
+) -> Bool {
+  before = earlier.active()
+  was = before.get(index) else return false
+  latest = @active().get(index) else return false
+  @now() == earlier.now()
+    and @active() == before.with_item_at(index, latest)
+    and latest.message == message
+    and latest.layout == layout
+    and updates.is_reworded(latest, was)
+    and updates.reaches_every_new_page(latest, was, latest.expires_at - @now())
+    and @has_times_of(earlier)
+    and plain_bookings(@active()) == plain_bookings(before)
+    and routine_count(@active()) == routine_count(before)
+    and every name: Name {
+      @active().find_where(each => each.name == name)
+          == before.find_where(each => each.name == name)
+        and @messages.get(name)?.message
+          == if name == was.name { message } else { earlier.messages.get(name)?.message }
+    }
 }
 
 // Turns have come since `earlier`, and none is due. Bookings have ended only by expiring, none has

@@ -1,6 +1,7 @@
 // The whole sign. Each request edits a draft of it, which is dropped if the request is refused.
+// The terms that its claims use are in promises.stet.
 import shared_state { Visitor }
-import ./activation { Activation, Priority, Tally, a_pass_reaches_every_page, slots }
+import ./activation { Activation, Priority, Tally, one_pass_is_enough, slots }
 import ./board { Area, Board, Pixel }
 import ./bookings { Booking, all_but, booking, named, plain_bookings, routine_count }
 import ./layout { Layout, is_lit }
@@ -14,10 +15,9 @@ import ./sensors { Celsius, Lux, Sensors }
 import ./survey { Survey }
 import ./timeline { is_on_top, is_settled, later }
 import ./typesetting
-import ./updates {
-  is_reworded, must_restart, new_words_have_their_time, new_words_leave_it_settled,
-  reaches_every_new_page,
-}
+import ./updates
+
+part promises
 
 const max_uptime_ms = 1 << 53  // Only a manual clock could get this far.
 
@@ -117,81 +117,32 @@ fn Sign.lay_out(self, message: Message) -> Layout {
 
 // Replaces a message's words, and keeps its times and any activation.
 pub fn Sign.update(edit self, name: Name, message: Message) {
+  claim match (old self).verdict_on_update(name, message) {
+    :accepted => succeeds
+    :no_such_message => fails Rejection.no_such_message
+    :no_layout => fails and not fails Rejection.too_short(_) and not fails Rejection.too_soon(_)
+    :too_short(seconds) => fails Rejection.too_short(needed) and needed == seconds
+    :maybe_too_short(seconds) =>
+      succeeds or (fails Rejection.too_short(needed) and needed == seconds)
+    :too_soon(ms) => fails Rejection.too_soon(wait_ms) and wait_ms == ms
+  }
+
   claim if fails { identical(self, old self) }
-  claim if succeeds { @roster.messages.get(name)?.message == message }
-  claim every other: Name {
-    if other != name {
-      @roster.messages.get(other)?.message == (old @roster.messages).get(other)?.message
-    }
+  claim if succeeds {
+    @has_new_words(name, message, old self) and @moves_nothing(name, old self)
   }
 
-  // It's never an activation. Unless it ends a message's illegibility, nothing on the schedule
-  // moves.
-  spec before = (old @roster).active()
-  claim @booking(name) == (old self).booking(name)
-  claim if every each in before { each.name != name or each.layout is not none } {
-    @roster.active().size == before.size and every index, earlier in before {
-      later = @roster.active()[index]
-      if succeeds and earlier.name == name { is_reworded(later, earlier) } else { later == earlier }
-    }
-  }
-
-  // Only an active message needs a layout. One page or the time for a pass is then enough, unless
-  // it would restart one pass for a second time.
-  claim if not (old @roster.messages).has(name) {
-    fails Rejection.no_such_message
-  } else if named(before, name) is some(earlier) {
-    if typesetting.lay_out(message, old @survey.value) is some(layout) {
-      one_pass = layout.pages.size * message.page_seconds
-      restarts = must_restart(earlier, message, layout)
-      if layout.pages.size != 1 and earlier.expires_at - (old @roster).now() < one_pass * 1000 {
-        (succeeds and not restarts) or (fails Rejection.too_short(needed) and needed == one_pass)
-      } else if restarts and earlier.pass.is_restarted {
-        fails Rejection.too_soon(ms) and ms == earlier.slot().pass_ms - earlier.pass.elapsed_ms
-      } else {
-        succeeds
-      }
-    } else {
-      fails and not fails Rejection.too_short(_) and not fails Rejection.too_soon(_)
-    }
-  } else {
-    succeeds
-  }
-
-  // No new words are cut off: if it stays up, each page that changed comes round in its lifetime.
-  claim if succeeds and named(before, name) is some(earlier) {
-    named(@roster.active(), name) is some(latest)
-      and reaches_every_new_page(latest, earlier, latest.expires_at - @roster.now())
-  }
+  claim if succeeds { @has_time_for_new_pages(name, old self) }
 
   index = @roster.schedule.find(name) else return @roster.reword_inactive(name, message)
   layout = @lay_out(message)
-  activation = @roster.active()[index]
-  if updates.refusal(activation, message, layout, @roster.now()) is some(reason) { fail reason }
-
-  // Only a message that becomes legible can change who has the sign.
-  was_illegible = activation.layout is none
+  was_illegible = @roster.active()[index].layout is none
   @roster.reword_active(index, message, layout)
-  spec reworded = @roster.active()
-  proof bookings.none_has_expired(before, @roster.now())
-  proof new_words_have_their_time(before[index], reworded[index], @roster.now())
-  if was_illegible {
-    @roster.bring_on_turn(@sensors.is_lit())
-    prove booking(@roster.active(), name) == booking(before, name)
-    prove every latest in @roster.active() {
-      if latest.name == name { latest.reaches_every_page(latest.expires_at - @roster.now()) }
-    } by {
-      a_pass_reaches_every_page(latest, latest.expires_at - @roster.now())
-    }
-  } else {
-    proof new_words_leave_it_settled(
-      before,
-      index,
-      reworded[index],
-      @roster.now(),
-      @sensors.is_lit(),
-    )
-  }
+
+  // Only a message that has become legible can change who has the sign.
+  if was_illegible { @roster.bring_on_turn(@sensors.is_lit()) }
+  proof bookings.none_has_expired((old @roster).active(), @roster.now())
+  proof one_pass_is_enough(@roster.active(), @roster.now())
 }
 
 // ## Active messages
@@ -221,48 +172,17 @@ pub fn Sign.activate(
   lifetime: LifetimeSeconds,
   is_sharing: Bool = false,
 ) {
-  claim if succeeds {
-    asked = Booking { name, priority, expires_at: @roster.now() + lifetime * 1000, is_sharing }
-    @booking(name) == asked
-      and @plain_bookings()
-        == (old self).plain_bookings().filter(other => other.name != name)
-          + if is_sharing { [] } else { [asked] }
+  claim match (old self).verdict_on_activation(name, priority, lifetime) {
+    :accepted => succeeds
+    :too_short(seconds) => fails Rejection.too_short(needed) and needed == seconds
+    :refused_otherwise => fails and not fails Rejection.too_short(_)
   }
 
-  claim every other: Name {
-    if other != name { @honors(other, (old self).booking(other)) }
-  }
-
+  claim if (old self).owes_room_to(priority) { never fails Rejection.schedule_full }
   claim if fails { identical(self, old self) }
-
-  // It's accepted whenever the message has a layout, there's room, and its pages have time to show.
-  // It's refused as too short only if time is all that it lacks.
-  spec others = all_but((old @roster).active(), name)
-  claim if (old @roster.messages).get(name) is some(stored)
-      and typesetting.lay_out(stored.message, old @survey.value) is some(layout)
-      and others.size + 1 <= 72
-      and routine_count(others) + Int(priority < 255) <= 64 {
-    one_pass = layout.pages.size * stored.message.page_seconds
-    if layout.pages.size == 1 or lifetime >= one_pass {
-      succeeds
-    } else {
-      fails Rejection.too_short(needed) and needed == one_pass
-    }
-  } else {
-    fails and not fails Rejection.too_short(_)
-  }
-
-  // Only eight other emergencies can keep one out, however many lesser messages are active.
-  claim if priority == 255 and (old @roster).active().count(each => each.priority == 255) < 8 {
-    never fails Rejection.schedule_full
-  }
-
-  // No words are cut off: if it stays up, each page comes round within its lifetime.
-  claim if succeeds {
-    any latest in @roster.active() {
-      latest.name == name and latest.reaches_every_page(latest.expires_at - @roster.now())
-    }
-  }
+  claim if succeeds { @has_booked(name, priority, lifetime, is_sharing, old self) }
+  claim if succeeds { @has_time_for_every_page(name) }
+  claim @honors_all_but(name, old self)
 
   Stored { message, tally, .. } = @roster.stored(name)
   layout = @lay_out(message)
@@ -273,11 +193,7 @@ pub fn Sign.activate(
   expires_at = @roster.now() + lifetime * 1000
   @roster.book(Activation { name, message, layout, priority, expires_at, is_sharing, tally })
   @roster.bring_on_turn(@sensors.is_lit())
-  prove every latest in @roster.active() {
-    if latest.name == name { latest.reaches_every_page(latest.expires_at - @roster.now()) }
-  } by {
-    a_pass_reaches_every_page(latest, lifetime * 1000)
-  }
+  proof one_pass_is_enough(@roster.active(), @roster.now())
 }
 
 // A renewal takes the place of the earlier activation, so only the other messages count.
@@ -293,10 +209,7 @@ fn Sign.has_room(self, name: Name, priority: Priority) -> Bool {
 // Does nothing to a message that isn't active, since it may just have expired.
 pub fn Sign.cancel(edit self, name: Name) {
   claim @plain_bookings() == (old self).plain_bookings().filter(other => other.name != name)
-  claim @booking(name) is none
-  claim every other: Name {
-    if other != name { @honors(other, (old self).booking(other)) }
-  }
+  claim @booking(name) is none and @honors_all_but(name, old self)
 
   if @roster.cancel(name) { @roster.bring_on_turn(@sensors.is_lit()) }
 }
@@ -373,9 +286,8 @@ pub fn Sign.view(self) -> View {
   }
 
   if @sensors.is_overheated { return View { picture: Picture.dark(@board()) } }
-  top = @roster.active()[
-    @roster.schedule.top() else return View { picture: Picture.blank(@board()) }
-  ]
+  position = @roster.schedule.top() else return View { picture: Picture.blank(@board()) }
+  top = @roster.active()[position]
   layout = top.layout else panic("a message without a layout is never on top")
   index = top.page_index(layout)
   View {
@@ -409,68 +321,4 @@ pub fn Sign.set_temperature(edit self, celsius: Celsius) {
 
   @sensors.set_temperature(celsius)
   @roster.bring_on_turn(@sensors.is_lit())
-}
-
-// ## The terms that the claims use
-
-spec fn Sign.booking(self, name: Name) -> Booking? { booking(@roster.active(), name) }
-
-// The active messages that don't share, with the latest activation last.
-spec fn Sign.plain_bookings(self) -> [Booking] { plain_bookings(@roster.active()) }
-
-// A booking stands until its lifetime ends. A sharing message of several pages may go sooner, but
-// only with less than one pass left.
-spec fn Sign.honors(self, name: Name, earlier: Booking?) -> Bool {
-  if @booking(name) == earlier { return true }
-  ended = earlier else return false
-  left_ms = ended.expires_at - @roster.now()
-  @booking(name) is none
-    and (left_ms <= 0
-      or (ended.is_sharing
-        and @roster.messages.get(name) is some(stored)
-        and typesetting.lay_out(stored.message, @survey.value) is some(layout)
-        and layout.pages.size > 1
-        and left_ms < layout.pages.size * (stored.message.page_seconds * 1000)))
-}
-
-// Whether a passerby sees this message at `time`, if no request comes before then.
-spec fn Sign.is_seen(self, name: Name, time: Int) -> Bool {
-  not @sensors.is_overheated and any index, activation in @roster.active() {
-    activation.name == name
-      and is_on_top(later(slots(@roster.active()), @roster.now(), time, true), index, time)
-  }
-}
-
-// Counts the milliseconds from now until `to`, one by one, in which a passerby sees this message.
-spec fn Sign.time_seen(self, name: Name, to: Int) -> Int {
-  decreases max(to - @roster.now(), 0)
-
-  if to <= @roster.now() { 0 } else { @time_seen(name, to - 1) + Int(@is_seen(name, to - 1)) }
-}
-
-// The time that STATUS reports.
-spec fn Sign.shown_ms(self, name: Name) -> Int { @roster.shown_ms(name) }
-
-// A client is never told that two messages had the sign at the same time.
-pub proof fn time_is_never_counted_twice(sign: Sign, a: Name, b: Name, to: Int) {
-  require a != b, to >= sign.roster.now()
-  claim sign.time_seen(a, to) + sign.time_seen(b, to) <= to - sign.roster.now()
-  decreases to - sign.roster.now()
-
-  if to > sign.roster.now() { time_is_never_counted_twice(sign, a, b, to - 1) }
-}
-
-proof fn seen_means_on_top(sign: Sign, to: Int) {
-  claim every name: Name {
-    sign.time_seen(name, to) == sign.roster.time_gained(name, to, not sign.sensors.is_overheated)
-  }
-
-  decreases max(to - sign.roster.now(), 0)
-
-  timeline.settling_twice_does_nothing(
-    slots(sign.roster.active()),
-    sign.roster.now(),
-    not sign.sensors.is_overheated,
-  )
-  if to > sign.roster.now() { seen_means_on_top(sign, to - 1) }
 }
