@@ -36,10 +36,6 @@ pub fn Roster.new() -> Roster { Roster {} }
 
 pub fn Roster.visit_tables(edit self, edit visitor: Visitor) { @messages.visit(edit visitor) }
 
-pub fn Roster.now(self) -> Int { @schedule.now }
-
-pub fn Roster.active(self) -> [Activation] { @schedule.activations }
-
 // ## Stored messages
 
 // A name that's in use is refused, so that only an update changes a message's words.
@@ -87,25 +83,23 @@ pub fn Roster.book(edit self, take asked: Activation) {
   @schedule.book(asked)
 }
 
-// This fails if the rules for updates refuse the new words.
 pub fn Roster.reword_active(edit self, index: Size, message: Message, layout: Layout) {
   proved require index < @active().size and layout.pages.size > 0
   proved require if @active()[index].layout is none { @active()[index].pass.elapsed_ms == 0 }
   proved require @now() < @active()[index].expires_at
+  proved require updates.fits_lifetime(@active()[index], message, layout, @now())
   spec before = (old self).active()
-  claim if fails { identical(self, old self) }
-  claim if succeeds { @has_reworded(index, message, layout, old self) }
+  claim @has_reworded(index, message, layout, old self)
 
   // No turn becomes due, unless the message was illegible.
   claim every is_lit: Bool {
-    if succeeds and before[index].layout is not none and is_settled(slots(before), @now(), is_lit) {
+    if before[index].layout is not none and is_settled(slots(before), @now(), is_lit) {
       is_settled(slots(@active()), @now(), is_lit)
     }
   } by {
     updates.new_words_leave_it_settled(before, index, @active()[index], @now(), is_lit)
   }
 
-  if updates.refusal(@active()[index], message, layout, @now()) is some(reason) { fail reason }
   @messages.at_to_edit(@schedule.activations[index].name).message = message
   @schedule.reword(index, message, layout)
   proof bookings.same_plain_bookings(@active(), before)
@@ -114,10 +108,14 @@ pub fn Roster.reword_active(edit self, index: Size, message: Message, layout: La
 }
 
 pub fn Roster.lay_out_again(edit self, survey: Survey) {
-  claim routine_count(@active()) == routine_count((old self).active())
+  claim routine_count(@active()) == routine_count((old self).active()) and @has_times_of(old self)
+  claim every index, earlier in (old self).active() {
+    if earlier.pass.elapsed_ms == 0 or earlier.layout is not none {
+      @active()[index].pass.elapsed_ms == 0 or @active()[index].continues(earlier)
+    }
+  }
 
   @schedule.lay_out_again(survey)
-  proof bookings.same_routine_count(@active(), (old self).active())
 }
 
 // Returns whether the message was active.
@@ -160,7 +158,7 @@ pub fn Roster.bring_on_turn(edit self, is_lit: Bool) {
   claim plain_bookings(@active()) == plain_bookings((old self).active())
 
   proof bookings.none_has_expired(@active(), @now())
-  @take_turns_until(@now(), is_lit)
+  @take_turns_until(@schedule.now, is_lit)
 }
 
 // Moves time forward, with each turn that comes meanwhile, and ends the activations that expire.
@@ -181,8 +179,16 @@ pub fn Roster.take_turns_until(edit self, to: Int, is_lit: Bool) {
       and moved.active()[i].slot().keeps_lifetime_of(before[i].slot(), (old self).now(), to)
   }
 
+  prove if to == (old self).now() {
+    every i in 0..before.size { moved.active()[i].has_pass_from(before) }
+  }
+
   proof bookings.same_plain_bookings(moved.active(), before)
-  while @active().find_where(each => each.expires_at <= to) is some(index) {
+  proof bookings.same_routine_count(moved.active(), before)
+  while @schedule.activations.find_where(each => each.expires_at <= to) is some(index) {
+    invariant routine_count(@active()) <= routine_count(before) and @active().size <= before.size
+    invariant is_settled(slots(@active()), to, is_lit)
+    invariant every each in @active() { moved.active().has(each) }
     invariant plain_bookings(@active()).filter(each => to < each.expires_at)
       == plain_bookings(before).filter(each => to < each.expires_at)
     invariant every name: Name {
@@ -204,6 +210,10 @@ pub fn Roster.take_turns_until(edit self, to: Int, is_lit: Bool) {
 }
 
 // ## The terms that the claims use
+
+pub spec fn Roster.now(self) -> Int { @schedule.now }
+
+pub spec fn Roster.active(self) -> [Activation] { @schedule.activations }
 
 // The time that STATUS reports.
 pub spec fn Roster.shown_ms(self, name: Name) -> Int {
@@ -247,12 +257,14 @@ spec fn Roster.has_reworded(
     and latest.layout == layout
     and updates.is_reworded(latest, was)
     and updates.reaches_every_new_page(latest, was, latest.expires_at - @now())
+    and (latest.pass.elapsed_ms == 0 or latest.continues(was))
     and @has_times_of(earlier)
     and plain_bookings(@active()) == plain_bookings(before)
     and routine_count(@active()) == routine_count(before)
     and every name: Name {
       @active().find_where(each => each.name == name)
           == before.find_where(each => each.name == name)
+        and booking(@active(), name) == booking(before, name)
         and @messages.get(name)?.message
           == if name == was.name { message } else { earlier.messages.get(name)?.message }
     }

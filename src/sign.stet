@@ -136,10 +136,14 @@ pub fn Sign.update(edit self, name: Name, message: Message) {
 
   index = @roster.schedule.find(name) else return @roster.reword_inactive(name, message)
   layout = @lay_out(message)
-  was_illegible = @roster.active()[index].layout is none
-  @roster.reword_active(index, message, layout)
+  activation = @roster.schedule.activations[index]
+  if updates.refusal(activation, message, layout, @roster.schedule.now) is some(reason) {
+    fail reason
+  }
 
-  // Only a message that has become legible can change who has the sign.
+  // Only a message that becomes legible can change who has the sign.
+  was_illegible = activation.layout is none
+  @roster.reword_active(index, message, layout)
   if was_illegible { @roster.bring_on_turn(@sensors.is_lit()) }
   proof bookings.none_has_expired((old @roster).active(), @roster.now())
   proof one_pass_is_enough(@roster.active(), @roster.now())
@@ -159,9 +163,9 @@ pub fn Sign.advance_to(edit self, to: Int) {
 pub fn Sign.advance_by(edit self, ms: Int) {
   claim @roster.now() == (old @roster).now() + if succeeds { ms } else { 0 }
 
-  time_left = max_uptime_ms - @roster.now()
+  time_left = max_uptime_ms - @roster.schedule.now
   if not (0 <= ms <= time_left) { fail Rejection.bad_argument("0 to {time_left} milliseconds") }
-  @advance_to(@roster.now() + ms)
+  @advance_to(@roster.schedule.now + ms)
 }
 
 // Activating an active message renews it.
@@ -190,7 +194,7 @@ pub fn Sign.activate(
   pace = Pace(message, layout)
   if not pace.can_be_read_in(lifetime * 1000) { fail Rejection.too_short(pace.pass_seconds()) }
 
-  expires_at = @roster.now() + lifetime * 1000
+  expires_at = @roster.schedule.now + lifetime * 1000
   @roster.book(Activation { name, message, layout, priority, expires_at, is_sharing, tally })
   @roster.bring_on_turn(@sensors.is_lit())
   proof one_pass_is_enough(@roster.active(), @roster.now())
@@ -201,8 +205,9 @@ fn Sign.has_room(self, name: Name, priority: Priority) -> Bool {
   spec rest = all_but(@roster.active(), name)
   claim result == (rest.size < 72 and (priority == 255 or routine_count(rest) < 64))
 
-  others = @roster.active().count(each => each.name != name)
-  routine = @roster.active().count(each => each.name != name and each.priority < emergency_priority)
+  active = @roster.schedule.activations
+  others = active.count(each => each.name != name)
+  routine = active.count(each => each.name != name and each.priority < emergency_priority)
   others < max_active and (priority == emergency_priority or routine < max_routine)
 }
 
@@ -229,10 +234,10 @@ pub fn Sign.status(self, name: Name) -> Status {
     return Status { state: stored.state, tally: stored.tally }
   }
 
-  Activation { priority, expires_at, tally, .. } = @roster.active()[index]
+  Activation { priority, expires_at, tally, .. } = @roster.schedule.activations[index]
   lease = Lease {
     priority,
-    remaining_ms: expires_at - @roster.now(),
+    remaining_ms: expires_at - @roster.schedule.now,
     place: @roster.schedule.place(index),
   }
 
@@ -240,10 +245,11 @@ pub fn Sign.status(self, name: Name) -> Status {
 }
 
 fn Sign.active_state(self, index: Size) -> State {
-  activation = @roster.active()[index]
+  activation = @roster.schedule.activations[index]
   if activation.layout is none { return :illegible }
   top = @roster.schedule.top() else panic("a legible message is active, so something is on top")
-  is_in_top_queue = activation.is_sharing and @roster.active()[top].is_in_queue(activation.priority)
+  is_in_top_queue =
+    activation.is_sharing and @roster.schedule.activations[top].is_in_queue(activation.priority)
   if top != index and not is_in_top_queue { return :hidden }
   if @sensors.is_overheated { :overheated } else if top == index { :showing } else { :waiting }
 }
@@ -287,7 +293,7 @@ pub fn Sign.view(self) -> View {
 
   if @sensors.is_overheated { return View { picture: Picture.dark(@board()) } }
   position = @roster.schedule.top() else return View { picture: Picture.blank(@board()) }
-  top = @roster.active()[position]
+  top = @roster.schedule.activations[position]
   layout = top.layout else panic("a message without a layout is never on top")
   index = top.page_index(layout)
   View {

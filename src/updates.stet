@@ -51,6 +51,8 @@ fn restarts_pass(active: Activation, message: Message, layout: Layout) -> Bool {
 // Whether the lifetime would cut none of the new words off. With less than a pass left, several
 // pages have to keep their pace and their pass, and any that changes has to come up in time.
 fn has_time_for_words(active: Activation, message: Message, layout: Layout, now: Int) -> Bool {
+  claim result == fits_lifetime(active, message, layout, now)
+
   pace = Pace(message, layout)
   if pace.can_be_read_in(active.expires_at - now) { return true }
 
@@ -85,6 +87,24 @@ pub spec fn must_restart(active: Activation, message: Message, layout: Layout) -
       }))
 }
 
+// README.md's rule for the updates that aren't `too_short`.
+pub spec fn fits_lifetime(active: Activation, message: Message, layout: Layout, now: Int) -> Bool {
+  if layout.pages.size == 1 { return true }
+  if now + layout.pages.size * (message.page_seconds * 1000) <= active.expires_at { return true }
+  active.layout is some(was)
+    and was.pages.size == layout.pages.size
+    and active.message.page_seconds == message.page_seconds
+    and not must_restart(active, message, layout)
+    and every page in 0..layout.pages.size {
+      was.pages[page].words() == layout.pages[page].words() or would_come_up(active, page, now)
+    }
+}
+
+spec fn would_come_up(active: Activation, page: Int, now: Int) -> Bool {
+  if active.is_sharing { return active.slot().can_finish(now) }
+  now + page * active.page_ms() - active.pass.elapsed_ms < active.expires_at
+}
+
 // It has other words, and nothing else has changed but that its pass may have been restarted.
 pub spec fn is_reworded(latest: Activation, earlier: Activation) -> Bool {
   layout = latest.layout else return false
@@ -114,7 +134,7 @@ pub spec fn reaches_every_new_page(
 
 pub proof fn new_words_have_their_time(earlier: Activation, latest: Activation, now: Int) {
   require is_reworded(latest, earlier), earlier.slot().is_sound(), now < earlier.expires_at
-  require latest.layout is some(layout) and has_time_for_words(earlier, latest.message, layout, now)
+  require latest.layout is some(layout) and fits_lifetime(earlier, latest.message, layout, now)
   claim reaches_every_new_page(latest, earlier, latest.expires_at - now)
 
   layout = latest.layout else return
@@ -125,7 +145,7 @@ pub proof fn new_words_have_their_time(earlier: Activation, latest: Activation, 
   }
 
   prove every page in 0..layout.pages.size {
-    if not earlier.has_shown_page(page) and comes_to_page(earlier, page, now) {
+    if not earlier.has_shown_page(page) and would_come_up(earlier, page, now) {
       any ms in 0..left_ms { latest.page_after(layout, ms) == page }
     }
   } by {
@@ -149,7 +169,7 @@ pub proof fn new_words_leave_it_settled(
   spec after = slots(before.with_item_at(index, latest))
 
   require earlier.layout is not none, is_reworded(latest, earlier)
-  require latest.layout is some(layout) and has_time_for_words(earlier, latest.message, layout, now)
+  require latest.layout is some(layout) and fits_lifetime(earlier, latest.message, layout, now)
 
   claim is_settled(after, now, is_lit)
 
