@@ -1,4 +1,5 @@
 import ./board { Board }
+import ./requests { ask }
 
 const request_forms: List<Text> = [
   "STORE m ?",
@@ -43,7 +44,7 @@ test "any request gets a reply that says how many lines it has" (
       line.add(part)
     }
 
-    reply = run(edit sign, protocol.parse(line)) catch rejection { rejection.reply() }
+    reply = ask(edit sign, line)
     lines = reply.split('\n').list()
     expect lines[0].starts_with("OK") or lines[0].starts_with("ERR ")
     expect lines.size == 1 or lines[0].ends_with(" lines={lines.size - 1}")
@@ -51,10 +52,6 @@ test "any request gets a reply that says how many lines it has" (
 }
 
 // ## Stuck pixels beside a character
-
-fn ask(edit sign: Sign, request: Str) -> Text {
-  run(edit sign, protocol.parse(request)) catch rejection { rejection.reply() }
-}
 
 // Returns a new sign on which `a` has been stored, and then some pixels have failed.
 fn damaged(take board: Board, markup: Str, pixels: Str) -> Sign {

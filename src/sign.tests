@@ -1,34 +1,14 @@
 // Compares the sign with a passerby who has a stopwatch, and who looks up every quarter second.
 // The requests and the replies are the ones that a client would see.
-import ./commands
 import ./font { Font }
 import ./markup { Break }
-import ./protocol
-
-// The board has room for three small characters.
-const board_width = 14
-const board_height = 5
-
-// Each of these is the name of a message.
-table Letter | first_script: Script {
-  a          | :an
-  b          | :mu
-  c          | :dchc
+import ./requests { ask, share_if, tell }
+import ./tiny_sign {
+  Letter, Script, Seconds, Ticks, blank_sign, board_height, board_width, left_side,
+  left_side_request, mouth, mouth_request, sign_with_letters, tick_ms, ticks_per_second,
 }
 
-// `mn` keeps the pace of `mu`, and `un` that of `an` on a narrow board. A pass of `u` is as long as
-// one of `un`, but it has fewer pages.
-table Script | markup: Str                  | ticks_per_page: Int {
-  an         | "[seconds=1] A N"            | 4
-  mu         | "[seconds=2] M [page] U"     | 8
-  dchc       | "[seconds=1] D C H [page] C" | 4
-  mn         | "[seconds=2] M [page] N"     | 8
-  un         | "[seconds=1] U [page] N"     | 4
-  u          | "[seconds=2] U"              | 8
-}
-
-// The left of the board can die, which leaves room for one character. Stuck pixels at the right can
-// close the mouth of a C there. The other letters have those pixels lit anyway.
+// The words of each page, when the board's left side is dead or not, and its mouth stuck or not.
 table pages(script: Script, is_narrow: Bool, has_stuck: Bool) -> Str? {
   :an   | false | _     => "A N"
   :an   | true  | _     => "A/N"
@@ -42,12 +22,7 @@ table pages(script: Script, is_narrow: Bool, has_stuck: Bool) -> Str? {
   :u    | _     | _     => "U"
 }
 
-const left_side: Area = Area { x: 0, y: 0, width: 10, height: 5 }
-const mouth: Area = Area { x: 13, y: 1, height: 3 }
-
 type Level = Int where 1 <= it <= 3
-type Seconds = Int where 1 <= it <= 9
-type Ticks = Int where 0 <= it <= 16
 
 // A warm sign stays as it was, whether that's lit or dark.
 table Weather | celsius: Int {
@@ -66,8 +41,6 @@ type Step =
   | weather(Weather)
   | toggle_left_side
   | toggle_mouth
-
-const tick_ms = 250
 
 data Request { letter: Letter, priority: Int, ticks_left: Int, is_sharing: Bool }
 
@@ -98,7 +71,7 @@ fn Model.sight(self, letter: Letter) -> Sight? {
   Sight {
     letter,
     pages: texts.split('/').map(text => copy text),
-    ticks_per_page: script.ticks_per_page,
+    ticks_per_page: script.ticks_per_page(),
   }
 }
 
@@ -218,7 +191,7 @@ fn Model.update(edit self, letter: Letter, script: Script) -> Text? {
       and (not has_same_pace
         or (after.pages.size > 1 and after.pages[..pages_read] != before.pages[..pages_read]))
     if after.pages.size > 1 and request.ticks_left < after.pass_ticks() {
-      too_short = "ERR too_short needs {after.pass_ticks() / 4} seconds"
+      too_short = "ERR too_short needs {after.pass_ticks() / ticks_per_second} seconds"
       if starts_again or not has_same_pace { return too_short }
       to_come = pages_to_come(self, letter)
       for index, words in after.pages {
@@ -259,6 +232,10 @@ fn Model.status(self, letter: Letter) -> Text {
   "OK {@state(request).name} {times} {lease}{place}"
 }
 
+fn is_inside(area: Area, x: Int, y: Int) -> Bool {
+  0 <= x - area.x < area.width and 0 <= y - area.y < area.height
+}
+
 // Returns the rows of a lit board that was told to show this text from column `left` on.
 fn Model.drawing(self, text: Str, left: Int) -> List<Text> {
   List.filled_by(board_height, y => {
@@ -268,19 +245,13 @@ fn Model.drawing(self, text: Str, left: Int) -> List<Text> {
         is_driven = column < 4
           and text.get(index) is some(char)
           and ((Font.small.shape(char) >> (4 * y + column)) & 1) == 1
-        is_stuck = @has_stuck and x == 13 and 1 <= y <= 3
-        is_dead = @is_narrow and x < 10
+        is_stuck = @has_stuck and is_inside(mouth, x, y)
+        is_dead = @is_narrow and is_inside(left_side, x, y)
         if is_stuck or (is_driven and not is_dead) { "#" } else { "." }
       })
       .join("")
   })
 }
-
-fn ask(edit sign: Sign, request: Str) -> Text {
-  commands.run(edit sign, protocol.parse(request)) catch rejection { rejection.reply() }
-}
-
-fn tell(edit sign: Sign, request: Str) { expect ask(edit sign, request).starts_with("OK") }
 
 fn expect_view(edit sign: Sign, model: Model) {
   reply = ask(edit sign, "VIEW").lines()
@@ -291,7 +262,8 @@ fn expect_view(edit sign: Sign, model: Model) {
     expect heading == "OK showing name={letter.name} page={page + 1}/{texts.size} {ending}"
 
     // The words may be anywhere that has them whole, and on pixels that aren't dead.
-    (first, last) = (if model.is_narrow { 10 } else { 0 }, board_width + 1 - 5 * texts[page].size)
+    first = if model.is_narrow { left_side.width } else { 0 }
+    last = board_width + 1 - 5 * texts[page].size
     expect List.filled_by(last - first + 1, at => model.drawing(texts[page], first + at)).has(rows)
   } else if model.is_hot {
     expect heading == "OK overheated brightness=0 lines=5"
@@ -312,28 +284,29 @@ fn expect_agreement(edit sign: Sign, model: Model) {
   expect ask(edit sign, "LIST") == "OK lines={lines.size}{lines.join("")}"
 }
 
-fn set_area(edit sign: Sign, area: Area, kind: Pixel) {
-  tell(edit sign, "PIXELS {kind.name} {area.x} {area.y} {area.width} {area.height}")
-}
-
 fn take_step(edit sign: Sign, edit model: Model, step: Step) {
   match step {
     :activate(letter, priority, seconds) | :share(letter, priority, seconds) => {
       is_sharing = step is :share(_, _, _)
-      option = if is_sharing { " share" } else { "" }
-      reply = ask(edit sign, "ACTIVATE {letter.name} {priority} {seconds}{option}")
+      reply = ask(edit sign, "ACTIVATE {letter.name} {priority} {seconds}{share_if(is_sharing)}")
       sight = model.sight(letter) else {
         expect reply.starts_with("ERR illegible ")
         return
       }
 
       pass_ticks = sight.pass_ticks()
-      if sight.pages.size >= 2 and seconds * 4 < pass_ticks {
-        expect reply == "ERR too_short needs {pass_ticks / 4} seconds"
+      if sight.pages.size >= 2 and seconds * ticks_per_second < pass_ticks {
+        expect reply == "ERR too_short needs {pass_ticks / ticks_per_second} seconds"
         return
       }
 
-      model.activate(Request { letter, priority, ticks_left: seconds * 4, is_sharing })
+      model.activate(Request {
+        letter,
+        priority,
+        ticks_left: seconds * ticks_per_second,
+        is_sharing,
+      })
+
       model.look()
       expect reply == model.status(letter)
     }
@@ -353,16 +326,16 @@ fn take_step(edit sign: Sign, edit model: Model, step: Step) {
         expect reply.starts_with("ERR active ")
       }
 
-      tell(edit sign, "STORE {letter.name} {model.scripts[Int(letter)].markup}")
+      tell(edit sign, "STORE {letter.name} {model.scripts[Int(letter)].markup()}")
     }
     :update(letter, script) => {
-      reply = ask(edit sign, "UPDATE {letter.name} {script.markup}")
+      reply = ask(edit sign, "UPDATE {letter.name} {script.markup()}")
       match model.update(letter, script) {
         some(refusal) => expect reply.starts_with(refusal)
         none => expect reply == model.status(letter)
       }
 
-      expect ask(edit sign, "GET {letter.name}") == "OK {model.scripts[Int(letter)].markup}"
+      expect ask(edit sign, "GET {letter.name}") == "OK {model.scripts[Int(letter)].markup()}"
     }
     :wait(ticks) => {
       // A copy of the sign is looked at all along, while the sign itself takes one long step.
@@ -382,11 +355,11 @@ fn take_step(edit sign: Sign, edit model: Model, step: Step) {
     }
     :toggle_left_side => {
       model.is_narrow = not model.is_narrow
-      set_area(edit sign, left_side, if model.is_narrow { :dead } else { :ok })
+      tell(edit sign, left_side_request(model.is_narrow))
     }
     :toggle_mouth => {
       model.has_stuck = not model.has_stuck
-      set_area(edit sign, mouth, if model.has_stuck { :stuck } else { :ok })
+      tell(edit sign, mouth_request(model.has_stuck))
     }
   }
 
@@ -394,11 +367,7 @@ fn take_step(edit sign: Sign, edit model: Model, step: Step) {
 }
 
 fn watch(steps: [Step]) {
-  var sign = Sign(Board(board_width, board_height)), model = Model {}
-  for letter in Letter.all {
-    tell(edit sign, "STORE {letter.name} {letter.first_script.markup}")
-  }
-
+  var sign = sign_with_letters(), model = Model {}
   for step in steps {
     take_step(edit sign, edit model, step)
     expect_agreement(edit sign, model)
@@ -423,7 +392,7 @@ test "whatever happens to a message on its second page, the passerby agrees" {
     :cancel(rival),
   ]
 
-  start: List<Step> = [:activate(letter, 2, 9), :wait(letter.first_script.ticks_per_page + 1)]
+  start: List<Step> = [:activate(letter, 2, 9), :wait(letter.first_script.ticks_per_page() + 1)]
   watch(start + [each(events), each(events), each(events), :wait(12), :wait(12)])
 }
 
@@ -451,7 +420,7 @@ test "whatever happens to a queue during a turn, the passerby agrees" {
     :share(front, 2, 9),
     :share(second, 2, 9),
     :share(back, 2, 9),
-    :wait(front.first_script.ticks_per_page + 1),
+    :wait(front.first_script.ticks_per_page() + 1),
   ]
   watch(start + [each(events), each(events), :weather(:cool), :wait(3), :toggle_mouth, :wait(16)])
 }
@@ -579,7 +548,7 @@ type Lifetime = Int where 1 <= it <= 20
 fn is_read_in(take sign: Sign, seconds: Int, page_seconds: Int) -> Bool {
   page_count = sign.preview("m").pages.size
   var ms_by_page = List.filled(page_count, 0)
-  for _ in 0..seconds * 1000 / tick_ms {
+  for _ in 0..seconds * ticks_per_second {
     if sign.view().caption is some(caption) { ms_by_page[caption.page_number - 1] += tick_ms }
     sign.advance_by(tick_ms)
   }
@@ -595,7 +564,7 @@ test "an accepted lifetime shows every page, and a refusal names the shortest th
   is_narrow: Bool,
   lifetime: Lifetime,
 ) {
-  var sign = Sign(Board(board_width, board_height))
+  var sign = blank_sign()
   words = breaks[..word_count].map(kind => if kind is :space { "A" } else { "[{kind.name}] A" })
   tell(edit sign, "STORE m [seconds={page_seconds}] {words.join(" ")}")
   if ticks_before_renewal is some(ticks) {
@@ -603,7 +572,7 @@ test "an accepted lifetime shows every page, and a refusal names the shortest th
     tell(edit sign, "ADVANCE {ticks * tick_ms}")
   }
 
-  if is_narrow { set_area(edit sign, left_side, :dead) }
+  if is_narrow { tell(edit sign, left_side_request(is_dead: true)) }
 
   reply = ask(edit sign, "ACTIVATE m 1 {lifetime}")
   if reply.starts_with("OK") {
@@ -627,14 +596,21 @@ fn Wording.pages(self) -> List<Text> {
 
 fn Wording.markup(self) -> Text { "[seconds={@page_seconds}] {@pages().join(" [page] ")}" }
 
-// Watches `m` for up to this long. Returns the number and the words of each page that was up.
+// Returns the number and the words of the page that's on the sign, if it's one of `m`'s.
+fn page_up(sign: Sign) -> (Int, Text)? {
+  view = sign.view()
+  caption = try view.caption
+  if caption.name != "m" { return none }
+  page = sign.preview("m").pages[caption.page_number - 1]
+  expect view.picture == page.picture(:small, sign.board())
+  (caption.page_number, page.words().join(" "))
+}
+
+// Watches `m` for up to this long, and returns each page that was up.
 fn watch_pages(edit sign: Sign, ticks: Int) -> List<(Int, Text)> {
   var seen = List<(Int, Text)>()
   for _ in 0..ticks {
-    caption = sign.view().caption else break
-    page = sign.preview("m").pages[caption.page_number - 1]
-    expect sign.view().picture == page.picture(:small, sign.board())
-    seen.push_unique((caption.page_number, page.words().join(" ")))
+    seen.push_unique(page_up(sign) else break)
     sign.advance_by(tick_ms)
   }
 
@@ -647,10 +623,10 @@ fn expect_last_words_seen(
   is_sharing: Bool,
   updates: [(Ticks, Wording, Bool)],
 ) {
-  var sign = Sign(Board(board_width, board_height)), latest = first
+  var sign = blank_sign(), latest = first
   tell(edit sign, "STORE m {first.markup()}")
   one_pass = first.page_count * first.page_seconds
-  tell(edit sign, "ACTIVATE m 1 {one_pass + lifetime - 1}{if is_sharing { " share" } else { "" }}")
+  tell(edit sign, "ACTIVATE m 1 {one_pass + lifetime - 1}{share_if(is_sharing)}")
   var seen = List<(Int, Text)>(), passes_at_update: Int? = none
   for (ticks, drawn, keeps_pace) in updates {
     seen.append(watch_pages(edit sign, ticks))
@@ -711,21 +687,11 @@ fn page_texts(sign: Sign) -> List<Text> {
   sign.preview("m").pages.map(page => page.words().join(" "))
 }
 
-// Returns the words that are on the sign, if they're those of `m`.
-fn words_up(sign: Sign) -> Text? {
-  view = sign.view()
-  caption = try view.caption
-  if caption.name != "m" { return none }
-  page = sign.preview("m").pages[caption.page_number - 1]
-  expect view.picture == page.picture(:small, sign.board())
-  page.words().join(" ")
-}
-
 test "a pass of several pages is counted only after each has had its full time, in order" (
   first: Wording,
   steps: List<(Meddling, Ticks)>,
 ) {
-  var sign = Sign(Board(board_width, board_height)), latest = first, seen = List<Text?>()
+  var sign = blank_sign(), latest = first, seen = List<Text?>()
   for request in ["STORE m {first.wide_markup()}", "STORE urgent U", "ACTIVATE m 1 9999"] {
     tell(edit sign, request)
   }
@@ -741,18 +707,18 @@ test "a pass of several pages is counted only after each has had its full time, 
         wording = other
         "UPDATE m {wording.wide_markup()}"
       }
-      :renew(is_sharing) => "ACTIVATE m 1 9999{if is_sharing { " share" } else { "" }}"
+      :renew(is_sharing) => "ACTIVATE m 1 9999{share_if(is_sharing)}"
       :interrupt => "ACTIVATE urgent 2 1"
-      :narrow(is_dead) => "PIXELS {if is_dead { "dead" } else { "ok" }} 0 0 10 5"
+      :narrow(is_dead) => left_side_request(is_dead)
     }
 
     var passes = sign.status("m").tally.passes
     if ask(edit sign, request).starts_with("OK") { latest = wording }
     expect sign.status("m").tally.passes == passes
-    whole_pass =
-      page_texts(sign).flat_map(words => List<Text?>.filled(latest.page_seconds * 4, words))
+    whole_pass = page_texts(sign)
+      .flat_map(words => List<Text?>.filled(latest.page_seconds * ticks_per_second, words))
     for _ in 0..ticks {
-      seen.push(words_up(sign))
+      seen.push(page_up(sign).map(((_, words)) => words))
       sign.advance_by(tick_ms)
       if sign.status("m").tally.passes == passes { continue }
       if page_texts(sign).size > 1 { expect seen.last_items(whole_pass.size) == whole_pass }
@@ -765,7 +731,7 @@ test "a pass of several pages is counted only after each has had its full time, 
 // ## Every pass gets to its end
 // This knows nothing of when a message starts again. It only times how long a pass has to go.
 
-fn Wording.pass_ticks(self) -> Int { @page_count * @page_seconds * 4 }
+fn Wording.pass_ticks(self) -> Int { @page_count * @page_seconds * ticks_per_second }
 
 // Returns how long `m` would take to finish a pass, if no request came.
 fn ticks_to_finish(take sign: Sign) -> Int {
@@ -783,8 +749,8 @@ test "between two updates that set a message back, it finishes a pass" (
   is_sharing: Bool,
   steps: List<(Ticks, Wording, Bool, Bool)>,
 ) {
-  var sign = Sign(Board(board_width, board_height)), latest = first
-  activation = "ACTIVATE m 1 9999{if is_sharing { " share" } else { "" }}"
+  var sign = blank_sign(), latest = first
+  activation = "ACTIVATE m 1 9999{share_if(is_sharing)}"
   for request in ["STORE m {first.markup()}", activation, "STORE n N", "ACTIVATE n 1 9999 share"] {
     tell(edit sign, request)
   }
@@ -822,7 +788,7 @@ test "a message that's renewed as README.md advises shows as if it had one long 
   notices: [Wording?; 4],
   gap_seconds: Lifetime,
 ) {
-  var renewed = Sign(Board(board_width, board_height))
+  var renewed = blank_sign()
   for number, drawn in notices {
     notice = drawn else continue
     tell(edit renewed, "STORE n{number} {notice.markup()}")
@@ -906,12 +872,9 @@ fn Auditor.audit(edit self, edit sign: Sign, request: Str) -> List<Letter> {
 test "turns are fair, and neither time nor the rest of the queue cuts one short" (
   hazards: List<Hazard>,
 ) {
-  var sign = Sign(Board(board_width, board_height)), auditor = Auditor {}
+  var sign = sign_with_letters(), auditor = Auditor {}
   tell(edit sign, "STORE urgent U")
-  for letter in Letter.all {
-    tell(edit sign, "STORE {letter.name} {letter.first_script.markup}")
-    tell(edit sign, "ACTIVATE {letter.name} 1 19 share")
-  }
+  for letter in Letter.all { tell(edit sign, "ACTIVATE {letter.name} 1 19 share") }
 
   for hazard in hazards {
     match hazard {
@@ -920,7 +883,7 @@ test "turns are fair, and neither time nor the rest of the queue cuts one short"
       :leave(letter) =>
         expect auditor.audit(edit sign, "CANCEL {letter.name}").all(cut => cut == letter)
       :update(letter, script) => {
-        request = "UPDATE {letter.name} {script.markup}"
+        request = "UPDATE {letter.name} {script.markup()}"
         expect auditor.audit(edit sign, request).all(cut => cut == letter)
       }
       :wait(ticks) => for _ in 0..ticks {
@@ -928,10 +891,8 @@ test "turns are fair, and neither time nor the rest of the queue cuts one short"
       }
       :outrank(seconds) => _ = auditor.audit(edit sign, "ACTIVATE urgent 1 {seconds}")
       :heat(is_hot) => _ = auditor.audit(edit sign, "TEMPERATURE {if is_hot { 100 } else { 20 }}")
-      :narrow(is_dead) =>
-        _ = auditor.audit(edit sign, "PIXELS {if is_dead { "dead" } else { "ok" }} 0 0 10 5")
-      :stick(is_stuck) =>
-        _ = auditor.audit(edit sign, "PIXELS {if is_stuck { "stuck" } else { "ok" }} 13 1 1 3")
+      :narrow(is_dead) => _ = auditor.audit(edit sign, left_side_request(is_dead))
+      :stick(is_stuck) => _ = auditor.audit(edit sign, mouth_request(is_stuck))
     }
   }
 }
