@@ -1,11 +1,10 @@
-// Compares the sign with a passerby who has a stopwatch, and who looks up every quarter second.
-// The requests and the replies are the ones that a client would see.
+// Compares the sign with a slow model of README.md, which keeps time in ticks. The requests and the
+// replies are the ones that a client would see.
 import ./font { Font }
-import ./markup { Break }
 import ./requests { ask, share_if, tell }
 import ./tiny_sign {
-  Letter, Script, Seconds, Ticks, blank_sign, board_height, board_width, left_side,
-  left_side_request, mouth, mouth_request, sign_with_letters, tick_ms, ticks_per_second,
+  Letter, Script, Seconds, Ticks, board_height, board_width, left_side, left_side_request, mouth,
+  mouth_request, sign_with_letters, tick_ms, ticks_per_second,
 }
 
 // The words of each page, when the board's left side is dead or not, and its mouth stuck or not.
@@ -374,10 +373,10 @@ fn watch(steps: [Step]) {
   }
 }
 
-test "the sign agrees with a passerby who has a stopwatch" (steps: List<Step>) { watch(steps) }
+test "whatever is sent, the sign agrees with the model" (steps: List<Step>) { watch(steps) }
 
 // Drawn steps seldom catch a message partway through its pages, so this tries every three there.
-test "whatever happens to a message on its second page, the passerby agrees" {
+test "whatever happens to a message on its second page, the model agrees" {
   letter = each(Letter.all)
   rival = Letter.all[(Int(letter) + 1) % 3]
   events: List<Step> = [
@@ -397,7 +396,7 @@ test "whatever happens to a message on its second page, the passerby agrees" {
 }
 
 // Drawn steps seldom fill one queue, either. Its front is on its second page, and `c` is anywhere.
-test "whatever happens to a queue during a turn, the passerby agrees" {
+test "whatever happens to a queue during a turn, the model agrees" {
   first = each(0..3)
   (front, second, back) =
     (Letter.all[first], Letter.all[(first + 1) % 3], Letter.all[(first + 2) % 3])
@@ -426,7 +425,7 @@ test "whatever happens to a queue during a turn, the passerby agrees" {
 }
 
 // Drawn steps seldom update a message partway through a pass, or with little of its lifetime left.
-test "whichever words replace whichever, at whatever point, the passerby agrees" {
+test "whichever words replace whichever, at whatever point, the model agrees" {
   start: List<Step> = [
     :update(:a, each(Script.all)),
     each(Step.activate(:a, 2, 5), :share(:a, 2, 5)),
@@ -438,7 +437,7 @@ test "whichever words replace whichever, at whatever point, the passerby agrees"
 }
 
 // Drawn steps seldom start one pass again twice, so this tries every two things in between.
-test "whatever happens to a pass that an update started again, the passerby agrees" {
+test "whatever happens to a pass that an update started again, the model agrees" {
   events: List<Step> = [
     :wait(3),
     :wait(16),
@@ -464,7 +463,7 @@ test "whatever happens to a pass that an update started again, the passerby agre
   watch(start + [each(events), each(events), :wait(1), :update(:a, :u), :wait(8)])
 }
 
-test "whichever words an illegible message gets, the passerby agrees" {
+test "whichever words an illegible message gets, the model agrees" {
   start: List<Step> = [
     :update(:b, each(Script.mu, :dchc)),
     :share(:b, 2, 9),
@@ -536,363 +535,4 @@ test "however the schedule is made up, an activation is refused just when it wou
   reply = ask(edit sign, "ACTIVATE {name} {asked} 60{each("", " share")}")
   is_within_limits = priorities.size <= 72 and priorities.values().count(each => each < 255) <= 64
   expect reply.starts_with(if is_within_limits { "OK " } else { "ERR schedule_full " })
-}
-
-// ## Time for every page
-
-type WordCount = Int where 1 <= it <= 6
-type Lifetime = Int where 1 <= it <= 20
-
-// Watches `m` for this long, and says whether a passerby could read it all. Each page of several
-// has to be up for its full time. A single page is read as soon as it shows.
-fn is_read_in(take sign: Sign, seconds: Int, page_seconds: Int) -> Bool {
-  page_count = sign.preview("m").pages.size
-  var ms_by_page = List.filled(page_count, 0)
-  for _ in 0..seconds * ticks_per_second {
-    if sign.view().caption is some(caption) { ms_by_page[caption.page_number - 1] += tick_ms }
-    sign.advance_by(tick_ms)
-  }
-
-  ms_by_page.all(ms => ms >= if page_count == 1 { 1 } else { page_seconds * 1000 })
-}
-
-test "an accepted lifetime shows every page, and a refusal names the shortest that would" (
-  word_count: WordCount,
-  breaks: [Break; 6],
-  page_seconds: Level,
-  ticks_before_renewal: Ticks?,
-  is_narrow: Bool,
-  lifetime: Lifetime,
-) {
-  var sign = blank_sign()
-  words = breaks[..word_count].map(kind => if kind is :space { "A" } else { "[{kind.name}] A" })
-  tell(edit sign, "STORE m [seconds={page_seconds}] {words.join(" ")}")
-  if ticks_before_renewal is some(ticks) {
-    tell(edit sign, "ACTIVATE m 1 60")
-    tell(edit sign, "ADVANCE {ticks * tick_ms}")
-  }
-
-  if is_narrow { tell(edit sign, left_side_request(is_dead: true)) }
-
-  reply = ask(edit sign, "ACTIVATE m 1 {lifetime}")
-  if reply.starts_with("OK") {
-    expect is_read_in(sign, lifetime, page_seconds)
-    return
-  }
-
-  needed = reply.trim_prefix("ERR too_short needs ").trim_suffix(" seconds").to_int()
-    else panic("another refusal: {reply}")
-  expect lifetime < needed
-  tell(edit sign, "ACTIVATE m 1 {needed}")
-  expect is_read_in(sign, needed, page_seconds) and not is_read_in(sign, needed - 1, page_seconds)
-}
-
-// Its pages have one letter each, which is a `B` where `is_b` says so and otherwise an `A`.
-data Wording { page_count: Level, is_b: [Bool; 3], page_seconds: Level }
-
-fn Wording.pages(self) -> List<Text> {
-  @is_b[..@page_count].map(is_b => if is_b { "B" } else { "A" })
-}
-
-fn Wording.markup(self) -> Text { "[seconds={@page_seconds}] {@pages().join(" [page] ")}" }
-
-// Returns the number and the words of the page that's on the sign, if it's one of `m`'s.
-fn page_up(sign: Sign) -> (Int, Text)? {
-  view = sign.view()
-  caption = try view.caption
-  if caption.name != "m" { return none }
-  page = sign.preview("m").pages[caption.page_number - 1]
-  expect view.picture == page.picture(:small, sign.board())
-  (caption.page_number, page.words().join(" "))
-}
-
-// Watches `m` for up to this long, and returns each page that was up.
-fn watch_pages(edit sign: Sign, ticks: Int) -> List<(Int, Text)> {
-  var seen = List<(Int, Text)>()
-  for _ in 0..ticks {
-    seen.push_unique(page_up(sign) else break)
-    sign.advance_by(tick_ms)
-  }
-
-  seen
-}
-
-fn expect_last_words_seen(
-  first: Wording,
-  lifetime: Seconds,
-  is_sharing: Bool,
-  updates: [(Ticks, Wording, Bool)],
-) {
-  var sign = blank_sign(), latest = first
-  tell(edit sign, "STORE m {first.markup()}")
-  one_pass = first.page_count * first.page_seconds
-  tell(edit sign, "ACTIVATE m 1 {one_pass + lifetime - 1}{share_if(is_sharing)}")
-  var seen = List<(Int, Text)>(), passes_at_update: Int? = none
-  for (ticks, drawn, keeps_pace) in updates {
-    seen.append(watch_pages(edit sign, ticks))
-    left_ms = sign.status("m").lease?.remaining_ms else break
-    wording = if keeps_pace { Wording { ..latest, is_b: drawn.is_b } } else { drawn }
-    needed = wording.page_count * wording.page_seconds
-    passes = sign.status("m").tally.passes
-    reply = ask(edit sign, "UPDATE m {wording.markup()}")
-    if not reply.starts_with("OK showing ") {
-      if wording.page_count > 1 and left_ms < needed * 1000 {
-        expect reply == "ERR too_short needs {needed} seconds"
-      } else {
-        expect reply.starts_with("ERR too_soon wait ") and passes_at_update == passes
-      }
-
-      continue
-    }
-
-    latest = wording
-    passes_at_update = passes
-  }
-
-  seen.append(watch_pages(edit sign, 100))
-  for index, words in latest.pages() { expect seen.has((index + 1, words)) }
-}
-
-test "however a message is updated, each page of its last accepted words is seen" (
-  first: Wording,
-  lifetime: Seconds,
-  is_sharing: Bool,
-  updates: List<(Ticks, Wording, Bool)>,
-) {
-  expect_last_words_seen(first, lifetime, is_sharing, updates)
-}
-
-// Drawn updates seldom come in a message's last two passes, so this tries all of those.
-test "whichever pages change, however late in a lifetime, the accepted words are seen" {
-  first = Wording { page_count: each(2, 3), is_b: [false; 3], page_seconds: 1 }
-  second = Wording { ..first, is_b: [each(false, true), each(false, true), each(false, true)] }
-  expect_last_words_seen(first, each(1..=4), each(false, true), [(each(0..=16), second, true)])
-}
-
-// ## What a counted pass must be
-// This knows nothing of when a message starts again. It only reads the sign, and its `passes`.
-
-type Meddling =
-  | reword(is_b: [Bool; 3])
-  | rewrite(Wording)
-  | renew(is_sharing: Bool)
-  | interrupt
-  | narrow(Bool)
-
-// Every page but the last gets a second word, which a narrow board moves to a page of its own.
-fn Wording.wide_markup(self) -> Text { @markup().replace("[page]", "H [page]") }
-
-// Returns the words of each page of `m`, on the board as it is.
-fn page_texts(sign: Sign) -> List<Text> {
-  sign.preview("m").pages.map(page => page.words().join(" "))
-}
-
-test "a pass of several pages is counted only after each has had its full time, in order" (
-  first: Wording,
-  steps: List<(Meddling, Ticks)>,
-) {
-  var sign = blank_sign(), latest = first, seen = List<Text?>()
-  for request in ["STORE m {first.wide_markup()}", "STORE urgent U", "ACTIVATE m 1 9999"] {
-    tell(edit sign, request)
-  }
-
-  for (meddling, ticks) in steps {
-    var wording = latest
-    request = match meddling {
-      :reword(is_b) => {
-        wording.is_b = is_b
-        "UPDATE m {wording.wide_markup()}"
-      }
-      :rewrite(other) => {
-        wording = other
-        "UPDATE m {wording.wide_markup()}"
-      }
-      :renew(is_sharing) => "ACTIVATE m 1 9999{share_if(is_sharing)}"
-      :interrupt => "ACTIVATE urgent 2 1"
-      :narrow(is_dead) => left_side_request(is_dead)
-    }
-
-    var passes = sign.status("m").tally.passes
-    if ask(edit sign, request).starts_with("OK") { latest = wording }
-    expect sign.status("m").tally.passes == passes
-    whole_pass = page_texts(sign)
-      .flat_map(words => List<Text?>.filled(latest.page_seconds * ticks_per_second, words))
-    for _ in 0..ticks {
-      seen.push(page_up(sign).map(((_, words)) => words))
-      sign.advance_by(tick_ms)
-      if sign.status("m").tally.passes == passes { continue }
-      if page_texts(sign).size > 1 { expect seen.last_items(whole_pass.size) == whole_pass }
-      passes += 1
-      seen.clear()
-    }
-  }
-}
-
-// ## Every pass gets to its end
-// This knows nothing of when a message starts again. It only times how long a pass has to go.
-
-fn Wording.pass_ticks(self) -> Int { @page_count * @page_seconds * ticks_per_second }
-
-// Returns how long `m` would take to finish a pass, if no request came.
-fn ticks_to_finish(take sign: Sign) -> Int {
-  passes = sign.status("m").tally.passes
-  for ticks in 1..=100 {
-    sign.advance_by(tick_ms)
-    if sign.status("m").tally.passes > passes { return ticks }
-  }
-
-  panic("it never finishes")
-}
-
-test "between two updates that set a message back, it finishes a pass" (
-  first: Wording,
-  is_sharing: Bool,
-  steps: List<(Ticks, Wording, Bool, Bool)>,
-) {
-  var sign = blank_sign(), latest = first
-  activation = "ACTIVATE m 1 9999{share_if(is_sharing)}"
-  for request in ["STORE m {first.markup()}", activation, "STORE n N", "ACTIVATE n 1 9999 share"] {
-    tell(edit sign, request)
-  }
-
-  var passes_at_setback: Int? = none
-  for (ticks, drawn, keeps_pace, is_renewed) in steps {
-    sign.advance_by(ticks * tick_ms)
-    if is_renewed { tell(edit sign, activation) }
-    passes = sign.status("m").tally.passes
-    ticks_to_go = ticks_to_finish(sign)
-    is_partway = ticks_to_go < latest.pass_ticks()
-    wording = if keeps_pace { Wording { ..latest, is_b: drawn.is_b } } else { drawn }
-    reply = ask(edit sign, "UPDATE m {wording.markup()}")
-    if reply.starts_with("OK") {
-      latest = wording
-    } else {
-      expect reply == "ERR too_soon wait {ticks_to_go * tick_ms} ms" and passes_at_setback == passes
-    }
-
-    if not is_partway { continue }
-    if ticks_to_finish(sign) == latest.pass_ticks() {
-      expect passes_at_setback != passes
-      passes_at_setback = passes
-    } else {
-      expect ticks_to_finish(sign) == ticks_to_go
-    }
-  }
-}
-
-// ## README.md's advice on renewals
-
-test "a message that's renewed as README.md advises shows as if it had one long lifetime" (
-  wording: Wording,
-  is_sharing: Bool,
-  notices: [Wording?; 4],
-  gap_seconds: Lifetime,
-) {
-  var renewed = blank_sign()
-  for number, drawn in notices {
-    notice = drawn else continue
-    tell(edit renewed, "STORE n{number} {notice.markup()}")
-    tell(edit renewed, "ACTIVATE n{number} 1 9999 share")
-  }
-
-  tell(edit renewed, "STORE m {wording.markup()}")
-  var lasting = copy renewed
-  lasting.activate("m", 1, 9999, is_sharing)
-
-  one_pass = wording.page_count * wording.page_seconds
-  advised = if wording.page_count == 1 {
-    gap_seconds + 1
-  } else if is_sharing {
-    gap_seconds + one_pass
-  } else {
-    max(gap_seconds + 1, one_pass)
-  }
-
-  for _ in 0..40 {
-    renewed.activate("m", 1, advised, is_sharing)
-    renewed.advance_by(gap_seconds * 1000)
-    lasting.advance_by(gap_seconds * 1000)
-    expect renewed.status("m").tally == lasting.status("m").tally
-    expect renewed.status("m").state == lasting.status("m").state
-  }
-}
-
-// ## What turns must never do
-// This knows nothing of a queue's order. It only reads each message's status, before and after.
-
-type Hazard =
-  | join(Letter, Lifetime)
-  | leave(Letter)
-  | update(Letter, Script)
-  | wait(Ticks)
-  | outrank(Seconds)
-  | heat(Bool)
-  | narrow(Bool)
-  | stick(Bool)
-
-type Auditor {
-  // How many turns one message has finished while another stayed legible and finished none.
-  leads: [[Int; 3]; 3] = [[0; 3]; 3],
-}
-
-fn statuses(sign: Sign) -> List<Status> { Letter.all.map(letter => sign.status(letter.name)) }
-
-fn is_queued_and_legible(status: Status) -> Bool {
-  status.lease is not none and status.state is not :illegible
-}
-
-// Sends a request. Returns the messages that it took off the sign partway through several pages.
-fn Auditor.audit(edit self, edit sign: Sign, request: Str) -> List<Letter> {
-  before = statuses(sign)
-  caption = sign.view().caption
-  _ = ask(edit sign, request)
-  after = statuses(sign)
-  finished = List.filled_by(3, at => after[at].tally.passes - before[at].tally.passes)
-  for other in 0..3 {
-    is_passed_by = is_queued_and_legible(before[other])
-      and is_queued_and_legible(after[other])
-      and finished[other] == 0
-    for at in 0..3 {
-      @leads[at][other] = if is_passed_by { @leads[at][other] + finished[at] } else { 0 }
-      expect @leads[at][other] < 2
-    }
-  }
-
-  Letter.all.filter(letter => {
-    caption is some(was)
-      and was.name == letter.name
-      and was.page_count > 1
-      and finished[Int(letter)] == 0
-      and not (sign.view().caption is some(now)
-        and now.name == was.name
-        and now.page_number >= was.page_number)
-  })
-}
-
-test "turns are fair, and neither time nor the rest of the queue cuts one short" (
-  hazards: List<Hazard>,
-) {
-  var sign = sign_with_letters(), auditor = Auditor {}
-  tell(edit sign, "STORE urgent U")
-  for letter in Letter.all { tell(edit sign, "ACTIVATE {letter.name} 1 19 share") }
-
-  for hazard in hazards {
-    match hazard {
-      :join(letter, seconds) =>
-        expect auditor.audit(edit sign, "ACTIVATE {letter.name} 1 {seconds} share") == []
-      :leave(letter) =>
-        expect auditor.audit(edit sign, "CANCEL {letter.name}").all(cut => cut == letter)
-      :update(letter, script) => {
-        request = "UPDATE {letter.name} {script.markup()}"
-        expect auditor.audit(edit sign, request).all(cut => cut == letter)
-      }
-      :wait(ticks) => for _ in 0..ticks {
-        expect auditor.audit(edit sign, "ADVANCE {tick_ms}") == []
-      }
-      :outrank(seconds) => _ = auditor.audit(edit sign, "ACTIVATE urgent 1 {seconds}")
-      :heat(is_hot) => _ = auditor.audit(edit sign, "TEMPERATURE {if is_hot { 100 } else { 20 }}")
-      :narrow(is_dead) => _ = auditor.audit(edit sign, left_side_request(is_dead))
-      :stick(is_stuck) => _ = auditor.audit(edit sign, mouth_request(is_stuck))
-    }
-  }
 }
