@@ -41,12 +41,22 @@ type Step =
   | toggle_left_side
   | toggle_mouth
 
+// ## The model
+
 data Request { letter: Letter, priority: Int, ticks_left: Int, is_sharing: Bool }
 
 // A message that's on the sign, with the words of each of its pages.
 data Sight { letter: Letter, pages: List<Text>, ticks_per_page: Int }
 
 fn Sight.pass_ticks(self) -> Int { @pages.size * @ticks_per_page }
+
+fn Sight.has_pace_of(self, other: Sight) -> Bool {
+  @pages.size == other.pages.size and @ticks_per_page == other.ticks_per_page
+}
+
+fn Sight.too_short_reply(self) -> Text {
+  "ERR too_short needs {@pass_ticks() / ticks_per_second} seconds"
+}
 
 type Model {
   // The plain ones come first, from the newest, and then the sharing ones, from the front.
@@ -59,13 +69,14 @@ type Model {
   has_stuck: Bool = false,
   watched: Sight? = none,
   watched_ticks: Int = 0,
-  has_started_again: Bool = false,  // This is set while an update's fresh pass is being watched.
+  is_restarted: Bool = false,  // Whether an update restarted the pass that's being watched.
   tallies: [Tally; 3] = [Tally {}; 3],
   endings: [State; 3] = [State.stored; 3],
 }
 
-fn Model.sight(self, letter: Letter) -> Sight? {
-  script = @scripts[Int(letter)]
+fn Model.sight(self, letter: Letter) -> Sight? { @sight_with(letter, @scripts[Int(letter)]) }
+
+fn Model.sight_with(self, letter: Letter, script: Script) -> Sight? {
   texts = try pages(script, @is_narrow, @has_stuck)
   Sight {
     letter,
@@ -134,7 +145,7 @@ fn Model.look(edit self) {
   sight = @next_sight()
   if sight != @watched {
     @watched_ticks = 0
-    @has_started_again = false
+    @is_restarted = false
   }
 
   @watched = sight
@@ -147,7 +158,7 @@ fn Model.tick(edit self) {
     @tallies[Int(letter)].shown_ms += tick_ms
     if @watched_ticks % sight.pass_ticks() == 0 {
       @tallies[Int(letter)].passes += 1
-      @has_started_again = false
+      @is_restarted = false
       if @request(letter)?.is_sharing == true {
         @send_to_back(letter)
         @watched = none
@@ -160,6 +171,8 @@ fn Model.tick(edit self) {
   @requests.retain(request => request.ticks_left > 0)
   @look()
 }
+
+// ## The model's rules for updates, which follow README.md's
 
 // Returns the pages that an active message would still show, if it had a cool sign to itself.
 fn pages_to_come(take model: Model, letter: Letter) -> Set<Int> {
@@ -175,44 +188,63 @@ fn pages_to_come(take model: Model, letter: Letter) -> Set<Int> {
   seen
 }
 
-// Returns how the reply begins if it's a refusal.
-fn Model.update(edit self, letter: Letter, script: Script) -> Text? {
-  var updated = copy self
-  updated.scripts[Int(letter)] = script
-  if @request(letter) is some(request) {
-    after = updated.sight(letter) else return "ERR illegible "
-    before = @sight(letter) else Sight { letter, pages: [], ticks_per_page: 0 }
-    has_same_pace =
-      before.pages.size == after.pages.size and before.ticks_per_page == after.ticks_per_page
-    ticks_so_far = if @watched == before { @watched_ticks % before.pass_ticks() } else { 0 }
-    pages_read = ticks_so_far.ceil_div(max(before.ticks_per_page, 1))
-    starts_again = ticks_so_far > 0
-      and (not has_same_pace
-        or (after.pages.size > 1 and after.pages[..pages_read] != before.pages[..pages_read]))
-    if after.pages.size > 1 and request.ticks_left < after.pass_ticks() {
-      too_short = "ERR too_short needs {after.pass_ticks() / ticks_per_second} seconds"
-      if starts_again or not has_same_pace { return too_short }
-      to_come = pages_to_come(self, letter)
-      for index, words in after.pages {
-        if words != before.pages[index] and not to_come.has(index) { return too_short }
-      }
-    }
+// Returns how far a message is into its pass, which is 0 unless it's showing.
+fn Model.ticks_into_pass(self, letter: Letter) -> Int {
+  sight = @watched else return 0
+  if sight.letter == letter { @watched_ticks % sight.pass_ticks() } else { 0 }
+}
 
-    if starts_again and @has_started_again {
-      return "ERR too_soon wait {(before.pass_ticks() - ticks_so_far) * tick_ms} ms"
-    }
+// An update restarts a pass that has had some time if the pace changes, or if there are several
+// pages and the words change on one that has had some.
+fn Model.would_restart(self, after: Sight) -> Bool {
+  before = @watched else return false
+  ticks = @ticks_into_pass(after.letter)
+  if ticks == 0 { return false }
+  if not after.has_pace_of(before) { return true }
+  pages_read = ticks.ceil_div(before.ticks_per_page)
+  after.pages.size > 1 and after.pages[..pages_read] != before.pages[..pages_read]
+}
 
-    if starts_again { updated.has_started_again = true }
-    if @watched == before {
-      updated.watched = after
-      updated.watched_ticks = if starts_again { 0 } else { ticks_so_far }
-    }
+// Several pages need a pass of the lifetime, unless they keep the pace, don't restart the pass, and
+// change only on pages that are up or would still come up.
+fn Model.is_too_short(self, after: Sight, ticks_left: Int) -> Bool {
+  if after.pages.size == 1 or ticks_left >= after.pass_ticks() { return false }
+  before = @sight(after.letter) else return true
+  if not after.has_pace_of(before) or @would_restart(after) { return true }
+  to_come = pages_to_come(self, after.letter)
+  for index, words in after.pages {
+    if words != before.pages[index] and not to_come.has(index) { return true }
   }
 
-  self = updated
-  @look()
+  false
+}
+
+// Returns how the reply begins if it's a refusal. A message that isn't active is never refused.
+fn Model.update_refusal(self, letter: Letter, script: Script) -> Text? {
+  request = try @request(letter)
+  after = @sight_with(letter, script) else return "ERR illegible "
+  if @is_too_short(after, request.ticks_left) { return after.too_short_reply() }
+  if @is_restarted and @would_restart(after) and @watched is some(before) {
+    return "ERR too_soon wait {(before.pass_ticks() - @ticks_into_pass(letter)) * tick_ms} ms"
+  }
+
   none
 }
+
+// If it's showing, the new words are on the sign at once, and its pass either restarts or goes on.
+fn Model.update(edit self, letter: Letter, script: Script) {
+  if @watched?.letter == letter and @sight_with(letter, script) is some(after) {
+    restarts = @would_restart(after)
+    if restarts { @is_restarted = true }
+    @watched_ticks = if restarts { 0 } else { @ticks_into_pass(letter) }
+    @watched = after
+  }
+
+  @scripts[Int(letter)] = script
+  @look()
+}
+
+// ## What the model would reply
 
 fn Model.state(self, request: Request) -> State {
   if @sight(request.letter) is none { return :illegible }
@@ -251,6 +283,8 @@ fn Model.drawing(self, text: Str, left: Int) -> List<Text> {
       .join("")
   })
 }
+
+// ## The comparison
 
 fn expect_view(edit sign: Sign, model: Model) {
   reply = ask(edit sign, "VIEW").lines()
@@ -293,9 +327,8 @@ fn take_step(edit sign: Sign, edit model: Model, step: Step) {
         return
       }
 
-      pass_ticks = sight.pass_ticks()
-      if sight.pages.size >= 2 and seconds * ticks_per_second < pass_ticks {
-        expect reply == "ERR too_short needs {pass_ticks / ticks_per_second} seconds"
+      if sight.pages.size >= 2 and seconds * ticks_per_second < sight.pass_ticks() {
+        expect reply == sight.too_short_reply()
         return
       }
 
@@ -329,9 +362,11 @@ fn take_step(edit sign: Sign, edit model: Model, step: Step) {
     }
     :update(letter, script) => {
       reply = ask(edit sign, "UPDATE {letter.name} {script.markup()}")
-      match model.update(letter, script) {
-        some(refusal) => expect reply.starts_with(refusal)
-        none => expect reply == model.status(letter)
+      if model.update_refusal(letter, script) is some(refusal) {
+        expect reply.starts_with(refusal)
+      } else {
+        model.update(letter, script)
+        expect reply == model.status(letter)
       }
 
       expect ask(edit sign, "GET {letter.name}") == "OK {model.scripts[Int(letter)].markup()}"
@@ -436,8 +471,8 @@ test "whichever words replace whichever, at whatever point, the model agrees" {
   watch(start + [event, :update(:a, each(Script.all)), :weather(:cool), :wait(16)])
 }
 
-// Drawn steps seldom start one pass again twice, so this tries every two things in between.
-test "whatever happens to a pass that an update started again, the model agrees" {
+// Drawn steps seldom restart one pass twice, so this tries every two things in between.
+test "whatever happens to a pass that an update restarted, the model agrees" {
   events: List<Step> = [
     :wait(3),
     :wait(16),
