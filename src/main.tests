@@ -1,43 +1,17 @@
 // These tests run the real main on a simulated network and clock.
 import tasks
 import server/scenarios { checkpoint, move_clock, send_sigterm, wait, write_bytes }
+import ./scenes/helpers {
+  ask, listed, reads, refusal, send, set_up, state, viewed, with_default_sign, with_queue,
+  with_real_clock, with_settings, with_small_sign, with_two_pages,
+}
 
 with scenarios
-
-// This sign has room for one line of four medium characters, with a pixel to spare each way.
-const small_sign: List<Text> = ["--listen", "127.0.0.1:8090", "--width", "24", "--height", "8"]
-
-fn with_sign(scenario: fn()) { scenarios.run(main, settings: small_sign, scenario) }
-
-fn with_manual_clock(scenario: fn()) {
-  scenarios.run(main, settings: small_sign + ["--manual-clock"], scenario)
-}
-
-// Sends a request on the named connection, which stays open, and returns the reply.
-fn send(connection: Str, request: Str) -> Text {
-  write_bytes(connection, "{request}\n", 1s).bytes().utf8_lossy().trim_end()
-}
-
-fn ask(request: Str) -> Text { send("client", request) }
-
-// Returns the code of a refusal.
-fn refusal(request: Str) -> Text {
-  reply = ask(request)
-  ["ERR", code, ..] = reply.words().list()[..] else return reply
-  code
-}
-
-// Returns the first word of a message's status.
-fn state(name: Str) -> Text { ask("STATUS {name}").words().list()[1] }
-
-fn set_up(requests: [Str]) {
-  for request in requests { expect ask(request).starts_with("OK") }
-}
 
 // ## Stored messages
 
 test "clients share the stored messages" {
-  with_sign(() => {
+  with_real_clock(() => {
     expect send("a", "STORE fog FOG AHEAD") == "OK"
     expect send("b", "GET fog") == "OK FOG AHEAD"
     expect send("b", "DELETE fog") == "OK"
@@ -47,7 +21,7 @@ test "clients share the stored messages" {
 }
 
 test "a name can be stored again only with the same message" {
-  with_sign(() => {
+  with_real_clock(() => {
     for _ in 0..2 { expect ask("STORE fog FOG") == "OK" }
     expect refusal("STORE fog ICE") == "name_taken"
     expect ask("GET fog") == "OK FOG"
@@ -55,7 +29,7 @@ test "a name can be stored again only with the same message" {
 }
 
 test "repeated spaces in markup count as one, but capitals make it another message" {
-  with_two_pages(() => {
+  with_default_sign(() => {
     set_up(["STORE s [font=large]   go [font=small] slow"])
     expect ask("GET s") == "OK [font=large] go [font=small] slow"
     expect ask("PREVIEW s").starts_with("OK font=small pages=1 ")
@@ -65,14 +39,14 @@ test "repeated spaces in markup count as one, but capitals make it another messa
 }
 
 test "a message with bad markup isn't stored" {
-  with_sign(() => {
+  with_real_clock(() => {
     expect ask("STORE sale 50% OFF") == "ERR bad_markup the fonts have no %"
     expect refusal("GET sale") == "no_such_message"
   })
 }
 
 test "when clients store under one name at once, only one succeeds" {
-  with_sign(() => {
+  with_real_clock(() => {
     replies = simulate(only: [], () => tasks.map_index(3, i => send("c{i}", "STORE m LANE {i}")))
     expect replies.count(reply => reply == "OK") == 1
     expect ask("GET m") == "OK LANE {replies.find("OK") else -1}"
@@ -82,7 +56,7 @@ test "when clients store under one name at once, only one succeeds" {
 // ## Layouts
 
 test "a preview has each page's words and pixels" {
-  with_sign(() => {
+  with_real_clock(() => {
     expect ask("STORE slow GO SLOW") == "OK"
     expect ask("PREVIEW slow") == """
       OK font=medium pages=2 lines=18
@@ -109,7 +83,7 @@ test "a preview has each page's words and pixels" {
 }
 
 test "a word that's too wide is named, and not cut off" {
-  with_sign(() => {
+  with_real_clock(() => {
     expect ask("STORE closed ROAD CLOSED") == "OK"
     expect ask("PREVIEW closed") == "ERR too_wide CLOSED is wider than the sign"
   })
@@ -118,7 +92,7 @@ test "a word that's too wide is named, and not cut off" {
 // ## Active messages
 
 test "an urgent message hides another for its lifetime, whatever the date does" {
-  with_sign(() => {
+  with_real_clock(() => {
     set_up(["STORE slow SLOW", "STORE stop STOP", "ACTIVATE slow 10 60"])
     expect ask("ACTIVATE stop 200 9")
       == "OK showing shown_ms=0 passes=0 priority=200 remaining_ms=9000"
@@ -137,7 +111,7 @@ test "an urgent message hides another for its lifetime, whatever the date does" 
 }
 
 test "a refused request neither loses time nor counts it twice" {
-  with_sign(() => {
+  with_real_clock(() => {
     set_up(["STORE slow SLOW", "STORE stop STOP", "ACTIVATE slow 10 60", "ACTIVATE stop 200 9"])
     for request in ["DELETE slow", "PIXELS dead 99 0", "ACTIVATE fog 255 60"] {
       wait(5s)
@@ -151,7 +125,7 @@ test "a refused request neither loses time nor counts it twice" {
 }
 
 test "an active message has to be canceled before it's deleted" {
-  with_sign(() => {
+  with_real_clock(() => {
     set_up(["STORE slow SLOW", "ACTIVATE slow 10 60"])
     expect refusal("DELETE slow") == "active"
     for _ in 0..2 { expect ask("CANCEL slow").starts_with("OK canceled") }
@@ -161,7 +135,7 @@ test "an active message has to be canceled before it's deleted" {
 }
 
 test "when clients activate at once, the most urgent message gets the sign" {
-  with_sign(() => {
+  with_real_clock(() => {
     set_up(["STORE m0 A", "STORE m1 B", "STORE m2 C"])
     _ = simulate(only: [], () => tasks.map_index(3, i => send("c{i}", "ACTIVATE m{i} {3 - i} 60")))
     expect ["m0", "m1", "m2"].map(name => state(name)) == ["showing", "hidden", "hidden"]
@@ -169,7 +143,7 @@ test "when clients activate at once, the most urgent message gets the sign" {
 }
 
 test "a list has the active messages by priority, and then the latest first" {
-  with_manual_clock(() => {
+  with_small_sign(() => {
     expect ask("LIST") == "OK lines=0"
     set_up(["STORE a A", "STORE b B", "STORE c C", "STORE d D", "STORE idle E"])
     set_up(["ACTIVATE a 5 60", "ACTIVATE b 9 60", "ACTIVATE c 5 60", "ACTIVATE d 20 1"])
@@ -187,7 +161,7 @@ test "a list has the active messages by priority, and then the latest first" {
 // ## The manual clock
 
 test "a manual clock moves only when it's told to, and only forward" {
-  with_manual_clock(() => {
+  with_small_sign(() => {
     set_up(["STORE slow GO SLOW", "ACTIVATE slow 1 60", "ADVANCE 2500"])
     wait(5s)
     expect ask("STATUS slow") == "OK showing shown_ms=2500 passes=0 priority=1 remaining_ms=57500"
@@ -196,11 +170,11 @@ test "a manual clock moves only when it's told to, and only forward" {
 }
 
 test "a real clock can't be moved" {
-  with_sign(() => { expect refusal("ADVANCE 1") == "real_clock" })
+  with_real_clock(() => { expect refusal("ADVANCE 1") == "real_clock" })
 }
 
 test "neither a renewal nor a small shift sends a message back to its first page" {
-  with_manual_clock(() => {
+  with_small_sign(() => {
     set_up(["STORE slow GO SLOW", "ACTIVATE slow 1 4", "ADVANCE 1500", "ACTIVATE slow 1 4"])
     set_up(["PIXELS dead 0 0 24 1", "ADVANCE 500"])
     expect ask("VIEW").starts_with("OK showing name=slow page=2/2")
@@ -208,21 +182,13 @@ test "neither a renewal nor a small shift sends a message back to its first page
 }
 
 test "a message starts again when failed pixels move its words to other pages" {
-  with_manual_clock(() => {
+  with_small_sign(() => {
     set_up(["STORE lanes A B", "ACTIVATE lanes 1 60", "ADVANCE 3000", "PIXELS dead 0 0 16 8"])
     expect ask("VIEW").starts_with("OK showing name=lanes page=1/2")
   })
 }
 
 // ## Lifetimes that are too short
-
-// Starts a sign of the default size with a manual clock, on which `t` has two pages of two seconds.
-fn with_two_pages(scenario: fn()) {
-  scenarios.run(main, settings: ["--listen", "127.0.0.1:8090", "--manual-clock"], () => {
-    set_up(["STORE t ROAD CLOSED [page] TO TRUCKS"])
-    scenario()
-  })
-}
 
 test "a lifetime that's shorter than one pass is refused" {
   with_two_pages(() => {
@@ -246,7 +212,7 @@ test "a lifetime of exactly one pass shows every page" {
 }
 
 test "a pass takes the message's own seconds for each page" {
-  with_two_pages(() => {
+  with_default_sign(() => {
     set_up(["STORE s [seconds=10] EXIT 12 OPEN [page] TO BUSES [page] ONLY"])
     expect ask("ACTIVATE s 10 29") == "ERR too_short needs 30 seconds"
     expect ask("ACTIVATE s 10 30").starts_with("OK showing ")
@@ -254,7 +220,7 @@ test "a pass takes the message's own seconds for each page" {
 }
 
 test "a message of one page may have any lifetime" {
-  with_two_pages(() => {
+  with_default_sign(() => {
     set_up(["STORE i [seconds=60] ICE"])
     expect ask("ACTIVATE i 10 1") == "OK showing shown_ms=0 passes=0 priority=10 remaining_ms=1000"
   })
@@ -279,7 +245,7 @@ test "a refused renewal keeps its place among equals" {
 }
 
 test "failed pixels that add a page leave a lifetime alone, but count for a renewal" {
-  with_two_pages(() => {
+  with_default_sign(() => {
     set_up(["STORE w ROAD WORK AHEAD", "ACTIVATE w 10 3", "PIXELS dead 0 14 96 14"])
     expect ask("STATUS w") == "OK showing shown_ms=0 passes=0 priority=10 remaining_ms=3000"
     expect ask("ACTIVATE w 10 3") == "ERR too_short needs 4 seconds"
@@ -305,28 +271,8 @@ test "an illegible message is refused as that, however short its lifetime" {
 
 // ## Taking turns
 
-// A pass of `t` takes 4 seconds, and a pass of `a` or `i` takes 2. Only `a` is active.
-fn with_a_queue(scenario: fn()) {
-  with_two_pages(() => {
-    set_up(["STORE a DOWNTOWN 12 MIN", "STORE i ICE", "ACTIVATE a 10 600 share"])
-    scenario()
-  })
-}
-
-// Returns the name and the page in VIEW's reply, such as "t 1/2".
-fn viewed() -> Text {
-  reply = ask("VIEW")
-  ["OK", "showing", name, page, ..] = reply.words().list()[..] else return reply
-  "{name.trim_prefix("name=")} {page.trim_prefix("page=")}"
-}
-
-// Returns each name and state in LIST's reply, such as "a showing, t waiting".
-fn listed() -> Text {
-  ask("LIST").lines()[1..].map(line => line.words().list()[..2].join(" ")).join(", ")
-}
-
 test "sharing messages of one priority show for a pass each" {
-  with_a_queue(() => {
+  with_queue(["a"], () => {
     set_up(["ADVANCE 1000"])
     expect ask("ACTIVATE t 10 3 share") == "ERR too_short needs 4 seconds"
     expect refusal("ACTIVATE t 10 600 shared") == "bad_argument"
@@ -347,8 +293,8 @@ test "sharing messages of one priority show for a pass each" {
 }
 
 test "a renewal keeps a turn going, and a cancellation brings the next at once" {
-  with_a_queue(() => {
-    set_up(["ACTIVATE t 10 600 share", "ADVANCE 5000", "ACTIVATE i 10 600 share"])
+  with_queue(["a", "t"], () => {
+    set_up(["ADVANCE 5000", "ACTIVATE i 10 600 share"])
     expect ask("ACTIVATE t 10 60 share")
       == "OK showing shown_ms=3000 passes=0 priority=10 remaining_ms=60000 place=1"
     expect viewed() == "t 2/2"
@@ -360,8 +306,8 @@ test "a renewal keeps a turn going, and a cancellation brings the next at once" 
 }
 
 test "a plain message interrupts a turn, which comes afresh" {
-  with_a_queue(() => {
-    set_up(["ACTIVATE t 10 600 share", "ADVANCE 5000"])
+  with_queue(["a", "t"], () => {
+    set_up(["ADVANCE 5000"])
     set_up(["ACTIVATE i 10 3", "ACTIVATE a 10 600 share"])
     expect ask("LIST") == """
       OK lines=3
@@ -378,9 +324,7 @@ test "a plain message interrupts a turn, which comes afresh" {
 }
 
 test "an alert that recurs faster than a pass holds a message on its first page" {
-  with_two_pages(() => {
-    set_up(["STORE a DOWNTOWN 12 MIN", "STORE i ICE"])
-    set_up(["ACTIVATE t 10 600 share", "ACTIVATE a 10 600 share"])
+  with_queue(["t", "a"], () => {
     for _ in 0..10 { set_up(["ADVANCE 2000", "ACTIVATE i 200 1", "ADVANCE 1000"]) }
 
     expect ask("LIST") == """
@@ -392,7 +336,7 @@ test "an alert that recurs faster than a pass holds a message on its first page"
 }
 
 test "a message of several pages expires when its turn comes with less than a pass left" {
-  with_a_queue(() => {
+  with_queue(["a"], () => {
     set_up(["ACTIVATE t 10 11 share", "ADVANCE 7999"])
     expect ask("STATUS t")
       == "OK waiting shown_ms=4000 passes=1 priority=10 remaining_ms=3001 place=2"
@@ -403,14 +347,14 @@ test "a message of several pages expires when its turn comes with less than a pa
 }
 
 test "exactly one pass is enough for a turn" {
-  with_a_queue(() => {
+  with_queue(["a"], () => {
     set_up(["ACTIVATE t 10 12 share", "ADVANCE 12000"])
     expect ask("STATUS t") == "OK expired shown_ms=8000 passes=2"
   })
 }
 
 test "one page uses whatever time it has, and a message that starts sharing finishes its pass" {
-  with_a_queue(() => {
+  with_queue(["a"], () => {
     set_up(["ACTIVATE i 10 3 share", "ADVANCE 3000"])
     expect ask("STATUS i") == "OK expired shown_ms=1000 passes=0"
     expect viewed() == "a 1/1"
@@ -422,8 +366,8 @@ test "one page uses whatever time it has, and a message that starts sharing fini
 }
 
 test "heat interrupts a turn, which comes afresh" {
-  with_a_queue(() => {
-    set_up(["ACTIVATE t 10 600 share", "ADVANCE 5000", "TEMPERATURE 85", "ADVANCE 10000"])
+  with_queue(["a", "t"], () => {
+    set_up(["ADVANCE 5000", "TEMPERATURE 85", "ADVANCE 10000"])
     expect ask("LIST") == """
       OK lines=2
       t overheated shown_ms=3000 passes=0 priority=10 remaining_ms=585000 place=1
@@ -435,7 +379,7 @@ test "heat interrupts a turn, which comes afresh" {
 }
 
 test "an illegible message goes to the back when its turn comes" {
-  with_a_queue(() => {
+  with_queue(["a"], () => {
     set_up(["STORE b [font=large] EXIT", "ACTIVATE b 10 600 share", "ACTIVATE i 10 600 share"])
     set_up(["PIXELS dead 0 7 96 21"])
     expect ask("STATUS b")
@@ -458,8 +402,8 @@ test "a lone message of several pages expires rather than start a pass that it c
 }
 
 test "a queue with nothing legible keeps its order" {
-  with_a_queue(() => {
-    set_up(["ACTIVATE t 10 600 share", "ADVANCE 3000", "PIXELS dead 0 0 96 28", "ADVANCE 9000"])
+  with_queue(["a", "t"], () => {
+    set_up(["ADVANCE 3000", "PIXELS dead 0 0 96 28", "ADVANCE 9000"])
     expect listed() == "t illegible, a illegible"
     set_up(["PIXELS ok 0 0 96 28"])
     expect viewed() == "t 1/2"
@@ -467,7 +411,7 @@ test "a queue with nothing legible keeps its order" {
 }
 
 test "a message that expires as its turn comes doesn't interrupt a lower queue" {
-  with_two_pages(() => {
+  with_default_sign(() => {
     set_up(["STORE b [font=large] EXIT [page] 12", "STORE s [font=small] GO [page] SLOW"])
     set_up(["ACTIVATE b 20 4 share", "ACTIVATE s 10 4 share", "PIXELS dead 0 7 96 21"])
     set_up(["ADVANCE 3000", "PIXELS ok 0 7 96 21"])
@@ -476,7 +420,7 @@ test "a message that expires as its turn comes doesn't interrupt a lower queue" 
 }
 
 test "turns come on a real clock" {
-  with_sign(() => {
+  with_real_clock(() => {
     set_up(["STORE slow [seconds=10] GO SLOW", "STORE ice [seconds=10] ICE"])
     set_up(["ACTIVATE slow 10 60 share", "ACTIVATE ice 10 60 share"])
     for expected in ["slow 1/2", "slow 2/2", "ice 1/1", "slow 1/2", "slow 2/2", "ice 1/1"] {
@@ -489,7 +433,7 @@ test "turns come on a real clock" {
 }
 
 test "when clients join a queue at once, each gets its own place and its turn" {
-  with_manual_clock(() => {
+  with_small_sign(() => {
     set_up(["STORE m0 A", "STORE m1 B", "STORE m2 C"])
     replies =
       simulate(only: [], () => tasks.map_index(3, i => send("c{i}", "ACTIVATE m{i} 5 60 share")))
@@ -519,7 +463,7 @@ test "renewals keep a sharing message in its queue only if they have a pass to s
 }
 
 test "a billion seconds of turns are counted exactly" {
-  with_a_queue(() => {
+  with_queue(["a"], () => {
     set_up(["ACTIVATE a 10 1000000000 share", "ACTIVATE t 10 1000000000 share"])
     set_up(["ADVANCE 1000000000000"])
     expect ask("STATUS a") == "OK expired shown_ms=333333336000 passes=166666668"
@@ -530,24 +474,8 @@ test "a billion seconds of turns are counted exactly" {
 
 // ## Updates
 
-// `a` has just taken its turn of 2 seconds, and `t` waits for one of 4.
-fn with_two_sharing(scenario: fn()) {
-  with_two_pages(() => {
-    set_up(["STORE a DOWNTOWN 12 MIN", "ACTIVATE a 10 600 share", "ACTIVATE t 10 600 share"])
-    scenario()
-  })
-}
-
-// Whether VIEW has the pixels of the page that PREVIEW gives for `name`, which has these words.
-fn reads(name: Str, page: Int, words: Str) -> Bool {
-  (_, pixels) = ask("VIEW").cut('\n')
-  ask("PREVIEW {name}")
-    .replace(" | ", " ")
-    .contains("page {page}: {words}\n{pixels else return false}")
-}
-
 test "new words show at once, and the turn ends when it would have" {
-  with_two_sharing(() => {
+  with_queue(["a", "t"], () => {
     set_up(["ADVANCE 1500"])
     expect ask("UPDATE a DOWNTOWN 14 MIN")
       == "OK showing shown_ms=1500 passes=0 priority=10 remaining_ms=598500 place=1"
@@ -559,7 +487,7 @@ test "new words show at once, and the turn ends when it would have" {
 }
 
 test "if the page that changes has had no time, an updated message's pages keep turning" {
-  with_two_sharing(() => {
+  with_queue(["a", "t"], () => {
     set_up(["ADVANCE 4000", "UPDATE t ROAD CLOSED [page] TO BUSES"])
     expect viewed() == "t 2/2" and reads("t", 2, "TO BUSES")
     set_up(["ADVANCE 2000"])
@@ -574,7 +502,7 @@ test "with other pages or seconds, an updated message's turn comes afresh" {
     ("ROAD CLOSED [page] TO TRUCKS [page] USE EXIT_12", "t 1/3"),
     ("[seconds=3] ROAD CLOSED [page] TO TRUCKS", "t 1/2"),
   )
-  with_two_sharing(() => {
+  with_queue(["a", "t"], () => {
     set_up(["ADVANCE 5000", "UPDATE t {markup}"])
     expect viewed() == expected
     set_up(["ADVANCE 6000"])
@@ -584,7 +512,7 @@ test "with other pages or seconds, an updated message's turn comes afresh" {
 }
 
 test "a refused update changes nothing" {
-  with_two_sharing(() => {
+  with_queue(["a", "t"], () => {
     before = [ask("VIEW"), ask("LIST")]
     expect refusal("UPDATE z ICE") == "no_such_message"
     expect ask("UPDATE a") == "ERR bad_argument expected UPDATE name markup"
@@ -598,7 +526,7 @@ test "a refused update changes nothing" {
 }
 
 test "a message that isn't active may be given words that don't fit" {
-  with_two_sharing(() => {
+  with_queue(["a", "t"], () => {
     set_up(["CANCEL t"])
     expect ask("UPDATE t [font=large] TRANSPORTATION") == "OK canceled shown_ms=0 passes=0"
     expect refusal("ACTIVATE t 10 600") == "too_wide"
@@ -606,7 +534,7 @@ test "a message that isn't active may be given words that don't fit" {
 }
 
 test "an updated message keeps its rank among equals" {
-  with_two_sharing(() => {
+  with_queue(["a", "t"], () => {
     set_up(["ACTIVATE a 10 600", "ACTIVATE t 10 600"])
     expect ask("UPDATE a ICE") == "OK hidden shown_ms=0 passes=0 priority=10 remaining_ms=600000"
     expect viewed() == "t 1/2"
@@ -616,7 +544,7 @@ test "an updated message keeps its rank among equals" {
 }
 
 test "illegible words are refused, and legible ones bring a message back" {
-  with_two_sharing(() => {
+  with_queue(["a", "t"], () => {
     set_up(["UPDATE t [font=large] EXIT", "PIXELS dead 0 7 96 21"])
     expect ask("STATUS t")
       == "OK illegible shown_ms=0 passes=0 priority=10 remaining_ms=600000 place=2"
@@ -627,7 +555,7 @@ test "illegible words are refused, and legible ones bring a message back" {
 }
 
 test "in a queue with nothing legible, an updated message gets its turn as after a repair" {
-  with_two_sharing(() => {
+  with_queue(["a", "t"], () => {
     set_up(["UPDATE a [font=large] ICE", "UPDATE t [font=large] EXIT", "PIXELS dead 0 7 96 21"])
     expect listed() == "a illegible, t illegible"
     set_up(["UPDATE t EXIT"])
@@ -636,7 +564,7 @@ test "in a queue with nothing legible, an updated message gets its turn as after
 }
 
 test "a travel time that's refreshed every 20 seconds for an hour gets all of its turns" {
-  with_two_pages(() => {
+  with_default_sign(() => {
     for number in 0..6 {
       set_up(["STORE n{number} NOTICE [page] {number}", "ACTIVATE n{number} 10 7200 share"])
     }
@@ -650,7 +578,7 @@ test "a travel time that's refreshed every 20 seconds for an hour gets all of it
 }
 
 test "on a real clock, the time before an update is counted at the old pace" {
-  with_sign(() => {
+  with_real_clock(() => {
     set_up(["STORE m [seconds=10] ICE", "ACTIVATE m 10 60"])
     wait(25s)
     set_up(["UPDATE m [seconds=15] GO SLOW"])
@@ -661,7 +589,7 @@ test "on a real clock, the time before an update is counted at the old pace" {
 }
 
 test "when clients update one message at once, the sign shows the words that it stores" {
-  with_two_sharing(() => {
+  with_queue(["a", "t"], () => {
     replies = simulate(only: [], () => tasks.map_index(3, i => send("c{i}", "UPDATE a LANE {i}")))
     status = "OK showing shown_ms=0 passes=0 priority=10 remaining_ms=600000 place=1"
     expect replies.all(reply => reply == status)
@@ -672,7 +600,7 @@ test "when clients update one message at once, the sign shows the words that it 
 
 test "words that start afresh need one pass of the lifetime that's left" {
   option = each("", " share")
-  with_two_pages(() => {
+  with_default_sign(() => {
     set_up(["STORE i ICE", "ACTIVATE i 10 5{option}", "ADVANCE 1000"])
     set_up(["UPDATE i ICE [page] GO SLOW", "UPDATE i ICE", "ADVANCE 1"])
     before = [ask("VIEW"), ask("LIST")]
@@ -714,7 +642,7 @@ test "with less than a pass left, a plain message can change a page only if it c
 }
 
 test "a waiting message that won't get another turn can't change its pages" {
-  with_a_queue(() => {
+  with_queue(["a"], () => {
     set_up(["ACTIVATE t 10 4 share", "ADVANCE 1"])
     expect ask("UPDATE t ROAD OPEN [page] TO TRUCKS") == "ERR too_short needs 4 seconds"
     expect ask("UPDATE t ROAD CLOSED [page] TO TRUCKS").starts_with("OK waiting ")
@@ -722,8 +650,8 @@ test "a waiting message that won't get another turn can't change its pages" {
 }
 
 test "an update that adds a page can cost a waiting message its only turn" {
-  with_two_pages(() => {
-    set_up(["STORE a DOWNTOWN 12 MIN", "ACTIVATE t 10 600 share", "ACTIVATE a 10 7 share"])
+  with_queue(["t"], () => {
+    set_up(["ACTIVATE a 10 7 share"])
     expect ask("UPDATE a DOWNTOWN 12 MIN [page] AIRPORT 20 MIN")
       == "OK waiting shown_ms=0 passes=0 priority=10 remaining_ms=7000 place=2"
     set_up(["ADVANCE 4000"])
@@ -818,18 +746,32 @@ test "in an hour of such updates, both messages have their turns" {
   })
 }
 
-// An update started `t` again a second ago.
+// An update restarted the pass of `t` a second ago.
 fn with_a_restarted_pass(scenario: fn()) {
   with_two_pages(() => {
-    set_up(["ACTIVATE t 10 600", "ADVANCE 1000", "UPDATE t LANE CLOSED [page] TO TRUCKS"])
-    set_up(["UPDATE t RAMP CLOSED [page] TO TRUCKS", "ADVANCE 1000"])
+    set_up(["ACTIVATE t 10 600", "ADVANCE 1000", "UPDATE t RAMP CLOSED [page] TO TRUCKS"])
+    set_up(["ADVANCE 1000"])
+    scenario()
+  })
+}
+
+test "a second restart of one pass is too_soon, and changes nothing" {
+  with_a_restarted_pass(() => {
     before = [ask("VIEW"), ask("LIST"), ask("GET t")]
     for markup in ["EXIT CLOSED [page] TO TRUCKS", "ICE"] {
       expect ask("UPDATE t {markup}") == "ERR too_soon wait 3000 ms"
     }
 
     expect [ask("VIEW"), ask("LIST"), ask("GET t")] == before
-    scenario()
+  })
+}
+
+test "a restarted pass may have any new words until it has had a millisecond" {
+  with_two_pages(() => {
+    set_up(["ACTIVATE t 10 600", "ADVANCE 1000", "UPDATE t LANE CLOSED [page] TO TRUCKS"])
+    expect ask("UPDATE t RAMP CLOSED [page] TO TRUCKS").starts_with("OK showing ")
+    set_up(["ADVANCE 1000"])
+    expect ask("UPDATE t ICE") == "ERR too_soon wait 3000 ms"
   })
 }
 
@@ -872,7 +814,7 @@ test "neither a renewal nor a small shift lifts too_soon" {
 }
 
 test "too_soon names the rest of the pass, even of one page whose lifetime ends sooner" {
-  with_two_pages(() => {
+  with_default_sign(() => {
     set_up(["STORE i [seconds=60] ICE", "ACTIVATE i 10 5", "ADVANCE 1000"])
     set_up(["UPDATE i [seconds=30] ICE", "ADVANCE 1000"])
     expect ask("UPDATE i FOG") == "ERR too_soon wait 29000 ms"
@@ -925,7 +867,7 @@ test "notices leave room for eight messages of priority 255" {
 }
 
 test "an emergency can become a notice only once a notice has made room" {
-  with_two_pages(() => {
+  with_default_sign(() => {
     for number in 0..64 {
       set_up(["STORE n{number} NOTICE", "ACTIVATE n{number} 1 600"])
     }
@@ -941,7 +883,7 @@ test "an emergency can become a notice only once a notice has made room" {
 }
 
 test "when clients race for the last room, one notice and the emergency get it" {
-  with_manual_clock(() => {
+  with_small_sign(() => {
     for number in 0..66 { set_up(["STORE n{number} A"]) }
     for number in 3..66 { set_up(["ACTIVATE n{number} 1 600"]) }
 
@@ -955,7 +897,7 @@ test "when clients race for the last room, one notice and the emergency get it" 
 // ## Failed pixels
 
 test "a message that becomes illegible gives way, and returns after a repair" {
-  with_sign(() => {
+  with_real_clock(() => {
     set_up(["STORE go GO", "STORE stop STOP", "ACTIVATE go 1 60", "ACTIVATE stop 200 60"])
     set_up(["PIXELS dead 0 0 12 8"])
     expect state("stop") == "illegible"
@@ -978,10 +920,7 @@ test "a message that becomes illegible gives way, and returns after a repair" {
 }
 
 test "an active L that a stuck column turns into a U leaves the sign, and earns no time" {
-  settings: List<Text> = [
-    "--listen", "127.0.0.1:8090", "--width", "5", "--height", "5", "--manual-clock",
-  ]
-  scenarios.run(main, settings: settings, () => {
+  with_settings(["--width", "5", "--height", "5", "--manual-clock"], () => {
     set_up(["STORE u [font=small] L", "ACTIVATE u 1 60", "ADVANCE 1000"])
     set_up(["PIXELS stuck 4 0 1 5", "ADVANCE 5000"])
     expect ask("STATUS u") == "OK illegible shown_ms=1000 passes=0 priority=1 remaining_ms=54000"
@@ -993,7 +932,7 @@ test "an active L that a stuck column turns into a U leaves the sign, and earns 
 }
 
 test "a thin stuck line inside a space passes as a space" {
-  with_two_pages(() => {
+  with_default_sign(() => {
     set_up(["STORE d DELAY 5 MINS", "ACTIVATE d 10 60"])
     healthy = ask("PREVIEW d").lines().map(line => copy line)
     set_up(["PIXELS stuck 45 0 1 28"])
@@ -1004,7 +943,7 @@ test "a thin stuck line inside a space passes as a space" {
 }
 
 test "a repair that adds a page can make a sharing message expire early" {
-  with_two_pages(() => {
+  with_default_sign(() => {
     for y in [0, 12, 24] { set_up(["PIXELS dead 0 {y} 96 4"]) }
 
     set_up(["STORE r ROAD CLOSED TO ALL TRUCKS"])
@@ -1018,7 +957,7 @@ test "a repair that adds a page can make a sharing message expire early" {
 }
 
 test "an illegible message can't be renewed, so it may expire before a repair" {
-  with_two_pages(() => {
+  with_default_sign(() => {
     set_up(["STORE i ICE", "ACTIVATE i 200 60", "PIXELS dead 0 0 96 28", "ADVANCE 50000"])
     expect refusal("ACTIVATE i 200 60") == "illegible"
     set_up(["ADVANCE 10000", "PIXELS ok 0 0 96 28"])
@@ -1027,7 +966,7 @@ test "an illegible message can't be renewed, so it may expire before a repair" {
 }
 
 test "failed pixels can be read back" {
-  with_sign(() => {
+  with_real_clock(() => {
     expect ask("PIXELS dead 2 0 3 2") == "OK"
     expect ask("PIXELS stuck 23 1") == "OK"
     expect refusal("PIXELS dead 23 0 2 1") == "bad_argument"
@@ -1044,7 +983,7 @@ test "failed pixels can be read back" {
 // ## Daylight and heat
 
 test "the brightness follows the sensors" {
-  with_sign(() => {
+  with_real_clock(() => {
     expect ask("LIGHT 5000") == "OK brightness=70"
     expect ask("TEMPERATURE 70") == "OK brightness=60"
     for request in ["LIGHT -1", "LIGHT 200001", "TEMPERATURE 151", "TEMPERATURE hot"] {
@@ -1056,7 +995,7 @@ test "the brightness follows the sensors" {
 }
 
 test "an overheated sign is dark, even its stuck pixels, and nothing earns time" {
-  with_sign(() => {
+  with_real_clock(() => {
     set_up(["PIXELS stuck 0 0", "TEMPERATURE 90", "STORE go GO", "ACTIVATE go 1 5"])
     expect state("go") == "overheated"
     view = ask("VIEW")
@@ -1072,7 +1011,7 @@ test "an overheated sign is dark, even its stuck pixels, and nothing earns time"
 // ## Connections
 
 test "a bad argument leaves the connection open" {
-  with_sign(() => {
+  with_real_clock(() => {
     expect ask("STORE fog") == "ERR bad_argument expected STORE name markup"
     expect refusal("STORE a/b FOG") == "bad_argument"
     expect ask("STORE fog FOG") == "OK"
@@ -1080,7 +1019,7 @@ test "a bad argument leaves the connection open" {
 }
 
 test "a line that isn't a command closes the connection, and the lines after it aren't run" {
-  with_sign(() => {
+  with_real_clock(() => {
     reply = write_bytes("stranger", "HELLO\nSTORE fog FOG\n", 1s)
     expect reply.bytes().starts_with("ERR unknown_command") and reply.is_closed()
     expect refusal("GET fog") == "no_such_message"
@@ -1088,14 +1027,14 @@ test "a line that isn't a command closes the connection, and the lines after it 
 }
 
 test "a line that's too long is refused, and not cut short" {
-  with_sign(() => {
+  with_real_clock(() => {
     expect send("long", "STORE fog {"FOG ".repeat(300)}").starts_with("ERR long_line")
     expect refusal("GET fog") == "no_such_message"
   })
 }
 
 test "a shutdown doesn't wait for an idle client" {
-  with_sign(() => {
+  with_real_clock(() => {
     expect ask("STORE fog FOG") == "OK"
     since = checkpoint()
     send_sigterm()
