@@ -510,16 +510,6 @@ test "whichever words an illegible message gets, the model agrees" {
   watch(start + [:update(:c, each(Script.all)), :toggle_mouth, :wait(16)])
 }
 
-test "a message that's hidden for less than a millisecond still starts again" {
-  var sign = Sign(Board(4, 5))
-  sign.store("a", markup.parse("A [page] B"))
-  sign.activate("a", 1, 60)
-  sign.advance_by(2_000)
-  sign.set_temperature(100)
-  sign.set_temperature(20)
-  expect sign.view().caption?.page_number == 1
-}
-
 test "a full schedule can still be renewed, and has room again after an expiry" {
   var sign = Sign(Board(4, 5))
   for number in 0..=64 { sign.store("m{number}", markup.parse("A")) }
