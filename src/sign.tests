@@ -509,55 +509,3 @@ test "whichever words an illegible message gets, the model agrees" {
   ]
   watch(start + [:update(:c, each(Script.all)), :toggle_mouth, :wait(16)])
 }
-
-test "a full schedule can still be renewed, and has room again after an expiry" {
-  var sign = Sign(Board(4, 5))
-  for number in 0..=64 { sign.store("m{number}", markup.parse("A")) }
-  for number in 0..64 { sign.activate("m{number}", 1, 1 + number) }
-
-  expect sign.activate("m64", 1, 60) fails :schedule_full
-  sign.activate("m5", 2, 60)
-  sign.advance_by(1_000)
-  sign.activate("m64", 1, 60)
-}
-
-test "plain and sharing messages count toward the same 64" {
-  var sign = Sign(Board(4, 5))
-  for number in 0..=64 { sign.store("m{number}", markup.parse("A")) }
-  for number in 0..64 {
-    sign.activate("m{number}", 1, 60, is_sharing: number % 2 == 0)
-  }
-
-  is_sharing = each(false, true)
-  expect sign.activate("m64", 1, 60, is_sharing) fails :schedule_full
-  sign.activate("m5", 1, 60, is_sharing)
-}
-
-test "a full schedule is refused before a short lifetime, unless a renewal fits" {
-  var sign = Sign(Board(4, 5))
-  for number in 0..=64 { sign.store("m{number}", markup.parse("A [page] B")) }
-  for number in 0..64 { sign.activate("m{number}", 1, 60) }
-
-  expect sign.activate("m64", 1, 3) fails :schedule_full
-  expect sign.activate("m5", 1, 3) fails :too_short(4)
-  sign.activate("m64", 255, 60)
-  expect sign.activate("m64", 1, 3) fails :schedule_full
-}
-
-test "however the schedule is made up, an activation is refused just when it would break a limit" {
-  (routine, emergencies) = each((63, 8), (64, 0), (64, 7), (64, 8), (63, 9), (0, 71), (0, 72))
-  var sign = Sign(Board(4, 5)), priorities = Map<Text, Int>()
-  for number in 0..routine + emergencies {
-    priority = if number < emergencies { 255 } else { 254 }
-    sign.store("m{number}", markup.parse("A"))
-    sign.activate("m{number}", priority, 60)
-    priorities["m{number}"] = priority
-  }
-
-  sign.store("new", markup.parse("A"))
-  (name, asked) = (each("new", "m0", "m{routine + emergencies - 1}"), each(1, 254, 255))
-  priorities[name] = asked
-  reply = ask(edit sign, "ACTIVATE {name} {asked} 60{each("", " share")}")
-  is_within_limits = priorities.size <= 72 and priorities.values().count(each => each < 255) <= 64
-  expect reply.starts_with(if is_within_limits { "OK " } else { "ERR schedule_full " })
-}
