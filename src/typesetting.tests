@@ -334,6 +334,28 @@ fn expect_best_layout(survey: Survey, order: Order) {
   }
 }
 
+// ## Drawn damage, compared with the model
+
+// A block may be anywhere, while a corner reaches the top left.
+type Patch = pixel | row | column | block | corner
+
+// Returns an area of the board that has one of these shapes.
+fn random_area(edit rng: random.Rng, board: Board, patches: [Patch]) -> Area {
+  Board { width, height, .. } = board
+  (x, y) = (rng.below(width), rng.below(height))
+  match patches[rng.below(patches.size)] {
+    :pixel => Area { x, y }
+    :row => Area { x: 0, y, width }
+    :column => Area { x, y: 0, height }
+    :block => Area { x, y, width: 1 + rng.below(width - x), height: 1 + rng.below(height - y) }
+    :corner => Area { x: 0, y: 0, width: x + 1, height: y + 1 }
+  }
+}
+
+fn random_failure(edit rng: random.Rng) -> Pixel {
+  if rng.below(2) == 0 { :stuck } else { :dead }
+}
+
 const sample_words: List<Text> = ["E", "B8", "ICE", "1.5", "FOG", "0"]
 
 test "a damaged board refuses only what can't be read, and uses the fewest pages" (seed: u64) {
@@ -349,7 +371,9 @@ test "a damaged board refuses only what can't be read, and uses the fewest pages
   expect_best_layout(Survey(board), Order.in_font(chosen_font, words))
 }
 
-test "so does a cramped board, as whole rows and columns fail and are repaired" (seed: u64) {
+test "a cramped board gets the model's layout, as rows and columns fail and are repaired" (
+  seed: u64,
+) {
   set_time_limit(120s)
   var rng = random.new(seed)
   chosen_font = Font.all[rng.below(3)]
@@ -362,9 +386,8 @@ test "so does a cramped board, as whole rows and columns fail and are repaired" 
 
   var survey = Survey(Board(width, height))
   for _ in 0..6 {
-    (x, y) = (rng.below(width), rng.below(height))
-    areas = [Area { x, y: 0, height }, Area { x: 0, y, width }, Area { x, y }]
-    survey.set(areas[rng.below(3)], [Pixel.stuck, :stuck, :dead, :ok][rng.below(4)])
+    area = random_area(edit rng, survey.board, [:pixel, :row, :column])
+    survey.set(area, [Pixel.stuck, :stuck, :dead, :ok][rng.below(4)])
     expect_best_layout(survey, Order.in_font(chosen_font, words))
   }
 }
@@ -391,10 +414,8 @@ test "any markup gets the model's font, pages, places or refusal, before and aft
   var survey = Survey(Board(width, height))
   expect_best_layout(survey, order)
   for _ in 0..1 + rng.below(4) {
-    (x, y) = (rng.below(width), rng.below(height))
-    block = Area { x, y, width: 1 + rng.below(width - x), height: 1 + rng.below(height - y) }
-    areas = [block, Area { x, y: 0, height }, Area { x: 0, y, width }, Area { x, y }]
-    survey.set(areas[rng.below(4)], if rng.below(2) == 0 { :stuck } else { :dead })
+    area = random_area(edit rng, survey.board, [:pixel, :row, :column, :block])
+    survey.set(area, random_failure(edit rng))
   }
 
   expect_best_layout(survey, order)
@@ -460,7 +481,7 @@ test "stuck pixels beyond the borders never move or refuse a line" {
   expect lay_out(message, survey) == healthy
 }
 
-// This is the rule's one exception, and an open question in NOTES.md.
+// This is the one exception, which README.md gives under Legibility.
 test "a far-off stuck pixel that spills onto a dead one can make a better layout legible" {
   var survey = damaged(15, 5, Area { x: 4, y: 0, height: 5 })
   survey.set(Area { x: 13, y: 0 }, :dead)
@@ -470,6 +491,8 @@ test "a far-off stuck pixel that spills onto a dead one can make a better layout
   survey.set(Area { x: 14, y: 0 }, :stuck)
   expect outline("A C", survey) == "small: A C"
 }
+
+const worn_patches: List<Patch> = [:pixel, :row, :column, :corner]
 
 // Returns a survey, and a message that has many ways to break. Pixels may have failed already, but
 // in one way only: a stuck one that spills onto a dead one can offset another stuck one.
@@ -482,26 +505,17 @@ fn random_scene(edit rng: random.Rng) -> (Survey, Message) {
   var survey = Survey(Board(16 + rng.below(40), 9 + rng.below(32)))
   kind = random_failure(edit rng)
   for _ in 0..rng.below(3) {
-    survey.set(random_area(edit rng, survey.board), kind) catch _ { panic("it's on the board") }
+    survey.set(random_area(edit rng, survey.board, worn_patches), kind) catch _ {
+      panic("it's on the board")
+    }
   }
 
   (survey, markup.parse(order.markup()) catch _ { panic("it's valid") })
 }
 
-fn random_failure(edit rng: random.Rng) -> Pixel {
-  if rng.below(2) == 0 { :stuck } else { :dead }
-}
-
-fn random_area(edit rng: random.Rng, board: Board) -> Area {
-  (x, y) = (rng.below(board.width), rng.below(board.height))
-  corner = Area { x: 0, y: 0, width: x + 1, height: y + 1 }
-  column = Area { x, y: 0, height: board.height }
-  [corner, column, Area { x: 0, y, width: board.width }, Area { x, y }][rng.below(4)]
-}
-
 // Fails some of the pixels that still work, apart from those that are spared.
 fn wear(edit survey: Survey, edit rng: random.Rng, is_spared: fn(Int, Int) -> Bool) {
-  (area, kind) = (random_area(edit rng, survey.board), random_failure(edit rng))
+  (area, kind) = (random_area(edit rng, survey.board, worn_patches), random_failure(edit rng))
   var board = copy survey.board
   for y in area.y..area.y + area.height {
     for x in area.x..area.x + area.width {
