@@ -76,37 +76,47 @@ def timed(client, request):
     return seconds
 
 
-def a_full_queue_takes_turns_for_a_billion_seconds(markup_of):
+@contextlib.contextmanager
+def largest_sign_with_a_queue(count, priority, markup_of, seconds_apart):
+    """Yields a client. Its messages, from m0 up, expire one by one over a billion seconds."""
     with running_sign("--width", "256", "--height", "64", "--manual-clock"):
         client = Client()
-        for number in range(64):
+        for number in range(count):
             client.ok(f"STORE m{number} {markup_of(number)}")
-            client.ok(f"ACTIVATE m{number} 10 {1_000_000_000 - number * 15_000_017} share")
+            client.ok(f"ACTIVATE m{number} {priority} {1_000_000_000 - number * seconds_apart} share")
+        yield client
+
+
+def outlast_the_queue(client):
+    assert timed(client, "ADVANCE 1000000000000") < 1
+    assert client.ok("LIST") == "OK lines=0"
+
+
+def a_full_queue_takes_turns_for_a_billion_seconds(markup_of):
+    with largest_sign_with_a_queue(64, 10, markup_of, seconds_apart=15_000_017) as client:
         timed(client, "ACTIVATE m0 10 1000000000 share")
         timed(client, f"UPDATE m63 {markup_of(62)}")
         timed(client, "LIST")
         assert [field(line, "place") for line in client.lines] == list(range(1, 65))
-        assert timed(client, "ADVANCE 1000000000000") < 1
-        assert client.ok("LIST") == "OK lines=0"
+        outlast_the_queue(client)
         # m0 has one page and outlives the rest, so the sign was never blank.
         assert sum(field(client.ok(f"STATUS m{number}"), "shown_ms") for number in range(64)) == 10**12
 
 
 def a_queue_of_emergencies_fills_the_schedule():
-    with running_sign("--width", "256", "--height", "64", "--manual-clock"):
-        client = Client()
-        for number in range(72):
-            client.ok(f"STORE m{number} " + "M " * 505)
-            client.ok(f"ACTIVATE m{number} 255 {1_000_000_000 - number * 13_000_019} share")
+    with largest_sign_with_a_queue(72, 255, lambda _: "M " * 505, seconds_apart=13_000_019) as client:
         client.ok("STORE extra A")
         assert client.ask("ACTIVATE extra 255 60").startswith("ERR schedule_full")
+
+
+def a_second_restart_in_a_full_schedule_is_too_soon():
+    with largest_sign_with_a_queue(72, 255, lambda _: "M " * 505, seconds_apart=13_000_019) as client:
         one_pass_ms = 2000 * field(client.ok("PREVIEW m0"), "pages")
         client.ok(f"ADVANCE {one_pass_ms - 1}")
         timed(client, "UPDATE m0 " + "M " * 504 + "W")
         client.ok(f"ADVANCE {one_pass_ms - 1}")
         assert client.ask("UPDATE m0 " + "M " * 505) == "ERR too_soon wait 1 ms"
-        assert timed(client, "ADVANCE 1000000000000") < 1
-        assert client.ok("LIST") == "OK lines=0"
+        outlast_the_queue(client)
 
 
 def the_largest_sign_lays_out_a_full_schedule(markup, kind, failed_pixels):
@@ -136,6 +146,7 @@ hidden_time_is_not_counted_on_the_real_clock()
 a_full_queue_takes_turns_for_a_billion_seconds(lambda n: f"[seconds={1 + n % 60}] " + "A [page] " * (1 + n % 6))
 a_full_queue_takes_turns_for_a_billion_seconds(lambda n: "M " * (505 if n else 1))
 a_queue_of_emergencies_fills_the_schedule()
+a_second_restart_in_a_full_schedule_is_too_soon()
 the_largest_sign_lays_out_a_full_schedule("M " * 505, "dead", 300)
 # Lines that fill half the width have the most pixels to try in the most places.
 the_largest_sign_lays_out_a_full_schedule(("M" * 13 + "[line]") * 53, "dead", 1_000)
