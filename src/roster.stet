@@ -1,6 +1,6 @@
 // The stored messages, and the schedule of those that are active.
 import shared_state { Table, Visitor }
-import ./activation { Activation, Tally, slots }
+import ./activation { Activation, Tally, have_same_messages, slots }
 import ./bookings { booking, have_distinct_names, is_booked, plain_bookings, routine_count }
 import ./layout { Layout }
 import ./markup { Message }
@@ -163,50 +163,40 @@ pub fn Roster.bring_on_turn(edit self, is_lit: Bool) {
 
 // Moves time forward, with each turn that comes meanwhile, and ends the activations that expire.
 pub fn Roster.take_turns_until(edit self, to: Int, is_lit: Bool) {
-  spec before = (old self).active()
   claim @now() == to and @follows(old self, is_lit)
   claim every name: Name {
     @shown_ms(name) == (old self).shown_ms(name) + (old self).time_gained(name, to, is_lit)
   }
 
-  spec start = settled(slots(before), @now(), is_lit)
-  proof timeline.settling_settles(slots(before), @now(), is_lit)
   @schedule.advance_to(to, is_lit)
-  proof timeline.waiting_keeps_the_rules(start, (old self).now(), to, is_lit)
-  spec moved = self
-  prove every i in 0..before.size {
-    moved.active()[i].slot().has_terms_of(before[i].slot())
-      and moved.active()[i].slot().keeps_lifetime_of(before[i].slot(), (old self).now(), to)
-  }
+  proof time_keeps_the_terms(@active(), (old self).active(), (old self).now(), to, is_lit)
+  @retire_expired()
+  proof bookings.none_has_expired(@active(), to)
+}
 
-  prove if to == (old self).now() {
-    every i in 0..before.size { moved.active()[i].has_pass_from(before) }
-  }
+fn Roster.retire_expired(edit self) {
+  spec before = (old self).active()
+  spec now = (old self).now()
+  claim @now() == now and @has_times_of(old self) and @has_words_of(old self)
+  claim @has_lost_only_the_expired(before) and every each in @active() { now < each.expires_at }
+  claim @stays_settled(before)
 
-  proof bookings.same_plain_bookings(moved.active(), before)
-  proof bookings.same_routine_count(moved.active(), before)
-  while @schedule.activations.find_where(each => each.expires_at <= to) is some(index) {
-    invariant routine_count(@active()) <= routine_count(before) and @active().size <= before.size
-    invariant is_settled(slots(@active()), to, is_lit)
-    invariant every each in @active() { moved.active().has(each) }
-    invariant plain_bookings(@active()).filter(each => to < each.expires_at)
-      == plain_bookings(before).filter(each => to < each.expires_at)
-    invariant every name: Name {
-      booking(@active(), name) == booking(moved.active(), name)
-        or (booking(@active(), name) is none
-          and booking(moved.active(), name) is some(ended)
-          and ended.expires_at <= to)
+  while @schedule.activations.find_where(each => each.expires_at <= @schedule.now) is some(index) {
+    invariant @now() == now and @has_times_of(old self) and @has_lost_only_the_expired(before)
+    invariant @stays_settled(before)
+
+    prove every is_lit: Bool {
+      if is_settled(slots(@active()), now, is_lit) {
+        is_settled(slots(@active().without(index)), now, is_lit)
+      }
+    } by {
+      timeline.the_expired_are_not_missed(slots(@active()), index, now, is_lit)
+      prove slots(@active().without(index)) == slots(@active()).without(index)
     }
 
-    // The time has all been counted, and an expiry only moves it to the stored message.
-    invariant @has_times_of(moved)
-
-    proof timeline.the_expired_are_not_missed(slots(@active()), index, to, is_lit)
-    proof bookings.the_expired_leave_no_booking(@active(), index, to)
+    proof bookings.the_expired_leave_no_booking(@active(), index, now)
     @retire(index, :expired)
   }
-
-  proof bookings.none_has_expired(@active(), to)
 }
 
 // ## The terms that the claims use
@@ -270,6 +260,28 @@ spec fn Roster.has_reworded(
     }
 }
 
+// Every activation that hasn't expired is still there, as it was.
+spec fn Roster.has_lost_only_the_expired(self, before: [Activation]) -> Bool {
+  @active().size <= before.size
+    and routine_count(@active()) <= routine_count(before)
+    and (every each in @active() { before.has(each) })
+    and plain_bookings(@active()).filter(each => @now() < each.expires_at)
+      == plain_bookings(before).filter(each => @now() < each.expires_at)
+    and every name: Name {
+      booking(@active(), name) == booking(before, name)
+        or (booking(@active(), name) is none
+          and booking(before, name) is some(ended)
+          and ended.expires_at <= @now())
+    }
+}
+
+// No turn has become due, whether or not the sign is lit.
+spec fn Roster.stays_settled(self, before: [Activation]) -> Bool {
+  every is_lit: Bool {
+    if is_settled(slots(before), @now(), is_lit) { is_settled(slots(@active()), @now(), is_lit) }
+  }
+}
+
 // Turns have come since `earlier`, and none is due. Bookings have ended only by expiring, none has
 // changed, and unless time has passed, no pass has moved on.
 pub spec fn Roster.follows(self, earlier: Roster, is_lit: Bool) -> Bool {
@@ -289,4 +301,43 @@ pub spec fn Roster.follows(self, earlier: Roster, is_lit: Bool) -> Bool {
           and before.find_where(each => each.name == name) is some(index)
           and before[index].slot().may_expire_by(@now()))
     }
+}
+
+// ## Why time changes no booking
+
+proof fn time_keeps_the_terms(
+  after: [Activation],
+  before: [Activation],
+  from: Int,
+  to: Int,
+  is_lit: Bool,
+) {
+  spec start = settled(slots(before), from, is_lit)
+
+  require from <= to, timeline.is_sound(slots(before)), have_same_messages(after, before)
+  require slots(after) == timeline.later(start, from, to, is_lit)
+
+  claim is_settled(slots(after), to, is_lit)
+  claim plain_bookings(after) == plain_bookings(before)
+    and routine_count(after) == routine_count(before)
+  claim every i in 0..before.size {
+    after[i].slot().has_terms_of(before[i].slot())
+      and after[i].slot().keeps_lifetime_of(before[i].slot(), from, to)
+      and after[i].tally.shown_ms
+        == before[i].tally.shown_ms + time_on_top(start, i, from, to, is_lit)
+  }
+
+  claim if to == from {
+    every each in after { each.has_pass_from(before) }
+  }
+
+  timeline.settling_settles(slots(before), from, is_lit)
+  timeline.waiting_keeps_the_rules(start, from, to, is_lit)
+  prove every i in 0..before.size {
+    after[i].slot().has_terms_of(before[i].slot())
+      and after[i].slot().keeps_lifetime_of(before[i].slot(), from, to)
+  }
+
+  bookings.same_plain_bookings(after, before)
+  bookings.same_routine_count(after, before)
 }
