@@ -17,26 +17,22 @@
 ## Other rules
 - Nearness is the number of pixels that differ, among the characters of one font, including the space.
 - The second reading may light a pixel that's off the board, as it would a dead one. This matters only for the blank cell at a line's end, when one column lies between the line and the board's edge.
-- The font is the largest that needs at most two pages, or else the largest of those that need the fewest. A message may have six pages.
+- The font is the largest that needs at most two pages, or else the largest of those that need the fewest.
 - Each page takes as many words as it can, on the fewest lines. Its last line has as few words as it can, then the one before it, and so on.
 - Each line goes where the page has the fewest wrong pixels, and then as near as it can to its aligned place. A cell's pixel counts as wrong, once, if it's wrong in either reading. Damage that's still legible doesn't change the font or the breaks.
 - Repeated breaks count as the strongest of them, and one at either end is ignored. If a setting is repeated, the last one applies.
 - Any tag ends a word, as a space does. Several spaces count as one, and `GET` returns them as one.
 - `STORE` checks only the markup. Whether the message fits is settled by `PREVIEW` and `ACTIVATE`. A name that's in use is `name_taken`, unless the markup is the same but for repeated spaces.
 - Only `UPDATE` changes a stored message, and an active one can't be deleted. Its times add up over all of its activations and updates.
-- Of two plain messages with the same priority, the one that was activated last shows.
-- A lifetime runs while its message is hidden or waiting. Time counts as shown while heat dims the sign, as long as it's lit.
-- Activating an active message replaces its priority and lifetime, and without `share` it counts as the latest activation. Canceling one that isn't active does nothing.
-- An active message that becomes illegible gives way to the next, and returns if it's repaired within its lifetime. Until then it can't be renewed.
-- A message starts from its first page whenever it comes onto the sign, failed or repaired pixels move its words to other pages, or an update starts it again.
+- Time counts as shown while heat dims the sign, as long as it's lit.
+- Canceling a message that isn't active does nothing.
+- A message starts from its first page whenever it comes onto the sign, failed or repaired pixels move its words to other pages, or an update restarts its pass.
 - A page's words don't change with their font, alignment, line breaks or capitals. They do when a `_` joins two of them.
-- `too_soon` applies to a message of one page too, and names the rest of the pass even if the lifetime ends sooner. Pixels that move its words to other pages lift it, even before the pass has had a millisecond.
+- `too_soon` applies to a message of one page too, and names the rest of the pass even if the lifetime ends sooner. Pixels that move its words to other pages lift it even before the pass has had a millisecond.
 - If an update makes a message legible in a queue that had nothing legible, its turn comes as after a repair, so the illegible ones ahead of it go to the back.
 - If one `PIXELS` makes a message illegible during its turn, and a higher rank legible, the message stays in front. It goes to the back only if it's still illegible when its queue returns.
 - Lifetimes that end at an instant do so before that instant's turn comes. A message that expires just as its turn comes never takes the sign, so it doesn't interrupt the one that's there.
 - The brightness is 10% below 10 lux, 20% below 100, 40% below 1,000, 70% below 10,000, and otherwise 100%. The sign starts at 10,000 lux and 20 °C.
 - The heat limit falls from 100% by 2 points for each degree over 50 °C. At 85 °C the sign goes dark, stuck pixels included, until it has cooled to 75 °C.
 - Room is counted among the messages that are active when `ACTIVATE` comes, including any that would expire early in the turn that it brings on.
-- There's room for 10,000 stored messages. A lifetime is at most a billion seconds. A connection is closed if it's idle for ten minutes, or takes over 30 seconds to send one request.
 - Commands are in capitals. An empty line is an `unknown_command`.
-- Nothing survives a restart. There's no sign-in, so anyone who can reach the port may use the sign.
