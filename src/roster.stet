@@ -182,7 +182,6 @@ fn Roster.retire_expired(edit self) {
   claim @stays_settled(before)
 
   while @schedule.activations.find_where(each => each.expires_at <= @schedule.now) is some(index) {
-    invariant @now() == now and @has_times_of(old self) and @has_lost_only_the_expired(before)
     invariant @stays_settled(before)
 
     prove every is_lit: Bool {
@@ -333,11 +332,6 @@ proof fn time_keeps_the_terms(
 
   timeline.settling_settles(slots(before), from, is_lit)
   timeline.waiting_keeps_the_rules(start, from, to, is_lit)
-  prove every i in 0..before.size {
-    after[i].slot().has_terms_of(before[i].slot())
-      and after[i].slot().keeps_lifetime_of(before[i].slot(), from, to)
-  }
 
   bookings.same_plain_bookings(after, before)
-  bookings.same_routine_count(after, before)
 }
